@@ -1,0 +1,38 @@
+// The command: reads a plan, and prints what's wrong with it.
+import cli
+import io
+import system
+import ./parse
+
+const exit_bad_input: u8 = 2
+
+// Checks a classic car's wiring plan under different switch positions.
+data Options {
+  plan: cli.FileOrDash,  // the plan's file, or - for standard input
+}
+
+Options is cli.Cli { plan as "PLAN" }
+
+fn complain(exit_code: u8, message: Str) -> u8 {
+  io.report(exit_code, "wirecheck: {system.unquoted_line(message)}")
+}
+
+fn main() -> u8 {
+  options = cli.read<Options>("wirecheck") catch e { return cli.report(e) }
+  name = options.plan.text()
+  bytes = io.reader_or_stdin(options.plan.path()).read_all() catch e {
+    return complain(exit_bad_input, "{e}")
+  }
+
+  text = bytes.utf8() else return complain(exit_bad_input, "{name}: this isn't UTF-8 text")
+  _ = parse.read_plan(text) catch e {
+    for mistake in e.mistakes {
+      place = if mistake.line is some(line) { "{name}:{line}" } else { "{name}" }
+      _ = complain(exit_bad_input, "{place}: {mistake.message}")
+    }
+
+    return exit_bad_input
+  }
+
+  0
+}

@@ -1,0 +1,199 @@
+// Reads a plan's text. README.md describes the format.
+import unicode
+import ./plan { Condition, Draw, Hundredths, Load, LoadKind, Part, PartId, PartKind, Plan, Rating }
+import ./plan { Switch, SwitchId, TerminalId, Volts, battery, ground }
+
+// `line` is none for something that's missing from the whole plan.
+pub data Mistake { line: Int?, message: Text }
+pub data InvalidPlan { mistakes: List<Mistake> }
+
+type BadLine { message: Text }
+
+// Lines may come in any order, so they're read in passes. Each uses names from the ones before.
+const pass_count = 2
+
+table Keyword | pass: Int | form: Str {
+  battery     | 0         | "battery 12V"
+  switch      | 0         | "switch NAME REST-POSITION POSITION..."
+  wire        | 1         | "wire COLOR 8A FROM TO"
+  fuse        | 1         | "fuse NAME 15A FROM TO"
+  contact     | 1         | "contact SWITCH=POSITION FROM TO"
+  lamp        | 1         | "lamp NAME 21W FROM TO"
+  motor       | 1         | "motor NAME 60W FROM TO"
+  accessory   | 1         | "accessory NAME 2A FROM TO"
+}
+
+type Statement { line: Int, keyword: Keyword, words: List<Text> }
+
+// The keys of the maps and sets come from `unicode.name_key`, so that Ground isn't a new terminal.
+type Reader {
+  plan: Plan = Plan {},
+  has_battery: Bool = false,
+  terminals: Map<Text, TerminalId> = Map.of_pairs([("battery", battery), ("ground", ground)]),
+  loads: Map<Text, PartId> = Map(),
+  fuses: Set<Text> = Set(),
+}
+
+pub fn read_plan(text: Str) -> Plan {
+  statements = read_statements(text)
+  var reader = Reader {}
+  for pass in 0..pass_count {
+    var mistakes = List<Mistake>()
+    for statement in statements {
+      if statement.keyword.pass != pass { continue }
+      reader.add(statement) catch e {
+        mistakes.push(Mistake { line: statement.line, message: e.message })
+      }
+    }
+
+    // A later pass would only complain about the names that this one couldn't read.
+    if not mistakes.is_empty() { fail InvalidPlan { mistakes } }
+  }
+
+  if reader.missing_piece() is some(message) {
+    fail InvalidPlan { mistakes: [Mistake { line: none, message }] }
+  }
+
+  reader.plan
+}
+
+fn read_statements(text: Str) -> List<Statement> {
+  var statements = List<Statement>(), mistakes = List<Mistake>()
+  for index, content in text.trim_prefix("\u{feff}").lines() {
+    line = index + 1
+    words: List<Text> = content.cut('#').0.words().map(word => copy word)
+    first = words.first() else continue
+    if words.any(word => word.char_list().any(c => c.is_unsafe_to_print())) {
+      mistakes.push(Mistake { line, message: "this line has a control character" })
+    } else if Keyword.from_name(first.lower_ascii()) is some(keyword) {
+      statements.push(Statement { line, keyword, words: words[1..] })
+    } else {
+      known = Keyword.all.map(keyword => keyword.name).join(", ")
+      mistakes.push(Mistake { line, message: "'{first}' isn't one of {known}" })
+    }
+  }
+
+  if not mistakes.is_empty() { fail InvalidPlan { mistakes } }
+  statements
+}
+
+fn Reader.add(edit self, statement: Statement) {
+  line = statement.line
+  match (statement.keyword, statement.words[..]) {
+    (:battery, [volts]) => @set_battery(volts)
+    (:switch, [name, _, _, ..]) => @add_switch(name, statement.words[1..])
+    (:wire, [color, amps, from, to]) => @add_part(:wire(color, read_amps(amps)), from, to, line)
+    (:fuse, [name, amps, from, to]) => {
+      if not @fuses.add(unicode.name_key(name)) { fail repeated("a fuse", name) }
+      @add_part(:fuse(name, read_amps(amps)), from, to, line)
+    }
+    (:contact, [condition, from, to]) => {
+      @add_part(:contact(read_condition(@plan, condition)), from, to, line)
+    }
+    (:lamp | :motor | :accessory, [name, draw, from, to]) => {
+      kind = LoadKind.from_name(statement.keyword.name) else panic("these keywords name loads")
+      if @loads.has(unicode.name_key(name)) { fail repeated("a load", name) }
+      @loads[unicode.name_key(name)] = @plan.parts.size
+      @add_part(:load(Load { kind, name, draw: read_draw(draw) }), from, to, line)
+    }
+    else => fail BadLine { message: "expected a line like '{statement.keyword.form}'" }
+  }
+}
+
+fn Reader.set_battery(edit self, word: Str) {
+  if @has_battery { fail BadLine { message: "the plan already has a battery" } }
+  @has_battery = true
+  @plan.volts = read_volts(word)
+    else fail BadLine { message: "'{word}' isn't a voltage from 1V to 100V" }
+}
+
+fn Reader.add_switch(edit self, name: Str, positions: [Text]) {
+  check_name(name)
+  if find_switch(@plan, name) is not none { fail repeated("a switch", name) }
+  var seen = Set<Text>()
+  for position in positions {
+    check_name(position)
+    if not seen.add(unicode.name_key(position)) { fail repeated("a position", position) }
+  }
+
+  @plan.switches.push(Switch { name, positions })
+}
+
+fn Reader.add_part(edit self, take kind: PartKind, from_name: Str, to_name: Str, line: Int) {
+  from = @terminal(from_name)
+  to = @terminal(to_name)
+  if from == to { fail BadLine { message: "both ends are on '{from_name}'" } }
+  @plan.parts.push(Part { kind, from, to, line })
+}
+
+// Terminals aren't declared, so a new name makes a new one.
+fn Reader.terminal(edit self, name: Str) -> TerminalId {
+  id = @terminals.get_or_insert(unicode.name_key(name), @plan.terminals.size)
+  if id == @plan.terminals.size { @plan.terminals.push(name) }
+  id
+}
+
+// Without these no current could flow, and the plan would pass for the wrong reason.
+fn Reader.missing_piece(self) -> Text? {
+  if not @has_battery { return "the plan needs a line like '{Keyword.battery.form}'" }
+  for post in [battery, ground] {
+    if not @plan.parts.any(part => part.from == post or part.to == post) {
+      return "nothing is connected to the terminal '{@plan.terminals[post]}'"
+    }
+  }
+
+  none
+}
+
+// Reads SWITCH=POSITION, or several positions with commas between them.
+fn read_condition(plan: Plan, word: Str) -> Condition {
+  (name, some(listed)) = word.cut('=')
+    else fail BadLine { message: "expected SWITCH=POSITION, but found '{word}'" }
+  switch = find_switch(plan, name) else fail BadLine { message: "no switch is named '{name}'" }
+  known = plan.switches[switch].positions
+  var condition = Condition { switch, positions: [] }
+  for wanted in listed.split(',') {
+    position = known.find_where(each => is_same_name(each, wanted))
+      else fail BadLine { message: "{name} has no position '{wanted}', only {known.join(", ")}" }
+    condition.positions.push_unique(position)
+  }
+
+  condition
+}
+
+fn find_switch(plan: Plan, name: Str) -> SwitchId? {
+  plan.switches.find_where(switch => is_same_name(switch.name, name))
+}
+
+fn is_same_name(a: Str, b: Str) -> Bool { unicode.name_key(a) == unicode.name_key(b) }
+
+fn check_name(name: Str) {
+  if name.has('=') or name.has(',') {
+    fail BadLine { message: "the name '{name}' can't have = or a comma in it" }
+  }
+}
+
+fn repeated(what: Str, name: Str) -> BadLine {
+  BadLine { message: "there's already {what} named '{name}'" }
+}
+
+fn read_number(word: Str, unit: Str) -> Hundredths? {
+  Hundredths.read(try word.upper_ascii().strip_suffix(unit))
+}
+
+fn read_volts(word: Str) -> Volts? { Volts.of(try read_number(word, "V")) }
+
+fn read_rating(word: Str, unit: Str) -> Rating? { Rating.of(try read_number(word, unit)) }
+
+const rating_range = "from 0.01 to 10000, with at most two decimals"
+
+fn read_amps(word: Str) -> Rating {
+  read_rating(word, "A")
+    else fail BadLine { message: "'{word}' isn't a rating such as 8A, {rating_range}" }
+}
+
+fn read_draw(word: Str) -> Draw {
+  if read_rating(word, "W") is some(watts) { return :watts(watts) }
+  if read_rating(word, "A") is some(amps) { return :amps(amps) }
+  fail BadLine { message: "'{word}' isn't a load such as 21W or 2A, {rating_range}" }
+}

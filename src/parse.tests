@@ -1,0 +1,79 @@
+const start = "battery 12V\nswitch lights off side head\nlamp tail 5W battery ground\n"
+
+fn mistakes_in(text: Str) -> List<Text> {
+  _ = read_plan(text) catch e {
+    return e.mistakes.map(mistake => "{mistake.line else 0}: {mistake.message}")
+  }
+
+  []
+}
+
+// What's said about one line that's added to a valid plan.
+fn complaint(line: Str) -> Text { mistakes_in(start + line).join("\n").trim_prefix("4: ") }
+
+test "reads each kind of part, in any order and any case" {
+  plan = read_plan("""
+    contact Lights=side,HEAD b c  # The switch comes later.
+    Wire red/white 17.5a Battery a
+
+    fuse F1 8A A b
+    motor fan 2A c GROUND
+    switch lights off side head
+    battery 6V
+    """)
+  expect plan.volts == 6
+  expect plan.terminals == ["battery", "ground", "b", "c", "a"]
+  expect plan.switches == [Switch { name: "lights", positions: ["off", "side", "head"] }]
+  expect plan.parts == [
+    Part { kind: :contact(Condition { switch: 0, positions: [1, 2] }), from: 2, to: 3, line: 1 },
+    Part { kind: :wire("red/white", 17.5), from: 0, to: 4, line: 2 },
+    Part { kind: :fuse("F1", 8), from: 4, to: 2, line: 4 },
+    Part {
+      kind: :load(Load { kind: :motor, name: "fan", draw: :amps(2) }),
+      from: 3,
+      to: 1,
+      line: 5,
+    },
+  ]
+}
+
+test "reads a file from Windows" {
+  expect read_plan("\u{feff}" + start.replace("\n", "\r\n")) == read_plan(start)
+}
+
+test complaint {
+  "wire red 8A a"            => "expected a line like 'wire COLOR 8A FROM TO'"
+  "wire red 8A a b c"        => "expected a line like 'wire COLOR 8A FROM TO'"
+  "wire red 8A a A"          => "both ends are on 'a'"
+  "wire r\u{1b}d 8A a b"     => "this line has a control character"
+  "battery 6V"               => "the plan already has a battery"
+  "switch horn off"          => "expected a line like 'switch NAME REST-POSITION POSITION...'"
+  "switch Lights off on"     => "there's already a switch named 'Lights'"
+  "switch horn off OFF"      => "there's already a position named 'OFF'"
+  "switch horn off a,b"      => "the name 'a,b' can't have = or a comma in it"
+  "motor tail 5W a b"        => "there's already a load named 'tail'"
+  "contact lights a b"       => "expected SWITCH=POSITION, but found 'lights'"
+  "contact horn=on a b"      => "no switch is named 'horn'"
+  "contact lights=side, a b" => "lights has no position '', only off, side, head"
+}
+
+test "a number has to have its unit, and be in range" {
+  word = each("8", "8V", "0A", "-1A", "10000.01A", "0.001A", "A", "99999999999999999999A")
+  expect complaint("fuse F1 {word} a b").starts_with("'{word}' isn't a rating")
+  expect complaint("lamp x {word} a b").starts_with("'{word}' isn't a load")
+  expect mistakes_in("battery 0V") == ["1: '0V' isn't a voltage from 1V to 100V"]
+}
+
+test "lists several mistakes at once" {
+  expect mistakes_in(start + "fuse F 1A a b\nfuse f 1A a b\nwire red 8A a a")
+    == ["5: there's already a fuse named 'f'", "6: both ends are on 'a'"]
+  expect complaint("relay x").starts_with("'relay' isn't one of battery, switch, wire")
+}
+
+test "a plan needs a battery with both posts connected" {
+  expect mistakes_in("") == ["0: the plan needs a line like 'battery 12V'"]
+  expect mistakes_in("battery 12V\nlamp x 5W battery earth")
+    == ["0: nothing is connected to the terminal 'ground'"]
+  expect mistakes_in("battery 12V\nlamp x 5W plus ground")
+    == ["0: nothing is connected to the terminal 'battery'"]
+}

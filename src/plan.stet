@@ -1,0 +1,45 @@
+// A car's wiring: terminals, the parts that join them, and the switches.
+
+// Both are beyond any car. Within these ranges, the smallest current that can light a lamp stays
+// far above the rounding error of the largest.
+pub type Volts = Hundredths where 1 <= it <= 100
+pub type Rating = Hundredths where 0.01 <= it <= 10_000
+pub type Hundredths = Decimal(2)
+
+// Positions in a Plan's lists.
+pub type TerminalId = Size
+pub type PartId = Size
+pub type SwitchId = Size
+pub type PositionId = Size
+
+// Every plan has these two terminals. Ground is the body, and the battery's other post.
+pub const battery: TerminalId = 0
+pub const ground: TerminalId = 1
+
+pub data Switch { name: Text, positions: List<Text> }
+
+// Holds when the switch is in any of these positions.
+pub data Condition { switch: SwitchId, positions: List<PositionId> }
+
+pub type LoadKind = lamp | motor | accessory
+
+// What a load draws at the battery's full voltage.
+pub type Draw = watts(Rating) | amps(Rating)
+
+pub data Load { kind: LoadKind, name: Text, draw: Draw }
+
+pub type PartKind =
+  | wire(color: Text, rating: Rating)
+  | fuse(name: Text, rating: Rating)
+  | contact(closed_when: Condition)
+  | load(Load)
+
+// `line` is where the plan's file lists it. Current may flow either way.
+pub data Part { kind: PartKind, from: TerminalId, to: TerminalId, line: Int }
+
+pub data Plan {
+  volts: Volts = 12,
+  terminals: List<Text> = ["battery", "ground"],
+  switches: List<Switch> = [],
+  parts: List<Part> = [],
+}
