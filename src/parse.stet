@@ -1,13 +1,14 @@
 // Reads a plan's text. README.md describes the format.
 import unicode
 import ./plan { Condition, Draw, Hundredths, Load, LoadKind, Part, PartId, PartKind, Plan, Rating }
+import ./plan { Combination, Move, NamedCombination, rest }
 import ./plan { Switch, SwitchId, TerminalId, Volts, battery, ground }
 
 // `line` is none for something that's missing from the whole plan.
 pub data Mistake { line: Int?, message: Text }
 pub data InvalidPlan { mistakes: List<Mistake> }
 
-type BadLine { message: Text }
+pub data BadLine { message: Text }
 
 // Lines may come in any order, so they're read in passes. Each uses names from the ones before.
 const pass_count = 2
@@ -21,6 +22,7 @@ table Keyword | pass: Int | form: Str {
   lamp        | 1         | "lamp NAME 21W FROM TO"
   motor       | 1         | "motor NAME 60W FROM TO"
   accessory   | 1         | "accessory NAME 2A FROM TO"
+  combination | 1         | "combination NAME SWITCH=POSITION..."
 }
 
 type Statement { line: Int, keyword: Keyword, words: List<Text> }
@@ -96,6 +98,15 @@ fn Reader.add(edit self, statement: Statement) {
       @loads[unicode.name_key(name)] = @plan.parts.size
       @add_part(:load(Load { kind, name, draw: read_draw(draw) }), from, to, line)
     }
+    (:combination, [name, _, ..]) => {
+      if @plan.named.any(named => is_same_name(named.name, name)) {
+        fail repeated("a combination", name)
+      }
+
+      check_name(name)
+      combination = read_combination(@plan, statement.words[1..])
+      @plan.named.push(NamedCombination { name, combination })
+    }
     else => fail BadLine { message: "expected a line like '{statement.keyword.form}'" }
   }
 }
@@ -143,6 +154,34 @@ fn Reader.missing_piece(self) -> Text? {
   }
 
   none
+}
+
+// Reads words of the form SWITCH=POSITION. The switches that they leave out are at rest.
+pub fn read_combination(plan: Plan, words: [Text]) -> Combination {
+  var moves = List<Move>()
+  for condition in read_conditions(plan, words) {
+    [position] = condition.positions else fail BadLine {
+      message: "{plan.switches[condition.switch].name} can be in only one position",
+    }
+
+    if position != rest { moves.push(Move { switch: condition.switch, position }) }
+  }
+
+  Combination { moves: moves.sorted_by(move => move.switch) }
+}
+
+fn read_conditions(plan: Plan, words: [Text]) -> List<Condition> {
+  var conditions = List<Condition>()
+  for word in words {
+    condition = read_condition(plan, word)
+    if conditions.any(earlier => earlier.switch == condition.switch) {
+      fail BadLine { message: "{plan.switches[condition.switch].name} is given twice" }
+    }
+
+    conditions.push(condition)
+  }
+
+  conditions
 }
 
 // Reads SWITCH=POSITION, or several positions with commas between them.

@@ -42,19 +42,23 @@ test "reads a file from Windows" {
 }
 
 test complaint {
-  "wire red 8A a"            => "expected a line like 'wire COLOR 8A FROM TO'"
-  "wire red 8A a b c"        => "expected a line like 'wire COLOR 8A FROM TO'"
-  "wire red 8A a A"          => "both ends are on 'a'"
-  "wire r\u{1b}d 8A a b"     => "this line has a control character"
-  "battery 6V"               => "the plan already has a battery"
-  "switch horn off"          => "expected a line like 'switch NAME REST-POSITION POSITION...'"
-  "switch Lights off on"     => "there's already a switch named 'Lights'"
-  "switch horn off OFF"      => "there's already a position named 'OFF'"
-  "switch horn off a,b"      => "the name 'a,b' can't have = or a comma in it"
-  "motor tail 5W a b"        => "there's already a load named 'tail'"
-  "contact lights a b"       => "expected SWITCH=POSITION, but found 'lights'"
-  "contact horn=on a b"      => "no switch is named 'horn'"
-  "contact lights=side, a b" => "lights has no position '', only off, side, head"
+  "wire red 8A a"                             => "expected a line like 'wire COLOR 8A FROM TO'"
+  "wire red 8A a b c"                         => "expected a line like 'wire COLOR 8A FROM TO'"
+  "wire red 8A a A"                           => "both ends are on 'a'"
+  "wire r\u{1b}d 8A a b"                      => "this line has a control character"
+  "battery 6V"                                => "the plan already has a battery"
+  "switch horn off"                           => "expected a line like 'switch NAME REST-POSITION POSITION...'"
+  "switch Lights off on"                      => "there's already a switch named 'Lights'"
+  "switch horn off OFF"                       => "there's already a position named 'OFF'"
+  "switch horn off a,b"                       => "the name 'a,b' can't have = or a comma in it"
+  "motor tail 5W a b"                         => "there's already a load named 'tail'"
+  "contact lights a b"                        => "expected SWITCH=POSITION, but found 'lights'"
+  "contact horn=on a b"                       => "no switch is named 'horn'"
+  "contact lights=side, a b"                  => "lights has no position '', only off, side, head"
+  "combination night"                         => "expected a line like 'combination NAME SWITCH=POSITION...'"
+  "combination lights=side lights=head"       => "the name 'lights=side' can't have = or a comma in it"
+  "combination night lights=side,head"        => "lights can be in only one position"
+  "combination night lights=side lights=head" => "lights is given twice"
 }
 
 test "a number has to have its unit, and be in range" {

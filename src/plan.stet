@@ -16,10 +16,21 @@ pub type PositionId = Size
 pub const battery: TerminalId = 0
 pub const ground: TerminalId = 1
 
+// A switch rests in its first position.
+pub const rest: PositionId = 0
+
 pub data Switch { name: Text, positions: List<Text> }
 
 // Holds when the switch is in any of these positions.
 pub data Condition { switch: SwitchId, positions: List<PositionId> }
+
+pub data Move { switch: SwitchId, position: PositionId }
+
+// A position for every switch. `moves` has those that aren't at rest, in the plan's order, so two
+// combinations are equal when their positions are.
+pub data Combination { moves: List<Move> }
+
+pub data NamedCombination { name: Text, combination: Combination }
 
 pub type LoadKind = lamp | motor | accessory
 
@@ -42,4 +53,5 @@ pub data Plan {
   terminals: List<Text> = ["battery", "ground"],
   switches: List<Switch> = [],
   parts: List<Part> = [],
+  named: List<NamedCombination> = [],
 }
