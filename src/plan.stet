@@ -55,3 +55,18 @@ pub data Plan {
   parts: List<Part> = [],
   named: List<NamedCombination> = [],
 }
+
+pub fn Combination.position_of(self, switch: SwitchId) -> PositionId {
+  @moves.first_where(move => move.switch == switch)?.position else rest
+}
+
+pub fn Combination.meets(self, condition: Condition) -> Bool {
+  condition.positions.has(@position_of(condition.switch))
+}
+
+// Fuses are taken to hold, so that one fault doesn't hide the next.
+pub fn Part.conducts(self, combination: Combination) -> Bool {
+  if @kind is :contact(closed_when) { combination.meets(closed_when) } else { true }
+}
+
+pub fn Part.is_load(self) -> Bool { @kind is :load(_) }

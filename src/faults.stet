@@ -1,0 +1,30 @@
+// What a fault is, and what its path has to show. This judges the searches, so it uses none of
+// them.
+import ./paths { Step }
+import ./plan { Combination, Plan, battery, ground }
+
+pub type Problem = | short
+
+// The path starts at the battery.
+pub data Fault { problem: Problem, combination: Combination, path: List<Step> }
+
+// Whether an owner who sets the switches and follows the path will find the problem there.
+pub fn Fault.is_reproducible(self, plan: Plan) -> Bool {
+  last = @path.last() else return false
+  is_continuous(plan, @combination, @path) and match @problem {
+    :short => last.to == ground and @path.all(step => not plan.parts[step.part].is_load())
+  }
+}
+
+fn is_continuous(plan: Plan, combination: Combination, path: [Step]) -> Bool {
+  var at = battery
+  for step in path {
+    part = plan.parts.get(step.part) else return false
+    is_joined =
+      (step.from, step.to) == (part.from, part.to) or (step.to, step.from) == (part.from, part.to)
+    if step.from != at or not is_joined or not part.conducts(combination) { return false }
+    at = step.to
+  }
+
+  true
+}

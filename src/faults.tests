@@ -1,0 +1,31 @@
+import ./helpers { combination_of, plan_of }
+
+const wiring = """
+  switch horn off on
+  wire brown 8A battery a
+  contact horn=on a b
+  wire black 8A ground b
+  lamp tail 5W a ground
+  """
+
+// The terminals are battery, ground, a and b.
+const brown = Step { part: 0, from: 0, to: 2 }
+const contact = Step { part: 1, from: 2, to: 3 }
+const black = Step { part: 2, from: 3, to: 1 }
+const tail = Step { part: 3, from: 2, to: 1 }
+
+fn accepts(problem: Problem, positions: Str, path: [Step]) -> Bool {
+  plan = plan_of(wiring)
+  Fault { problem, combination: combination_of(plan, positions), path }.is_reproducible(plan)
+}
+
+test "a short's path runs unbroken from the battery to ground, with no load" {
+  expect accepts(:short, "horn=on", [brown, contact, black])
+  expect not accepts(:short, "horn=off", [brown, contact, black])
+  expect not accepts(:short, "horn=on", [])
+  expect not accepts(:short, "horn=on", [brown, black])
+  expect not accepts(:short, "horn=on", [contact, black])
+  expect not accepts(:short, "horn=on", [brown, contact])
+  expect not accepts(:short, "horn=on", [brown, tail])
+  expect not accepts(:short, "horn=on", [Step { ..brown, to: ground }])
+}
