@@ -2,9 +2,14 @@
 import cli
 import io
 import system
+import ./combinations
 import ./parse
+import ./report
+import ./survey { Survey }
 
+const exit_problems: u8 = 1
 const exit_bad_input: u8 = 2
+const exit_lost_output: u8 = 3
 
 // Checks a classic car's wiring plan under different switch positions.
 data Options {
@@ -25,7 +30,7 @@ fn main() -> u8 {
   }
 
   text = bytes.utf8() else return complain(exit_bad_input, "{name}: this isn't UTF-8 text")
-  _ = parse.read_plan(text) catch e {
+  plan = parse.read_plan(text) catch e {
     for mistake in e.mistakes {
       place = if mistake.line is some(line) { "{name}:{line}" } else { "{name}" }
       _ = complain(exit_bad_input, "{place}: {mistake.message}")
@@ -34,5 +39,10 @@ fn main() -> u8 {
     return exit_bad_input
   }
 
-  0
+  survey = Survey.of(plan, combinations.to_test(plan))
+  io.with_stdout(add => add(report.full(plan, survey))) catch e {
+    return complain(exit_lost_output, "the report is incomplete: {e}")
+  }
+
+  if survey.has_problems() { exit_problems } else { 0 }
 }

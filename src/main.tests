@@ -20,3 +20,56 @@ test "a plan that can't be read is refused" with scenarios {
     expect run_command("--help").stdout.contains("usage")
   })
 }
+
+// Checks a plan that has a 12 V battery on its first line, and then these lines.
+fn check(lines: Str) -> CommandResult { run_command("-", input: "battery 12V\n{lines}") }
+
+test "a short is shown with its switches and its wires' colors" with scenarios {
+  with_tool(() => {
+    result = check("""
+      switch horn off on
+      switch fan off on
+      fuse F1 35A battery A2
+      wire purple/black 17.5A A2 button
+      contact horn=on button ground
+      """)
+    expect result.exit_code == 1
+    expect result.stdout == """
+      SHORT: battery to ground, with no load between
+        The smallest fuse on this path is F1, 35 A.
+        Switches: horn=on (the others at rest)
+        Path from the battery:
+          fuse F1              35 A  to A2      line 4
+          purple/black wire  17.5 A  to button  line 5
+          contact horn=on            to ground  line 6
+
+      Found 1 fault in 4 tested combinations.
+      A short keeps the loads and currents from being checked in 2 of them.
+      Every combination of the switches was tested.
+
+      """
+  })
+}
+
+test "nothing is said for a combination that wasn't tested" with scenarios {
+  wiring = """
+    switch a off on
+    switch b off on
+    switch c off on
+    contact a=on battery x
+    contact b=on x y
+    contact c=on y ground
+
+    """
+  with_tool(() => {
+    expect check(wiring) == CommandResult {
+      stdout: """
+        Found no faults in 7 tested combinations.
+        Combinations not tested: 1. Any of them could have a fault.
+
+        """,
+    }
+
+    expect check(wiring + "combination all a=on b=on c=on").exit_code == 1
+  })
+}

@@ -1,0 +1,109 @@
+// Puts a survey into words.
+import big
+import unicode
+import ./combinations
+import ./faults { Fault }
+import ./paths { Step }
+import ./plan { Combination, Condition, Hundredths, Part, Plan }
+import ./survey { Survey }
+
+pub fn full(plan: Plan, survey: Survey) -> Text {
+  var sections = survey.faults.map(fault => describe_fault(plan, fault))
+  sections.push(summary(plan, survey))
+  sections.join("\n")
+}
+
+fn describe_fault(plan: Plan, fault: Fault) -> Text {
+  (headline, detail) = match fault.problem {
+    :short => ("SHORT: battery to ground, with no load between", best_fuse(plan, fault.path))
+  }
+
+  """
+    {headline}
+      {detail}
+      Switches: {positions(plan, fault.combination)}
+      Path from the battery:
+    {path_table(plan, fault.path)}
+    """
+}
+
+fn best_fuse(plan: Plan, path: [Step]) -> Text {
+  fuses = path.filter_map(step => {
+    if plan.parts[step.part].kind is :fuse(name, rating) { (copy name, rating) } else { none }
+  })
+
+  (name, rating) = fuses.min_by(fuse => fuse.1) else return "There's no fuse on this path."
+  "The smallest fuse on this path is {name}, {number(rating)} A."
+}
+
+fn path_table(plan: Plan, path: [Step]) -> Text {
+  rows: List<List<Text>> = path.map(step => {
+    part = plan.parts[step.part]
+    ["    {label(plan, part)}", rating_of(part), "to {plan.terminals[step.to]}", "line {part.line}"]
+  })
+
+  unicode.format_table(rows, [:left, :right])
+}
+
+fn label(plan: Plan, part: Part) -> Text {
+  match part.kind {
+    :wire(color, _) => "{color} wire"
+    :fuse(name, _) => "fuse {name}"
+    :contact(closed_when) => "contact {condition_text(plan, closed_when)}"
+    :load(load) => "{load.kind.name} {load.name}"
+  }
+}
+
+fn rating_of(part: Part) -> Text {
+  match part.kind {
+    :wire(_, amps) | :fuse(_, amps) => "{number(amps)} A"
+    :contact(_) => ""
+    :load(load) => match load.draw {
+      :watts(watts) => "{number(watts)} W"
+      :amps(amps) => "{number(amps)} A"
+    }
+  }
+}
+
+fn condition_text(plan: Plan, condition: Condition) -> Text {
+  switch = plan.switches[condition.switch]
+  names = condition.positions.map(position => switch.positions[position])
+  "{switch.name}={names.join(",")}"
+}
+
+fn positions(plan: Plan, combination: Combination) -> Text {
+  if combination.moves.is_empty() { return "all at rest" }
+  moved = combination.moves.map(move => {
+    condition_text(plan, Condition { switch: move.switch, positions: [move.position] })
+  })
+
+  others = if moved.size < plan.switches.size { " (the others at rest)" } else { "" }
+  "{moved.join(" ")}{others}"
+}
+
+fn number(value: Hundredths) -> Text { value.text().without_trailing_zeros() }
+
+fn summary(plan: Plan, survey: Survey) -> Text {
+  found = if survey.faults.is_empty() {
+    "no faults"
+  } else {
+    survey.faults.size.with_noun("fault", "faults")
+  }
+
+  var lines: List<Text> = [
+    "Found {found} in {survey.tested.size.with_noun("tested combination", "tested combinations")}.",
+  ]
+  if survey.shorted_count > 0 {
+    lines.push(
+      "A short keeps the loads and currents from being checked in {survey.shorted_count.with_commas()} of them."
+    )
+  }
+
+  lines.push(coverage(combinations.count_untested(plan.switches, survey.tested)))
+  lines.join("\n") + "\n"
+}
+
+fn coverage(untested: big.Nat) -> Text {
+  if untested.is_zero() { return "Every combination of the switches was tested." }
+  "Combinations not tested: {untested.decimal().with_commas()}. Any of them could have a fault."
+}
