@@ -70,3 +70,10 @@ pub fn Part.conducts(self, combination: Combination) -> Bool {
 }
 
 pub fn Part.is_load(self) -> Bool { @kind is :load(_) }
+
+pub fn Plan.full_amps(self, load: Load) -> F64 {
+  match load.draw {
+    :watts(watts) => F64(watts.units) / F64(@volts.units)
+    :amps(amps) => F64(amps.units) / 100.0
+  }
+}
