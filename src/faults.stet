@@ -1,9 +1,11 @@
 // What a fault is, and what its path has to show. This judges the searches, so it uses none of
 // them.
 import ./paths { Step }
-import ./plan { Combination, Plan, battery, ground }
+import ./plan { Combination, PartId, Plan, battery, ground }
 
-pub type Problem = | short
+pub type Problem =
+  | short
+  | stray_power(load: PartId, volts: F64)  // A load is on that no `operate` line asks for.
 
 // The path starts at the battery.
 pub data Fault { problem: Problem, combination: Combination, path: List<Step> }
@@ -13,8 +15,12 @@ pub fn Fault.is_reproducible(self, plan: Plan) -> Bool {
   last = @path.last() else return false
   is_continuous(plan, @combination, @path) and match @problem {
     :short => last.to == ground and @path.all(step => not plan.parts[step.part].is_load())
+    :stray_power(load, _) =>
+      last.to == ground and @crosses(load) and not plan.intended_loads(@combination).has(load)
   }
 }
+
+fn Fault.crosses(self, part: PartId) -> Bool { @path.any(step => step.part == part) }
 
 fn is_continuous(plan: Plan, combination: Combination, path: [Step]) -> Bool {
   var at = battery

@@ -29,3 +29,9 @@ test "a short's path runs unbroken from the battery to ground, with no load" {
   expect not accepts(:short, "horn=on", [brown, tail])
   expect not accepts(:short, "horn=on", [Step { ..brown, to: ground }])
 }
+
+test "a load that's on by mistake has a path through it to ground" {
+  expect accepts(:stray_power(3, 12.0), "", [brown, tail])
+  expect not accepts(:stray_power(3, 12.0), "", [brown])
+  expect not accepts(:stray_power(3, 12.0), "horn=on", [brown, contact, black])
+}

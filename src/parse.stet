@@ -1,7 +1,7 @@
 // Reads a plan's text. README.md describes the format.
 import unicode
 import ./plan { Condition, Draw, Hundredths, Load, LoadKind, Part, PartId, PartKind, Plan, Rating }
-import ./plan { Combination, Move, NamedCombination, rest }
+import ./plan { Combination, Duty, Move, NamedCombination, rest }
 import ./plan { Switch, SwitchId, TerminalId, Volts, battery, ground }
 
 // `line` is none for something that's missing from the whole plan.
@@ -11,7 +11,7 @@ pub data InvalidPlan { mistakes: List<Mistake> }
 pub data BadLine { message: Text }
 
 // Lines may come in any order, so they're read in passes. Each uses names from the ones before.
-const pass_count = 2
+const pass_count = 3
 
 table Keyword | pass: Int | form: Str {
   battery     | 0         | "battery 12V"
@@ -22,7 +22,8 @@ table Keyword | pass: Int | form: Str {
   lamp        | 1         | "lamp NAME 21W FROM TO"
   motor       | 1         | "motor NAME 60W FROM TO"
   accessory   | 1         | "accessory NAME 2A FROM TO"
-  combination | 1         | "combination NAME SWITCH=POSITION..."
+  operate     | 2         | "operate LOAD... when SWITCH=POSITION..."
+  combination | 2         | "combination NAME SWITCH=POSITION..."
 }
 
 type Statement { line: Int, keyword: Keyword, words: List<Text> }
@@ -94,10 +95,12 @@ fn Reader.add(edit self, statement: Statement) {
     }
     (:lamp | :motor | :accessory, [name, draw, from, to]) => {
       kind = LoadKind.from_name(statement.keyword.name) else panic("these keywords name loads")
+      if is_same_name(name, "when") { fail BadLine { message: "a load can't be named 'when'" } }
       if @loads.has(unicode.name_key(name)) { fail repeated("a load", name) }
       @loads[unicode.name_key(name)] = @plan.parts.size
       @add_part(:load(Load { kind, name, draw: read_draw(draw) }), from, to, line)
     }
+    (:operate, [_, ..]) => @add_duty(statement.words, line)
     (:combination, [name, _, ..]) => {
       if @plan.named.any(named => is_same_name(named.name, name)) {
         fail repeated("a combination", name)
@@ -107,7 +110,7 @@ fn Reader.add(edit self, statement: Statement) {
       combination = read_combination(@plan, statement.words[1..])
       @plan.named.push(NamedCombination { name, combination })
     }
-    else => fail BadLine { message: "expected a line like '{statement.keyword.form}'" }
+    else => fail wrong_form(statement.keyword)
   }
 }
 
@@ -135,6 +138,26 @@ fn Reader.add_part(edit self, take kind: PartKind, from_name: Str, to_name: Str,
   to = @terminal(to_name)
   if from == to { fail BadLine { message: "both ends are on '{from_name}'" } }
   @plan.parts.push(Part { kind, from, to, line })
+}
+
+// With no `when`, the loads should always be on, as a clock is.
+fn Reader.add_duty(edit self, words: [Text], line: Int) {
+  when_at = words.find_where(word => is_same_name(word, "when")) else words.size
+  if when_at == 0 or when_at == words.size - 1 { fail wrong_form(:operate) }
+  var loads = List<PartId>()
+  for name in words[..when_at] {
+    load = @loads.get(unicode.name_key(name))
+      else fail BadLine { message: "no lamp, motor or accessory is named '{name}'" }
+    loads.push(load)
+  }
+
+  conditions = if when_at < words.size {
+    read_conditions(@plan, words[when_at + 1..])
+  } else {
+    List<Condition>()
+  }
+
+  @plan.duties.push(Duty { loads, conditions, line })
 }
 
 // Terminals aren't declared, so a new name makes a new one.
@@ -210,6 +233,10 @@ fn check_name(name: Str) {
   if name.has('=') or name.has(',') {
     fail BadLine { message: "the name '{name}' can't have = or a comma in it" }
   }
+}
+
+fn wrong_form(keyword: Keyword) -> BadLine {
+  BadLine { message: "expected a line like '{keyword.form}'" }
 }
 
 fn repeated(what: Str, name: Str) -> BadLine {

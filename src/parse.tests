@@ -37,6 +37,13 @@ test "reads each kind of part, in any order and any case" {
   ]
 }
 
+test "reads what each switch should operate" {
+  expect read_plan("operate tail\noperate TAIL when lights=side,head\n" + start).duties == [
+    Duty { loads: [0], conditions: [], line: 1 },
+    Duty { loads: [0], conditions: [Condition { switch: 0, positions: [1, 2] }], line: 2 },
+  ]
+}
+
 test "reads a file from Windows" {
   expect read_plan("\u{feff}" + start.replace("\n", "\r\n")) == read_plan(start)
 }
@@ -55,6 +62,10 @@ test complaint {
   "contact lights a b"                        => "expected SWITCH=POSITION, but found 'lights'"
   "contact horn=on a b"                       => "no switch is named 'horn'"
   "contact lights=side, a b"                  => "lights has no position '', only off, side, head"
+  "lamp When 5W a b"                          => "a load can't be named 'when'"
+  "operate when lights=side"                  => "expected a line like 'operate LOAD... when SWITCH=POSITION...'"
+  "operate tail when"                         => "expected a line like 'operate LOAD... when SWITCH=POSITION...'"
+  "operate tail lights=side"                  => "no lamp, motor or accessory is named 'lights=side'"
   "combination night"                         => "expected a line like 'combination NAME SWITCH=POSITION...'"
   "combination lights=side lights=head"       => "the name 'lights=side' can't have = or a comma in it"
   "combination night lights=side,head"        => "lights can be in only one position"

@@ -48,11 +48,15 @@ pub type PartKind =
 // `line` is where the plan's file lists it. Current may flow either way.
 pub data Part { kind: PartKind, from: TerminalId, to: TerminalId, line: Int }
 
+// An `operate` line: these loads should be on whenever all of the conditions hold.
+pub data Duty { loads: List<PartId>, conditions: List<Condition>, line: Int }
+
 pub data Plan {
   volts: Volts = 12,
   terminals: List<Text> = ["battery", "ground"],
   switches: List<Switch> = [],
   parts: List<Part> = [],
+  duties: List<Duty> = [],
   named: List<NamedCombination> = [],
 }
 
@@ -76,4 +80,17 @@ pub fn Plan.full_amps(self, load: Load) -> F64 {
     :watts(watts) => F64(watts.units) / F64(@volts.units)
     :amps(amps) => F64(amps.units) / 100.0
   }
+}
+
+pub fn Duty.applies(self, combination: Combination) -> Bool {
+  @conditions.all(condition => combination.meets(condition))
+}
+
+pub fn Plan.intended_loads(self, combination: Combination) -> Set<PartId> {
+  var loads = Set<PartId>()
+  for duty in @duties {
+    if duty.applies(combination) { loads.extend(duty.loads) }
+  }
+
+  loads
 }

@@ -4,7 +4,7 @@ import unicode
 import ./combinations
 import ./faults { Fault }
 import ./paths { Step }
-import ./plan { Combination, Condition, Hundredths, Part, Plan }
+import ./plan { Combination, Condition, Hundredths, Part, PartId, Plan }
 import ./survey { Survey }
 
 pub fn full(plan: Plan, survey: Survey) -> Text {
@@ -16,6 +16,10 @@ pub fn full(plan: Plan, survey: Survey) -> Text {
 fn describe_fault(plan: Plan, fault: Fault) -> Text {
   (headline, detail) = match fault.problem {
     :short => ("SHORT: battery to ground, with no load between", best_fuse(plan, fault.path))
+    :stray_power(load, volts) => (
+      "POWERED BY MISTAKE: {label(plan, plan.parts[load])}",
+      "It gets {share_of_battery(plan, volts)}{back_path(plan, load, fault.path)}.",
+    )
   }
 
   """
@@ -25,6 +29,17 @@ fn describe_fault(plan: Plan, fault: Fault) -> Text {
       Path from the battery:
     {path_table(plan, fault.path)}
     """
+}
+
+fn share_of_battery(plan: Plan, volts: F64) -> Text {
+  "{volts.to_fixed(1).without_trailing_zeros()} V of {number(plan.volts)} V"
+}
+
+// Names the other loads on a load's path, if there are any.
+fn back_path(plan: Plan, load: PartId, path: [Step]) -> Text {
+  others = path.filter(step => step.part != load and plan.parts[step.part].is_load())
+  if others.is_empty() { return "" }
+  ", by a back path through {others.map(step => label(plan, plan.parts[step.part])).join(" and ")}"
 }
 
 fn best_fuse(plan: Plan, path: [Step]) -> Text {

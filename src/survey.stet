@@ -1,8 +1,12 @@
 // Tests a plan in each of some combinations, and gathers what's wrong.
+import ./circuit { Circuit }
 import ./faults { Fault, Problem }
 import ./paths
 import ./paths { Step }
-import ./plan { Combination, Plan, battery, ground }
+import ./plan { Combination, PartId, Plan, battery, ground }
+
+// A filament starts to glow at about this share of its voltage.
+const glow_share = 0.1
 
 pub data Survey {
   tested: Set<Combination>,
@@ -11,13 +15,17 @@ pub data Survey {
 }
 
 // A fault often shows in many combinations. These keep one of them.
-type Findings { shorted_count: Int = 0, shorts: Map<List<Step>, Fault> = Map() }
+type Findings {
+  strays: Map<PartId, List<Fault>> = Map(),
+  shorted_count: Int = 0,
+  shorts: Map<List<Step>, Fault> = Map(),
+}
 
 pub fn Survey.of(plan: Plan, combinations: Set<Combination>) -> Survey {
   var findings = Findings {}
   for combination in combinations { findings.test(plan, combination) }
 
-  faults = findings.shorts.values()
+  faults = findings.shorts.values() + findings.strays.values().flat_map(faults => faults)
   if not faults.all(fault => fault.is_reproducible(plan)) {
     panic("a fault's path doesn't reproduce it")
   }
@@ -32,6 +40,23 @@ fn Findings.test(edit self, plan: Plan, combination: Combination) {
   if find_short(plan, closed) is some(path) {
     @shorted_count += 1
     if not @shorts.has(path) { @shorts[path] = Fault { problem: :short, combination, path } }
+    return
+  }
+
+  circuit = Circuit.of(plan, closed)
+  @check_loads(plan, combination, circuit)
+}
+
+fn Findings.check_loads(edit self, plan: Plan, combination: Combination, circuit: Circuit) {
+  intended = plan.intended_loads(combination)
+  for load in circuit.powered {
+    if intended.has(load.step.part) or not load.gets(glow_share) { continue }
+
+    // While a path that's been reported is still closed, the load is on for the same reason.
+    edit known = @strays.get_or_insert(load.step.part, [])
+    if known.any(fault => paths.is_closed(plan, combination, fault.path)) { continue }
+    path = circuit.path_through(plan, [load.step])
+    known.push(Fault { problem: :stray_power(load.step.part, load.volts), combination, path })
   }
 }
 

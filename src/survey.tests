@@ -45,3 +45,52 @@ test "a fused short doesn't hide one with no fuse" {
       """
   ) == [": F1", "a=on: brown a"]
 }
+
+fn strays(lines: Str) -> List<Text> { found(lines, problem => problem is :stray_power(_, _)) }
+
+test "a load may be on whenever any of its operate lines applies" {
+  wiring = switches + "contact a=on battery x\ncontact b=on battery x\nlamp dome 5W x ground\n"
+  expect strays(wiring) == ["a=on: a dome", "b=on: b dome"]
+  expect strays(wiring + "operate dome when a=on") == ["b=on: b dome"]
+  expect strays(wiring + "operate dome when a=on b=on") == ["a=on: a dome", "b=on: b dome"]
+  expect strays(wiring + "operate dome when a=on\noperate dome when b=on") == []
+  expect strays(wiring + "operate dome") == []
+}
+
+test "a stop lamp with no ground lights the tail lamps from behind" {
+  wiring = """
+    switch brake off on
+    switch lights off on
+    contact brake=on battery stops
+    contact lights=on battery tails
+    lamp stop 21W stops holder
+    lamp tail 5W tails holder
+    lamp other-tail 5W tails ground
+    operate stop when brake=on
+    operate tail other-tail when lights=on
+
+    """
+  expect strays(wiring)
+    == ["brake=on: brake stop tail other-tail", "brake=on: brake stop tail other-tail"]
+  expect strays(wiring + "wire black 8A holder ground") == []
+}
+
+test "a load is on from a tenth of the voltage" {
+  wiring = "lamp warning 2W battery x\noperate warning\n"
+  expect strays(wiring + "lamp flasher 18W x ground") == [": warning flasher"]
+  expect strays(wiring + "lamp flasher 18.01W x ground") == []
+}
+
+test "a path goes the way that the current does, even if another is shorter" {
+  expect strays("""
+    wire brown 8A battery p
+    wire red 8A p q
+    lamp feed 50W q high
+    lamp across 1W high low
+    lamp drain 50W low ground
+    lamp trickle 1W battery low
+    lamp leak 1W high ground
+    operate feed drain trickle leak
+    """)
+    == [": brown red feed across drain"]
+}
