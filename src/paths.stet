@@ -5,27 +5,30 @@ import ./plan { Combination, PartId, Plan, TerminalId }
 // Crosses a part in one direction.
 pub data Step { part: PartId, from: TerminalId, to: TerminalId }
 
-pub fn Step.reversed(self) -> Step { Step { part: @part, from: @to, to: @from } }
+pub fn both_ways(plan: Plan, part: PartId) -> [Step; 2] {
+  (from, to) = (plan.parts[part].from, plan.parts[part].to)
+  [Step { part, from, to }, Step { part, from: to, to: from }]
+}
 
 // Both directions of every part that conducts.
 pub fn closed_steps(plan: Plan, combination: Combination) -> List<Step> {
   var steps = List<Step>()
   for id, part in plan.parts {
-    if part.conducts(combination) {
-      step = Step { part: id, from: part.from, to: part.to }
-      steps.push(step)
-      steps.push(step.reversed())
-    }
+    if part.conducts(combination) { steps.extend(both_ways(plan, id)) }
   }
 
   steps
 }
 
+// Its edges are numbered as the steps are.
+pub fn network(plan: Plan, steps: [Step]) -> graph.Network {
+  graph.Network.from_edges(plan.terminals.size, steps.map(step => (step.from, step.to)))
+    else panic("steps join the plan's terminals")
+}
+
 // The path with the fewest steps, which therefore visits no terminal twice.
 pub fn shortest(plan: Plan, steps: [Step], from: TerminalId, to: TerminalId) -> List<Step>? {
-  network = graph.Network.from_edges(plan.terminals.size, steps.map(step => (step.from, step.to)))
-    else panic("steps join the plan's terminals")
-  path = try network.shortest_path(from, to, List.filled(steps.size, u32(1)))
+  path = try network(plan, steps).shortest_path(from, to, List.filled(steps.size, u32(1)))
   path.edges.map(edge => steps[edge])
 }
 
