@@ -1,11 +1,11 @@
 // Where the current goes in one combination that has no short.
 import ./paths
 import ./paths { Step }
-import ./plan { Plan, battery, ground }
+import ./plan { PartId, Plan, battery, ground }
 import ./voltages { Voltages }
 
 // A load with current in it. `step` crosses it the way that the current does.
-pub data Powered { step: Step, share: F64, volts: F64 }
+pub data Powered { step: Step, share: F64, volts: F64, amps: F64 }
 
 pub type Circuit {
   pub readonly powered: List<Powered>,
@@ -21,23 +21,30 @@ pub fn Circuit.of(plan: Plan, closed: [Step]) -> Circuit {
   voltages = Voltages.of(plan, closed)
   var powered = List<Powered>(), onward = List<Step>()
   for step in closed {
-    share = voltages.drop(step)
-    if not plan.parts[step.part].is_load() {
-      onward.push(step)
-    } else if share > 0.0 {
-      onward.push(step)
-      powered.push(Powered { step, share, volts: share * F64(plan.volts.units) / 100.0 })
+    if plan.parts[step.part].kind is :load(load) {
+      share = voltages.drop(step)
+      if share <= 0.0 { continue }
+      volts = share * F64(plan.volts.units) / 100.0
+      powered.push(Powered { step, share, volts, amps: share * plan.full_amps(load) })
     }
+
+    onward.push(step)
   }
 
   Circuit { powered, onward }
 }
 
 // Extends some steps that carry current into a whole path from the battery to ground.
-pub fn Circuit.path_through(self, plan: Plan, middle: [Step]) -> List<Step> {
-  before = paths.shortest(plan, @onward, battery, middle[0].from)
+pub fn Circuit.path_through(
+  self,
+  plan: Plan,
+  middle: [Step],
+  avoiding: [PartId] = [],
+) -> List<Step> {
+  steps = @onward.filter(step => not avoiding.has(step.part))
+  before = paths.shortest(plan, steps, battery, middle[0].from)
     else panic("current comes from the battery")
-  after = paths.shortest(plan, @onward, middle[middle.size - 1].to, ground)
+  after = paths.shortest(plan, steps, middle[middle.size - 1].to, ground)
     else panic("current goes to ground")
   before + middle + after
 }

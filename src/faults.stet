@@ -1,11 +1,15 @@
 // What a fault is, and what its path has to show. This judges the searches, so it uses none of
 // them.
 import ./paths { Step }
-import ./plan { Combination, PartId, Plan, battery, ground }
+import ./plan { Combination, Hundredths, PartId, Plan, battery, ground }
 
 pub type Problem =
   | short
+  | overload(Overload)
   | stray_power(load: PartId, volts: F64)  // A load is on that no `operate` line asks for.
+
+// A wire or a fuse with too much current. In a loop, `amps` is an upper limit.
+pub data Overload { part: PartId, amps: Hundredths, is_in_loop: Bool, loads_on: List<PartId> }
 
 // The path starts at the battery.
 pub data Fault { problem: Problem, combination: Combination, path: List<Step> }
@@ -15,6 +19,9 @@ pub fn Fault.is_reproducible(self, plan: Plan) -> Bool {
   last = @path.last() else return false
   is_continuous(plan, @combination, @path) and match @problem {
     :short => last.to == ground and @path.all(step => not plan.parts[step.part].is_load())
+    :overload(overload) => last.to == ground
+      and @crosses(overload.part)
+      and plan.parts[overload.part].is_overloaded_by(overload.amps)
     :stray_power(load, _) =>
       last.to == ground and @crosses(load) and not plan.intended_loads(@combination).has(load)
   }

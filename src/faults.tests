@@ -35,3 +35,11 @@ test "a load that's on by mistake has a path through it to ground" {
   expect not accepts(:stray_power(3, 12.0), "", [brown])
   expect not accepts(:stray_power(3, 12.0), "horn=on", [brown, contact, black])
 }
+
+test "an overload has a path through the wire to ground, and more than its rating" {
+  overload = Overload { part: 0, amps: 8.01, is_in_loop: false, loads_on: [3] }
+  expect accepts(:overload(overload), "", [brown, tail])
+  expect not accepts(:overload(overload), "", [brown])
+  expect not accepts(:overload(Overload { ..overload, amps: 8 }), "", [brown, tail])
+  expect not accepts(:overload(Overload { ..overload, part: 2 }), "", [brown, tail])
+}

@@ -73,3 +73,27 @@ test "nothing is said for a combination that wasn't tested" with scenarios {
     expect check(wiring + "combination all a=on b=on c=on").exit_code == 1
   })
 }
+
+test "an overload says what's on, and a back path names the loads on it" with scenarios {
+  with_tool(() => {
+    result = check("""
+      wire red 1A battery x
+      motor fan 60W x y
+      lamp dome 20W y ground
+      operate fan
+      """)
+    expect result.stdout.starts_with("""
+      OVERLOADED: red wire from battery to x (line 2)
+        It's rated 1 A and carries 1.25 A.
+        On at the time: motor fan, lamp dome
+        Switches: all at rest
+        Path from the battery:
+          red wire    1 A  to x       line 2
+          motor fan  60 W  to y       line 3
+          lamp dome  20 W  to ground  line 4
+
+      POWERED BY MISTAKE: lamp dome from y to ground (line 4)
+        It gets 9 V of 12 V, by a back path through motor fan.
+      """)
+  })
+}

@@ -75,6 +75,13 @@ pub fn Part.conducts(self, combination: Combination) -> Bool {
 
 pub fn Part.is_load(self) -> Bool { @kind is :load(_) }
 
+pub fn Part.is_overloaded_by(self, amps: Hundredths) -> Bool {
+  match @kind {
+    :wire(_, rating) | :fuse(_, rating) => amps > rating
+    :contact(_) | :load(_) => false
+  }
+}
+
 pub fn Plan.full_amps(self, load: Load) -> F64 {
   match load.draw {
     :watts(watts) => F64(watts.units) / F64(@volts.units)

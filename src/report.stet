@@ -2,7 +2,7 @@
 import big
 import unicode
 import ./combinations
-import ./faults { Fault }
+import ./faults { Fault, Overload }
 import ./paths { Step }
 import ./plan { Combination, Condition, Hundredths, Part, PartId, Plan }
 import ./survey { Survey }
@@ -16,8 +16,10 @@ pub fn full(plan: Plan, survey: Survey) -> Text {
 fn describe_fault(plan: Plan, fault: Fault) -> Text {
   (headline, detail) = match fault.problem {
     :short => ("SHORT: battery to ground, with no load between", best_fuse(plan, fault.path))
+    :overload(overload) =>
+      ("OVERLOADED: {locate(plan, overload.part)}", overload_detail(plan, overload))
     :stray_power(load, volts) => (
-      "POWERED BY MISTAKE: {label(plan, plan.parts[load])}",
+      "POWERED BY MISTAKE: {locate(plan, load)}",
       "It gets {share_of_battery(plan, volts)}{back_path(plan, load, fault.path)}.",
     )
   }
@@ -28,6 +30,17 @@ fn describe_fault(plan: Plan, fault: Fault) -> Text {
       Switches: {positions(plan, fault.combination)}
       Path from the battery:
     {path_table(plan, fault.path)}
+    """
+}
+
+fn overload_detail(plan: Plan, overload: Overload) -> Text {
+  part = plan.parts[overload.part]
+  carries = if overload.is_in_loop { "is in a loop where it could carry up to" } else { "carries" }
+  outcome = if part.kind is :fuse(_, _) { ", so it will blow" } else { "" }
+  loads = overload.loads_on.map(load => label(plan, plan.parts[load]))
+  """
+    It's rated {rating_of(part)} and {carries} {number(overload.amps)} A{outcome}.
+      On at the time: {loads.join(", ")}
     """
 }
 
@@ -58,6 +71,12 @@ fn path_table(plan: Plan, path: [Step]) -> Text {
   })
 
   unicode.format_table(rows, [:left, :right])
+}
+
+// Many wires have the same color, so this adds the ends and the line.
+fn locate(plan: Plan, id: PartId) -> Text {
+  part = plan.parts[id]
+  "{label(plan, part)} from {plan.terminals[part.from]} to {plan.terminals[part.to]} (line {part.line})"
 }
 
 fn label(plan: Plan, part: Part) -> Text {

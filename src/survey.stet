@@ -1,6 +1,9 @@
 // Tests a plan in each of some combinations, and gathers what's wrong.
+import ./blocks
 import ./circuit { Circuit }
-import ./faults { Fault, Problem }
+import ./currents
+import ./currents { Current }
+import ./faults { Fault, Overload, Problem }
 import ./paths
 import ./paths { Step }
 import ./plan { Combination, PartId, Plan, battery, ground }
@@ -16,21 +19,28 @@ pub data Survey {
 
 // A fault often shows in many combinations. These keep one of them.
 type Findings {
-  strays: Map<PartId, List<Fault>> = Map(),
   shorted_count: Int = 0,
   shorts: Map<List<Step>, Fault> = Map(),
+  overloads: Map<PartId, Fault> = Map(),
+  strays: Map<PartId, List<Fault>> = Map(),
 }
 
 pub fn Survey.of(plan: Plan, combinations: Set<Combination>) -> Survey {
   var findings = Findings {}
   for combination in combinations { findings.test(plan, combination) }
 
-  faults = findings.shorts.values() + findings.strays.values().flat_map(faults => faults)
+  faults = findings.shorts.values()
+    + by_line(findings.overloads)
+    + by_line(findings.strays).flat_map(faults => faults)
   if not faults.all(fault => fault.is_reproducible(plan)) {
     panic("a fault's path doesn't reproduce it")
   }
 
   Survey { tested: combinations, shorted_count: findings.shorted_count, faults }
+}
+
+fn by_line<T: Copy>(found: Map<PartId, T>) -> List<T> {
+  found.entry_list().sorted_by(entry => entry.key).map(entry => entry.value)
 }
 
 pub fn Survey.has_problems(self) -> Bool { not @faults.is_empty() }
@@ -45,6 +55,36 @@ fn Findings.test(edit self, plan: Plan, combination: Combination) {
 
   circuit = Circuit.of(plan, closed)
   @check_loads(plan, combination, circuit)
+  all_blocks = blocks.split(plan, closed)
+  for current in currents.through(plan, circuit, all_blocks) {
+    @check_current(plan, combination, circuit, current)
+  }
+}
+
+// Keeps each part's highest current, since that's what its replacement has to carry.
+fn Findings.check_current(
+  edit self,
+  plan: Plan,
+  combination: Combination,
+  circuit: Circuit,
+  current: Current,
+) {
+  for part in current.block.parts {
+    if not plan.parts[part].is_overloaded_by(current.amps) { continue }
+    if @overloads.get(part)?.problem is some(:overload(known)) and known.amps >= current.amps {
+      continue
+    }
+
+    overload = Overload {
+      part,
+      amps: current.amps,
+      is_in_loop: current.block.parts.size > 1,
+      loads_on: circuit.powered.filter(load => load.gets(glow_share)).map(load => load.step.part),
+    }
+
+    path = current.path(plan, circuit, part)
+    @overloads[part] = Fault { problem: :overload(overload), combination, path }
+  }
 }
 
 fn Findings.check_loads(edit self, plan: Plan, combination: Combination, circuit: Circuit) {

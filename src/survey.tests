@@ -94,3 +94,51 @@ test "a path goes the way that the current does, even if another is shorter" {
     """)
     == [": brown red feed across drain"]
 }
+
+fn overloads(lines: Str) -> List<Text> { found(lines, problem => problem is :overload(_)) }
+
+fn overload_amps(lines: Str) -> List<Text> {
+  plan = plan_of(lines)
+  Survey.of(plan, combinations.to_test(plan)).faults.filter_map(fault => {
+    if fault.problem is :overload(overload) { overload.amps.text() } else { none }
+  })
+}
+
+test "a wire may carry its rating, and no more" {
+  wiring = "wire red 0.3A battery x\nlamp a 0.1A x ground\nlamp b 0.2A x ground\n"
+  expect overloads(wiring) == []
+  expect overload_amps(wiring + "lamp c 0.01W x ground") == ["0.31"]
+}
+
+test "an overload is reported where it's worst" {
+  wiring = switches + """
+    fuse F1 10A battery box
+    wire green 5A box feed
+    contact a=on feed x
+    motor wipers 6A x ground
+    contact b=on feed y
+    motor fan 7A y ground
+    """
+  expect overloads(wiring) == ["a=on b=on: F1 green a wipers", "a=on b=on: F1 green a wipers"]
+  expect overload_amps(wiring) == ["13.00", "13.00"]
+}
+
+test "a shared ground wire carries the sum, and a wire between two loads their current" {
+  expect overloads("lamp a 4A battery x\nlamp b 4A battery x\nwire black 5A ground x")
+    == [": a black"]
+  series = "lamp a 12A battery x\nwire red 5A x y\nlamp b 12A y ground"
+  expect overloads(series) == [": a red b"]
+  expect overload_amps(series) == ["6.00"]
+}
+
+test "each wire of a loop has to be able to carry it all, but not a loop that leads nowhere" {
+  expect overloads("""
+    wire thick 30A battery x
+    wire thin 5A battery y
+    wire link 30A y x
+    motor fan 10A x ground
+    wire idle 1A x z
+    wire idle 1A z x
+    """)
+    == [": thin link fan"]
+}
