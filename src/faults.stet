@@ -7,6 +7,7 @@ pub type Problem =
   | short
   | overload(Overload)
   | stray_power(load: PartId, volts: F64)  // A load is on that no `operate` line asks for.
+  | unprotected(wire: PartId)
 
 // A wire or a fuse with too much current. In a loop, `amps` is an upper limit.
 pub data Overload { part: PartId, amps: Hundredths, is_in_loop: Bool, loads_on: List<PartId> }
@@ -24,6 +25,9 @@ pub fn Fault.is_reproducible(self, plan: Plan) -> Bool {
       and plan.parts[overload.part].is_overloaded_by(overload.amps)
     :stray_power(load, _) =>
       last.to == ground and @crosses(load) and not plan.intended_loads(@combination).has(load)
+    :unprotected(wire) => last.part == wire
+      and plan.parts[wire].wire_rating() is some(rating)
+      and not @path.any(step => plan.parts[step.part].protects(rating))
   }
 }
 

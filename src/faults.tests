@@ -6,6 +6,7 @@ const wiring = """
   contact horn=on a b
   wire black 8A ground b
   lamp tail 5W a ground
+  fuse F1 8A battery a
   """
 
 // The terminals are battery, ground, a and b.
@@ -42,4 +43,10 @@ test "an overload has a path through the wire to ground, and more than its ratin
   expect not accepts(:overload(overload), "", [brown])
   expect not accepts(:overload(Overload { ..overload, amps: 8 }), "", [brown, tail])
   expect not accepts(:overload(Overload { ..overload, part: 2 }), "", [brown, tail])
+}
+
+test "an unprotected wire's path ends with it, and has no fuse that's small enough" {
+  expect accepts(:unprotected(2), "horn=on", [brown, contact, black])
+  expect not accepts(:unprotected(0), "horn=on", [brown, contact, black])
+  expect not accepts(:unprotected(2), "horn=on", [Step { ..brown, part: 4 }, contact, black])
 }

@@ -43,8 +43,16 @@ test "a short is shown with its switches and its wires' colors" with scenarios {
           purple/black wire  17.5 A  to button  line 5
           contact horn=on            to ground  line 6
 
-      Found 1 fault in 4 tested combinations.
+      UNPROTECTED: purple/black wire from A2 to button (line 5)
+        It's rated 17.5 A. The smallest fuse on this path is F1, 35 A.
+        Switches: all at rest
+        Path from the battery:
+          fuse F1              35 A  to A2      line 4
+          purple/black wire  17.5 A  to button  line 5
+
+      Found 2 faults in 4 tested combinations.
       A short keeps the loads and currents from being checked in 2 of them.
+      Wires protected on every tested path: 0 of 1.
       Every combination of the switches was tested.
 
       """
@@ -65,6 +73,7 @@ test "nothing is said for a combination that wasn't tested" with scenarios {
     expect check(wiring) == CommandResult {
       stdout: """
         Found no faults in 7 tested combinations.
+        Wires protected on every tested path: 0 of 0.
         Combinations not tested: 1. Any of them could have a fault.
 
         """,

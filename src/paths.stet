@@ -26,6 +26,11 @@ pub fn network(plan: Plan, steps: [Step]) -> graph.Network {
     else panic("steps join the plan's terminals")
 }
 
+// Says for each terminal whether the steps lead to it from `start`.
+pub fn reached(plan: Plan, steps: [Step], start: TerminalId) -> List<Bool> {
+  network(plan, steps).graph.reached([start])
+}
+
 // The path with the fewest steps, which therefore visits no terminal twice.
 pub fn shortest(plan: Plan, steps: [Step], from: TerminalId, to: TerminalId) -> List<Step>? {
   path = try network(plan, steps).shortest_path(from, to, List.filled(steps.size, u32(1)))

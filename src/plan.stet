@@ -75,6 +75,14 @@ pub fn Part.conducts(self, combination: Combination) -> Bool {
 
 pub fn Part.is_load(self) -> Bool { @kind is :load(_) }
 
+pub fn Part.wire_rating(self) -> Rating? {
+  if @kind is :wire(_, rating) { rating } else { none }
+}
+
+pub fn Part.protects(self, wire_rating: Rating) -> Bool {
+  @kind is :fuse(_, rating) and rating <= wire_rating
+}
+
 pub fn Part.is_overloaded_by(self, amps: Hundredths) -> Bool {
   match @kind {
     :wire(_, rating) | :fuse(_, rating) => amps > rating

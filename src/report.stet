@@ -9,8 +9,17 @@ import ./survey { Survey }
 
 pub fn full(plan: Plan, survey: Survey) -> Text {
   var sections = survey.faults.map(fault => describe_fault(plan, fault))
+  if not survey.unreached_wires.is_empty() {
+    wires = survey.unreached_wires.map(wire => locate(plan, wire))
+    sections.push(listing("NOT TESTED: no tested path from the battery reaches these wires", wires))
+  }
+
   sections.push(summary(plan, survey))
   sections.join("\n")
+}
+
+fn listing(title: Str, items: [Text]) -> Text {
+  "{title}\n{items.map(item => "  {item}\n").join("")}"
 }
 
 fn describe_fault(plan: Plan, fault: Fault) -> Text {
@@ -21,6 +30,10 @@ fn describe_fault(plan: Plan, fault: Fault) -> Text {
     :stray_power(load, volts) => (
       "POWERED BY MISTAKE: {locate(plan, load)}",
       "It gets {share_of_battery(plan, volts)}{back_path(plan, load, fault.path)}.",
+    )
+    :unprotected(wire) => (
+      "UNPROTECTED: {locate(plan, wire)}",
+      "It's rated {rating_of(plan.parts[wire])}. {best_fuse(plan, fault.path)}",
     )
   }
 
@@ -133,6 +146,8 @@ fn summary(plan: Plan, survey: Survey) -> Text {
     )
   }
 
+  wire_count = plan.parts.count(part => part.wire_rating() is not none)
+  lines.push("Wires protected on every tested path: {survey.protected_wires.size} of {wire_count}.")
   lines.push(coverage(combinations.count_untested(plan.switches, survey.tested)))
   lines.join("\n") + "\n"
 }

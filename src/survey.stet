@@ -7,14 +7,17 @@ import ./faults { Fault, Overload, Problem }
 import ./paths
 import ./paths { Step }
 import ./plan { Combination, PartId, Plan, battery, ground }
+import ./protection { Protection }
 
 // A filament starts to glow at about this share of its voltage.
 const glow_share = 0.1
 
 pub data Survey {
   tested: Set<Combination>,
-  shorted_count: Int,  // How many of those have a short.
-  faults: List<Fault>,
+  shorted_count: Int,   // How many of those have a short.
+  faults: List<Fault>,  // The most urgent kinds come first.
+  protected_wires: List<PartId>,
+  unreached_wires: List<PartId>,
 }
 
 // A fault often shows in many combinations. These keep one of them.
@@ -29,14 +32,22 @@ pub fn Survey.of(plan: Plan, combinations: Set<Combination>) -> Survey {
   var findings = Findings {}
   for combination in combinations { findings.test(plan, combination) }
 
+  protection = Protection.of(plan, combinations.keys())
   faults = findings.shorts.values()
     + by_line(findings.overloads)
     + by_line(findings.strays).flat_map(faults => faults)
+    + by_line(protection.unprotected)
   if not faults.all(fault => fault.is_reproducible(plan)) {
     panic("a fault's path doesn't reproduce it")
   }
 
-  Survey { tested: combinations, shorted_count: findings.shorted_count, faults }
+  Survey {
+    tested: combinations,
+    shorted_count: findings.shorted_count,
+    faults,
+    protected_wires: protection.protected,
+    unreached_wires: protection.unreached,
+  }
 }
 
 fn by_line<T: Copy>(found: Map<PartId, T>) -> List<T> {

@@ -1,0 +1,63 @@
+import ./combinations
+import ./helpers { outline, plan_of }
+
+// The protected wires, the path to each unprotected one, and the unreached ones.
+fn verdicts(lines: Str) -> Text {
+  plan = plan_of(lines)
+  protection = Protection.of(plan, combinations.to_test(plan).keys())
+  faults = protection.unprotected.values().map(fault => outline(plan, fault.path))
+  "{colors(plan, protection.protected)} | {faults.join(", ")} | {colors(plan, protection.unreached)}"
+}
+
+fn colors(plan: Plan, wires: [PartId]) -> Text {
+  outline(plan, wires.map(id => paths.both_ways(plan, id)[0]))
+}
+
+const lamp = "lamp tail 5W x ground\n"
+
+test "the fuse has to come first, and be rated no higher than the wire" {
+  expect verdicts(lamp + "fuse F 8A battery a\nwire red 8A a x") == "red |  | "
+  expect verdicts(lamp + "fuse F 8.01A battery a\nwire red 8A a x") == " | F red | "
+  expect verdicts(lamp + "wire red 8A a battery\nfuse F 1A a x") == " | red | "
+  expect verdicts(lamp + "fuse F 5A battery a\nfuse G 35A a b\nwire red 8A b x") == "red |  | "
+}
+
+test "one way around the fuse is enough, even from the wire's far end" {
+  wiring = lamp + "fuse F 8A battery a\nwire red 8A a x\nswitch s off on\nswitch t off on\n"
+  expect verdicts(wiring + "contact s=on battery b\ncontact t=on b x") == " | s t red | "
+  expect verdicts(wiring + "lamp warning 2W battery a") == " | warning red | "
+}
+
+test "a wire that's never reached isn't called protected" {
+  expect verdicts(lamp + "fuse F 8A battery a\nwire red 8A b x") == " |  | red"
+}
+
+test "a path goes down a ground wire, but not back up another" {
+  expect verdicts("""
+    fuse big 35A battery a
+    lamp head 60W a splice
+    wire shared 8A splice ground
+    fuse small 5A battery b
+    wire red 8A b c
+    lamp side 5W c d
+    wire black 8A d splice
+    lamp back 5W splice b
+    """)
+    == "red black | big head shared | "
+}
+
+test "both of two ground wires may take the current" {
+  wiring = "lamp head 60W battery a\nwire one 8A a ground\nwire two 8A a b\nwire three 8A ground b"
+  expect verdicts(wiring) == " | head one, head two, head two three | "
+}
+
+test "a short doesn't make a wire count as protected" {
+  expect verdicts("""
+    switch s off on
+    fuse F 8A battery a
+    wire red 8A a b
+    contact s=on battery a
+    contact s=on battery ground
+    """)
+    == " | s red | "
+}
