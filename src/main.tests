@@ -106,3 +106,40 @@ test "an overload says what's on, and a back path names the loads on it" with sc
       """)
   })
 }
+
+test "a misspelled terminal and an operate line that's never tried are pointed out" with scenarios {
+  with_tool(() => {
+    result = check("""
+      switch a off on
+      switch b off on
+      switch c off on
+      contact a=on battery feed
+      wire red 8A fed x
+      lamp tail 5W x ground
+      operate tail when a=on
+      operate tail when a=on b=on c=on
+      """)
+    expect result.exit_code == 1
+    expect result.stdout == """
+      NOT WORKING: these should be on, but get less than half of the voltage
+        lamp tail from x to ground (line 7) gets 0 V of 12 V
+          Switches: a=on (the others at rest)
+
+      NOT TESTED: no tested path from the battery reaches these wires
+        red wire from fed to x (line 6)
+
+      NOT TESTED: no tested combination meets these operate lines, so name one that does
+        when a=on b=on c=on (line 9)
+
+      LOOSE ENDS: only one part is on each of these terminals, so check the spelling
+        feed (line 5)
+        fed (line 6)
+
+      Found no faults in 7 tested combinations.
+      Loads not working: 1.
+      Wires protected on every tested path: 0 of 1.
+      Combinations not tested: 1. Any of them could have a fault.
+
+      """
+  })
+}

@@ -109,3 +109,13 @@ pub fn Plan.intended_loads(self, combination: Combination) -> Set<PartId> {
 
   loads
 }
+
+// The terminals that only one part is on. Such a name is often misspelled.
+pub fn Plan.loose_ends(self) -> List<(TerminalId, Part)> {
+  ends = @parts.flat_map(part => [(part.from, part), (part.to, part)])
+  var counts = List.filled(@terminals.size, 0)
+  for (terminal, _) in ends { counts[terminal] += 1 }
+  ends.filter(
+    ((terminal, _)) => counts[terminal] == 1 and terminal != battery and terminal != ground
+  )
+}

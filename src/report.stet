@@ -4,22 +4,49 @@ import unicode
 import ./combinations
 import ./faults { Fault, Overload }
 import ./paths { Step }
-import ./plan { Combination, Condition, Hundredths, Part, PartId, Plan }
-import ./survey { Survey }
+import ./plan { Combination, Condition, Duty, Hundredths, Part, PartId, Plan }
+import ./survey { Failure, Survey }
 
 pub fn full(plan: Plan, survey: Survey) -> Text {
   var sections = survey.faults.map(fault => describe_fault(plan, fault))
-  if not survey.unreached_wires.is_empty() {
-    wires = survey.unreached_wires.map(wire => locate(plan, wire))
-    sections.push(listing("NOT TESTED: no tested path from the battery reaches these wires", wires))
-  }
-
+  add_listing(
+    edit sections,
+    "NOT WORKING: these should be on, but get less than half of the voltage",
+    survey.failures.map(failure => describe_failure(plan, failure)),
+  )
+  add_listing(
+    edit sections,
+    "NOT TESTED: no tested path from the battery reaches these wires",
+    survey.unreached_wires.map(wire => locate(plan, wire)),
+  )
+  add_listing(
+    edit sections,
+    "NOT TESTED: no tested combination meets these operate lines, so name one that does",
+    survey.untested_duties.map(duty => describe_duty(plan, duty)),
+  )
+  add_listing(
+    edit sections,
+    "LOOSE ENDS: only one part is on each of these terminals, so check the spelling",
+    plan.loose_ends().map(((terminal, part)) => "{plan.terminals[terminal]} (line {part.line})"),
+  )
   sections.push(summary(plan, survey))
   sections.join("\n")
 }
 
-fn listing(title: Str, items: [Text]) -> Text {
-  "{title}\n{items.map(item => "  {item}\n").join("")}"
+fn add_listing(edit sections: List<Text>, title: Str, items: [Text]) {
+  if not items.is_empty() { sections.push("{title}\n  {items.join("\n  ")}\n") }
+}
+
+fn describe_failure(plan: Plan, failure: Failure) -> Text {
+  """
+    {locate(plan, failure.load)} gets {share_of_battery(plan, failure.volts)}
+        Switches: {positions(plan, failure.combination)}
+    """
+}
+
+fn describe_duty(plan: Plan, duty: Duty) -> Text {
+  conditions = duty.conditions.map(condition => condition_text(plan, condition))
+  "when {conditions.join(" ")} (line {duty.line})"
 }
 
 fn describe_fault(plan: Plan, fault: Fault) -> Text {
@@ -140,6 +167,7 @@ fn summary(plan: Plan, survey: Survey) -> Text {
   var lines: List<Text> = [
     "Found {found} in {survey.tested.size.with_noun("tested combination", "tested combinations")}.",
   ]
+  if not survey.failures.is_empty() { lines.push("Loads not working: {survey.failures.size}.") }
   if survey.shorted_count > 0 {
     lines.push(
       "A short keeps the loads and currents from being checked in {survey.shorted_count.with_commas()} of them."

@@ -6,16 +6,24 @@ import ./currents { Current }
 import ./faults { Fault, Overload, Problem }
 import ./paths
 import ./paths { Step }
-import ./plan { Combination, PartId, Plan, battery, ground }
+import ./plan { Combination, Duty, PartId, Plan, battery, ground }
 import ./protection { Protection }
 
 // A filament starts to glow at about this share of its voltage.
 const glow_share = 0.1
 
+// A load that gets less than this share isn't doing its job.
+const working_share = 0.5
+
+// A load that should be on, and isn't. It's not a Fault, since there may be no path to show.
+pub data Failure { load: PartId, combination: Combination, volts: F64 }
+
 pub data Survey {
   tested: Set<Combination>,
   shorted_count: Int,   // How many of those have a short.
   faults: List<Fault>,  // The most urgent kinds come first.
+  failures: List<Failure>,
+  untested_duties: List<Duty>,
   protected_wires: List<PartId>,
   unreached_wires: List<PartId>,
 }
@@ -26,6 +34,7 @@ type Findings {
   shorts: Map<List<Step>, Fault> = Map(),
   overloads: Map<PartId, Fault> = Map(),
   strays: Map<PartId, List<Fault>> = Map(),
+  failures: Map<PartId, Failure> = Map(),
 }
 
 pub fn Survey.of(plan: Plan, combinations: Set<Combination>) -> Survey {
@@ -45,6 +54,8 @@ pub fn Survey.of(plan: Plan, combinations: Set<Combination>) -> Survey {
     tested: combinations,
     shorted_count: findings.shorted_count,
     faults,
+    failures: by_line(findings.failures),
+    untested_duties: plan.duties.filter(duty => not combinations.any(each => duty.applies(each))),
     protected_wires: protection.protected,
     unreached_wires: protection.unreached,
   }
@@ -54,7 +65,7 @@ fn by_line<T: Copy>(found: Map<PartId, T>) -> List<T> {
   found.entry_list().sorted_by(entry => entry.key).map(entry => entry.value)
 }
 
-pub fn Survey.has_problems(self) -> Bool { not @faults.is_empty() }
+pub fn Survey.has_problems(self) -> Bool { not @faults.is_empty() or not @failures.is_empty() }
 
 fn Findings.test(edit self, plan: Plan, combination: Combination) {
   closed = paths.closed_steps(plan, combination)
@@ -65,15 +76,17 @@ fn Findings.test(edit self, plan: Plan, combination: Combination) {
   }
 
   circuit = Circuit.of(plan, closed)
-  @check_loads(plan, combination, circuit)
+  intended = plan.intended_loads(combination)
+  @find_strays(plan, combination, circuit, intended)
+  @find_failures(combination, circuit, intended)
   all_blocks = blocks.split(plan, closed)
   for current in currents.through(plan, circuit, all_blocks) {
-    @check_current(plan, combination, circuit, current)
+    @find_overloads(plan, combination, circuit, current)
   }
 }
 
 // Keeps each part's highest current, since that's what its replacement has to carry.
-fn Findings.check_current(
+fn Findings.find_overloads(
   edit self,
   plan: Plan,
   combination: Combination,
@@ -98,8 +111,26 @@ fn Findings.check_current(
   }
 }
 
-fn Findings.check_loads(edit self, plan: Plan, combination: Combination, circuit: Circuit) {
-  intended = plan.intended_loads(combination)
+fn Findings.find_failures(
+  edit self,
+  combination: Combination,
+  circuit: Circuit,
+  intended: Set<PartId>,
+) {
+  for load in intended {
+    powered = circuit.powered.first_where(each => each.step.part == load)
+    if @failures.has(load) or (powered is some(each) and each.gets(working_share)) { continue }
+    @failures[load] = Failure { load, combination, volts: powered?.volts else 0.0 }
+  }
+}
+
+fn Findings.find_strays(
+  edit self,
+  plan: Plan,
+  combination: Combination,
+  circuit: Circuit,
+  intended: Set<PartId>,
+) {
   for load in circuit.powered {
     if intended.has(load.step.part) or not load.gets(glow_share) { continue }
 

@@ -142,3 +142,17 @@ test "each wire of a loop has to be able to carry it all, but not a loop that le
     """)
     == [": thin link fan"]
 }
+
+test "a load that should be on needs half of the voltage" {
+  plan = plan_of("""
+    lamp a 5W battery x
+    lamp b 5W x ground
+    lamp c 5W battery y
+    lamp d 5.01W y ground
+    lamp e 5W battery z
+    operate e d c b a
+    """)
+  survey = Survey.of(plan, combinations.to_test(plan))
+  expect survey.failures.map(failure => failure.load) == [3, 4]
+  expect survey.faults.is_empty() and survey.has_problems()
+}
