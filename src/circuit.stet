@@ -12,6 +12,9 @@ pub type Circuit {
   onward: List<Step>,  // All the closed steps but those that cross a load against the current.
 }
 
+// A filament starts to glow at about this share of its voltage.
+const glow_share = 0.1
+
 // Lets a load that gets exactly some share reach it, whichever way the division rounded.
 const share_tolerance = 1e-9
 
@@ -33,6 +36,8 @@ pub fn Circuit.of(plan: Plan, closed: [Step]) -> Circuit {
 
   Circuit { powered, onward }
 }
+
+pub fn Circuit.loads_on(self) -> List<Powered> { @powered.filter(load => load.gets(glow_share)) }
 
 // Extends some steps that carry current into a whole path from the battery to ground.
 pub fn Circuit.path_through(

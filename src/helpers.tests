@@ -6,7 +6,7 @@ import ./plan { Combination, Plan }
 pub fn plan_of(lines: Str) -> Plan { parse.read_plan("battery 12V\n{lines}") }
 
 pub fn combination_of(plan: Plan, positions: Str) -> Combination {
-  parse.read_combination(plan, positions.words().map(word => copy word))
+  parse.read_choice(plan, positions)
 }
 
 // A word for each part on a path.

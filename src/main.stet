@@ -14,9 +14,10 @@ const exit_lost_output: u8 = 3
 // Checks a classic car's wiring plan under different switch positions.
 data Options {
   plan: cli.FileOrDash,  // the plan's file, or - for standard input
+  only: Text?,           // test one combination, by its name or as "lights=head brake=on"
 }
 
-Options is cli.Cli { plan as "PLAN" }
+Options is cli.Cli { plan as "PLAN", only as "--only COMBINATION" }
 
 fn complain(exit_code: u8, message: Str) -> u8 {
   io.report(exit_code, "wirecheck: {system.unquoted_line(message)}")
@@ -39,8 +40,21 @@ fn main() -> u8 {
     return exit_bad_input
   }
 
+  if options.only is some(choice) {
+    combination = parse.read_choice(plan, choice) catch e {
+      return complain(exit_bad_input, "--only: {e.message}")
+    }
+
+    survey = Survey.of(plan, Set.of([combination]))
+    return finish(survey, report.single(plan, combination, survey))
+  }
+
   survey = Survey.of(plan, combinations.to_test(plan))
-  io.with_stdout(add => add(report.full(plan, survey))) catch e {
+  finish(survey, report.full(plan, survey))
+}
+
+fn finish(survey: Survey, text: Str) -> u8 {
+  io.with_stdout(add => add(text)) catch e {
     return complain(exit_lost_output, "the report is incomplete: {e}")
   }
 

@@ -143,3 +143,44 @@ test "a misspelled terminal and an operate line that's never tried are pointed o
       """
   })
 }
+
+test "--only tests one combination, and says what's on" with scenarios {
+  with_tool(() => {
+    write_file(
+      "car",
+      """
+        battery 6V
+        switch lights off on
+        switch horn off on
+        contact lights=on battery x
+        lamp tail 5W x ground
+        contact horn=on x ground
+        operate tail when lights=on
+        combination night lights=on
+        """,
+    )
+    expect run_command("car --only night") == CommandResult {
+      stdout: """
+        Switches: lights=on (the others at rest)
+
+        ON:
+          lamp tail gets 6 V of 6 V
+
+        Found no faults in 1 tested combination.
+        Wires protected on every tested path: 0 of 0.
+        Combinations not tested: 3. Any of them could have a fault.
+
+        """,
+    }
+
+    expect run_command("car --only ''").stdout
+      .starts_with("Switches: all at rest\n\nNothing is on.")
+    shorted = run_command("car --only 'horn=on lights=on'")
+    expect shorted.exit_code == 1
+      and shorted.stdout.starts_with("Switches: lights=on horn=on\n\nSHORT")
+    expect run_command("car --only day")
+      == refusal("wirecheck: --only: no combination is named 'day'\n")
+    expect run_command("car --only fan=on")
+      == refusal("wirecheck: --only: no switch is named 'fan'\n")
+  })
+}

@@ -179,8 +179,20 @@ fn Reader.missing_piece(self) -> Text? {
   none
 }
 
+// Reads a combination's name, or its positions as a fault gives them.
+pub fn read_choice(plan: Plan, text: Str) -> Combination {
+  words: List<Text> = text.words().map(word => copy word)
+  if words[..] is [name] and not name.has('=') {
+    named = plan.named.first_where(each => is_same_name(each.name, name))
+      else fail BadLine { message: "no combination is named '{name}'" }
+    return named.combination
+  }
+
+  read_combination(plan, words)
+}
+
 // Reads words of the form SWITCH=POSITION. The switches that they leave out are at rest.
-pub fn read_combination(plan: Plan, words: [Text]) -> Combination {
+fn read_combination(plan: Plan, words: [Text]) -> Combination {
   var moves = List<Move>()
   for condition in read_conditions(plan, words) {
     [position] = condition.positions else fail BadLine {

@@ -5,15 +5,10 @@ import ./combinations
 import ./faults { Fault, Overload }
 import ./paths { Step }
 import ./plan { Combination, Condition, Duty, Hundredths, Part, PartId, Plan }
-import ./survey { Failure, Survey }
+import ./survey { Failure, Survey, loads_on }
 
 pub fn full(plan: Plan, survey: Survey) -> Text {
-  var sections = survey.faults.map(fault => describe_fault(plan, fault))
-  add_listing(
-    edit sections,
-    "NOT WORKING: these should be on, but get less than half of the voltage",
-    survey.failures.map(failure => describe_failure(plan, failure)),
-  )
+  var sections = problems(plan, survey)
   add_listing(
     edit sections,
     "NOT TESTED: no tested path from the battery reaches these wires",
@@ -31,6 +26,31 @@ pub fn full(plan: Plan, survey: Survey) -> Text {
   )
   sections.push(summary(plan, survey))
   sections.join("\n")
+}
+
+// For a survey of one combination. It says what's on, and leaves out the long lists of what isn't.
+pub fn single(plan: Plan, combination: Combination, survey: Survey) -> Text {
+  var sections: List<Text> = ["Switches: {positions(plan, combination)}\n"]
+  if loads_on(plan, combination) is some(loads) {
+    if loads.is_empty() { sections.push("Nothing is on.\n") }
+    add_listing(edit sections, "ON:", loads.map(load => {
+      "{label(plan, plan.parts[load.step.part])} gets {share_of_battery(plan, load.volts)}"
+    }))
+  }
+
+  sections.append(problems(plan, survey))
+  sections.push(summary(plan, survey))
+  sections.join("\n")
+}
+
+fn problems(plan: Plan, survey: Survey) -> List<Text> {
+  var sections = survey.faults.map(fault => describe_fault(plan, fault))
+  add_listing(
+    edit sections,
+    "NOT WORKING: these should be on, but get less than half of the voltage",
+    survey.failures.map(failure => describe_failure(plan, failure)),
+  )
+  sections
 }
 
 fn add_listing(edit sections: List<Text>, title: Str, items: [Text]) {

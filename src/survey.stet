@@ -1,6 +1,6 @@
 // Tests a plan in each of some combinations, and gathers what's wrong.
 import ./blocks
-import ./circuit { Circuit }
+import ./circuit { Circuit, Powered }
 import ./currents
 import ./currents { Current }
 import ./faults { Fault, Overload, Problem }
@@ -8,9 +8,6 @@ import ./paths
 import ./paths { Step }
 import ./plan { Combination, Duty, PartId, Plan, battery, ground }
 import ./protection { Protection }
-
-// A filament starts to glow at about this share of its voltage.
-const glow_share = 0.1
 
 // A load that gets less than this share isn't doing its job.
 const working_share = 0.5
@@ -67,6 +64,12 @@ fn by_line<T: Copy>(found: Map<PartId, T>) -> List<T> {
 
 pub fn Survey.has_problems(self) -> Bool { not @faults.is_empty() or not @failures.is_empty() }
 
+// Returns none if the combination has a short.
+pub fn loads_on(plan: Plan, combination: Combination) -> List<Powered>? {
+  closed = paths.closed_steps(plan, combination)
+  if find_short(plan, closed) is none { Circuit.of(plan, closed).loads_on() } else { none }
+}
+
 fn Findings.test(edit self, plan: Plan, combination: Combination) {
   closed = paths.closed_steps(plan, combination)
   if find_short(plan, closed) is some(path) {
@@ -103,7 +106,7 @@ fn Findings.find_overloads(
       part,
       amps: current.amps,
       is_in_loop: current.block.parts.size > 1,
-      loads_on: circuit.powered.filter(load => load.gets(glow_share)).map(load => load.step.part),
+      loads_on: circuit.loads_on().map(load => load.step.part),
     }
 
     path = current.path(plan, circuit, part)
@@ -131,8 +134,8 @@ fn Findings.find_strays(
   circuit: Circuit,
   intended: Set<PartId>,
 ) {
-  for load in circuit.powered {
-    if intended.has(load.step.part) or not load.gets(glow_share) { continue }
+  for load in circuit.loads_on() {
+    if intended.has(load.step.part) { continue }
 
     // While a path that's been reported is still closed, the load is on for the same reason.
     edit known = @strays.get_or_insert(load.step.part, [])
