@@ -24,3 +24,18 @@ expect_text err 'no such file or folder'
 
 expect_exit 0 "$PROGRAM" --help
 expect_text out usage
+
+examples=$(dirname "$0")/../examples
+expect_exit 1 "$PROGRAM" "$examples/two-fuse-saloon.plan"
+expect_text out 'SHORT: battery to ground'
+expect_text out 'OVERLOADED: green wire from A4 to dash'
+expect_text out 'It gets 5.4 V of 12 V, by a back path through lamp left-stop and lamp right-tail.'
+expect_text out 'UNPROTECTED: red wire from side-switch to tails'
+expect_text out 'Found 12 faults in 55 tested combinations.'
+
+# A fault's switch positions reproduce it.
+expect_exit 1 "$PROGRAM" "$examples/two-fuse-saloon.plan" --only 'ignition=on fan=auto'
+expect_text out 'SHORT: battery to ground'
+
+expect_exit 0 "$PROGRAM" - < "$examples/fog-lamp.plan"
+expect_text out 'Wires protected on every tested path: 3 of 3.'

@@ -1,0 +1,36 @@
+#!/bin/sh
+# Checks plans that are far larger than a car's, and of awkward shapes.
+set -e
+
+# 60 switches of three positions, with 780 wires and 120 lamps, all properly fused.
+awk 'BEGIN {
+  print "battery 12V"
+  for (s = 0; s < 60; s++) {
+    print "switch s" s " off low high"
+    print "fuse f" s " 5A battery t" s "-0"
+    for (w = 0; w < 9; w++) print "wire brown " 5 + w % 4 "A t" s "-" w " t" s "-" w + 1
+    for (p = 0; p < 2; p++) {
+      position = p ? "high" : "low"
+      lamp = position s
+      print "contact s" s "=" position " t" s "-9 a" lamp
+      print "wire red 8A a" lamp " b" lamp
+      print "lamp " lamp " 21W b" lamp " c" lamp
+      print "wire black 8A c" lamp " ground"
+      print "operate " lamp " when s" s "=" position
+    }
+  }
+}' > wide.plan
+"$PROGRAM" wide.plan > out
+grep -qF 'Found no faults in 7,201 tested combinations.' out
+grep -qF 'Wires protected on every tested path: 780 of 780.' out
+
+# One loop of 50,000 wires, with a thin one halfway around.
+awk 'BEGIN {
+  print "battery 12V\nfuse f 8A battery t0\nmotor fan 5A t1 ground\noperate fan"
+  for (w = 0; w < 50000; w++) print "wire red " (w == 25000 ? 1 : 8) "A t" w " t" (w + 1) % 50000
+}' > ring.plan
+code=0
+"$PROGRAM" ring.plan > out || code=$?
+[ "$code" = 1 ]
+grep -qF "It's rated 1 A and is in a loop where it could carry up to 5 A." out
+grep -qF 'Found 2 faults in 1 tested combination.' out
