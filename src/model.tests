@@ -106,7 +106,7 @@ fn conductance(piece: Piece) -> F64 {
   if piece.kind == :lamp { F64(piece.amps) } else { 1e9 / piece.length }
 }
 
-// The amps in each piece, by Kirchhoff's laws and Gauss-Jordan elimination.
+// The amps in each piece, by Kirchhoff's laws and Gaussian elimination.
 fn solve(car: [Piece], positions: [Int]) -> List<F64> {
   paths = all_paths(car, positions, 0)
   var rows = List.filled(7, List.filled(8, 0.0))
@@ -125,14 +125,19 @@ fn solve(car: [Piece], positions: [Int]) -> List<F64> {
 
   rows[0][7] = 1.0
   for pivot in 0..7 {
-    for row in 0..7 {
+    for row in pivot + 1..7 {
       factor = rows[row][pivot] / rows[pivot][pivot]
-      if row == pivot { continue }
       for column in 0..8 { rows[row][column] -= factor * rows[pivot][column] }
     }
   }
 
-  shares = List.filled_by(7, terminal => rows[terminal][7] / rows[terminal][terminal])
+  var shares = List.filled(7, 0.0)
+  for row in reverse 0..7 {
+    var rest = rows[row][7]
+    for column in row + 1..7 { rest -= rows[row][column] * shares[column] }
+    shares[row] = rest / rows[row][row]
+  }
+
   car.map(piece => {
     if not is_closed(piece, positions) { return 0.0 }
     (shares[piece.ends[0]] - shares[piece.ends[1]]).abs() * conductance(piece)
@@ -251,6 +256,12 @@ fn compare(seed: u64) {
   expect_same_protection(car, survey)
 }
 
-test "random cars agree with the model" (seed: u64) {
+fn compare_ten(seed: u64) {
   for offset in 0..10 { compare(seed *% 10 +% u64(offset)) }
+}
+
+test "random cars agree with the model" (seed: u64) { compare_ten(seed) }
+
+test "a car with several wires between its lamps agrees with the model" {
+  compare_ten(7329222553968019435)
 }
