@@ -1,5 +1,6 @@
 import ./combinations
 import ./helpers { outline, plan_of }
+import ./parse
 
 // A line for each fault of one kind, with its switch positions and its path.
 fn found(lines: Str, is_wanted: fn(Problem) -> Bool) -> List<Text> {
@@ -155,4 +156,29 @@ test "a load that should be on needs half of the voltage" {
   survey = Survey.of(plan, combinations.to_test(plan))
   expect survey.failures.map(failure => failure.load) == [3, 4]
   expect survey.faults.is_empty() and survey.has_problems()
+}
+
+type LoadSize = tiny | usual | huge
+
+// Survey.of panics if it can't trace a fault's path, so this only has to run it.
+test "the smallest and largest loads together can still be traced" (
+  loads: List<(u8, u8, LoadSize)>,
+) {
+  names: List<Text> = ["battery", "ground", "a", "b", "c", "d", "e", "f"]
+  var text =
+    "battery 100V\nwire red 0.01A battery a\nwire black 0.01A b ground\nwire blue 0.01A c d\n"
+  for id, (from, to, size) in loads {
+    draw = match size {
+      :tiny => "0.01W"
+      :usual => "21W"
+      :huge => "10000A"
+    }
+
+    if from % 8 != to % 8 {
+      text.add("lamp l{id} {draw} {names[from % 8]} {names[to % 8]}\n")
+    }
+  }
+
+  plan = parse.read_plan(text)
+  expect Survey.of(plan, combinations.to_test(plan)).shorted_count == 0
 }
