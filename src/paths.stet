@@ -1,6 +1,6 @@
 // Searches for paths. Each check lists the steps that its kind of path may take.
 import graph
-import ./plan { Combination, PartId, Plan, TerminalId }
+import ./plan { Combination, PartId, Plan, TerminalId, battery }
 
 // Crosses a part in one direction.
 pub data Step { part: PartId, from: TerminalId, to: TerminalId }
@@ -26,9 +26,40 @@ pub fn network(plan: Plan, steps: [Step]) -> graph.Network {
     else panic("steps join the plan's terminals")
 }
 
-// Says for each terminal whether the steps lead to it from `start`.
-pub fn reached(plan: Plan, steps: [Step], start: TerminalId) -> List<Bool> {
-  network(plan, steps).graph.reached([start])
+// Says for each terminal whether the steps lead to it from the battery.
+pub fn reached(plan: Plan, steps: [Step]) -> List<Bool> {
+  claim is_complete(result, steps)
+
+  links = graph.Graph.from_edges(plan.terminals.size, steps.map(step => (step.from, step.to)))
+    else panic("steps join the plan's terminals")
+  if links.node_count <= battery { panic("every plan has a battery") }
+  var is_reached = List.filled(plan.terminals.size, false)
+  _ = links.mark_reached(edit is_reached, [battery], (_, _) => true)
+  is_reached
+}
+
+// The battery is marked, and no step leads from a marked terminal to one that isn't.
+pub spec fn is_complete(is_marked: [Bool], steps: [Step]) -> Bool {
+  is_marked.get(battery) == true and every step in steps {
+    if is_marked.get(step.from) == true { is_marked.get(step.to) == true }
+  }
+}
+
+// The path starts at the battery, has no gaps, and takes only these steps.
+pub spec fn is_path(path: [Step], steps: [Step]) -> Bool {
+  every i in 0..path.size {
+    steps.has(path[i]) and path[i].from == if i == 0 { battery } else { path[i - 1].to }
+  }
+}
+
+// A complete marking has the start of each of a path's first `count` steps.
+pub proof fn stays_marked(is_marked: [Bool], steps: [Step], path: [Step], count: Int) {
+  require is_complete(is_marked, steps), 0 <= count <= path.size
+  claim if is_path(path, steps) {
+    every i in 0..count { is_marked.get(path[i].from) == true }
+  }
+
+  if count > 0 { stays_marked(is_marked, steps, path, count - 1) }
 }
 
 // The path with the fewest steps, which therefore visits no terminal twice.

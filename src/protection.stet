@@ -12,25 +12,72 @@ pub data Protection {
   unreached: List<PartId>,  // No tested path gets to these, so nothing is known about them.
 }
 
+// Every path that ends with the wire crosses a fuse that's rated no higher than the wire.
+pub spec fn is_fused(plan: Plan, steps: [Step], wire: PartId) -> Bool {
+  plan.parts.get(wire)?.kind is some(:wire(_, wire_rating)) and every path: List<Step> {
+    if paths.is_path(path, steps) and path.last()?.part == wire {
+      any step in path { is_fuse_within(plan, step, wire_rating) }
+    }
+  }
+}
+
+spec fn is_fuse_within(plan: Plan, step: Step, limit: Rating) -> Bool {
+  plan.parts.get(step.part)?.kind is some(:fuse(_, rating)) and rating <= limit
+}
+
 // A wire's fault is from the first of the combinations that shows it.
 pub fn Protection.of(plan: Plan, combinations: [Combination]) -> Protection {
+  claim every wire in result.protected {
+    every combination in combinations { is_fused(plan, live_steps(plan, combination), wire) }
+  }
+
   ratings = Set.of(plan.parts.filter_map(part => part.wire_rating())).keys()
   var reached = Set<PartId>(), unprotected = Map<PartId, Fault>()
-  for combination in combinations {
+  for at, combination in combinations {
+    invariant every done in combinations[..at] {
+      are_fused_or_found(plan, live_steps(plan, done), ratings, unprotected)
+    }
+
     steps = live_steps(plan, combination)
     reached.extend(reached_parts(plan, steps))
-    for rating in ratings {
+    for count, rating in ratings {
+      invariant every done in combinations[..at] {
+        are_fused_or_found(plan, live_steps(plan, done), ratings, unprotected)
+      }
+
+      invariant are_fused_or_found(plan, steps, ratings[..count], unprotected)
+
       find_unprotected(plan, combination, steps, rating, edit unprotected)
     }
   }
 
   var protected = List<PartId>(), unreached = List<PartId>()
   for id, part in plan.parts {
+    invariant every wire in protected {
+      wire < id
+        and plan.parts[wire].wire_rating() is some(rating)
+        and ratings.has(rating)
+        and not unprotected.has(wire)
+    }
+
     if part.wire_rating() is none or unprotected.has(id) { continue }
     if reached.has(id) { protected.push(id) } else { unreached.push(id) }
   }
 
   Protection { protected, unprotected, unreached }
+}
+
+spec fn are_fused_or_found(
+  plan: Plan,
+  steps: [Step],
+  ratings: [Rating],
+  found: Map<PartId, Fault>,
+) -> Bool {
+  every id, part in plan.parts {
+    if part.kind is :wire(_, rating) and ratings.has(rating) {
+      found.has(id) or is_fused(plan, steps, id)
+    }
+  }
 }
 
 // Adds the wires of one rating that the battery can reach without crossing a small enough fuse.
@@ -41,16 +88,75 @@ fn find_unprotected(
   rating: Rating,
   edit found: Map<PartId, Fault>,
 ) {
+  claim every id, _ in old found { found.has(id) }
+  claim every id, part in plan.parts {
+    if part.wire_rating() == rating and not found.has(id) { is_fused(plan, steps, id) }
+  }
+
   unfused = steps.filter(step => not plan.parts[step.part].protects(rating))
-  for id in reached_parts(plan, unfused) {
+  exposed = reached_parts(plan, unfused)
+  prove every id, part in plan.parts {
+    if part.wire_rating() == rating and not exposed.has(id) { is_fused(plan, steps, id) }
+  } by {
+    fused_if_unreached(plan, steps, unfused, exposed, rating, id)
+  }
+
+  for at, id in exposed {
+    invariant every known, _ in old found { found.has(known) }
+    invariant every done in exposed[..at] {
+      if plan.parts[done].wire_rating() == rating { found.has(done) }
+    }
+
     if plan.parts[id].wire_rating() == rating and not found.has(id) {
       found[id] = Fault { problem: :unprotected(id), combination, path: path_to(plan, unfused, id) }
     }
   }
 }
 
+// A path with no small enough fuse would take only `unfused` steps, and so be among `exposed`.
+proof fn fused_if_unreached(
+  plan: Plan,
+  steps: [Step],
+  unfused: [Step],
+  exposed: [PartId],
+  rating: Rating,
+  wire: PartId,
+) {
+  require every step in steps { unfused.has(step) or is_fuse_within(plan, step, rating) }
+  require covers_paths(exposed, unfused)
+  claim if plan.parts.get(wire)?.kind is some(:wire(_, wire_rating))
+      and wire_rating == rating
+      and not exposed.has(wire) {
+    is_fused(plan, steps, wire)
+  }
+
+  prove every path: List<Step> {
+    if paths.is_path(path, steps) and not any step in path { is_fuse_within(plan, step, rating) } {
+      paths.is_path(path, unfused)
+    }
+  }
+}
+
+spec fn covers_paths(parts: [PartId], steps: [Step]) -> Bool {
+  every path: List<Step> {
+    if paths.is_path(path, steps) {
+      every step in path { parts.has(step.part) }
+    }
+  }
+}
+
 fn reached_parts(plan: Plan, steps: [Step]) -> List<PartId> {
-  is_reached = paths.reached(plan, steps, battery)
+  claim covers_paths(result, steps)
+
+  is_reached = paths.reached(plan, steps)
+  prove every path: List<Step> {
+    if paths.is_path(path, steps) {
+      every step in path { is_reached.get(step.from) == true }
+    }
+  } by {
+    paths.stays_marked(is_reached, steps, path, path.size)
+  }
+
   steps.filter(step => is_reached[step.from]).map(step => step.part)
 }
 
@@ -80,7 +186,7 @@ fn live_steps(plan: Plan, combination: Combination) -> List<Step> {
 
   // A short joins the battery's own wiring to ground. That still counts as live.
   onward = closed.filter(step => step.from != ground)
-  is_live = paths.reached(plan, onward.filter(step => not plan.parts[step.part].is_load()), battery)
+  is_live = paths.reached(plan, onward.filter(step => not plan.parts[step.part].is_load()))
   onward.filter(step => {
     is_live[step.from]
       or not is_grounded[step.from]
