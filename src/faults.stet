@@ -1,5 +1,6 @@
 // What a fault is, and what its path has to show. This judges the searches, so it uses none of
 // them.
+import ./paths
 import ./paths { Step }
 import ./plan { Combination, Hundredths, PartId, Plan, battery, ground }
 
@@ -17,6 +18,10 @@ pub data Fault { problem: Problem, combination: Combination, path: List<Step> }
 
 // Whether an owner who sets the switches and follows the path will find the problem there.
 pub fn Fault.is_reproducible(self, plan: Plan) -> Bool {
+  claim if result {
+    @path.size > 0 and paths.is_closed_path(plan, @combination, @path)
+  }
+
   last = @path.last() else return false
   is_continuous(plan, @combination, @path) and match @problem {
     :short => last.to == ground and @path.all(step => not plan.parts[step.part].is_load())
@@ -34,8 +39,13 @@ pub fn Fault.is_reproducible(self, plan: Plan) -> Bool {
 fn Fault.crosses(self, part: PartId) -> Bool { @path.any(step => step.part == part) }
 
 fn is_continuous(plan: Plan, combination: Combination, path: [Step]) -> Bool {
+  claim result == paths.is_closed_path(plan, combination, path)
+
   var at = battery
-  for step in path {
+  for count, step in path {
+    invariant paths.is_closed_path(plan, combination, path[..count])
+    invariant at == if count == 0 { battery } else { path[count - 1].to }
+
     part = plan.parts.get(step.part) else return false
     is_joined =
       (step.from, step.to) == (part.from, part.to) or (step.to, step.from) == (part.from, part.to)

@@ -10,10 +10,34 @@ pub fn both_ways(plan: Plan, part: PartId) -> [Step; 2] {
   [Step { part, from, to }, Step { part, from: to, to: from }]
 }
 
+// The step crosses one of the plan's parts from end to end, and that part conducts.
+pub spec fn is_closed_step(plan: Plan, combination: Combination, step: Step) -> Bool {
+  plan.parts.get(step.part) is some(part)
+    and part.conducts(combination)
+    and ((step.from == part.from and step.to == part.to)
+      or (step.from == part.to and step.to == part.from))
+}
+
+// The path starts at the battery, has no gaps, and crosses only parts that conduct.
+pub spec fn is_closed_path(plan: Plan, combination: Combination, path: [Step]) -> Bool {
+  every i in 0..path.size {
+    is_closed_step(plan, combination, path[i])
+      and path[i].from == if i == 0 { battery } else { path[i - 1].to }
+  }
+}
+
 // Both directions of every part that conducts.
 pub fn closed_steps(plan: Plan, combination: Combination) -> List<Step> {
+  claim every step: Step {
+    if is_closed_step(plan, combination, step) { result.has(step) }
+  }
+
   var steps = List<Step>()
   for id, part in plan.parts {
+    invariant every step: Step {
+      if step.part < id and is_closed_step(plan, combination, step) { steps.has(step) }
+    }
+
     if part.conducts(combination) { steps.extend(both_ways(plan, id)) }
   }
 

@@ -169,10 +169,22 @@ fn path_to(plan: Plan, steps: [Step], wire: PartId) -> List<Step> {
   options.min_by(path => path.size) else panic("the wire was reached")
 }
 
+// A closed path from the battery that has no load on it, and doesn't go on from ground.
+spec fn is_direct_feed(plan: Plan, combination: Combination, path: [Step]) -> Bool {
+  paths.is_closed_path(plan, combination, path) and every step in path {
+    step.from != ground and plan.parts.get(step.part)?.kind is not some(:load(_))
+  }
+}
+
 // The steps that a current could take if a wire chafed or a load failed. Once a path is in the
 // wiring that's joined to ground, it only goes toward ground. Otherwise it could turn back up
 // another lamp's ground wire, where there's no voltage to drive it.
-fn live_steps(plan: Plan, combination: Combination) -> List<Step> {
+pub fn live_steps(plan: Plan, combination: Combination) -> List<Step> {
+  // The harm: a wire that would be a dead short if it chafed is never left out.
+  claim every path: List<Step> {
+    if is_direct_feed(plan, combination, path) { paths.is_path(path, result) }
+  }
+
   closed = paths.closed_steps(plan, combination)
   var is_grounded = List.filled(plan.terminals.size, false), leads_away = Set<Step>()
   is_grounded[ground] = true
@@ -186,7 +198,16 @@ fn live_steps(plan: Plan, combination: Combination) -> List<Step> {
 
   // A short joins the battery's own wiring to ground. That still counts as live.
   onward = closed.filter(step => step.from != ground)
-  is_live = paths.reached(plan, onward.filter(step => not plan.parts[step.part].is_load()))
+  direct = onward.filter(step => not plan.parts[step.part].is_load())
+  is_live = paths.reached(plan, direct)
+  prove every path: List<Step> {
+    if is_direct_feed(plan, combination, path) {
+      paths.is_path(path, direct) and every step in path { is_live.get(step.from) == true }
+    }
+  } by {
+    paths.stays_marked(is_live, direct, path, path.size)
+  }
+
   onward.filter(step => {
     is_live[step.from]
       or not is_grounded[step.from]

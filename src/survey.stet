@@ -7,7 +7,7 @@ import ./faults { Fault, Overload, Problem }
 import ./paths
 import ./paths { Step }
 import ./plan { Combination, Duty, PartId, Plan, battery, ground }
-import ./protection { Protection }
+import ./protection { Protection, is_fused, live_steps }
 
 // A load that gets less than this share isn't doing its job.
 const working_share = 0.5
@@ -35,6 +35,12 @@ type Findings {
 }
 
 pub fn Survey.of(plan: Plan, combinations: Set<Combination>) -> Survey {
+  claim result.tested == combinations
+  claim every fault in result.faults { fault.is_reproducible(plan) }
+  claim every wire in result.protected_wires {
+    every combination in combinations { is_fused(plan, live_steps(plan, combination), wire) }
+  }
+
   var findings = Findings {}
   for combination in combinations { findings.test(plan, combination) }
 
