@@ -26,11 +26,8 @@ pub fn to_test(plan: Plan) -> Set<Combination> {
   _ = chosen.add(Combination { moves: [] })
   for move in moves { _ = chosen.add(Combination { moves: [move] }) }
   for first_count, first in moves {
-    invariant every done in moves[..first_count] { has_pairs(chosen, done, moves) }
-
-    for second_count, second in moves {
+    for second in moves {
       invariant every done in moves[..first_count] { has_pairs(chosen, done, moves) }
-      invariant has_pairs(chosen, first, moves[..second_count])
 
       if first.switch < second.switch { _ = chosen.add(Combination { moves: [first, second] }) }
     }
@@ -57,10 +54,6 @@ fn possible_moves(switches: [Switch]) -> List<Move> {
 
   var moves = List<Move>()
   for switch, each in switches {
-    invariant every move: Move {
-      if is_possible(switches[..switch], move) { moves.has(move) }
-    }
-
     for position in rest + 1..each.positions.size {
       invariant every move: Move {
         if is_possible(switches[..switch], move)

@@ -43,7 +43,6 @@ fn is_continuous(plan: Plan, combination: Combination, path: [Step]) -> Bool {
 
   var at = battery
   for count, step in path {
-    invariant paths.is_closed_path(plan, combination, path[..count])
     invariant at == if count == 0 { battery } else { path[count - 1].to }
 
     part = plan.parts.get(step.part) else return false

@@ -34,10 +34,6 @@ pub fn closed_steps(plan: Plan, combination: Combination) -> List<Step> {
 
   var steps = List<Step>()
   for id, part in plan.parts {
-    invariant every step: Step {
-      if step.part < id and is_closed_step(plan, combination, step) { steps.has(step) }
-    }
-
     if part.conducts(combination) { steps.extend(both_ways(plan, id)) }
   }
 

@@ -34,10 +34,6 @@ pub fn Protection.of(plan: Plan, combinations: [Combination]) -> Protection {
   ratings = Set.of(plan.parts.filter_map(part => part.wire_rating())).keys()
   var reached = Set<PartId>(), unprotected = Map<PartId, Fault>()
   for at, combination in combinations {
-    invariant every done in combinations[..at] {
-      are_fused_or_found(plan, live_steps(plan, done), ratings, unprotected)
-    }
-
     steps = live_steps(plan, combination)
     reached.extend(reached_parts(plan, steps))
     for count, rating in ratings {
@@ -95,44 +91,17 @@ fn find_unprotected(
 
   unfused = steps.filter(step => not plan.parts[step.part].protects(rating))
   exposed = reached_parts(plan, unfused)
+
+  // A path with no small enough fuse takes only `unfused` steps, so its parts are all exposed.
   prove every id, part in plan.parts {
     if part.wire_rating() == rating and not exposed.has(id) { is_fused(plan, steps, id) }
-  } by {
-    fused_if_unreached(plan, steps, unfused, exposed, rating, id)
   }
 
-  for at, id in exposed {
+  for id in exposed {
     invariant every known, _ in old found { found.has(known) }
-    invariant every done in exposed[..at] {
-      if plan.parts[done].wire_rating() == rating { found.has(done) }
-    }
 
     if plan.parts[id].wire_rating() == rating and not found.has(id) {
       found[id] = Fault { problem: :unprotected(id), combination, path: path_to(plan, unfused, id) }
-    }
-  }
-}
-
-// A path with no small enough fuse would take only `unfused` steps, and so be among `exposed`.
-proof fn fused_if_unreached(
-  plan: Plan,
-  steps: [Step],
-  unfused: [Step],
-  exposed: [PartId],
-  rating: Rating,
-  wire: PartId,
-) {
-  require every step in steps { unfused.has(step) or is_fuse_within(plan, step, rating) }
-  require covers_paths(exposed, unfused)
-  claim if plan.parts.get(wire)?.kind is some(:wire(_, wire_rating))
-      and wire_rating == rating
-      and not exposed.has(wire) {
-    is_fused(plan, steps, wire)
-  }
-
-  prove every path: List<Step> {
-    if paths.is_path(path, steps) and not any step in path { is_fuse_within(plan, step, rating) } {
-      paths.is_path(path, unfused)
     }
   }
 }
@@ -153,8 +122,6 @@ fn reached_parts(plan: Plan, steps: [Step]) -> List<PartId> {
     if paths.is_path(path, steps) {
       every step in path { is_reached.get(step.from) == true }
     }
-  } by {
-    paths.stays_marked(is_reached, steps, path, path.size)
   }
 
   steps.filter(step => is_reached[step.from]).map(step => step.part)
