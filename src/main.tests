@@ -184,3 +184,19 @@ test "--only tests one combination, and says what's on" with scenarios {
       == refusal("wirecheck: --only: no switch is named 'fan'\n")
   })
 }
+
+const fog_lamp: [u8] = embed "../examples/fog-lamp.plan"
+
+test "a damaged plan is checked or refused" (position: u16, new_byte: u8?) with scenarios {
+  var input = copy fog_lamp
+  index = Int(position) % input.size
+  if new_byte is some(byte) { input[index] = byte } else { input.truncate(index) }
+  with_tool(() => {
+    result = run_command("-", input: input)
+    if result.exit_code == 2 {
+      expect result.stdout == "" and result.stderr.starts_with("wirecheck: -:")
+    } else {
+      expect result.exit_code <= 1 and result.stderr == "" and result.stdout.contains("Found ")
+    }
+  })
+}

@@ -85,6 +85,11 @@ test "lists several mistakes at once" {
   expect complaint("relay x").starts_with("'relay' isn't one of battery, switch, wire")
 }
 
+test "two combinations can't have one name" {
+  expect complaint("combination a lights=off\ncombination A lights=side")
+    == "5: there's already a combination named 'A'"
+}
+
 test "a plan needs a battery with both posts connected" {
   expect mistakes_in("") == ["0: the plan needs a line like 'battery 12V'"]
   expect mistakes_in("battery 12V\nlamp x 5W battery earth")

@@ -39,3 +39,8 @@ expect_text out 'SHORT: battery to ground'
 
 expect_exit 0 "$PROGRAM" - < "$examples/fog-lamp.plan"
 expect_text out 'Wires protected on every tested path: 3 of 3.'
+
+# A report that can't be written isn't taken for a pass.
+if [ -w /dev/full ]; then
+  expect_exit 3 sh -c '"$0" "$1" > /dev/full' "$PROGRAM" "$examples/fog-lamp.plan"
+fi
