@@ -20,5 +20,25 @@
    rated no higher than the wire.
 3. A combination that wasn't tested is never called sound.
 4. Every position of each switch, every pair of those and every named combination is tested.
-5. No short, overloaded wire or wrongly powered accessory in a tested combination goes unreported.
+5. If a tested combination has a short, I'm told. If it has none, I'm told of every wire that it
+   overloads and every accessory that it powers by mistake.
 6. A line of my plan that can't be understood stops the check, and is never skipped.
+
+## Other rules
+
+- A fault that shows in many combinations is reported once: a short once for each path, a wrongly
+  powered load once for each path that feeds it, an overload where the current is highest, and an
+  unprotected wire or a load that doesn't work in the first combination that shows it.
+- A combination gives at most one short, which is one with no fuse if there is one. Mending it may
+  uncover another. Its loads and currents aren't checked, and the summary counts such combinations.
+- Fuses are taken to hold, so one that's overloaded doesn't hide what's behind it.
+- A wire or a fuse may carry exactly its rating. Currents are rounded up to a hundredth of an amp.
+- A load that should be on works if it gets at least half of the battery's voltage.
+- A path ends at ground, and once it's in wiring that's joined to ground it only goes toward ground.
+- A wire that no tested path reaches is listed as not tested, and isn't counted as protected.
+- Unreached wires, `operate` lines that no tested combination meets, and terminals with only one
+  part on them are listed, but don't change the exit code. `--only` leaves those lists out.
+- The battery is from 1 to 100 V, and ratings and loads are from 0.01 to 10,000, with at most two
+  decimals. The arithmetic needs some range, and no car is outside this one.
+- A plan is refused if nothing is connected to `battery` or to `ground`, or a part has both ends on
+  one terminal.

@@ -1,3 +1,69 @@
 # Old Car Wiring Check
 
-`wirecheck` tries a classic car's wiring plan under different switch positions.
+`wirecheck` tries a classic car's wiring plan with every switch at rest, each switch moved alone,
+each pair, and any combinations that you name. It reports shorts, overloaded wires and fuses,
+accessories that are powered by mistake, and wires that no fuse protects. Each fault comes with the
+switch positions and the path that reproduce it.
+
+    stet build -o tmp/wirecheck
+    tmp/wirecheck examples/two-fuse-saloon.plan
+    tmp/wirecheck examples/two-fuse-saloon.plan --only 'ignition=on brake=on'
+    tmp/wirecheck examples/fog-lamp.plan --only foggy-night
+
+`--only` tests one combination, and also says what's on in it. The exit code is 0 if nothing was
+found in the tested combinations, 1 if there's a fault or a load that doesn't work, 2 if the plan or
+the command can't be read, and 3 if the report couldn't be written. One of the saloon's faults is:
+
+    POWERED BY MISTAKE: lamp left-stop from stops to left-holder (line 39)
+      It gets 1.9 V of 12 V, by a back path through lamp left-tail and lamp right-stop.
+      Switches: lights=side (the others at rest)
+      Path from the battery:
+        brown wire                35 A  to A1           line 14
+        contact lights=side,head        to side-switch  line 33
+        red wire                   8 A  to tails        line 34
+        lamp left-tail             5 W  to left-holder  line 35
+        lamp left-stop            21 W  to stops        line 39
+        lamp right-stop           21 W  to ground       line 40
+
+The report ends with how many combinations weren't tested. The ignition counts as one switch of a
+pair, so **name the combinations that you drive with**, such as ignition, headlamps, wipers and fan.
+
+## Writing a plan
+
+A plan is a text file with one thing on each line, in any order. `#` starts a comment. Names have
+no spaces, and case doesn't matter. Each part joins two *terminals*, which you name as you like.
+Two are built in: `battery` is the live post, and `ground` is the body and the other post, whether
+the car is positive or negative ground.
+
+| Line | Meaning |
+|-|-|
+| `battery 12V` | The battery's voltage. |
+| `switch lights off side head` | A switch and its positions. It rests in the first. |
+| `contact lights=side,head box dash` | A contact that joins `box` to `dash` in those positions. |
+| `wire red/white 8A dash tails` | A wire's color, its rating and its two terminals. |
+| `fuse F1 8A battery box` | A fuse's name, its continuous rating and its terminals. |
+| `lamp tail 5W tails ground` | A load, in watts or amps. `motor` and `accessory` work the same way. |
+| `operate tail when lights=side,head` | These loads should be on when all of these conditions hold, and off unless another such line applies. With no `when`, they're always on. |
+| `combination night lights=head` | Another combination to test. Switches that it leaves out are at rest. |
+
+Loads are fixed resistances, and wires have none. So the check knows nothing of a motor's starting
+current, voltage drop, diodes or the dynamo. Write a relay as a contact of the switch that works it.
+
+## What's proved, and what isn't
+
+Proved:
+- The combinations that are chosen include all at rest, every position of each switch, every pair
+  of those, and every named one.
+- A wire counts as protected only if, in every tested combination, every traced path from the
+  battery to it crosses a fuse that's rated no higher than the wire. The traced paths include every
+  one that has no load on it and doesn't go on from ground. Which paths through loads are traced is
+  only tested, and so is which contacts a combination closes.
+
+Checked on every run: each fault's path starts at the battery, is unbroken with the switches as
+given, and shows that kind of fault. If one didn't, the program would stop with no report.
+
+Only tested: reading the plan, the voltages and currents, that no short, overload or back path is
+missed, the count of untested combinations, and the report's wording. The faults are compared with
+a separate, slow model on random cars.
+
+A plan of 60 switches and 780 wires, which is 7,201 combinations, takes about five seconds.
