@@ -42,3 +42,5 @@
   decimals. The arithmetic needs some range, and no car is outside this one.
 - A plan is refused if nothing is connected to `battery` or to `ground`, or a part has both ends on
   one terminal.
+- Lines end with LF or CR LF. Any other line break in the middle of a line is refused, even in a
+  comment, since it could hide the line after it.

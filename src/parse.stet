@@ -64,6 +64,11 @@ fn read_statements(text: Str) -> List<Statement> {
   var statements = List<Statement>(), mistakes = List<Mistake>()
   for index, content in text.trim_prefix("\u{feff}").lines() {
     line = index + 1
+    if content.trim().char_list().any(c => is_line_break(c)) {
+      mistakes.push(Mistake { line, message: "this line has a line break other than LF or CR LF" })
+      continue
+    }
+
     words: List<Text> = content.cut('#').0.words().map(word => copy word)
     first = words.first() else continue
     if words.any(word => word.char_list().any(c => c.is_unsafe_to_print())) {
@@ -78,6 +83,12 @@ fn read_statements(text: Str) -> List<Statement> {
 
   if not mistakes.is_empty() { fail InvalidPlan { mistakes } }
   statements
+}
+
+// An editor may start a new line at any of these. What follows would then look like a line of the
+// plan, but be read as part of a comment, or as more positions of a switch.
+fn is_line_break(c: Char) -> Bool {
+  c is '\r' | '\u{b}' | '\u{c}' | '\u{85}' | '\u{2028}' | '\u{2029}'
 }
 
 fn Reader.add(edit self, statement: Statement) {

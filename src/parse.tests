@@ -48,6 +48,17 @@ test "reads a file from Windows" {
   expect read_plan("\u{feff}" + start.replace("\n", "\r\n")) == read_plan(start)
 }
 
+test "a line can't hide behind an unusual line break" {
+  before = each("# The horn", "operate tail # always", "switch horn off on")
+  line_break = each("\r", "\u{b}", "\u{c}", "\u{85}", "\u{2028}", "\u{2029}")
+  expect complaint("{before}{line_break}wire red 8A battery ground")
+    == "this line has a line break other than LF or CR LF"
+}
+
+test "a spare carriage return or a page break hides nothing, so it's allowed" {
+  expect complaint("\u{c}\noperate tail\r\r\n") == ""
+}
+
 test complaint {
   "wire red 8A a"                             => "expected a line like 'wire COLOR 8A FROM TO'"
   "wire red 8A a b c"                         => "expected a line like 'wire COLOR 8A FROM TO'"
