@@ -10,9 +10,10 @@ switch positions and the path that reproduce it.
     tmp/wirecheck examples/two-fuse-saloon.plan --only 'ignition=on brake=on'
     tmp/wirecheck examples/fog-lamp.plan --only foggy-night
 
-`--only` tests one combination, and also says what's on in it. The exit code is 0 if nothing was
-found in the tested combinations, 1 if there's a fault or a load that doesn't work, 2 if the plan or
-the command can't be read, and 3 if the report couldn't be written. One of the saloon's faults is:
+`--only` tests one combination, and also says what's on in it. It takes a name, or whatever follows
+`Switches:` in a report. The exit code is 0 if nothing was found in the tested combinations, 1 if
+there's a fault or a load that doesn't work, 2 if the plan or the command can't be read, and 3 if
+the report couldn't be written. One of the saloon's faults is:
 
     POWERED BY MISTAKE: lamp left-stop from stops to left-holder (line 39)
       It gets 1.9 V of 12 V, by a back path through lamp left-tail and lamp right-stop.

@@ -175,6 +175,9 @@ test "--only tests one combination, and says what's on" with scenarios {
 
     expect run_command("car --only ''").stdout
       .starts_with("Switches: all at rest\n\nNothing is on.")
+    expect run_command("car --only 'all at rest'") == run_command("car --only ''")
+    expect run_command("car --only 'lights=on (the others at rest)'")
+      == run_command("car --only night")
     shorted = run_command("car --only 'horn=on lights=on'")
     expect shorted.exit_code == 1
       and shorted.stdout.starts_with("Switches: lights=on horn=on\n\nSHORT")

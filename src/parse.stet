@@ -1,7 +1,7 @@
 // Reads a plan's text. README.md describes the format.
 import unicode
 import ./plan { Condition, Draw, Hundredths, Load, LoadKind, Part, PartId, PartKind, Plan, Rating }
-import ./plan { Combination, Duty, Move, NamedCombination, rest }
+import ./plan { Combination, Duty, Move, NamedCombination, all_at_rest, others_at_rest, rest }
 import ./plan { Switch, SwitchId, TerminalId, Volts, battery, ground }
 
 // `line` is none for something that's missing from the whole plan.
@@ -192,7 +192,8 @@ fn Reader.missing_piece(self) -> Text? {
 
 // Reads a combination's name, or its positions as a fault gives them.
 pub fn read_choice(plan: Plan, text: Str) -> Combination {
-  words: List<Text> = text.words().map(word => copy word)
+  if text.trim() == all_at_rest { return Combination { moves: [] } }
+  words: List<Text> = text.trim().trim_suffix(others_at_rest).words().map(word => copy word)
   if words[..] is [name] and not name.has('=') {
     named = plan.named.first_where(each => is_same_name(each.name, name))
       else fail BadLine { message: "no combination is named '{name}'" }

@@ -30,6 +30,10 @@ pub data Move { switch: SwitchId, position: PositionId }
 // combinations are equal when their positions are.
 pub data Combination { moves: List<Move> }
 
+// The report's words for the switches that aren't moved. `--only` reads them back.
+pub const all_at_rest = "all at rest"
+pub const others_at_rest = "(the others at rest)"
+
 pub data NamedCombination { name: Text, combination: Combination }
 
 pub type LoadKind = lamp | motor | accessory

@@ -5,6 +5,7 @@ import ./combinations
 import ./faults { Fault, Overload }
 import ./paths { Step }
 import ./plan { Combination, Condition, Duty, Hundredths, Part, PartId, Plan }
+import ./plan { all_at_rest, others_at_rest }
 import ./survey { Failure, Survey, loads_on }
 
 pub fn full(plan: Plan, survey: Survey) -> Text {
@@ -166,12 +167,12 @@ fn condition_text(plan: Plan, condition: Condition) -> Text {
 }
 
 fn positions(plan: Plan, combination: Combination) -> Text {
-  if combination.moves.is_empty() { return "all at rest" }
+  if combination.moves.is_empty() { return all_at_rest }
   moved = combination.moves.map(move => {
     condition_text(plan, Condition { switch: move.switch, positions: [move.position] })
   })
 
-  others = if moved.size < plan.switches.size { " (the others at rest)" } else { "" }
+  others = if moved.size < plan.switches.size { " {others_at_rest}" } else { "" }
   "{moved.join(" ")}{others}"
 }
 
