@@ -1,78 +1,58 @@
 // Compares the checker with a slow model on small random cars. The model lists every path, and
 // solves the whole circuit with a small resistance in each wire. It shares no code with the
 // checker.
-import random
+import ./cars { Car, Order, Piece, Setting, plain_car, switch_count, varied_car }
 import ./combinations
 import ./parse
 import ./plan { Combination }
 import ./survey { Survey }
 
-const terminal_names: List<Text> = ["battery", "ground", "a", "b", "c", "d", "e"]
-const switch_count = 3
-const position_count = 3
-
-type Kind = wire | fuse | contact | lamp
-
-// `amps` is a rating or a lamp's draw. A contact is closed, and a lamp should be on, when `switch`
-// is in `position`. `length` is what the plan doesn't say.
-type Piece { kind: Kind, ends: [Int; 2], amps: Int, switch: Int, position: Int, length: F64 }
-
 type Hop { piece: Int, to: Int }
 
-fn random_car(seed: u64) -> List<Piece> {
-  var rng = random.new(seed), car = List<Piece>()
-  kinds: List<Kind> = [:wire, :wire, :fuse, :contact, :contact, :lamp, :lamp]
-  for index in 0..4 + rng.below(9) {
-    from = if index < 2 { index } else { rng.below(7) }  // Both posts have to be connected.
-    car.push(Piece {
-      kind: kinds[rng.below(kinds.size)],
-      ends: [from, (from + 1 + rng.below(6)) % 7],
-      amps: [1, 3, 8, 20][rng.below(4)],
-      switch: rng.below(switch_count),
-      position: rng.below(position_count),
-      length: 1.0 + 20.0 * rng.float(),
-    })
+fn all_positions(car: Car) -> List<List<Int>> {
+  var all: List<List<Int>> = [[]]
+  for count in car.position_counts {
+    all = all.flat_map(start => List.filled_by(count, position => start + [position]))
   }
 
-  car
+  all
 }
 
-// The pieces come out as the plan's parts, in the same order.
-fn written(car: [Piece]) -> Text {
-  var text = "battery 12V\ncombination all s0=1 s1=2 s2=1\n"
-  for switch in 0..switch_count { text.add("switch s{switch} 0 1 2\n") }
-  for id, piece in car {
-    ends = "{terminal_names[piece.ends[0]]} {terminal_names[piece.ends[1]]}"
-    condition = "s{piece.switch}={piece.position}"
-    text.add(match piece.kind {
-      :contact => "contact {condition} {ends}\n"
-      :wire | :fuse => "{piece.kind.name} p{id} {piece.amps}A {ends}\n"
-      :lamp => "lamp p{id} {piece.amps}A {ends}\noperate p{id} when {condition}\n"
-    })
-  }
-
-  text
+fn tested_positions(car: Car) -> List<List<Int>> {
+  all_positions(car).filter(positions => {
+    positions.count(position => position != 0) <= 2 or car.named.has(positions)
+  })
 }
 
-fn tested_positions() -> List<List<Int>> {
-  all: List<List<Int>> = List.filled_by(27, n => [n / 9, n / 3 % 3, n % 3])
-  all.filter(positions => positions.has(0) or positions == [1, 2, 1])
+fn holds(setting: Setting, positions: [Int]) -> Bool {
+  setting.positions.has(positions[setting.switch])
 }
 
-fn is_selected(piece: Piece, positions: [Int]) -> Bool { positions[piece.switch] == piece.position }
+fn applies(order: Order, positions: [Int]) -> Bool {
+  order.settings.all(setting => holds(setting, positions))
+}
+
+fn should_be_on(car: Car, load: Int, positions: [Int]) -> Bool {
+  car.orders.any(order => order.loads.has(load) and applies(order, positions))
+}
 
 fn is_closed(piece: Piece, positions: [Int]) -> Bool {
-  piece.kind != :contact or is_selected(piece, positions)
+  piece.kind != :contact or holds(piece.setting, positions)
+}
+
+// A rating, or what a load draws at the full voltage.
+fn full_amps(car: Car, piece: Piece) -> F64 {
+  if piece.is_in_watts { piece.amount / car.volts } else { piece.amount }
 }
 
 // Every path from `start` that repeats no terminal, and doesn't go on from ground.
-fn all_paths(car: [Piece], positions: [Int], start: Int) -> List<List<Hop>> {
+fn all_paths(car: Car, positions: [Int], start: Int) -> List<List<Hop>> {
   var found: List<List<Hop>> = [[]], next = 0
   while next < found.size {
     path = copy found[next]
     next += 1
     at = path.last()?.to else start
-    for id, piece in car {
+    for id, piece in car.pieces {
       if at == 1 or not piece.ends.has(at) or not is_closed(piece, positions) { continue }
       to = piece.ends.sum() - at
       if to != start and not path.any(hop => hop.to == to) {
@@ -84,30 +64,30 @@ fn all_paths(car: [Piece], positions: [Int], start: Int) -> List<List<Hop>> {
   found
 }
 
-fn has_lamp(car: [Piece], path: [Hop]) -> Bool { path.any(hop => car[hop.piece].kind == :lamp) }
+fn has_load(car: Car, path: [Hop]) -> Bool { path.any(hop => car.pieces[hop.piece].is_load()) }
 
-fn is_grounded(car: [Piece], positions: [Int], terminal: Int) -> Bool {
+fn is_grounded(car: Car, positions: [Int], terminal: Int) -> Bool {
   all_paths(car, positions, terminal).any(path => {
-    (path.last()?.to else terminal) == 1 and not has_lamp(car, path)
+    (path.last()?.to else terminal) == 1 and not has_load(car, path)
   })
 }
 
 // A path that has come to grounded wiring only counts if it stays there and gets to ground.
-fn current_paths(car: [Piece], positions: [Int]) -> List<List<Hop>> {
+fn current_paths(car: Car, positions: [Int]) -> List<List<Hop>> {
   grounded = List.filled_by(7, terminal => is_grounded(car, positions, terminal))
   all_paths(car, positions, 0).filter(path => {
     arrival = path.find_where(hop => grounded[hop.to]) else return not path.is_empty()
     arrival == path.size - 1
-      or (path[path.size - 1].to == 1 and not has_lamp(car, path[arrival + 1..]))
+      or (path[path.size - 1].to == 1 and not has_load(car, path[arrival + 1..]))
   })
 }
 
-fn conductance(piece: Piece) -> F64 {
-  if piece.kind == :lamp { F64(piece.amps) } else { 1e9 / piece.length }
+fn conductance(car: Car, piece: Piece) -> F64 {
+  if piece.is_load() { full_amps(car, piece) } else { 1e9 / piece.length }
 }
 
 // The amps in each piece, by Kirchhoff's laws and Gaussian elimination.
-fn solve(car: [Piece], positions: [Int]) -> List<F64> {
+fn solve(car: Car, positions: [Int]) -> List<F64> {
   paths = all_paths(car, positions, 0)
   var rows = List.filled(7, List.filled(8, 0.0))
   for terminal in 0..7 {
@@ -116,10 +96,10 @@ fn solve(car: [Piece], positions: [Int]) -> List<F64> {
       continue
     }
 
-    for piece in car {
+    for piece in car.pieces {
       if not piece.ends.has(terminal) or not is_closed(piece, positions) { continue }
-      rows[terminal][terminal] += conductance(piece)
-      rows[terminal][piece.ends.sum() - terminal] -= conductance(piece)
+      rows[terminal][terminal] += conductance(car, piece)
+      rows[terminal][piece.ends.sum() - terminal] -= conductance(car, piece)
     }
   }
 
@@ -138,9 +118,9 @@ fn solve(car: [Piece], positions: [Int]) -> List<F64> {
     shares[row] = rest / rows[row][row]
   }
 
-  car.map(piece => {
+  car.pieces.map(piece => {
     if not is_closed(piece, positions) { return 0.0 }
-    (shares[piece.ends[0]] - shares[piece.ends[1]]).abs() * conductance(piece)
+    (shares[piece.ends[0]] - shares[piece.ends[1]]).abs() * conductance(car, piece)
   })
 }
 
@@ -154,11 +134,11 @@ fn positions_of(combination: Combination) -> List<Int> {
 }
 
 // Expects that whatever the model finds in one combination is in the survey.
-fn expect_nothing_missed(car: [Piece], positions: [Int], survey: Survey) {
+fn expect_nothing_missed(car: Car, positions: [Int], survey: Survey) {
   if is_grounded(car, positions, 0) { return }
   for id, amps in solve(car, positions) {
-    piece = car[id]
-    share = amps / F64(piece.amps)
+    piece = car.pieces[id]
+    share = amps / full_amps(car, piece)
     if piece.kind is :wire | :fuse and share > 1.0 + margin {
       expect survey.faults.any(fault => {
         fault.problem is :overload(found)
@@ -167,8 +147,8 @@ fn expect_nothing_missed(car: [Piece], positions: [Int], survey: Survey) {
       })
     }
 
-    if piece.kind != :lamp { continue }
-    if is_selected(piece, positions) {
+    if not piece.is_load() { continue }
+    if should_be_on(car, id, positions) {
       if share < 0.5 - margin { expect survey.failures.any(failure => failure.load == id) }
     } else if share > 0.1 + margin {
       expect survey.faults.any(fault => fault.problem is :stray_power(load, _) and load == id)
@@ -177,7 +157,7 @@ fn expect_nothing_missed(car: [Piece], positions: [Int], survey: Survey) {
 }
 
 // Expects that the model sees each of the survey's findings, in the combination that it gives.
-fn expect_nothing_invented(car: [Piece], survey: Survey) {
+fn expect_nothing_invented(car: Car, survey: Survey) {
   for fault in survey.faults {
     positions = positions_of(fault.combination)
     pieces = fault.path.map(step => step.part)
@@ -190,9 +170,9 @@ fn expect_nothing_invented(car: [Piece], survey: Survey) {
           < 0.01 + margin
       }
       :stray_power(load, volts) => {
-        share = solve(car, positions)[load] / F64(car[load].amps)
-        expect not is_selected(car[load], positions)
-        expect share > 0.1 - margin and (share - volts / 12.0).abs() < margin
+        share = solve(car, positions)[load] / full_amps(car, car.pieces[load])
+        expect not should_be_on(car, load, positions)
+        expect share > 0.1 - margin and (share - volts / car.volts).abs() < margin
       }
       :unprotected(_) => {}  // `expect_same_protection` covers these.
     }
@@ -200,38 +180,43 @@ fn expect_nothing_invented(car: [Piece], survey: Survey) {
 
   for failure in survey.failures {
     positions = positions_of(failure.combination)
-    expect is_selected(car[failure.load], positions)
-    expect solve(car, positions)[failure.load] / F64(car[failure.load].amps) < 0.5
+    expect should_be_on(car, failure.load, positions)
+    expect solve(car, positions)[failure.load] / full_amps(car, car.pieces[failure.load]) < 0.5
   }
 }
 
-fn expect_same_protection(car: [Piece], survey: Survey) {
+fn expect_same_protection(car: Car, survey: Survey) {
   var reached = Set<Int>(), exposed = Set<Int>(), is_exact = true
-  for positions in tested_positions() {
+  for positions in tested_positions(car) {
     // The checker errs toward too many faults around a short, or a fuse in the ground wiring.
     is_shorted = is_grounded(car, positions, 0)
     if is_shorted
-        or car.any(piece => piece.kind == :fuse and is_grounded(car, positions, piece.ends[0])) {
+        or car.pieces.any(
+          piece => piece.kind == :fuse and is_grounded(car, positions, piece.ends[0])
+        ) {
       is_exact = false
     }
 
     paths = if is_shorted {
-      all_paths(car, positions, 0).filter(path => not has_lamp(car, path))
+      all_paths(car, positions, 0).filter(path => not has_load(car, path))
     } else {
       current_paths(car, positions)
     }
 
     for path in paths {
       for at, hop in path {
-        if car[hop.piece].kind != :wire { continue }
+        if car.pieces[hop.piece].kind != :wire { continue }
         _ = reached.add(hop.piece)
-        fuses = path[..at].map(earlier => car[earlier.piece]).filter(piece => piece.kind == :fuse)
-        if fuses.all(fuse => fuse.amps > car[hop.piece].amps) { _ = exposed.add(hop.piece) }
+        fuses =
+          path[..at].map(earlier => car.pieces[earlier.piece]).filter(piece => piece.kind == :fuse)
+        if fuses.all(fuse => fuse.amount > car.pieces[hop.piece].amount) {
+          _ = exposed.add(hop.piece)
+        }
       }
     }
   }
 
-  for id, piece in car {
+  for id, piece in car.pieces {
     if piece.kind != :wire { continue }
     is_reported = survey.faults.any(fault => fault.problem is :unprotected(wire) and wire == id)
     is_protected = survey.protected_wires.any(wire => wire == id)
@@ -243,25 +228,32 @@ fn expect_same_protection(car: [Piece], survey: Survey) {
   }
 }
 
-fn compare(seed: u64) {
-  car = random_car(seed)
-  plan = parse.read_plan(written(car))
+fn compare(car: Car) {
+  plan = parse.read_plan(car.written())
   survey = Survey.of(plan, combinations.to_test(plan))
-  expect Set.of(survey.tested.keys().map(each => positions_of(each))) == Set.of(tested_positions())
+  expect Set.of(survey.tested.keys().map(each => positions_of(each)))
+    == Set.of(tested_positions(car))
   expect survey.shorted_count
-    == tested_positions().count(positions => is_grounded(car, positions, 0))
+    == tested_positions(car).count(positions => is_grounded(car, positions, 0))
   expect survey.faults.any(fault => fault.problem is :short) == (survey.shorted_count > 0)
-  for positions in tested_positions() { expect_nothing_missed(car, positions, survey) }
+  for positions in tested_positions(car) { expect_nothing_missed(car, positions, survey) }
   expect_nothing_invented(car, survey)
   expect_same_protection(car, survey)
+
+  untried = car.orders.count(order => not tested_positions(car).any(each => applies(order, each)))
+  expect survey.untested_duties.size == untried
 }
 
-fn compare_ten(seed: u64) {
-  for offset in 0..10 { compare(seed *% 10 +% u64(offset)) }
+fn ten_seeds(seed: u64) -> List<u64> { List.filled_by(10, offset => seed *% 10 +% u64(offset)) }
+
+test "plain cars agree with the model" (seed: u64) {
+  for each in ten_seeds(seed) { compare(plain_car(each)) }
 }
 
-test "random cars agree with the model" (seed: u64) { compare_ten(seed) }
+test "varied cars agree with the model" (seed: u64) {
+  for each in ten_seeds(seed) { compare(varied_car(each)) }
+}
 
 test "a car with several wires between its lamps agrees with the model" {
-  compare_ten(7329222553968019435)
+  for each in ten_seeds(7329222553968019435) { compare(plain_car(each)) }
 }

@@ -1,0 +1,135 @@
+// Small random cars for the tests, and their plans as text. This uses none of the checker's code.
+import random
+
+pub const terminal_names: List<Text> = ["battery", "ground", "a", "b", "c", "d", "e"]
+pub const switch_count = 3
+
+pub type Kind = wire | fuse | contact | lamp | motor | accessory
+
+// The switch is in one of these positions.
+pub data Setting { switch: Int, positions: List<Int> }
+
+// `amount` is a rating or a load's draw. A contact is closed in its `setting`. `length` is what the
+// plan doesn't say.
+pub data Piece {
+  kind: Kind,
+  ends: [Int; 2],
+  amount: F64,
+  is_in_watts: Bool = false,
+  setting: Setting,
+  length: F64,
+}
+
+// An `operate` line.
+pub data Order { loads: List<Int>, settings: List<Setting> }
+
+pub data Car {
+  volts: F64,
+  position_counts: List<Int>,
+  pieces: List<Piece>,
+  orders: List<Order>,
+  named: List<List<Int>>,  // Each has a position for every switch.
+}
+
+pub fn Piece.is_load(self) -> Bool { @kind is :lamp | :motor | :accessory }
+
+// It has 12 V, loads in amps, contacts of one position, and one simple order for each lamp.
+pub fn plain_car(seed: u64) -> Car {
+  var rng = random.new(seed), pieces = List<Piece>(), orders = List<Order>()
+  kinds: List<Kind> = [:wire, :wire, :fuse, :contact, :contact, :lamp, :lamp]
+  for id in 0..4 + rng.below(9) {
+    from = if id < 2 { id } else { rng.below(7) }  // Both posts have to be connected.
+    piece = Piece {
+      kind: kinds[rng.below(kinds.size)],
+      ends: [from, (from + 1 + rng.below(6)) % 7],
+      amount: [1.0, 3.0, 8.0, 20.0][rng.below(4)],
+      setting: Setting { switch: rng.below(switch_count), positions: [rng.below(3)] },
+      length: 1.0 + 20.0 * rng.float(),
+    }
+
+    if piece.is_load() {
+      orders.push(Order { loads: [id], settings: [piece.setting] })
+    }
+
+    pieces.push(piece)
+  }
+
+  Car { volts: 12.0, position_counts: [3, 3, 3], pieces, orders, named: [[1, 2, 1]] }
+}
+
+// It's wired as the plain car is, but uses everything else that a plan can say.
+pub fn varied_car(seed: u64) -> Car {
+  var rng = random.new(~seed), pieces = plain_car(seed).pieces, loads = List<Int>()
+  position_counts = List.filled_by(switch_count, _ => 2 + rng.below(3))
+  for id in 0..pieces.size {
+    edit piece = pieces[id]
+    piece.setting = random_setting(edit rng, position_counts, piece.setting.switch)
+    piece.amount = [0.25, 1.0, 3.0, 7.5, 7.51, 20.0][rng.below(6)]
+    if not piece.is_load() { continue }
+    loads.push(id)
+    piece.kind = [Kind.lamp, :motor, :accessory][rng.below(3)]
+    piece.is_in_watts = rng.below(3) > 0
+    if piece.is_in_watts { piece.amount = [2.2, 21.0, 55.0, 150.0][rng.below(4)] }
+  }
+
+  var orders = List<Order>()
+  for _ in 0..rng.below(2 * loads.size + 1) {
+    var switches = List.filled_by(switch_count, switch => switch)
+    rng.shuffle(edit switches)
+    rng.shuffle(edit loads)
+    orders.push(Order {
+      loads: loads.first_items(1 + rng.below(2)),
+      settings: switches[..rng.below(switch_count + 1)].map(
+        switch => random_setting(edit rng, position_counts, switch)
+      ),
+    })
+  }
+
+  named = List.filled_by(rng.below(4), _ => position_counts.map(count => rng.below(count)))
+  Car { volts: [6.0, 12.6, 24.0][rng.below(3)], position_counts, pieces, orders, named }
+}
+
+fn random_setting(edit rng: random.Rng, position_counts: [Int], switch: Int) -> Setting {
+  var positions = List.filled_by(position_counts[switch], position => position)
+  rng.shuffle(edit positions)
+  Setting { switch, positions: positions[..1 + rng.below(positions.size - 1)] }
+}
+
+pub fn Setting.written(self) -> Text {
+  "s{@switch}={@positions.map(position => "{position}").join(",")}"
+}
+
+// Piece 0 is on line 1, and so on, so they come out as the plan's parts in the same order.
+pub fn Car.written(self) -> Text {
+  var text = ""
+  for id, piece in @pieces {
+    ends = "{terminal_names[piece.ends[0]]} {terminal_names[piece.ends[1]]}"
+    unit = if piece.is_in_watts { "W" } else { "A" }
+    text.add(
+      if piece.kind == :contact {
+        "contact {piece.setting.written()} {ends}\n"
+      } else {
+        "{piece.kind.name} p{id} {piece.amount}{unit} {ends}\n"
+      }
+    )
+  }
+
+  for order in @orders {
+    text.add("operate {order.loads.map(id => "p{id}").join(" ")}")
+    if not order.settings.is_empty() {
+      text.add(" when {order.settings.map(setting => setting.written()).join(" ")}")
+    }
+
+    text.add("\n")
+  }
+
+  for id, positions in @named {
+    text.add("combination c{id} s2={positions[2]} s0={positions[0]} s1={positions[1]}\n")
+  }
+
+  for switch, count in @position_counts {
+    text.add("switch s{switch} {List.filled_by(count, position => "{position}").join(" ")}\n")
+  }
+
+  text + "battery {@volts}V\n"
+}
