@@ -1,5 +1,8 @@
 // These tests run the real main on a simulated machine.
 import server/scenarios { CommandResult, run_command, write_file }
+import ./cars
+import ./model
+import ./printed
 
 fn with_tool(scene: fn()) { scenarios.run(main, autostart: false, scene) }
 
@@ -186,6 +189,26 @@ test "--only tests one combination, and says what's on" with scenarios {
     expect run_command("car --only fan=on")
       == refusal("wirecheck: --only: no switch is named 'fan'\n")
   })
+}
+
+test "a random car's report is true, and its switch positions bring each fault back" (seed: u64)
+    with scenarios {
+  with_tool(
+    () => for each in model.ten_seeds(seed) {
+      car = cars.varied_car(each)
+      write_file("car", car.written())
+      result = run_command("car")
+      printed.expect_true_report(car, result.stdout)
+
+      faults = printed.sections_of(result.stdout).filter(section => printed.is_fault(section))
+      has_problems = not faults.is_empty() or result.stdout.contains("NOT WORKING")
+      expect result.exit_code == if has_problems { 1 } else { 0 }
+      for fault in faults {
+        again = run_command("car --only '{printed.switches_in(fault)}'")
+        expect again.exit_code == 1 and printed.sections_of(again.stdout).has(fault)
+      }
+    }
+  )
 }
 
 const fog_lamp: [u8] = embed "../examples/fog-lamp.plan"

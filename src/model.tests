@@ -9,7 +9,7 @@ import ./survey { Survey }
 
 type Hop { piece: Int, to: Int }
 
-fn all_positions(car: Car) -> List<List<Int>> {
+pub fn all_positions(car: Car) -> List<List<Int>> {
   var all: List<List<Int>> = [[]]
   for count in car.position_counts {
     all = all.flat_map(start => List.filled_by(count, position => start + [position]))
@@ -18,7 +18,7 @@ fn all_positions(car: Car) -> List<List<Int>> {
   all
 }
 
-fn tested_positions(car: Car) -> List<List<Int>> {
+pub fn tested_positions(car: Car) -> List<List<Int>> {
   all_positions(car).filter(positions => {
     positions.count(position => position != 0) <= 2 or car.named.has(positions)
   })
@@ -135,7 +135,15 @@ fn positions_of(combination: Combination) -> List<Int> {
 
 // Expects that whatever the model finds in one combination is in the survey.
 fn expect_nothing_missed(car: Car, positions: [Int], survey: Survey) {
-  if is_grounded(car, positions, 0) { return }
+  if is_grounded(car, positions, 0) {
+    expect survey.faults.any(fault => {
+      fault.problem is :short
+        and fault.path.all(step => is_closed(car.pieces[step.part], positions))
+    })
+
+    return
+  }
+
   for id, amps in solve(car, positions) {
     piece = car.pieces[id]
     share = amps / full_amps(car, piece)
@@ -157,9 +165,11 @@ fn expect_nothing_missed(car: Car, positions: [Int], survey: Survey) {
 }
 
 // Expects that the model sees each of the survey's findings, in the combination that it gives.
-fn expect_nothing_invented(car: Car, survey: Survey) {
+fn expect_nothing_invented(car: Car, survey: Survey, volts_rounding: F64) {
+  share_margin = margin + volts_rounding / car.volts
   for fault in survey.faults {
     positions = positions_of(fault.combination)
+    expect tested_positions(car).has(positions)
     pieces = fault.path.map(step => step.part)
     expect all_paths(car, positions, 0)
       .any(path => path.map(hop => hop.piece) == pieces[..].map(id => Int(id)))
@@ -172,16 +182,19 @@ fn expect_nothing_invented(car: Car, survey: Survey) {
       :stray_power(load, volts) => {
         share = solve(car, positions)[load] / full_amps(car, car.pieces[load])
         expect not should_be_on(car, load, positions)
-        expect share > 0.1 - margin and (share - volts / car.volts).abs() < margin
+        expect share > 0.1 - margin and (share - volts / car.volts).abs() < share_margin
       }
-      :unprotected(_) => {}  // `expect_same_protection` covers these.
+      :unprotected(wire) => expect pieces.last() == wire and pieces.all(id => {
+        car.pieces[id].kind != :fuse or car.pieces[id].amount > car.pieces[wire].amount
+      })
     }
   }
 
   for failure in survey.failures {
     positions = positions_of(failure.combination)
     expect should_be_on(car, failure.load, positions)
-    expect solve(car, positions)[failure.load] / full_amps(car, car.pieces[failure.load]) < 0.5
+    share = solve(car, positions)[failure.load] / full_amps(car, car.pieces[failure.load])
+    expect share < 0.5 and (share - failure.volts / car.volts).abs() < share_margin
   }
 }
 
@@ -228,23 +241,28 @@ fn expect_same_protection(car: Car, survey: Survey) {
   }
 }
 
+// `volts_rounding` is for a survey that's been read back from a report.
+pub fn expect_same_findings(car: Car, survey: Survey, volts_rounding: F64 = 0.0) {
+  tested = tested_positions(car)
+  expect survey.shorted_count == tested.count(positions => is_grounded(car, positions, 0))
+  expect survey.faults.any(fault => fault.problem is :short) == (survey.shorted_count > 0)
+  for positions in tested { expect_nothing_missed(car, positions, survey) }
+  expect_nothing_invented(car, survey, volts_rounding)
+  expect_same_protection(car, survey)
+
+  untried = car.orders.count(order => not tested.any(positions => applies(order, positions)))
+  expect survey.untested_duties.size == untried
+}
+
 fn compare(car: Car) {
   plan = parse.read_plan(car.written())
   survey = Survey.of(plan, combinations.to_test(plan))
   expect Set.of(survey.tested.keys().map(each => positions_of(each)))
     == Set.of(tested_positions(car))
-  expect survey.shorted_count
-    == tested_positions(car).count(positions => is_grounded(car, positions, 0))
-  expect survey.faults.any(fault => fault.problem is :short) == (survey.shorted_count > 0)
-  for positions in tested_positions(car) { expect_nothing_missed(car, positions, survey) }
-  expect_nothing_invented(car, survey)
-  expect_same_protection(car, survey)
-
-  untried = car.orders.count(order => not tested_positions(car).any(each => applies(order, each)))
-  expect survey.untested_duties.size == untried
+  expect_same_findings(car, survey)
 }
 
-fn ten_seeds(seed: u64) -> List<u64> { List.filled_by(10, offset => seed *% 10 +% u64(offset)) }
+pub fn ten_seeds(seed: u64) -> List<u64> { List.filled_by(10, offset => seed *% 10 +% u64(offset)) }
 
 test "plain cars agree with the model" (seed: u64) {
   for each in ten_seeds(seed) { compare(plain_car(each)) }
