@@ -1,5 +1,6 @@
 // What a fault is, and what its path has to show. This judges the searches, so it uses none of
 // them.
+import ./meter { Meter, battery_volts }
 import ./paths
 import ./paths { Step }
 import ./plan { Combination, Hundredths, PartId, Plan, battery, ground }
@@ -11,7 +12,17 @@ pub type Problem =
   | unprotected(wire: PartId)
 
 // A wire or a fuse with too much current. In a loop, `amps` is an upper limit.
-pub data Overload { part: PartId, amps: Hundredths, is_in_loop: Bool, loads_on: List<PartId> }
+pub data Overload {
+  part: PartId,
+  amps: Hundredths,
+  block: List<PartId>,  // All the parts of its loop, or else just the part.
+  loads_on: List<PartId>,
+}
+
+pub fn Overload.is_in_loop(self) -> Bool { @block.size > 1 }
+
+// Two ways to work out a figure may differ by this many volts or amps.
+const tolerance = 1e-5
 
 // The path starts at the battery.
 pub data Fault { problem: Problem, combination: Combination, path: List<Step> }
@@ -28,8 +39,11 @@ pub fn Fault.is_reproducible(self, plan: Plan) -> Bool {
     :overload(overload) => last.to == ground
       and @crosses(overload.part)
       and plan.parts[overload.part].is_overloaded_by(overload.amps)
-    :stray_power(load, _) =>
-      last.to == ground and @crosses(load) and not plan.intended_loads(@combination).has(load)
+      and overload.is_measured(plan, @combination)
+    :stray_power(load, volts) => last.to == ground
+      and @crosses(load)
+      and not plan.intended_loads(@combination).has(load)
+      and is_lit(plan, @combination, load, volts)
     :unprotected(wire) => last.part == wire
       and plan.parts[wire].wire_rating() is some(rating)
       and not @path.any(step => plan.parts[step.part].protects(rating))
@@ -37,6 +51,24 @@ pub fn Fault.is_reproducible(self, plan: Plan) -> Bool {
 }
 
 fn Fault.crosses(self, part: PartId) -> Bool { @path.any(step => step.part == part) }
+
+// The figure is the measured current, rounded up to a hundredth of an amp.
+fn Overload.is_measured(self, plan: Plan, combination: Combination) -> Bool {
+  meter = Meter.of(plan, combination) else return false
+  measured = meter.amps_through(plan, @block) else return false
+  excess = F64(@amps.units) / 100.0 - measured
+  slack = tolerance * max(1.0, measured / 1000.0)
+  @block.has(@part)
+    and @is_in_loop() == meter.is_in_loop(plan, @part)
+    and -slack <= excess <= 0.01 + slack
+}
+
+// The load gets these volts, and they're at least a tenth of the battery's.
+fn is_lit(plan: Plan, combination: Combination, load: PartId, volts: F64) -> Bool {
+  meter = Meter.of(plan, combination) else return false
+  measured = meter.volts_across(plan.parts[load])
+  (volts - measured).abs() <= tolerance and measured >= battery_volts(plan) / 10.0 - tolerance
+}
 
 fn is_continuous(plan: Plan, combination: Combination, path: [Step]) -> Bool {
   claim result == paths.is_closed_path(plan, combination, path)

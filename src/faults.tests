@@ -5,7 +5,7 @@ const wiring = """
   wire brown 8A battery a
   contact horn=on a b
   wire black 8A ground b
-  lamp tail 5W a ground
+  lamp tail 8.01A a ground
   fuse F1 8A battery a
   """
 
@@ -38,11 +38,35 @@ test "a load that's on by mistake has a path through it to ground" {
 }
 
 test "an overload has a path through the wire to ground, and more than its rating" {
-  overload = Overload { part: 0, amps: 8.01, is_in_loop: false, loads_on: [3] }
+  overload = Overload { part: 0, amps: 8.01, block: [0, 4], loads_on: [3] }
   expect accepts(:overload(overload), "", [brown, tail])
   expect not accepts(:overload(overload), "", [brown])
   expect not accepts(:overload(Overload { ..overload, amps: 8 }), "", [brown, tail])
   expect not accepts(:overload(Overload { ..overload, part: 2 }), "", [brown, tail])
+}
+
+test "an overload's amps are what a meter shows, and a loop is called one" {
+  overload = Overload { part: 0, amps: 8.01, block: [0, 4], loads_on: [3] }
+  expect not accepts(:overload(Overload { ..overload, amps: 8.03 }), "", [brown, tail])
+  expect not accepts(:overload(Overload { ..overload, block: [0] }), "", [brown, tail])
+  expect not accepts(:overload(overload), "horn=on", [brown, tail])
+
+  plan = plan_of("wire red 1A battery a\nwire red 1A a b\nlamp tail 3A b ground")
+  at_rest = combination_of(plan, "")
+  single = Overload { part: 0, amps: 3, block: [0], loads_on: [2] }
+  expect single.is_measured(plan, at_rest)
+  expect not Overload { ..single, amps: 2.99 }.is_measured(plan, at_rest)
+  expect not Overload { ..single, block: [1] }.is_measured(plan, at_rest)
+  expect not Overload { ..single, block: [0, 1] }.is_measured(plan, at_rest)
+}
+
+test "a wrongly powered load's volts are what a meter shows, and enough to light it" {
+  expect not accepts(:stray_power(3, 11.99), "", [brown, tail])
+  expect not accepts(:stray_power(3, 12.0), "horn=on", [brown, tail])
+
+  plan = plan_of("lamp warning 1W battery a\nlamp flasher 11W a ground")
+  expect is_lit(plan, combination_of(plan, ""), 0, 11.0)
+  expect not is_lit(plan, combination_of(plan, ""), 1, 1.0)
 }
 
 test "an unprotected wire's path ends with it, and has no fuse that's small enough" {

@@ -175,7 +175,7 @@ fn expect_nothing_invented(car: Car, survey: Survey, volts_rounding: F64) {
       .any(path => path.map(hop => hop.piece) == pieces[..].map(id => Int(id)))
     match fault.problem {
       :short => expect is_grounded(car, positions, 0)
-      :overload(found) => if not found.is_in_loop {
+      :overload(found) => if not found.is_in_loop() {
         expect (solve(car, positions)[found.part] - F64(found.amps.units) / 100.0).abs()
           < 0.01 + margin
       }

@@ -76,7 +76,10 @@ fn read_fault(car: Car, section: Str) -> Fault {
       is_in_loop = section.contains(" is in a loop ")
       amps = Hundredths.read(between(section, if is_in_loop { "up to " } else { "carries " }, " A"))
         else panic("no amps in {section}")
-      :overload(Overload { part, amps, is_in_loop, loads_on: [] })
+
+      // A report doesn't list a loop's parts, and the model only asks if there's more than one.
+      block = List.filled(if is_in_loop { 2 } else { 1 }, part)
+      :overload(Overload { part, amps, block, loads_on: [] })
     }
     "POWERED BY MISTAKE" => :stray_power(located(car, section), read_volts(car, section))
     "UNPROTECTED" => :unprotected(located(car, section))

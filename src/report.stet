@@ -96,7 +96,12 @@ fn describe_fault(plan: Plan, fault: Fault) -> Text {
 
 fn overload_detail(plan: Plan, overload: Overload) -> Text {
   part = plan.parts[overload.part]
-  carries = if overload.is_in_loop { "is in a loop where it could carry up to" } else { "carries" }
+  carries = if overload.is_in_loop() {
+    "is in a loop where it could carry up to"
+  } else {
+    "carries"
+  }
+
   outcome = if part.kind is :fuse(_, _) { ", so it may blow" } else { "" }
   loads = overload.loads_on.map(load => label(plan, plan.parts[load]))
   """

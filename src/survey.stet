@@ -111,7 +111,7 @@ fn Findings.find_overloads(
     overload = Overload {
       part,
       amps: current.amps,
-      is_in_loop: current.block.parts.size > 1,
+      block: current.block.parts,
       loads_on: circuit.loads_on().map(load => load.step.part),
     }
 

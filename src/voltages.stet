@@ -5,7 +5,7 @@ import ./paths { Step }
 import ./plan { Plan, battery, ground }
 
 // Each terminal's share of the battery's voltage, from 0 to 1.
-pub type Voltages { shares: List<F64> }
+pub type Voltages { pub readonly shares: List<F64> }
 
 // The conductance from one net to each of its neighbors, as amps at the full voltage.
 type Links = Map<Size, F64>
