@@ -4,15 +4,17 @@ import ./plan { Combination, Move, Plan, Switch, rest }
 
 // The simplest come first: all at rest, one switch moved, two moved, and then the named ones.
 pub fn to_test(plan: Plan) -> Set<Combination> {
+  proved require plan.has_possible_names()
+  claim every combination in result { combination.is_possible(plan.switches) }
   claim result.has(Combination { moves: [] })
   claim every move: Move {
-    if is_possible(plan.switches, move) { result.has(Combination { moves: [move] }) }
+    if move.is_possible(plan.switches) { result.has(Combination { moves: [move] }) }
   }
 
   claim every first: Move {
     every second: Move {
-      if is_possible(plan.switches, first)
-          and is_possible(plan.switches, second)
+      if first.is_possible(plan.switches)
+          and second.is_possible(plan.switches)
           and first.switch < second.switch {
         result.has(Combination { moves: [first, second] })
       }
@@ -43,20 +45,14 @@ spec fn has_pairs(chosen: Set<Combination>, first: Move, seconds: [Move]) -> Boo
   }
 }
 
-spec fn is_possible(switches: [Switch], move: Move) -> Bool {
-  move.switch < switches.size and rest < move.position < switches[move.switch].positions.size
-}
-
 fn possible_moves(switches: [Switch]) -> List<Move> {
-  claim every move: Move {
-    if is_possible(switches, move) { result.has(move) }
-  }
+  claim every move: Move { result.has(move) == move.is_possible(switches) }
 
   var moves = List<Move>()
   for switch, each in switches {
     for position in rest + 1..each.positions.size {
       invariant every move: Move {
-        if is_possible(switches[..switch], move)
+        if move.is_possible(switches[..switch])
             or (move.switch == switch and rest < move.position < position) {
           moves.has(move)
         }

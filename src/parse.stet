@@ -38,6 +38,8 @@ type Reader {
 }
 
 pub fn read_plan(text: Str) -> Plan {
+  claim if succeeds { result.has_possible_names() }
+
   statements = read_statements(text)
   var reader = Reader {}
   for pass in 0..pass_count {
@@ -92,6 +94,8 @@ fn is_line_break(c: Char) -> Bool {
 }
 
 fn Reader.add(edit self, statement: Statement) {
+  claim if (old @plan).has_possible_names() { @plan.has_possible_names() }
+
   line = statement.line
   match (statement.keyword, statement.words[..]) {
     (:battery, [volts]) => @set_battery(volts)
@@ -192,6 +196,8 @@ fn Reader.missing_piece(self) -> Text? {
 
 // Reads a combination's name, or its positions as a fault gives them.
 pub fn read_choice(plan: Plan, text: Str) -> Combination {
+  claim if succeeds and plan.has_possible_names() { result.is_possible(plan.switches) }
+
   if text.trim() == all_at_rest { return Combination { moves: [] } }
   words: List<Text> = text.trim().trim_suffix(others_at_rest).words().map(word => copy word)
   if words[..] is [name] and not name.has('=') {
@@ -205,8 +211,16 @@ pub fn read_choice(plan: Plan, text: Str) -> Combination {
 
 // Reads words of the form SWITCH=POSITION. The switches that they leave out are at rest.
 fn read_combination(plan: Plan, words: [Text]) -> Combination {
+  claim if succeeds { result.is_possible(plan.switches) }
+
   var moves = List<Move>()
-  for condition in read_conditions(plan, words) {
+  conditions = read_conditions(plan, words)
+  for count, condition in conditions {
+    invariant moves.all_distinct(move => move.switch)
+    invariant every move in moves {
+      any done in conditions[..count] { done.switch == move.switch }
+    }
+
     [position] = condition.positions else fail BadLine {
       message: "{plan.switches[condition.switch].name} can be in only one position",
     }
@@ -218,6 +232,11 @@ fn read_combination(plan: Plan, words: [Text]) -> Combination {
 }
 
 fn read_conditions(plan: Plan, words: [Text]) -> List<Condition> {
+  claim if succeeds {
+    result.all_distinct(condition => condition.switch)
+      and every condition in result { is_known(plan, condition) }
+  }
+
   var conditions = List<Condition>()
   for word in words {
     condition = read_condition(plan, word)
@@ -233,6 +252,8 @@ fn read_conditions(plan: Plan, words: [Text]) -> List<Condition> {
 
 // Reads SWITCH=POSITION, or several positions with commas between them.
 fn read_condition(plan: Plan, word: Str) -> Condition {
+  claim if succeeds { is_known(plan, result) }
+
   (name, some(listed)) = word.cut('=')
     else fail BadLine { message: "expected SWITCH=POSITION, but found '{word}'" }
   switch = find_switch(plan, name) else fail BadLine { message: "no switch is named '{name}'" }
@@ -245,6 +266,11 @@ fn read_condition(plan: Plan, word: Str) -> Condition {
   }
 
   condition
+}
+
+spec fn is_known(plan: Plan, condition: Condition) -> Bool {
+  plan.switches.get(condition.switch) is some(switch)
+    and every position in condition.positions { position < switch.positions.size }
 }
 
 fn find_switch(plan: Plan, name: Str) -> SwitchId? {

@@ -64,6 +64,27 @@ pub data Plan {
   named: List<NamedCombination> = [],
 }
 
+// The move takes one of the switches from rest to another of its positions.
+pub spec fn Move.is_possible(self, switches: [Switch]) -> Bool {
+  @switch < switches.size and rest < @position < switches[@switch].positions.size
+}
+
+// The switches can really be set this way, and it's written as Combination says.
+pub spec fn Combination.is_possible(self, switches: [Switch]) -> Bool {
+  @is_in_order() and every move in @moves { move.is_possible(switches) }
+}
+
+// So no switch is moved twice.
+pub spec fn Combination.is_in_order(self) -> Bool {
+  every later in 0..@moves.size {
+    every earlier in 0..later { @moves[earlier].switch < @moves[later].switch }
+  }
+}
+
+pub spec fn Plan.has_possible_names(self) -> Bool {
+  every named in @named { named.combination.is_possible(@switches) }
+}
+
 pub fn Combination.position_of(self, switch: SwitchId) -> PositionId {
   @moves.first_where(move => move.switch == switch)?.position else rest
 }
