@@ -1,11 +1,13 @@
 // Chooses the combinations of switch positions to test, and counts those that are left out.
+part proofs/combinations
+
 import big
 import ./plan { Combination, Move, Plan, Switch, rest }
 
 // The simplest come first: all at rest, one switch moved, two moved, and then the named ones.
 pub fn to_test(plan: Plan) -> Set<Combination> {
   proved require plan.has_possible_names()
-  claim every combination in result { combination.is_possible(plan.switches) }
+  claim plan.allows(result)
   claim result.has(Combination { moves: [] })
   claim every move: Move {
     if move.is_possible(plan.switches) { result.has(Combination { moves: [move] }) }
@@ -65,13 +67,54 @@ fn possible_moves(switches: [Switch]) -> List<Move> {
   moves
 }
 
-// Some forty switches are enough to overflow an Int.
-pub fn count_untested(switches: [Switch], tested: Set<Combination>) -> big.Nat {
-  var total = big.Nat.from_u64(1)
-  for switch in switches {
-    total = total.mul(big.Nat.from_u64(u64(switch.positions.size)))
+// Combinations that put every switch in the same position are equal, so a Set counts them once.
+pub proof fn is_written_one_way(plan: Plan, a: Combination, b: Combination) {
+  require a.is_possible(plan.switches), b.is_possible(plan.switches)
+  require every switch in 0..plan.switches.size { a.position_of(switch) == b.position_of(switch) }
+  claim a == b
+
+  prove every move in a.moves { b.moves.has(move) } by {
+    moved_to(a, move)
+    moved_to(b, move)
   }
 
-  total.checked_sub(big.Nat.from_u64(u64(tested.size)))
+  prove every move in b.moves { a.moves.has(move) } by {
+    moved_to(a, move)
+    moved_to(b, move)
+  }
+
+  same_moves(a, b, min(a.moves.size, b.moves.size))
+}
+
+// How many ways there are to set the switches.
+pub spec fn total(switches: [Switch]) -> Int {
+  claim result >= 1
+
+  last = switches.last() else return 1
+  total(switches[..switches.size - 1]) * last.positions.size
+}
+
+// There's no way to set the switches that isn't among these.
+pub spec fn are_all(plan: Plan, tested: Set<Combination>) -> Bool {
+  every combination: Combination {
+    if combination.is_possible(plan.switches) { tested.has(combination) }
+  }
+}
+
+// Some forty switches are enough to overflow an Int.
+pub fn count_untested(plan: Plan, tested: Set<Combination>) -> big.Nat {
+  proved require plan.allows(tested)
+  claim result.value() == total(plan.switches) - tested.size
+  claim if result.value() == 0 { are_all(plan, tested) }
+
+  var count = big.Nat.from_u64(1)
+  for done, switch in plan.switches {
+    invariant count.value() == total(plan.switches[..done])
+
+    count = count.mul(big.Nat.from_u64(u64(switch.positions.size)))
+  }
+
+  proof none_is_left_out(plan, tested)
+  count.checked_sub(big.Nat.from_u64(u64(tested.size)))
     else panic("each combination is written in only one way")
 }

@@ -15,7 +15,7 @@ fn digits(plan: Plan) -> List<Text> {
   })
 }
 
-fn untested(plan: Plan) -> Text { count_untested(plan.switches, to_test(plan)).decimal() }
+fn untested(plan: Plan) -> Text { count_untested(plan, to_test(plan)).decimal() }
 
 test "single switches come before pairs" {
   plan = plan_with(three_switches)

@@ -19,7 +19,7 @@ pub const ground: TerminalId = 1
 // A switch rests in its first position.
 pub const rest: PositionId = 0
 
-pub data Switch { name: Text, positions: List<Text> }
+pub data Switch { name: Text, positions: List<Text> } where positions.size > rest
 
 // Holds when the switch is in any of these positions.
 pub data Condition { switch: SwitchId, positions: List<PositionId> }
@@ -79,6 +79,10 @@ pub spec fn Combination.is_in_order(self) -> Bool {
   every later in 0..@moves.size {
     every earlier in 0..later { @moves[earlier].switch < @moves[later].switch }
   }
+}
+
+pub spec fn Plan.allows(self, combinations: Set<Combination>) -> Bool {
+  every combination in combinations { combination.is_possible(@switches) }
 }
 
 pub spec fn Plan.has_possible_names(self) -> Bool {

@@ -1,5 +1,4 @@
 // Puts a survey into words.
-import big
 import unicode
 import ./combinations
 import ./faults { Fault, Overload }
@@ -9,6 +8,8 @@ import ./plan { all_at_rest, others_at_rest }
 import ./survey { Failure, Survey, loads_on }
 
 pub fn full(plan: Plan, survey: Survey) -> Text {
+  proved require plan.allows(survey.tested)
+
   var sections = problems(plan, survey)
   add_listing(
     edit sections,
@@ -31,6 +32,8 @@ pub fn full(plan: Plan, survey: Survey) -> Text {
 
 // For a survey of one combination. It says what's on, and leaves out the long lists of what isn't.
 pub fn single(plan: Plan, combination: Combination, survey: Survey) -> Text {
+  proved require plan.allows(survey.tested)
+
   var sections: List<Text> = ["Switches: {positions(plan, combination)}\n"]
   if loads_on(plan, combination) is some(loads) {
     if loads.is_empty() { sections.push("Nothing is on.\n") }
@@ -184,6 +187,8 @@ fn positions(plan: Plan, combination: Combination) -> Text {
 fn number(value: Hundredths) -> Text { value.text().without_trailing_zeros() }
 
 fn summary(plan: Plan, survey: Survey) -> Text {
+  proved require plan.allows(survey.tested)
+
   found = if survey.faults.is_empty() {
     "no faults"
   } else {
@@ -202,11 +207,17 @@ fn summary(plan: Plan, survey: Survey) -> Text {
 
   wire_count = plan.parts.count(part => part.wire_rating() is not none)
   lines.push("Wires protected on every tested path: {survey.protected_wires.size} of {wire_count}.")
-  lines.push(coverage(combinations.count_untested(plan.switches, survey.tested)))
+  lines.push(coverage(plan, survey.tested))
   lines.join("\n") + "\n"
 }
 
-fn coverage(untested: big.Nat) -> Text {
+fn coverage(plan: Plan, tested: Set<Combination>) -> Text {
+  proved require plan.allows(tested)
+
+  // The harm: the owner is never left to think that an untested combination is sound.
+  claim combinations.are_all(plan, tested) or result.starts_with("Combinations not tested: ")
+
+  untested = combinations.count_untested(plan, tested)
   if untested.is_zero() { return "Every combination of the switches was tested." }
   "Combinations not tested: {untested.decimal().with_commas()}. Any of them could have a fault."
 }
