@@ -28,9 +28,7 @@ pub spec fn is_closed_path(plan: Plan, combination: Combination, path: [Step]) -
 
 // Both directions of every part that conducts.
 pub fn closed_steps(plan: Plan, combination: Combination) -> List<Step> {
-  claim every step: Step {
-    if is_closed_step(plan, combination, step) { result.has(step) }
-  }
+  claim every step: Step { result.has(step) == is_closed_step(plan, combination, step) }
 
   var steps = List<Step>()
   for id, part in plan.parts {

@@ -89,16 +89,32 @@ pub spec fn Plan.has_possible_names(self) -> Bool {
   every named in @named { named.combination.is_possible(@switches) }
 }
 
+// The switch is moved to one of the condition's positions, or isn't moved and rests in one.
+pub spec fn Condition.holds(self, combination: Combination) -> Bool {
+  if any move in combination.moves { move.switch == @switch } {
+    any move in combination.moves { move.switch == @switch and @positions.has(move.position) }
+  } else {
+    @positions.has(rest)
+  }
+}
+
 pub fn Combination.position_of(self, switch: SwitchId) -> PositionId {
   @moves.first_where(move => move.switch == switch)?.position else rest
 }
 
 pub fn Combination.meets(self, condition: Condition) -> Bool {
+  claim if @is_in_order() { result == condition.holds(self) }
+
   condition.positions.has(@position_of(condition.switch))
 }
 
 // Fuses are taken to hold, so that one fault doesn't hide the next.
 pub fn Part.conducts(self, combination: Combination) -> Bool {
+  // Only a contact is ever open, and that's just when its switch is in none of its positions.
+  claim if combination.is_in_order() {
+    result != (@kind is :contact(condition) and not condition.holds(combination))
+  }
+
   if @kind is :contact(closed_when) { combination.meets(closed_when) } else { true }
 }
 
@@ -131,6 +147,15 @@ pub fn Duty.applies(self, combination: Combination) -> Bool {
 }
 
 pub fn Plan.intended_loads(self, combination: Combination) -> Set<PartId> {
+  // A load is meant to be on just when all the conditions of one of its `operate` lines hold.
+  claim if combination.is_in_order() {
+    every load: PartId {
+      result.has(load) == any duty in @duties {
+        duty.loads.has(load) and every condition in duty.conditions { condition.holds(combination) }
+      }
+    }
+  }
+
   var loads = Set<PartId>()
   for duty in @duties {
     if duty.applies(combination) { loads.extend(duty.loads) }
