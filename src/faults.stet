@@ -27,11 +27,24 @@ const tolerance = 1e-5
 // The path starts at the battery.
 pub data Fault { problem: Problem, combination: Combination, path: List<Step> }
 
+// The path joins the battery to ground, with no load between.
+pub spec fn is_short(plan: Plan, combination: Combination, path: [Step]) -> Bool {
+  paths.is_closed_path(plan, combination, path)
+    and path.last()?.to == ground
+    and every step in path { paths.is_conductor(plan, step) }
+}
+
+pub spec fn has_short(plan: Plan, combination: Combination) -> Bool {
+  any path: List<Step> { is_short(plan, combination, path) }
+}
+
 // Whether an owner who sets the switches and follows the path will find the problem there.
 pub fn Fault.is_reproducible(self, plan: Plan) -> Bool {
   claim if result {
     @path.size > 0 and paths.is_closed_path(plan, @combination, @path)
   }
+
+  claim if result and @problem is :short { is_short(plan, @combination, @path) }
 
   last = @path.last() else return false
   is_continuous(plan, @combination, @path) and match @problem {

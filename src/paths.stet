@@ -18,6 +18,11 @@ pub spec fn is_closed_step(plan: Plan, combination: Combination, step: Step) -> 
       or (step.from == part.to and step.to == part.from))
 }
 
+// The step crosses a wire, a fuse or a contact.
+pub spec fn is_conductor(plan: Plan, step: Step) -> Bool {
+  plan.parts.get(step.part)?.kind is some(:wire(_, _) | :fuse(_, _) | :contact(_))
+}
+
 // The path starts at the battery, has no gaps, and crosses only parts that conduct.
 pub spec fn is_closed_path(plan: Plan, combination: Combination, path: [Step]) -> Bool {
   every i in 0..path.size {

@@ -27,6 +27,7 @@ spec fn is_fuse_within(plan: Plan, step: Step, limit: Rating) -> Bool {
 
 // A wire's fault is from the first of the combinations that shows it.
 pub fn Protection.of(plan: Plan, combinations: [Combination]) -> Protection {
+  claim every _, fault in result.unprotected { combinations.has(fault.combination) }
   claim every wire in result.protected {
     every combination in combinations { is_fused(plan, live_steps(plan, combination), wire) }
   }
@@ -41,6 +42,7 @@ pub fn Protection.of(plan: Plan, combinations: [Combination]) -> Protection {
         are_fused_or_found(plan, live_steps(plan, done), ratings, unprotected)
       }
 
+      invariant every _, fault in unprotected { combinations.has(fault.combination) }
       invariant are_fused_or_found(plan, steps, ratings[..count], unprotected)
 
       find_unprotected(plan, combination, steps, rating, edit unprotected)
@@ -85,6 +87,11 @@ fn find_unprotected(
   edit found: Map<PartId, Fault>,
 ) {
   claim every id, _ in old found { found.has(id) }
+  claim every id, fault in found {
+    identical((old found).get(id), some(fault))
+      or (fault.combination == combination and fault.problem is :unprotected(wire) and wire == id)
+  }
+
   claim every id, part in plan.parts {
     if part.wire_rating() == rating and not found.has(id) { is_fused(plan, steps, id) }
   }

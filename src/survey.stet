@@ -3,7 +3,7 @@ import ./blocks
 import ./circuit { Circuit, Powered }
 import ./currents
 import ./currents { Current }
-import ./faults { Fault, Overload, Problem }
+import ./faults { Fault, Overload, Problem, has_short, is_short }
 import ./paths
 import ./paths { Step }
 import ./plan { Combination, Duty, PartId, Plan, battery, ground }
@@ -27,24 +27,59 @@ pub data Survey {
 
 // A fault often shows in many combinations. These keep one of them.
 type Findings {
+  tested: Set<Combination> = Set(),
   shorted_count: Int = 0,
   shorts: Map<List<Step>, Fault> = Map(),
   overloads: Map<PartId, Fault> = Map(),
   strays: Map<PartId, List<Fault>> = Map(),
   failures: Map<PartId, Failure> = Map(),
 }
+  claim every path, fault in @shorts {
+    @tested.has(fault.combination) and fault.problem is :short and fault.path == path
+  }
+
+  claim every _, fault in @overloads { @tested.has(fault.combination) }
+  claim every _, faults in @strays {
+    every fault in faults { @tested.has(fault.combination) }
+  }
+
+spec fn Findings.have_short_of(self, plan: Plan, combination: Combination) -> Bool {
+  if has_short(plan, combination) {
+    any path, _ in @shorts { is_short(plan, combination, path) }
+  }
+}
 
 pub fn Survey.of(plan: Plan, combinations: Set<Combination>) -> Survey {
   claim result.tested == combinations
-  claim every fault in result.faults { fault.is_reproducible(plan) }
+  claim every fault in result.faults {
+    combinations.has(fault.combination) and fault.is_reproducible(plan)
+  }
+
+  // No short is missed. One that shows in several combinations is given with the first of them.
+  claim every combination in combinations {
+    if has_short(plan, combination) {
+      any fault in result.faults {
+        fault.problem is :short and is_short(plan, combination, fault.path)
+      }
+    }
+  }
+
+  claim result.shorted_count == combinations.keys().count(each => has_short(plan, each))
   claim every wire in result.protected_wires {
     every combination in combinations { is_fused(plan, live_steps(plan, combination), wire) }
   }
 
   var findings = Findings {}
-  for combination in combinations { findings.test(plan, combination) }
+  listed = combinations.keys()
+  for count, combination in listed {
+    invariant every each: Combination { findings.tested.has(each) == listed[..count].has(each) }
+    invariant findings.shorted_count == listed[..count].count(each => has_short(plan, each))
+    invariant every done in listed[..count] { findings.have_short_of(plan, done) }
 
-  protection = Protection.of(plan, combinations.keys())
+    findings.test(plan, combination)
+  }
+
+  protection = Protection.of(plan, listed)
   faults = findings.shorts.values()
     + by_line(findings.overloads)
     + by_line(findings.strays).flat_map(faults => faults)
@@ -54,7 +89,7 @@ pub fn Survey.of(plan: Plan, combinations: Set<Combination>) -> Survey {
   }
 
   Survey {
-    tested: combinations,
+    tested: findings.tested,
     shorted_count: findings.shorted_count,
     faults,
     failures: by_line(findings.failures),
@@ -65,6 +100,14 @@ pub fn Survey.of(plan: Plan, combinations: Set<Combination>) -> Survey {
 }
 
 fn by_line<T: Copy>(found: Map<PartId, T>) -> List<T> {
+  claim every _, value in found {
+    any item in result { identical(item, value) }
+  }
+
+  claim every item in result {
+    any _, value in found { identical(item, value) }
+  }
+
   found.entry_list().sorted_by(entry => entry.key).map(entry => entry.value)
 }
 
@@ -73,14 +116,27 @@ pub fn Survey.has_problems(self) -> Bool { not @faults.is_empty() or not @failur
 // Returns none if the combination has a short.
 pub fn loads_on(plan: Plan, combination: Combination) -> List<Powered>? {
   closed = paths.closed_steps(plan, combination)
-  if find_short(plan, closed) is none { Circuit.of(plan, closed).loads_on() } else { none }
+  if find_short(plan, combination, closed) is none {
+    Circuit.of(plan, closed).loads_on()
+  } else {
+    none
+  }
 }
 
 fn Findings.test(edit self, plan: Plan, combination: Combination) {
+  claim every each: Combination {
+    @tested.has(each) == ((old @tested).has(each) or each == combination)
+  }
+
+  claim @shorted_count == old @shorted_count + if has_short(plan, combination) { 1 } else { 0 }
+  claim @have_short_of(plan, combination)
+  claim every path, _ in old @shorts { @shorts.has(path) }
+
+  _ = @tested.add(combination)
   closed = paths.closed_steps(plan, combination)
-  if find_short(plan, closed) is some(path) {
+  if find_short(plan, combination, closed) is some(fault) {
     @shorted_count += 1
-    if not @shorts.has(path) { @shorts[path] = Fault { problem: :short, combination, path } }
+    if not @shorts.has(fault.path) { @shorts[fault.path] = fault }
     return
   }
 
@@ -102,6 +158,8 @@ fn Findings.find_overloads(
   circuit: Circuit,
   current: Current,
 ) {
+  proved require @tested.has(combination)
+
   for part in current.block.parts {
     if not plan.parts[part].is_overloaded_by(current.amps) { continue }
     if @overloads.get(part)?.problem is some(:overload(known)) and known.amps >= current.amps {
@@ -140,6 +198,8 @@ fn Findings.find_strays(
   circuit: Circuit,
   intended: Set<PartId>,
 ) {
+  proved require @tested.has(combination)
+
   for load in circuit.loads_on() {
     if intended.has(load.step.part) { continue }
 
@@ -152,9 +212,37 @@ fn Findings.find_strays(
 }
 
 // Prefers a path with no fuse, since that's the one that starts a fire.
-fn find_short(plan: Plan, closed: [Step]) -> List<Step>? {
+fn find_short(plan: Plan, combination: Combination, closed: [Step]) -> Fault? {
+  proved require every step: Step {
+    if paths.is_closed_step(plan, combination, step) { closed.has(step) }
+  }
+
+  claim (result is not none) == has_short(plan, combination)
+  claim if result is some(fault) {
+    fault.problem is :short
+      and fault.combination == combination
+      and is_short(plan, combination, fault.path)
+  }
+
   conductors = closed.filter(step => not plan.parts[step.part].is_load())
-  path = try paths.shortest(plan, conductors, battery, ground)
+  is_live = paths.reached(plan, conductors)
+  prove every path: List<Step> {
+    if is_short(plan, combination, path) {
+      paths.is_path(path, conductors) and is_live.get(ground) == true
+    }
+  } by {
+    paths.stays_marked(is_live, conductors, path, path.size)
+  }
+
+  if not is_live[ground] { return none }
   unfused = conductors.filter(step => plan.parts[step.part].kind is not :fuse(_, _))
-  paths.shortest(plan, unfused, battery, ground) else path
+  path = paths.shortest(plan, unfused, battery, ground)
+    else paths.shortest(plan, conductors, battery, ground)
+    else panic("ground was reached")
+
+  // A short keeps the combination's other checks from running, so it's checked even if it's not
+  // new.
+  fault = Fault { problem: :short, combination, path }
+  if not fault.is_reproducible(plan) { panic("a short's path doesn't reproduce it") }
+  fault
 }
