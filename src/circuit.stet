@@ -21,6 +21,15 @@ const share_tolerance = 1e-9
 pub fn Powered.gets(self, share: F64) -> Bool { @share >= share - share_tolerance }
 
 pub fn Circuit.of(plan: Plan, closed: [Step]) -> Circuit {
+  // No load that has a voltage across it is left out.
+  claim if Voltages.of(plan, closed) returns solved {
+    every step in closed {
+      if plan.parts[step.part].is_load() and solved.drop(step) > 0.0 {
+        any load in result.powered { load.step == step and load.share == solved.drop(step) }
+      }
+    }
+  }
+
   voltages = Voltages.of(plan, closed)
   var powered = List<Powered>(), onward = List<Step>()
   for step in closed {

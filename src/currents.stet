@@ -1,4 +1,5 @@
 // Works out the current in the wires, fuses and contacts from the current in the loads.
+import ./blocks
 import ./blocks { Block }
 import ./circuit { Circuit }
 import ./paths { Step }
@@ -7,14 +8,23 @@ import ./plan { Hundredths, PartId, Plan, TerminalId }
 // What flows through a block. A loop shares it among its parts by their lengths, which a plan
 // doesn't give, but none of them can carry more than all of it.
 pub data Current {
-  block: read Block,
+  block: Block,
   amps: Hundredths,
   entry: TerminalId,  // where the most comes in
   exit: TerminalId,   // where the most goes out
 }
 
+// The loads' and the wiring's currents in one combination that has no short.
+pub data Flow { circuit: Circuit, currents: List<Current> }
+
+pub fn Flow.of(plan: Plan, closed: [Step]) -> Flow {
+  circuit = Circuit.of(plan, closed)
+  currents = through(plan, circuit, blocks.split(plan, closed))
+  Flow { circuit, currents }
+}
+
 // `all` is in the order that `blocks.split` gives.
-pub fn through(plan: Plan, circuit: Circuit, all: [Block]) -> List<Current> {
+fn through(plan: Plan, circuit: Circuit, take all: List<Block>) -> List<Current> {
   // What each terminal gets from its loads, and from the blocks below it once those are done.
   var inflow = List.filled(plan.terminals.size, 0.0)
   for load in circuit.powered {
@@ -23,7 +33,7 @@ pub fn through(plan: Plan, circuit: Circuit, all: [Block]) -> List<Current> {
   }
 
   var currents = List<Current>()
-  for _, block in reverse all {
+  while all.pop() is some(block) {
     var ends = block.below.map(terminal => (terminal, inflow[terminal]))
     surplus = ends.sum(end => end.1)
     inflow[block.top] += surplus

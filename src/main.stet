@@ -54,6 +54,9 @@ fn main() -> u8 {
 }
 
 fn finish(survey: Survey, text: Str) -> u8 {
+  // A plan with a fault or a load that doesn't work never passes.
+  claim if result == 0 { survey.faults.is_empty() and survey.failures.is_empty() }
+
   io.with_stdout(add => add(text)) catch e {
     return complain(exit_lost_output, "the report is incomplete: {e}")
   }

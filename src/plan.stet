@@ -146,14 +146,16 @@ pub fn Duty.applies(self, combination: Combination) -> Bool {
   @conditions.all(condition => combination.meets(condition))
 }
 
+// All the conditions of one of the load's `operate` lines hold.
+pub spec fn Plan.intends(self, load: PartId, combination: Combination) -> Bool {
+  any duty in @duties {
+    duty.loads.has(load) and every condition in duty.conditions { condition.holds(combination) }
+  }
+}
+
 pub fn Plan.intended_loads(self, combination: Combination) -> Set<PartId> {
-  // A load is meant to be on just when all the conditions of one of its `operate` lines hold.
   claim if combination.is_in_order() {
-    every load: PartId {
-      result.has(load) == any duty in @duties {
-        duty.loads.has(load) and every condition in duty.conditions { condition.holds(combination) }
-      }
-    }
+    every load: PartId { result.has(load) == @intends(load, combination) }
   }
 
   var loads = Set<PartId>()

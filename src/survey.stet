@@ -1,12 +1,12 @@
 // Tests a plan in each of some combinations, and gathers what's wrong.
-import ./blocks
+part proofs/survey
+
 import ./circuit { Circuit, Powered }
-import ./currents
-import ./currents { Current }
+import ./currents { Current, Flow }
 import ./faults { Fault, Overload, Problem, has_short, is_short }
 import ./paths
 import ./paths { Step }
-import ./plan { Combination, Duty, PartId, Plan, battery, ground }
+import ./plan { Combination, Duty, Hundredths, PartId, Plan, battery, ground }
 import ./protection { Protection, is_fused, live_steps }
 
 // A load that gets less than this share isn't doing its job.
@@ -38,18 +38,51 @@ type Findings {
     @tested.has(fault.combination) and fault.problem is :short and fault.path == path
   }
 
-  claim every _, fault in @overloads { @tested.has(fault.combination) }
-  claim every _, faults in @strays {
-    every fault in faults { @tested.has(fault.combination) }
+  claim every part, fault in @overloads {
+    @tested.has(fault.combination)
+      and fault.problem is :overload(overload)
+      and overload.part == part
   }
 
-spec fn Findings.have_short_of(self, plan: Plan, combination: Combination) -> Bool {
-  if has_short(plan, combination) {
-    any path, _ in @shorts { is_short(plan, combination, path) }
+  claim every load, faults in @strays {
+    faults.size > 0 and every fault in faults {
+      @tested.has(fault.combination) and fault.problem is :stray_power(id, _) and id == load
+    }
+  }
+
+// The load gets a tenth of the battery's voltage or more, and no `operate` line asks for it.
+spec fn is_stray(plan: Plan, combination: Combination, load: Powered) -> Bool {
+  load.share >= 0.1 and not plan.intends(load.step.part, combination)
+}
+
+spec fn is_overloaded(plan: Plan, part: PartId, current: Current) -> Bool {
+  plan.parts.get(part)?.kind is some(:wire(_, rating) | :fuse(_, rating)) and current.amps > rating
+}
+
+spec fn tell_of_stray(faults: [Fault], load: PartId) -> Bool {
+  any fault in faults { fault.problem is :stray_power(id, _) and id == load }
+}
+
+spec fn tell_of_overload(faults: [Fault], part: PartId, amps: Hundredths) -> Bool {
+  any fault in faults {
+    fault.problem is :overload(found) and found.part == part and found.amps >= amps
   }
 }
 
+// There's a fault for each load that's on by mistake, and for each overload at no fewer amps.
+spec fn tell_all(faults: [Fault], plan: Plan, combination: Combination, flow: Flow) -> Bool {
+  (every load in flow.circuit.powered {
+    if is_stray(plan, combination, load) { tell_of_stray(faults, load.step.part) }
+  })
+    and every current in flow.currents {
+      every part in current.block.parts {
+        if is_overloaded(plan, part, current) { tell_of_overload(faults, part, current.amps) }
+      }
+    }
+}
+
 pub fn Survey.of(plan: Plan, combinations: Set<Combination>) -> Survey {
+  proved require plan.allows(combinations)
   claim result.tested == combinations
   claim every fault in result.faults {
     combinations.has(fault.combination) and fault.is_reproducible(plan)
@@ -64,6 +97,14 @@ pub fn Survey.of(plan: Plan, combinations: Set<Combination>) -> Survey {
     }
   }
 
+  // Nor is an overload or a back path, going by the voltages and currents that are worked out.
+  claim every combination in combinations {
+    if not has_short(plan, combination)
+        and Flow.of(plan, paths.closed_steps(plan, combination)) returns flow {
+      tell_all(result.faults, plan, combination, flow)
+    }
+  }
+
   claim result.shorted_count == combinations.keys().count(each => has_short(plan, each))
   claim every wire in result.protected_wires {
     every combination in combinations { is_fused(plan, live_steps(plan, combination), wire) }
@@ -75,15 +116,23 @@ pub fn Survey.of(plan: Plan, combinations: Set<Combination>) -> Survey {
     invariant every each: Combination { findings.tested.has(each) == listed[..count].has(each) }
     invariant findings.shorted_count == listed[..count].count(each => has_short(plan, each))
     invariant every done in listed[..count] { findings.have_short_of(plan, done) }
+    invariant every done in listed[..count] { findings.have_all_of(plan, done) }
 
     findings.test(plan, combination)
   }
 
   protection = Protection.of(plan, listed)
-  faults = findings.shorts.values()
-    + by_line(findings.overloads)
-    + by_line(findings.strays).flat_map(faults => faults)
-    + by_line(protection.unprotected)
+  faults = findings.faults() + by_line(protection.unprotected)
+  prove findings.are_among(faults)
+  prove every combination in combinations {
+    if not has_short(plan, combination)
+        and Flow.of(plan, paths.closed_steps(plan, combination)) returns flow {
+      tell_all(faults, plan, combination, flow)
+    }
+  } by {
+    all_is_told(findings, faults, plan, combination)
+  }
+
   if not faults.all(fault => fault.is_reproducible(plan)) {
     panic("a fault's path doesn't reproduce it")
   }
@@ -97,6 +146,29 @@ pub fn Survey.of(plan: Plan, combinations: Set<Combination>) -> Survey {
     protected_wires: protection.protected,
     unreached_wires: protection.unreached,
   }
+}
+
+fn Findings.faults(self) -> List<Fault> {
+  claim every fault in result { @tested.has(fault.combination) }
+  claim every path, _ in @shorts {
+    any fault in result { fault.problem is :short and fault.path == path }
+  }
+
+  claim @are_among(result)
+
+  var faults = @shorts.values() + by_line(@overloads)
+  spec first = faults
+  groups = by_line(@strays)
+  for count, group in groups {
+    invariant faults.size >= first.size and identical(faults[..first.size], first[..])
+    invariant every done in groups[..count] {
+      if done.first()?.problem is some(:stray_power(load, _)) { tell_of_stray(faults, load) }
+    }
+
+    faults.extend(group)
+  }
+
+  faults
 }
 
 fn by_line<T: Copy>(found: Map<PartId, T>) -> List<T> {
@@ -124,13 +196,15 @@ pub fn loads_on(plan: Plan, combination: Combination) -> List<Powered>? {
 }
 
 fn Findings.test(edit self, plan: Plan, combination: Combination) {
+  proved require combination.is_in_order()
   claim every each: Combination {
     @tested.has(each) == ((old @tested).has(each) or each == combination)
   }
 
   claim @shorted_count == old @shorted_count + if has_short(plan, combination) { 1 } else { 0 }
   claim @have_short_of(plan, combination)
-  claim every path, _ in old @shorts { @shorts.has(path) }
+  claim @have_all_of(plan, combination)
+  claim @keep(old self)
 
   _ = @tested.add(combination)
   closed = paths.closed_steps(plan, combination)
@@ -140,13 +214,15 @@ fn Findings.test(edit self, plan: Plan, combination: Combination) {
     return
   }
 
-  circuit = Circuit.of(plan, closed)
+  flow = Flow.of(plan, closed)
   intended = plan.intended_loads(combination)
-  @find_strays(plan, combination, circuit, intended)
-  @find_failures(combination, circuit, intended)
-  all_blocks = blocks.split(plan, closed)
-  for current in currents.through(plan, circuit, all_blocks) {
-    @find_overloads(plan, combination, circuit, current)
+  @find_strays(plan, combination, flow.circuit, intended)
+  @find_failures(combination, flow.circuit, intended)
+  for count, current in flow.currents {
+    invariant @keep(old self)
+    invariant @have_overloads_of(plan, flow.currents[..count])
+
+    @find_overloads(plan, combination, flow.circuit, current)
   }
 }
 
@@ -159,6 +235,10 @@ fn Findings.find_overloads(
   current: Current,
 ) {
   proved require @tested.has(combination)
+  claim @keep(old self)
+  claim every part in current.block.parts {
+    if is_overloaded(plan, part, current) { @have_overload(part, current.amps) }
+  }
 
   for part in current.block.parts {
     if not plan.parts[part].is_overloaded_by(current.amps) { continue }
@@ -199,6 +279,10 @@ fn Findings.find_strays(
   intended: Set<PartId>,
 ) {
   proved require @tested.has(combination)
+  claim every load, _ in old @strays { @strays.has(load) }
+  claim every load in circuit.powered {
+    if load.share >= 0.1 and not intended.has(load.step.part) { @strays.has(load.step.part) }
+  }
 
   for load in circuit.loads_on() {
     if intended.has(load.step.part) { continue }
