@@ -1,4 +1,6 @@
 // Searches for paths. Each check lists the steps that its kind of path may take.
+part proofs/paths
+
 import graph
 import ./plan { Combination, PartId, Plan, TerminalId, battery }
 
@@ -49,40 +51,75 @@ pub fn network(plan: Plan, steps: [Step]) -> graph.Network {
     else panic("steps join the plan's terminals")
 }
 
-// Says for each terminal whether the steps lead to it from the battery.
-pub fn reached(plan: Plan, steps: [Step]) -> List<Bool> {
-  claim is_complete(result, steps)
+// Says for each terminal whether the steps lead to it from `start`.
+pub fn reached(plan: Plan, steps: [Step], start: TerminalId) -> List<Bool> {
+  claim is_complete(result, steps, start)
+  claim every terminal, is_reached in result {
+    if is_reached { leads_to(steps, start, terminal) }
+  }
 
-  links = graph.Graph.from_edges(plan.terminals.size, steps.map(step => (step.from, step.to)))
-    else panic("steps join the plan's terminals")
-  if links.node_count <= battery { panic("every plan has a battery") }
+  edges: List<(Int, Int)> = steps.map(step => (step.from, step.to))
+  links =
+    graph.Graph.from_edges(plan.terminals.size, edges) else panic("steps join the plan's terminals")
+  if links.node_count <= start { panic("a search starts at one of the plan's terminals") }
   var is_reached = List.filled(plan.terminals.size, false)
-  _ = links.mark_reached(edit is_reached, [battery], (_, _) => true)
+  _order = links.mark_reached(edit is_reached, [start], (_, _) => true)
+  prove is_search_order(_order, steps, start)
+  proof order_is_reached(_order, steps, start)
   is_reached
 }
 
-// The battery is marked, and no step leads from a marked terminal to one that isn't.
-pub spec fn is_complete(is_marked: [Bool], steps: [Step]) -> Bool {
-  is_marked.get(battery) == true and every step in steps {
+// The start is marked, and no step leads from a marked terminal to one that isn't.
+pub spec fn is_complete(is_marked: [Bool], steps: [Step], start: TerminalId) -> Bool {
+  is_marked.get(start) == true and every step in steps {
     if is_marked.get(step.from) == true { is_marked.get(step.to) == true }
   }
 }
 
-// The path starts at the battery, has no gaps, and takes only these steps.
-pub spec fn is_path(path: [Step], steps: [Step]) -> Bool {
+// The path begins at `start`, has no gaps, and takes only these steps.
+pub spec fn is_path(path: [Step], steps: [Step], start: TerminalId) -> Bool {
   every i in 0..path.size {
-    steps.has(path[i]) and path[i].from == if i == 0 { battery } else { path[i - 1].to }
+    steps.has(path[i]) and path[i].from == if i == 0 { start } else { path[i - 1].to }
   }
 }
 
+pub spec fn leads_to(steps: [Step], start: TerminalId, end: Int) -> Bool {
+  any path: List<Step> {
+    path.size <= longest and is_path(path, steps, start) and (path.last()?.to else start) == end
+  }
+}
+
+// A graph has no more terminals than this. The limit leaves a proof room to add a step to a path.
+const longest = 1 << 32
+
 // A complete marking has the start of each of a path's first `count` steps.
 pub proof fn stays_marked(is_marked: [Bool], steps: [Step], path: [Step], count: Int) {
-  require is_complete(is_marked, steps), 0 <= count <= path.size
-  claim if is_path(path, steps) {
+  require is_complete(is_marked, steps, battery), 0 <= count <= path.size
+  claim if is_path(path, steps, battery) {
     every i in 0..count { is_marked.get(path[i].from) == true }
   }
 
   if count > 0 { stays_marked(is_marked, steps, path, count - 1) }
+}
+
+// The step is the last of some path from the battery.
+pub spec fn ends_a_path(step: Step, steps: [Step]) -> Bool {
+  any path: List<Step> { is_path(path, steps, battery) and path.last() == step }
+}
+
+pub proof fn goes_on(steps: [Step], step: Step) {
+  require steps.has(step), leads_to(steps, battery, step.from)
+  claim ends_a_path(step, steps)
+
+  prove every path: List<Step> {
+    if path.size <= longest
+        and is_path(path, steps, battery)
+        and (path.last()?.to else battery) == step.from {
+      ends_a_path(step, steps)
+    }
+  } by {
+    shows_end(path + [step], steps, step)
+  }
 }
 
 // The path with the fewest steps, which therefore visits no terminal twice.

@@ -15,7 +15,7 @@ pub data Protection {
 // Every path that ends with the wire crosses a fuse that's rated no higher than the wire.
 pub spec fn is_fused(plan: Plan, steps: [Step], wire: PartId) -> Bool {
   plan.parts.get(wire)?.kind is some(:wire(_, wire_rating)) and every path: List<Step> {
-    if paths.is_path(path, steps) and path.last()?.part == wire {
+    if paths.is_path(path, steps, battery) and path.last()?.part == wire {
       any step in path { is_fuse_within(plan, step, wire_rating) }
     }
   }
@@ -25,6 +25,15 @@ spec fn is_fuse_within(plan: Plan, step: Step, limit: Rating) -> Bool {
   plan.parts.get(step.part)?.kind is some(:fuse(_, rating)) and rating <= limit
 }
 
+// Some closed path from the battery ends with the part, and doesn't go by way of ground.
+pub spec fn is_reached_in(plan: Plan, combination: Combination, part: PartId) -> Bool {
+  any path: List<Step> {
+    paths.is_closed_path(plan, combination, path)
+      and path.last()?.part == part
+      and every step in path { step.from != ground }
+  }
+}
+
 // A wire's fault is from the first of the combinations that shows it.
 pub fn Protection.of(plan: Plan, combinations: [Combination]) -> Protection {
   claim every _, fault in result.unprotected { combinations.has(fault.combination) }
@@ -32,11 +41,21 @@ pub fn Protection.of(plan: Plan, combinations: [Combination]) -> Protection {
     every combination in combinations { is_fused(plan, live_steps(plan, combination), wire) }
   }
 
+  claim every wire in result.protected {
+    any combination in combinations { is_reached_in(plan, combination, wire) }
+  }
+
   ratings = Set.of(plan.parts.filter_map(part => part.wire_rating())).keys()
   var reached = Set<PartId>(), unprotected = Map<PartId, Fault>()
   for at, combination in combinations {
+    invariant every part in reached {
+      any done in combinations { is_reached_in(plan, done, part) }
+    }
+
     steps = live_steps(plan, combination)
-    reached.extend(reached_parts(plan, steps))
+    parts = reached_parts(plan, steps)
+    prove every part in parts { is_reached_in(plan, combination, part) }
+    reached.extend(parts)
     for count, rating in ratings {
       invariant every done in combinations[..at] {
         are_fused_or_found(plan, live_steps(plan, done), ratings, unprotected)
@@ -56,6 +75,7 @@ pub fn Protection.of(plan: Plan, combinations: [Combination]) -> Protection {
         and plan.parts[wire].wire_rating() is some(rating)
         and ratings.has(rating)
         and not unprotected.has(wire)
+        and reached.has(wire)
     }
 
     if part.wire_rating() is none or unprotected.has(id) { continue }
@@ -115,7 +135,7 @@ fn find_unprotected(
 
 spec fn covers_paths(parts: [PartId], steps: [Step]) -> Bool {
   every path: List<Step> {
-    if paths.is_path(path, steps) {
+    if paths.is_path(path, steps, battery) {
       every step in path { parts.has(step.part) }
     }
   }
@@ -123,12 +143,21 @@ spec fn covers_paths(parts: [PartId], steps: [Step]) -> Bool {
 
 fn reached_parts(plan: Plan, steps: [Step]) -> List<PartId> {
   claim covers_paths(result, steps)
+  claim every part in result {
+    any step in steps { step.part == part and paths.ends_a_path(step, steps) }
+  }
 
-  is_reached = paths.reached(plan, steps)
+  is_reached = paths.reached(plan, steps, battery)
   prove every path: List<Step> {
-    if paths.is_path(path, steps) {
+    if paths.is_path(path, steps, battery) {
       every step in path { is_reached.get(step.from) == true }
     }
+  }
+
+  prove every step in steps {
+    if is_reached.get(step.from) == true { paths.ends_a_path(step, steps) }
+  } by {
+    paths.goes_on(steps, step)
   }
 
   steps.filter(step => is_reached[step.from]).map(step => step.part)
@@ -154,9 +183,13 @@ spec fn is_direct_feed(plan: Plan, combination: Combination, path: [Step]) -> Bo
 // wiring that's joined to ground, it only goes toward ground. Otherwise it could turn back up
 // another lamp's ground wire, where there's no voltage to drive it.
 pub fn live_steps(plan: Plan, combination: Combination) -> List<Step> {
+  claim every step in result {
+    paths.is_closed_step(plan, combination, step) and step.from != ground
+  }
+
   // The harm: a wire that would be a dead short if it chafed is never left out.
   claim every path: List<Step> {
-    if is_direct_feed(plan, combination, path) { paths.is_path(path, result) }
+    if is_direct_feed(plan, combination, path) { paths.is_path(path, result, battery) }
   }
 
   closed = paths.closed_steps(plan, combination)
@@ -173,10 +206,10 @@ pub fn live_steps(plan: Plan, combination: Combination) -> List<Step> {
   // A short joins the battery's own wiring to ground. That still counts as live.
   onward = closed.filter(step => step.from != ground)
   direct = onward.filter(step => not plan.parts[step.part].is_load())
-  is_live = paths.reached(plan, direct)
+  is_live = paths.reached(plan, direct, battery)
   prove every path: List<Step> {
     if is_direct_feed(plan, combination, path) {
-      paths.is_path(path, direct) and every step in path { is_live.get(step.from) == true }
+      paths.is_path(path, direct, battery) and every step in path { is_live.get(step.from) == true }
     }
   } by {
     paths.stays_marked(is_live, direct, path, path.size)

@@ -7,7 +7,7 @@ import ./faults { Fault, Overload, Problem, has_short, is_short }
 import ./paths
 import ./paths { Step }
 import ./plan { Combination, Duty, Hundredths, PartId, Plan, battery, ground }
-import ./protection { Protection, is_fused, live_steps }
+import ./protection { Protection, is_fused, is_reached_in, live_steps }
 
 // A load that gets less than this share isn't doing its job.
 const working_share = 0.5
@@ -108,6 +108,11 @@ pub fn Survey.of(plan: Plan, combinations: Set<Combination>) -> Survey {
   claim result.shorted_count == combinations.keys().count(each => has_short(plan, each))
   claim every wire in result.protected_wires {
     every combination in combinations { is_fused(plan, live_steps(plan, combination), wire) }
+  }
+
+  // A wire isn't called protected just because no path gets to it.
+  claim every wire in result.protected_wires {
+    any combination in combinations { is_reached_in(plan, combination, wire) }
   }
 
   var findings = Findings {}
@@ -309,10 +314,10 @@ fn find_short(plan: Plan, combination: Combination, closed: [Step]) -> Fault? {
   }
 
   conductors = closed.filter(step => not plan.parts[step.part].is_load())
-  is_live = paths.reached(plan, conductors)
+  is_live = paths.reached(plan, conductors, battery)
   prove every path: List<Step> {
     if is_short(plan, combination, path) {
-      paths.is_path(path, conductors) and is_live.get(ground) == true
+      paths.is_path(path, conductors, battery) and is_live.get(ground) == true
     }
   } by {
     paths.stays_marked(is_live, conductors, path, path.size)
