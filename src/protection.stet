@@ -1,6 +1,6 @@
 // Decides which wires are protected by a fuse.
-import ./blocks
 import ./faults { Fault }
+import ./feeds { is_feed, live_steps }
 import ./paths
 import ./paths { Step }
 import ./plan { Combination, PartId, Plan, Rating, battery, ground }
@@ -25,6 +25,18 @@ spec fn is_fuse_within(plan: Plan, step: Step, limit: Rating) -> Bool {
   plan.parts.get(step.part)?.kind is some(:fuse(_, rating)) and rating <= limit
 }
 
+// The path is a feed that ends with the wire, and has no fuse that's rated as low as the wire.
+pub spec fn exposes(plan: Plan, combination: Combination, path: [Step], wire: PartId) -> Bool {
+  plan.parts.get(wire)?.kind is some(:wire(_, wire_rating))
+    and is_feed(plan, combination, path)
+    and path.last()?.part == wire
+    and every step in path { not is_fuse_within(plan, step, wire_rating) }
+}
+
+pub spec fn is_exposed_in(plan: Plan, combination: Combination, wire: PartId) -> Bool {
+  any path: List<Step> { exposes(plan, combination, path, wire) }
+}
+
 // Some closed path from the battery ends with the part, and doesn't go by way of ground.
 pub spec fn is_reached_in(plan: Plan, combination: Combination, part: PartId) -> Bool {
   any path: List<Step> {
@@ -45,6 +57,14 @@ pub fn Protection.of(plan: Plan, combinations: [Combination]) -> Protection {
     any combination in combinations { is_reached_in(plan, combination, wire) }
   }
 
+  claim every wire in result.protected { not result.unprotected.has(wire) }
+  claim every wire, fault in result.unprotected { fault.problem is :unprotected(id) and id == wire }
+  claim every combination in combinations {
+    every wire: PartId {
+      if is_exposed_in(plan, combination, wire) { result.unprotected.has(wire) }
+    }
+  }
+
   ratings = Set.of(plan.parts.filter_map(part => part.wire_rating())).keys()
   var reached = Set<PartId>(), unprotected = Map<PartId, Fault>()
   for at, combination in combinations {
@@ -61,11 +81,27 @@ pub fn Protection.of(plan: Plan, combinations: [Combination]) -> Protection {
         are_fused_or_found(plan, live_steps(plan, done), ratings, unprotected)
       }
 
-      invariant every _, fault in unprotected { combinations.has(fault.combination) }
+      invariant every wire, fault in unprotected {
+        combinations.has(fault.combination) and fault.problem is :unprotected(id) and id == wire
+      }
+
       invariant are_fused_or_found(plan, steps, ratings[..count], unprotected)
 
       find_unprotected(plan, combination, steps, rating, edit unprotected)
     }
+  }
+
+  prove every part in plan.parts {
+    if part.kind is :wire(_, rating) { ratings.has(rating) }
+  }
+
+  prove every combination in combinations {
+    every wire: PartId {
+      if is_exposed_in(plan, combination, wire) { unprotected.has(wire) }
+    }
+  } by {
+    prove are_fused_or_found(plan, live_steps(plan, combination), ratings, unprotected)
+    prove not is_fused(plan, live_steps(plan, combination), wire)
   }
 
   var protected = List<PartId>(), unreached = List<PartId>()
@@ -170,54 +206,4 @@ fn path_to(plan: Plan, steps: [Step], wire: PartId) -> List<Step> {
   })
 
   options.min_by(path => path.size) else panic("the wire was reached")
-}
-
-// A closed path from the battery that has no load on it, and doesn't go on from ground.
-spec fn is_direct_feed(plan: Plan, combination: Combination, path: [Step]) -> Bool {
-  paths.is_closed_path(plan, combination, path) and every step in path {
-    step.from != ground and plan.parts.get(step.part)?.kind is not some(:load(_))
-  }
-}
-
-// The steps that a current could take if a wire chafed or a load failed. Once a path is in the
-// wiring that's joined to ground, it only goes toward ground. Otherwise it could turn back up
-// another lamp's ground wire, where there's no voltage to drive it.
-pub fn live_steps(plan: Plan, combination: Combination) -> List<Step> {
-  claim every step in result {
-    paths.is_closed_step(plan, combination, step) and step.from != ground
-  }
-
-  // The harm: a wire that would be a dead short if it chafed is never left out.
-  claim every path: List<Step> {
-    if is_direct_feed(plan, combination, path) { paths.is_path(path, result, battery) }
-  }
-
-  closed = paths.closed_steps(plan, combination)
-  var is_grounded = List.filled(plan.terminals.size, false), leads_away = Set<Step>()
-  is_grounded[ground] = true
-  for block in blocks.split(plan, closed) {
-    if not is_grounded[block.top] { continue }
-    for terminal in block.below { is_grounded[terminal] = true }
-    for part in block.parts {
-      leads_away.extend(paths.both_ways(plan, part).filter(step => step.from == block.top))
-    }
-  }
-
-  // A short joins the battery's own wiring to ground. That still counts as live.
-  onward = closed.filter(step => step.from != ground)
-  direct = onward.filter(step => not plan.parts[step.part].is_load())
-  is_live = paths.reached(plan, direct, battery)
-  prove every path: List<Step> {
-    if is_direct_feed(plan, combination, path) {
-      paths.is_path(path, direct, battery) and every step in path { is_live.get(step.from) == true }
-    }
-  } by {
-    paths.stays_marked(is_live, direct, path, path.size)
-  }
-
-  onward.filter(step => {
-    is_live[step.from]
-      or not is_grounded[step.from]
-      or not (plan.parts[step.part].is_load() or leads_away.has(step))
-  })
 }

@@ -4,10 +4,11 @@ part proofs/survey
 import ./circuit { Circuit, Powered }
 import ./currents { Current, Flow }
 import ./faults { Fault, Overload, Problem, has_short, is_short }
+import ./feeds { live_steps }
 import ./paths
 import ./paths { Step }
 import ./plan { Combination, Duty, Hundredths, PartId, Plan, battery, ground }
-import ./protection { Protection, is_fused, is_reached_in, live_steps }
+import ./protection { Protection, is_exposed_in, is_fused, is_reached_in }
 
 // A load that gets less than this share isn't doing its job.
 const working_share = 0.5
@@ -108,6 +109,16 @@ pub fn Survey.of(plan: Plan, combinations: Set<Combination>) -> Survey {
   claim result.shorted_count == combinations.keys().count(each => has_short(plan, each))
   claim every wire in result.protected_wires {
     every combination in combinations { is_fused(plan, live_steps(plan, combination), wire) }
+  }
+
+  // The harm: a wire that can be fed with no small enough fuse is never passed over.
+  claim every combination in combinations {
+    every wire: PartId {
+      if is_exposed_in(plan, combination, wire) {
+        not result.protected_wires.has(wire)
+          and any fault in result.faults { fault.problem is :unprotected(id) and id == wire }
+      }
+    }
   }
 
   // A wire isn't called protected just because no path gets to it.
