@@ -40,11 +40,24 @@ type Reader {
 pub fn read_plan(text: Str) -> Plan {
   claim if succeeds { result.has_possible_names() }
 
+  // No line is skipped. The plan has the battery, and an entry for each other line with a word.
+  claim if succeeds {
+    entry_count(result) + 1 == text.trim_prefix("\u{feff}").lines().count(line => has_words(line))
+  }
+
   statements = read_statements(text)
   var reader = Reader {}
   for pass in 0..pass_count {
+    invariant reader.entry_count() == statements.count(each => each.keyword.pass < pass)
+
     var mistakes = List<Mistake>()
-    for statement in statements {
+    for count, statement in statements {
+      invariant if mistakes.is_empty() {
+        reader.entry_count()
+          == statements.count(each => each.keyword.pass < pass)
+            + statements[..count].count(each => each.keyword.pass == pass)
+      }
+
       if statement.keyword.pass != pass { continue }
       reader.add(statement) catch e {
         mistakes.push(Mistake { line: statement.line, message: e.message })
@@ -62,9 +75,28 @@ pub fn read_plan(text: Str) -> Plan {
   reader.plan
 }
 
+spec fn has_words(line: Str) -> Bool { line.cut('#').0.word_list().size > 0 }
+
+spec fn entry_count(plan: Plan) -> Int {
+  plan.switches.size + plan.parts.size + plan.duties.size + plan.named.size
+}
+
+spec fn Reader.entry_count(self) -> Int {
+  entry_count(@plan) + if @has_battery { 1 } else { 0 }
+}
+
 fn read_statements(text: Str) -> List<Statement> {
+  claim if succeeds {
+    result.size == text.trim_prefix("\u{feff}").lines().count(line => has_words(line))
+  }
+
   var statements = List<Statement>(), mistakes = List<Mistake>()
-  for index, content in text.trim_prefix("\u{feff}").lines() {
+  lines = text.trim_prefix("\u{feff}").lines()
+  for index, content in lines {
+    invariant if mistakes.is_empty() {
+      statements.size == lines[..index].count(each => has_words(each))
+    }
+
     line = index + 1
     if content.trim().char_list().any(c => is_line_break(c)) {
       mistakes.push(Mistake { line, message: "this line has a line break other than LF or CR LF" })
@@ -95,6 +127,7 @@ fn is_line_break(c: Char) -> Bool {
 
 fn Reader.add(edit self, statement: Statement) {
   claim if (old @plan).has_possible_names() { @plan.has_possible_names() }
+  claim if succeeds { @entry_count() == (old self).entry_count() + 1 }
 
   line = statement.line
   match (statement.keyword, statement.words[..]) {
