@@ -85,6 +85,7 @@ pub fn live_steps(plan: Plan, combination: Combination) -> List<Step> {
     step.from != ground and (is_live[step.from] or not has_ground[step.from] or not leads_away)
   })
 
+  // A feed's step is kept for one of three reasons, as in `is_feed`.
   prove every step in closed {
     if step.from != ground and not is_grounded(plan, combination, step.from) { live.has(step) }
   } by {
@@ -106,12 +107,7 @@ pub fn live_steps(plan: Plan, combination: Combination) -> List<Step> {
       if has_no_load(plan, path[..i]) { is_live.get(path[i].from) == true }
     } by {
       prove paths.is_path(path[..i], direct, battery)
-      paths.stays_marked(is_live, direct, path[..i], i)
     }
-  }
-
-  prove every path: List<Step> {
-    if is_direct_feed(plan, combination, path) { is_feed(plan, combination, path) }
   }
 
   live

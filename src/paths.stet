@@ -64,7 +64,6 @@ pub fn reached(plan: Plan, steps: [Step], start: TerminalId) -> List<Bool> {
   if links.node_count <= start { panic("a search starts at one of the plan's terminals") }
   var is_reached = List.filled(plan.terminals.size, false)
   _order = links.mark_reached(edit is_reached, [start], (_, _) => true)
-  prove is_search_order(_order, steps, start)
   proof order_is_reached(_order, steps, start)
   is_reached
 }

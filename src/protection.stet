@@ -100,20 +100,11 @@ pub fn Protection.of(plan: Plan, combinations: [Combination]) -> Protection {
       if is_exposed_in(plan, combination, wire) { unprotected.has(wire) }
     }
   } by {
-    prove are_fused_or_found(plan, live_steps(plan, combination), ratings, unprotected)
     prove not is_fused(plan, live_steps(plan, combination), wire)
   }
 
   var protected = List<PartId>(), unreached = List<PartId>()
   for id, part in plan.parts {
-    invariant every wire in protected {
-      wire < id
-        and plan.parts[wire].wire_rating() is some(rating)
-        and ratings.has(rating)
-        and not unprotected.has(wire)
-        and reached.has(wire)
-    }
-
     if part.wire_rating() is none or unprotected.has(id) { continue }
     if reached.has(id) { protected.push(id) } else { unreached.push(id) }
   }

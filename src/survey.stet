@@ -173,10 +173,8 @@ fn Findings.faults(self) -> List<Fault> {
   claim @are_among(result)
 
   var faults = @shorts.values() + by_line(@overloads)
-  spec first = faults
   groups = by_line(@strays)
   for count, group in groups {
-    invariant faults.size >= first.size and identical(faults[..first.size], first[..])
     invariant every done in groups[..count] {
       if done.first()?.problem is some(:stray_power(load, _)) { tell_of_stray(faults, load) }
     }

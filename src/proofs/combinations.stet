@@ -31,39 +31,12 @@ proof fn same_digits(switches: [Switch], a: Combination, b: Combination) {
   require number(switches, a) == number(switches, b)
   claim every id in 0..switches.size { digit(a, id) == digit(b, id) }
 
-  if switches.last() is some(last) {
-    id = switches.size - 1
-    others = switches[..id]
-    same_quotient(
-      last.positions.size,
-      number(others, a),
-      digit(a, id),
-      number(others, b),
-      digit(b, id),
-    )
-    same_digits(others, a, b)
-  }
-}
-
-proof fn same_quotient(base: Int, a: Int, a_digit: Int, b: Int, b_digit: Int) {
-  require 0 <= a_digit < base, 0 <= b_digit < base, a * base + a_digit == b * base + b_digit
-  claim a == b and a_digit == b_digit
+  if switches.size > 0 { same_digits(switches[..switches.size - 1], a, b) }
 }
 
 proof fn moved_to(combination: Combination, move: Move) {
   require combination.is_in_order(), move.position != rest
   claim combination.moves.has(move) == (combination.position_of(move.switch) == move.position)
-}
-
-proof fn same_moves(a: Combination, b: Combination, count: Int) {
-  require a.is_in_order(), b.is_in_order(), 0 <= count <= min(a.moves.size, b.moves.size)
-  require every move in a.moves { b.moves.has(move) }, every move in b.moves { a.moves.has(move) }
-  claim every i in 0..count { a.moves[i] == b.moves[i] }
-
-  if count > 0 {
-    same_moves(a, b, count - 1)
-    prove b.moves.has(a.moves[count - 1]) and a.moves.has(b.moves[count - 1])
-  }
 }
 
 proof fn has_own_number(plan: Plan, a: Combination, b: Combination) {
@@ -72,7 +45,6 @@ proof fn has_own_number(plan: Plan, a: Combination, b: Combination) {
   claim if number(plan.switches, a) == number(plan.switches, b) { a == b }
 
   switches = plan.switches
-  prove has_digits(switches, a) and has_digits(switches, b)
 
   number_is_below_total(switches, a)
   if number(switches, a) == number(switches, b) {

@@ -54,19 +54,16 @@ proof fn gates_are_passed(
   if from < route.size {
     gates_are_passed(gates, conductors, route, start, from + 1)
     step = route[from]
-    prove conductors.has(step)
     if gate_of(gates, step.from) is some(gate) and step.to != gate {
-      prove from + 1 < route.size and route[from + 1].from == step.to
       prove passes_gate(gates, route, from + 1)
+
+      // If the route comes back to this step's start, it passes the gate after that.
       prove every back in from + 1..route.size {
         if route[back].to == step.from { passes_gate(gates, route, from) }
       } by {
-        prove back + 1 < route.size and route[back + 1].from == step.from
         prove passes_gate(gates, route, back + 1)
       }
     }
-
-    prove passes_gate(gates, route, from)
   }
 }
 
@@ -87,6 +84,5 @@ proof fn is_not_from_gate(
     }
   } by {
     gates_are_passed(gates, conductors, route, step.to, 0)
-    prove passes_gate(gates, route, 0)
   }
 }
