@@ -89,6 +89,20 @@ pub fn varied_car(seed: u64) -> Car {
   Car { volts: [6.0, 12.6, 24.0][rng.below(3)], position_counts, pieces, orders, named }
 }
 
+// A thin wire and then one more piece, which only the named combination connects to the battery.
+pub fn behind_three_switches(kind: Kind) -> Car {
+  setting = Setting { switch: 0, positions: [1] }
+  first = Piece { kind: :contact, ends: [0, 2], amount: 1.0, setting, length: 1.0 }
+  pieces: List<Piece> = [
+    first,
+    Piece { ..first, ends: [2, 3], setting: Setting { switch: 1, positions: [2] } },
+    Piece { ..first, ends: [3, 4], setting: Setting { switch: 2, positions: [1] } },
+    Piece { ..first, kind: :wire, ends: [4, 5] },
+    Piece { ..first, kind, ends: [5, 1], amount: 3.0 },
+  ]
+  Car { volts: 12.0, position_counts: [3, 3, 3], pieces, orders: [], named: [[1, 2, 1]] }
+}
+
 fn random_setting(edit rng: random.Rng, position_counts: [Int], switch: Int) -> Setting {
   var positions = List.filled_by(position_counts[switch], position => position)
   rng.shuffle(edit positions)

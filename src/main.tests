@@ -191,24 +191,38 @@ test "--only tests one combination, and says what's on" with scenarios {
   })
 }
 
-test "a random car's report is true, and its switch positions bring each fault back" (seed: u64)
-    with scenarios {
-  with_tool(
-    () => for each in model.ten_seeds(seed) {
-      car = cars.varied_car(each)
-      write_file("car", car.written())
-      result = run_command("car")
-      printed.expect_true_report(car, result.stdout)
+// Expects a true report whose switch positions bring each fault back, and returns those faults.
+fn check_car(car: cars.Car) -> List<Text> {
+  write_file("car", car.written())
+  result = run_command("car")
+  printed.expect_true_report(car, result.stdout)
 
-      faults = printed.sections_of(result.stdout).filter(section => printed.is_fault(section))
-      has_problems = not faults.is_empty() or result.stdout.contains("NOT WORKING")
-      expect result.exit_code == if has_problems { 1 } else { 0 }
-      for fault in faults {
-        again = run_command("car --only '{printed.switches_in(fault)}'")
-        expect again.exit_code == 1 and printed.sections_of(again.stdout).has(fault)
-      }
-    }
+  faults = printed.sections_of(result.stdout).filter(section => printed.is_fault(section))
+  has_problems = not faults.is_empty() or result.stdout.contains("NOT WORKING")
+  expect result.exit_code == if has_problems { 1 } else { 0 }
+  for fault in faults {
+    again = run_command("car --only '{printed.switches_in(fault)}'")
+    expect again.exit_code == 1 and printed.sections_of(again.stdout).has(fault)
+  }
+
+  faults
+}
+
+test "a random car's faults are true, and come back with --only" (seed: u64) with scenarios {
+  with_tool(() => for each in model.ten_seeds(seed) { _ = check_car(cars.varied_car(each)) })
+}
+
+// Random cars seldom have such a fault.
+test "a fault that needs three switches comes back with --only" with scenarios {
+  (kind, expected) = each(
+    (cars.Kind.lamp, "OVERLOADED, POWERED BY MISTAKE, UNPROTECTED"),
+    (cars.Kind.fuse, "SHORT, UNPROTECTED"),
   )
+  with_tool(() => {
+    faults = check_car(cars.behind_three_switches(kind))
+    expect faults.map(fault => fault.cut(':').0).join(", ") == expected
+    expect faults.all(fault => printed.switches_in(fault) == "s0=1 s1=2 s2=1")
+  })
 }
 
 const fog_lamp: [u8] = embed "../examples/fog-lamp.plan"
