@@ -24,7 +24,7 @@ pub fn Circuit.of(plan: Plan, closed: [Step]) -> Circuit {
   // No load that has a voltage across it is left out.
   claim if Voltages.of(plan, closed) returns solved {
     every step in closed {
-      if plan.parts[step.part].is_load() and solved.drop(step) > 0.0 {
+      if plan.parts[step.part].kind is :load(_) and solved.drop(step) > 0.0 {
         any load in result.powered { load.step == step and load.share == solved.drop(step) }
       }
     }

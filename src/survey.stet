@@ -89,7 +89,7 @@ pub fn Survey.of(plan: Plan, combinations: Set<Combination>) -> Survey {
     combinations.has(fault.combination) and fault.is_reproducible(plan)
   }
 
-  // No short is missed. One that shows in several combinations is given with the first of them.
+  // No short is missed, though one fault may stand for all the combinations that close its path.
   claim every combination in combinations {
     if has_short(plan, combination) {
       any fault in result.faults {
