@@ -52,19 +52,43 @@ current, voltage drop, diodes or the dynamo. Write a relay as a contact of the s
 
 ## What's proved, and what isn't
 
-Proved:
-- The combinations that are chosen include all at rest, every position of each switch, every pair
-  of those, and every named one.
-- A wire counts as protected only if, in every tested combination, every traced path from the
-  battery to it crosses a fuse that's rated no higher than the wire. The traced paths include every
-  one that has no load on it and doesn't go on from ground. Which paths through loads are traced is
-  only tested, and so is which contacts a combination closes.
+Proved, for every run that gets as far as a report:
+- **Reading.** A plan that's accepted has one entry for each line that isn't blank or a comment.
+  That the entry says what the line does is only tested.
+- **Combinations.** Those chosen include all at rest, every position of each switch, every pair of
+  those, and every named one. Each is a real way to set the switches, and none is counted twice.
+  The untested count is all the ways less those tested, and the report's line about it begins
+  "Combinations not tested" unless every way was tested.
+- **Switches.** A contact is closed just when its switch is in one of its positions. A load is meant
+  to be on just when all the conditions of one of its `operate` lines hold.
+- **Shorts.** If a tested combination has a short, one of the faults is a short whose path is closed
+  in that combination.
+- **Overloads and back paths.** In a tested combination with no short, there's a fault for each wire
+  or fuse whose current is over its rating, and for each load that gets a tenth of the voltage and
+  isn't meant to be on. This goes by the voltages and currents that are worked out. That those are
+  right, and cover every wire, is only tested.
+- **Fuses.** If a path in a tested combination gets to a wire without crossing a fuse that's rated
+  no higher, the wire has a fault and isn't counted as protected. That covers every closed path from
+  the battery, through loads too, but for two kinds: one that goes on from ground, and one that has
+  passed a load, come to wiring that's joined to ground, and then crosses a load or turns away from
+  ground. A wire only counts as protected if a closed path gets to it in some tested combination.
+- **Faults.** Each fault's switch positions are among those tested, and a check that finds a fault
+  or a load that doesn't work never exits with 0.
 
-Checked on every run: each fault's path starts at the battery, is unbroken with the switches as
-given, and shows that kind of fault. If one didn't, the program would stop with no report.
+The proofs stop at the list of faults. Printing it is only tested.
 
-Only tested: reading the plan, the voltages and currents, that no short, overload or back path is
-missed, the count of untested combinations, and the report's wording. The faults are compared with
-a separate, slow model on random cars.
+Checked on every run, where a failed check would stop the program with no report:
+- Each fault's path starts at the battery, is unbroken with the switches as given, and shows that
+  kind of fault. The proof about shorts relies on this.
+- An overload's amps and a wrongly powered load's volts are measured a second way, from voltages
+  that have to obey Kirchhoff's laws. For a loop, which parts belong to it is partly taken on trust.
+- Where a path is cut short for turning away from ground, there's really no way on to ground. The
+  proof about fuses relies on this.
+
+Only tested: the voltages and currents behind anything that isn't a fault, the loads that don't
+work, that no wire is reported for a path that the fuse rule leaves out, and the printed report.
+Random cars, with various voltages, loads, contacts and `operate` lines, are compared with a
+separate, slow model. Their reports are read back and compared with it too, and each fault's printed
+switch positions, given to `--only`, have to print the same fault again.
 
 A plan of 60 switches and 780 wires, which is 7,201 combinations, takes about five seconds.
