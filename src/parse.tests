@@ -59,6 +59,11 @@ test "a spare carriage return or a page break hides nothing, so it's allowed" {
   expect complaint("\u{c}\noperate tail\r\r\n") == ""
 }
 
+test "a # in a name doesn't cut the line short" {
+  line = each("wire red 8A a pin#1", "operate tail#left when lights=side")
+  expect complaint(line) == "a name can't have # in it, and a comment needs a space before it"
+}
+
 test complaint {
   "wire red 8A a"                             => "expected a line like 'wire COLOR 8A FROM TO'"
   "wire red 8A a b c"                         => "expected a line like 'wire COLOR 8A FROM TO'"
