@@ -64,6 +64,31 @@ test "a # in a name doesn't cut the line short" {
   expect complaint(line) == "a name can't have # in it, and a comment needs a space before it"
 }
 
+// Reads a name back from the places where a line that's cut short would still make sense.
+fn read_back(place: Str, name: Str) -> Text {
+  match place {
+    "terminal" => copy read_plan(start + "wire red 8A battery {name}").terminals[2]
+    "position" => copy read_plan(start + "switch horn off {name}").switches[1].positions[1]
+    else => {
+      plan = read_plan(start + "operate tail {name} when lights=side\nlamp {name} 5W a b")
+      expect plan.duties[0].conditions.size == 1
+      :load(load) = plan.parts[plan.duties[0].loads[1]].kind else panic("only loads are operated")
+      copy load.name
+    }
+  }
+}
+
+test "a name is read whole, or else refused" {
+  mark = Char(u8(each(33..127)))
+  name = each("tail{mark}", "tail{mark}2", "tail{mark}{mark}2")
+  found = read_back(each("terminal", "position", "load"), name) catch _ {
+    expect mark is not 'a'..='z' | 'A'..='Z' | '0'..='9' | '-' | '+' | '/' | '.' | '_'
+    return
+  }
+
+  expect found == name
+}
+
 test complaint {
   "wire red 8A a"                             => "expected a line like 'wire COLOR 8A FROM TO'"
   "wire red 8A a b c"                         => "expected a line like 'wire COLOR 8A FROM TO'"
