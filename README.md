@@ -31,10 +31,10 @@ pair, so **name the combinations that you drive with**, such as ignition, headla
 
 ## Writing a plan
 
-A plan is a text file with one thing on each line, in any order. `#` starts a comment. Names have
-no spaces, and case doesn't matter. Each part joins two *terminals*, which you name as you like.
-Two are built in: `battery` is the live post, and `ground` is the body and the other post, whether
-the car is positive or negative ground.
+A plan is a text file with one thing on each line, in any order. A `#` that begins a line or follows
+a space starts a comment. Names have no spaces and no `#`, and case doesn't matter. Each part joins
+two *terminals*, which you name as you like. Two are built in: `battery` is the live post, and
+`ground` is the body and the other post, whether the car is positive or negative ground.
 
 | Line | Meaning |
 |-|-|

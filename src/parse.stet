@@ -103,10 +103,14 @@ fn read_statements(text: Str) -> List<Statement> {
       continue
     }
 
-    words: List<Text> = content.cut('#').0.words().map(word => copy word)
+    (code, comment) = content.cut('#')
+    words: List<Text> = code.words().map(word => copy word)
     first = words.first() else continue
     if words.any(word => word.char_list().any(c => c.is_unsafe_to_print())) {
       mistakes.push(Mistake { line, message: "this line has a control character" })
+    } else if comment is not none and code.trim_end() == code {
+      message = "a name can't have # in it, and a comment needs a space before it"
+      mistakes.push(Mistake { line, message })
     } else if Keyword.from_name(first.lower_ascii()) is some(keyword) {
       statements.push(Statement { line, keyword, words: words[1..] })
     } else {
