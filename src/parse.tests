@@ -89,6 +89,13 @@ test "a name is read whole, or else refused" {
   expect found == name
 }
 
+test "a character that can't be seen doesn't make a new position or terminal" {
+  expect complaint("switch dip \u{a0} low high")
+    == "this line has an invisible character, U+00A0, so type it again"
+  expect complaint("wire red 8A battery ground\u{200b}")
+    == "this line has an invisible character, U+200B, so type it again"
+}
+
 test complaint {
   "wire red 8A a"                             => "expected a line like 'wire COLOR 8A FROM TO'"
   "wire red 8A a b c"                         => "expected a line like 'wire COLOR 8A FROM TO'"
