@@ -96,6 +96,36 @@ test "a character that can't be seen doesn't make a new position or terminal" {
     == "this line has an invisible character, U+200B, so type it again"
 }
 
+// Every character that Unicode calls a space, or says isn't drawn.
+fn unseen_characters() -> List<Char> {
+  var found = List<Char>()
+  for code in 0..0x110000 {
+    c = Char.of(u32(code)) else continue
+    if c.is_space() or unicode.is_default_ignorable(c) { found.push(c) }
+  }
+
+  found
+}
+
+test "a plan means what it looks like, or else is refused" {
+  (before, after) = each(
+    ("switch dip ", " low high"),
+    ("switch dip low ", "high"),
+    ("wire red 8A battery ground", ""),
+    ("wire red 8A ", "battery ground"),
+  )
+  expected = read_plan(start + before + after)
+  for c in unseen_characters() {
+    plan = read_plan("{start}{before}{c}{after}") catch _ { continue }
+    expect plan == expected
+  }
+}
+
+test "a name may be in any alphabet, and a comment may have any kind of space" {
+  plan = read_plan(start + "wire grün 8A μπαταρία 接地\t# 8\u{a0}A\u{200b}")
+  expect plan.terminals[2..] == ["μπαταρία", "接地"]
+}
+
 test complaint {
   "wire red 8A a"                             => "expected a line like 'wire COLOR 8A FROM TO'"
   "wire red 8A a b c"                         => "expected a line like 'wire COLOR 8A FROM TO'"
