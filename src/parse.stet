@@ -108,6 +108,10 @@ fn read_statements(text: Str) -> List<Statement> {
     first = words.first() else continue
     if words.any(word => word.char_list().any(c => c.is_unsafe_to_print())) {
       mistakes.push(Mistake { line, message: "this line has a control character" })
+    } else if code.char_list().first_where(c => is_invisible(c)) is some(c) {
+      number = Int(c).hex(4).upper_ascii()
+      message = "this line has an invisible character, U+{number}, so type it again"
+      mistakes.push(Mistake { line, message })
     } else if comment is not none and code.trim_end() == code {
       message = "a name can't have # in it, and a comment needs a space before it"
       mistakes.push(Mistake { line, message })
@@ -127,6 +131,12 @@ fn read_statements(text: Str) -> List<Statement> {
 // plan, but be read as part of a comment, or as more positions of a switch.
 fn is_line_break(c: Char) -> Bool {
   c is '\r' | '\u{b}' | '\u{c}' | '\u{85}' | '\u{2028}' | '\u{2029}'
+}
+
+// Text that's pasted from a web page often has these. They don't end a word, so they'd make a name
+// that looks like another, or like nothing at all.
+fn is_invisible(c: Char) -> Bool {
+  (c.is_space() and Int(c) > 0x7f) or unicode.is_default_ignorable(c)
 }
 
 fn Reader.add(edit self, statement: Statement) {
