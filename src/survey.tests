@@ -96,6 +96,20 @@ test "a path goes the way that the current does, even if another is shorter" {
     == [": brown red feed across drain"]
 }
 
+test "a path doesn't cross a lamp that has the same voltage at both ends" {
+  expect strays("""
+    lamp left 5W battery l
+    lamp left-rear 21W l ground
+    wire brown 8A battery p
+    wire red 8A p q
+    lamp right 5W q r
+    lamp right-rear 21W r ground
+    lamp across 2W l r
+    operate left left-rear right
+    """)
+    == [": brown red right right-rear"]
+}
+
 fn overloads(lines: Str) -> List<Text> { found(lines, problem => problem is :overload(_)) }
 
 fn overload_amps(lines: Str) -> List<Text> {
