@@ -89,6 +89,28 @@ pub fn varied_car(seed: u64) -> Car {
   Car { volts: [6.0, 12.6, 24.0][rng.below(3)], position_counts, pieces, orders, named }
 }
 
+// Each side has two lamps in series, in the same ratio, so a lamp between the sides gets nothing.
+// The way across that lamp is shorter than the second side's wires.
+pub fn bridged_car(seed: u64) -> Car {
+  var rng = random.new(seed)
+  amounts = List.filled_by(4, _ => F64(1 + rng.below(21)))
+  (upper, lower, across, scale) = (amounts[0], amounts[1], amounts[2], amounts[3])
+  setting = Setting { switch: 0, positions: [1] }
+  first = Piece { kind: :lamp, ends: [0, 2], amount: upper, setting, length: 1.0 }
+  var pieces: List<Piece> = [
+    first,
+    Piece { ..first, ends: [2, 1], amount: lower },
+    Piece { ..first, ends: [0, 3], kind: :wire },
+    Piece { ..first, ends: [3, 4], kind: :wire },
+    Piece { ..first, ends: [4, 5], amount: scale * upper },
+    Piece { ..first, ends: [5, 6], amount: scale * lower },
+    Piece { ..first, ends: [6, 1], kind: :wire },
+    Piece { ..first, ends: [2, 5], amount: across },
+  ]
+  rng.shuffle(edit pieces)
+  Car { volts: 12.0, position_counts: [2, 2, 2], pieces, orders: [], named: [] }
+}
+
 // A thin wire and then one more piece, which only the named combination connects to the battery.
 pub fn behind_three_switches(kind: Kind) -> Car {
   setting = Setting { switch: 0, positions: [1] }

@@ -1,9 +1,10 @@
 // Compares the checker with a slow model on small random cars. The model lists every path, and
 // solves the whole circuit with a small resistance in each wire. It shares no code with the
 // checker.
-import ./cars { Car, Order, Piece, Setting, plain_car, switch_count, varied_car }
+import ./cars { Car, Order, Piece, Setting, bridged_car, plain_car, switch_count, varied_car }
 import ./combinations
 import ./parse
+import ./paths { Step }
 import ./plan { Combination }
 import ./survey { Survey }
 
@@ -86,8 +87,8 @@ fn conductance(car: Car, piece: Piece) -> F64 {
   if piece.is_load() { full_amps(car, piece) } else { 1e9 / piece.length }
 }
 
-// The amps in each piece, by Kirchhoff's laws and Gaussian elimination.
-fn solve(car: Car, positions: [Int]) -> List<F64> {
+// Each terminal's share of the voltage, by Kirchhoff's laws and Gaussian elimination.
+fn shares_of(car: Car, positions: [Int]) -> List<F64> {
   paths = all_paths(car, positions, 0)
   var rows = List.filled(7, List.filled(8, 0.0))
   for terminal in 0..7 {
@@ -118,10 +119,43 @@ fn solve(car: Car, positions: [Int]) -> List<F64> {
     shares[row] = rest / rows[row][row]
   }
 
+  shares
+}
+
+// The amps in each piece.
+fn solve(car: Car, positions: [Int]) -> List<F64> {
+  shares = shares_of(car, positions)
   car.pieces.map(piece => {
     if not is_closed(piece, positions) { return 0.0 }
     (shares[piece.ends[0]] - shares[piece.ends[1]]).abs() * conductance(car, piece)
   })
+}
+
+// The lowest of the terminals that are joined to this one with no load between.
+fn net_of(car: Car, positions: [Int], terminal: Int) -> Int {
+  if is_grounded(car, positions, terminal) { return 1 }
+  joined = all_paths(car, positions, terminal).filter(path => not has_load(car, path))
+  joined.map(path => path.last()?.to else terminal).min() else panic("the empty path is there")
+}
+
+// The path is closed, and the voltage falls across each of its loads. This takes the wires out of
+// the car, since what they lose would look like a small current in a load that has none.
+fn carries_current(car: Car, positions: [Int], path: [Step]) -> Bool {
+  nets = List.filled_by(7, terminal => net_of(car, positions, terminal))
+  loads = car.pieces
+    .filter(piece => piece.is_load())
+    .map(piece => Piece { ..piece, ends: [nets[piece.ends[0]], nets[piece.ends[1]]] })
+  shares = shares_of(Car { ..car, pieces: loads }, positions)
+  var from = 0
+  for step in path {
+    piece = car.pieces[step.part]
+    to = piece.ends.sum() - from
+    if not is_closed(piece, positions) { return false }
+    if piece.is_load() and shares[nets[from]] - shares[nets[to]] < 1e-12 { return false }
+    from = to
+  }
+
+  true
 }
 
 // The model's wires lose a little voltage, so it can't settle a value that's this near a limit.
@@ -173,6 +207,10 @@ fn expect_nothing_invented(car: Car, survey: Survey, volts_rounding: F64) {
     pieces = fault.path.map(step => step.part)
     expect all_paths(car, positions, 0)
       .any(path => path.map(hop => hop.piece) == pieces[..].map(id => Int(id)))
+    if fault.problem is :overload(_) | :stray_power(_, _) {
+      expect carries_current(car, positions, fault.path)
+    }
+
     match fault.problem {
       :short => expect is_grounded(car, positions, 0)
       :overload(found) => if not found.is_in_loop() {
@@ -270,6 +308,10 @@ test "plain cars agree with the model" (seed: u64) {
 
 test "varied cars agree with the model" (seed: u64) {
   for each in ten_seeds(seed) { compare(varied_car(each)) }
+}
+
+test "cars with two matching sides agree with the model" (seed: u64) {
+  for each in ten_seeds(seed) { compare(bridged_car(each)) }
 }
 
 test "a car with several wires between its lamps agrees with the model" {
