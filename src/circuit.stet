@@ -9,7 +9,7 @@ pub data Powered { step: Step, share: F64, volts: F64, amps: F64 }
 
 pub type Circuit {
   pub readonly powered: List<Powered>,
-  onward: List<Step>,  // All the closed steps but those that cross a load against the current.
+  onward: List<Step>,  // The closed steps, but across a load only the way that current flows.
 }
 
 // A filament starts to glow at about this share of its voltage.
@@ -17,6 +17,10 @@ const glow_share = 0.1
 
 // Lets a load that gets exactly some share reach it, whichever way the division rounded.
 const share_tolerance = 1e-9
+
+// Two voltages that should be equal can differ by nearly this share, from rounding alone. The least
+// current that lights a lamp loses 1e-9 in the largest load that a plan can have.
+const rounding_noise = 1e-14
 
 pub fn Powered.gets(self, share: F64) -> Bool { @share >= share - share_tolerance }
 
@@ -38,6 +42,7 @@ pub fn Circuit.of(plan: Plan, closed: [Step]) -> Circuit {
       if share <= 0.0 { continue }
       volts = share * F64(plan.volts.units) / 100.0
       powered.push(Powered { step, share, volts, amps: share * plan.full_amps(load) })
+      if share < rounding_noise { continue }
     }
 
     onward.push(step)
