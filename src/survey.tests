@@ -58,6 +58,17 @@ test "a load may be on whenever any of its operate lines applies" {
   expect strays(wiring + "operate dome") == []
 }
 
+test "a glow by one path doesn't hide the full voltage by another" {
+  expect strays("""
+    switch lights off on
+    lamp warning 2W battery x
+    accessory radio 10W x ground
+    contact lights=on battery x
+    operate warning when lights=off
+    """)
+    == [": warning radio", "lights=on: lights radio"]
+}
+
 test "a stop lamp with no ground lights the tail lamps from behind" {
   wiring = """
     switch brake off on
