@@ -193,7 +193,11 @@ fn expect_nothing_missed(car: Car, positions: [Int], survey: Survey) {
     if should_be_on(car, id, positions) {
       if share < 0.5 - margin { expect survey.failures.any(failure => failure.load == id) }
     } else if share > 0.1 + margin {
-      expect survey.faults.any(fault => fault.problem is :stray_power(load, _) and load == id)
+      expect survey.faults.any(fault => {
+        fault.problem is :stray_power(load, _)
+          and load == id
+          and carries_current(car, positions, fault.path)
+      })
     }
   }
 }
