@@ -26,9 +26,11 @@
 
 ## Other rules
 
-- A fault that shows in many combinations is reported once: a short once for each path, a wrongly
-  powered load once for each path that feeds it, an overload where the current is highest, and an
-  unprotected wire or a load that doesn't work in the first combination that shows it.
+- A fault that shows in many combinations is reported once: a short once for each path, an overload
+  where the current is highest, and an unprotected wire or a load that doesn't work in the first
+  combination that shows it.
+- A wrongly powered load is reported again whenever none of its reported paths carries current. A
+  second feed that's only ever live alongside a reported one shows when that one is mended.
 - A combination gives at most one short, which is one with no fuse if there is one. Mending it may
   uncover another. Its loads and currents aren't checked, and the summary counts such combinations.
 - Fuses are taken to hold, so one that's overloaded doesn't hide what's behind it.

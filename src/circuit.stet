@@ -9,7 +9,7 @@ pub data Powered { step: Step, share: F64, volts: F64, amps: F64 }
 
 pub type Circuit {
   pub readonly powered: List<Powered>,
-  onward: List<Step>,  // The closed steps, but across a load only the way that current flows.
+  onward: Set<Step>,  // The closed steps, but across a load only the way that current flows.
 }
 
 // A filament starts to glow at about this share of its voltage.
@@ -35,7 +35,7 @@ pub fn Circuit.of(plan: Plan, closed: [Step]) -> Circuit {
   }
 
   voltages = Voltages.of(plan, closed)
-  var powered = List<Powered>(), onward = List<Step>()
+  var powered = List<Powered>(), onward = Set<Step>()
   for step in closed {
     if plan.parts[step.part].kind is :load(load) {
       share = voltages.drop(step)
@@ -45,13 +45,16 @@ pub fn Circuit.of(plan: Plan, closed: [Step]) -> Circuit {
       if share < rounding_noise { continue }
     }
 
-    onward.push(step)
+    _ = onward.add(step)
   }
 
   Circuit { powered, onward }
 }
 
 pub fn Circuit.loads_on(self) -> List<Powered> { @powered.filter(load => load.gets(glow_share)) }
+
+// The path is closed, and each of its loads has current going its way.
+pub fn Circuit.flows_along(self, path: [Step]) -> Bool { path.all(step => @onward.has(step)) }
 
 // Extends some steps that carry current into a whole path from the battery to ground.
 pub fn Circuit.path_through(
@@ -60,7 +63,7 @@ pub fn Circuit.path_through(
   middle: [Step],
   avoiding: [PartId] = [],
 ) -> List<Step> {
-  steps = @onward.filter(step => not avoiding.has(step.part))
+  steps = @onward.keys().filter(step => not avoiding.has(step.part))
   before = paths.shortest(plan, steps, battery, middle[0].from)
     else panic("current comes from the battery")
   after = paths.shortest(plan, steps, middle[middle.size - 1].to, ground)

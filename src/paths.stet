@@ -126,7 +126,3 @@ pub fn shortest(plan: Plan, steps: [Step], from: TerminalId, to: TerminalId) -> 
   path = try network(plan, steps).shortest_path(from, to, List.filled(steps.size, u32(1)))
   path.edges.map(edge => steps[edge])
 }
-
-pub fn is_closed(plan: Plan, combination: Combination, path: [Step]) -> Bool {
-  path.all(step => plan.parts[step.part].conducts(combination))
-}

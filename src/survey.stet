@@ -301,9 +301,9 @@ fn Findings.find_strays(
   for load in circuit.loads_on() {
     if intended.has(load.step.part) { continue }
 
-    // While a path that's been reported is still closed, the load is on for the same reason.
+    // While a path that's been reported still carries current, the load is on for the same reason.
     edit known = @strays.get_or_insert(load.step.part, [])
-    if known.any(fault => paths.is_closed(plan, combination, fault.path)) { continue }
+    if known.any(fault => circuit.flows_along(fault.path)) { continue }
     path = circuit.path_through(plan, [load.step])
     known.push(Fault { problem: :stray_power(load.step.part, load.volts), combination, path })
   }
