@@ -191,6 +191,14 @@ test "--only tests one combination, and says what's on" with scenarios {
   })
 }
 
+test "--only can't be given twice" with scenarios {
+  with_tool(() => {
+    write_file("car", "battery 12V\nswitch a off on\nswitch b off on\ncontact a=on battery ground")
+    result = run_command("car --only a=on --only b=on")
+    expect result.exit_code == 2 and result.stdout == "" and result.stderr.contains("--only")
+  })
+}
+
 // Expects a true report whose switch positions bring each fault back, and returns those faults.
 fn check_car(car: cars.Car) -> List<Text> {
   write_file("car", car.written())
