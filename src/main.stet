@@ -24,7 +24,7 @@ fn complain(exit_code: u8, message: Str) -> u8 {
 }
 
 fn main() -> u8 {
-  options = cli.read<Options>("wirecheck") catch e { return cli.report(e) }
+  options = cli.read<Options>("wirecheck", reject_repeats: true) catch e { return cli.report(e) }
   name = options.plan.text()
   bytes = io.reader_or_stdin(options.plan.path()).read_all() catch e {
     return complain(exit_bad_input, "{e}")
