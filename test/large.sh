@@ -34,3 +34,17 @@ code=0
 [ "$code" = 1 ]
 grep -qF "It's rated 1 A and is in a loop where it could carry up to 5 A." out
 grep -qF 'Found 2 faults in 1 tested combination.' out
+
+# Every combination of 16 switches, by name. It takes a few seconds.
+awk 'BEGIN {
+  print "battery 12V\nlamp clock 1W battery ground\noperate clock"
+  for (s = 0; s < 16; s++) print "switch s" s " 0 1"
+  for (c = 0; c < 65536; c++) {
+    line = "combination c" c
+    for (s = 0; s < 16; s++) line = line " s" s "=" int(c / 2 ^ s) % 2
+    print line
+  }
+}' > named.plan
+timeout 45 "$PROGRAM" named.plan > out
+grep -qF 'Found no faults in 65,536 tested combinations.' out
+grep -qF 'Every combination of the switches was tested.' out
