@@ -35,6 +35,21 @@ code=0
 grep -qF "It's rated 1 A and is in a loop where it could carry up to 5 A." out
 grep -qF 'Found 2 faults in 1 tested combination.' out
 
+# Reading takes about a second for 100,000 of each kind of line that a plan may have many of. The
+# last line is wrong, so that the check stops once it's all been read.
+awk 'BEGIN {
+  print "battery 12V\nswitch s off on"
+  for (n = 0; n < 100000; n++) {
+    print "fuse f" n " 5A battery a" n "\nwire w" n " 8A a" n " b" n "\ncontact s=on b" n " c" n
+    print "lamp l" n " 5W c" n " ground\noperate l" n " when s=on\ncombination n" n " s=on"
+  }
+  print "operate"
+}' > long.plan
+code=0
+timeout 45 "$PROGRAM" long.plan 2> err || code=$?
+[ "$code" = 2 ]
+grep -qF 'long.plan:600003: expected a line like' err
+
 # Every combination of 16 switches, by name. It takes a few seconds.
 awk 'BEGIN {
   print "battery 12V\nlamp clock 1W battery ground\noperate clock"
