@@ -35,6 +35,7 @@ type Reader {
   terminals: Map<Text, TerminalId> = Map.of_pairs([("battery", battery), ("ground", ground)]),
   loads: Map<Text, PartId> = Map(),
   fuses: Set<Text> = Set(),
+  combinations: Set<Text> = Set(),
 }
 
 pub fn read_plan(text: Str) -> Plan {
@@ -164,10 +165,7 @@ fn Reader.add(edit self, statement: Statement) {
     }
     (:operate, [_, ..]) => @add_duty(statement.words, line)
     (:combination, [name, _, ..]) => {
-      if @plan.named.any(named => is_same_name(named.name, name)) {
-        fail repeated("a combination", name)
-      }
-
+      if not @combinations.add(unicode.name_key(name)) { fail repeated("a combination", name) }
       check_name(name)
       combination = read_combination(@plan, statement.words[1..])
       @plan.named.push(NamedCombination { name, combination })
