@@ -12,6 +12,10 @@
 - **Is a lamp that stays dark a fault?** Every fault has to have a continuous path, and such a lamp
   may have none. So it's listed apart from the faults, with its switch positions, and still fails
   the check.
+- **Should a loose end or an unreached wire fail the check?** They're only listed here, since a car
+  may have spare wires. But a misspelled terminal can then hide a short in a plan that exits with 0.
+- **Should every short in a combination be reported?** One is, here. So a short that's always there
+  can hide one that needs a switch, until it's mended. The check fails either way.
 
 ## Rules that must always hold
 

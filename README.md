@@ -66,7 +66,8 @@ Proved, for every run that gets as far as a report:
 - **Overloads and back paths.** In a tested combination with no short, there's a fault for each wire
   or fuse whose current is over its rating, and for each load that gets a tenth of the voltage and
   isn't meant to be on. This goes by the voltages and currents that are worked out. That those are
-  right, and cover every wire, is only tested.
+  right, and cover every wire, is only tested. The fault may come from another combination, and
+  it's only tested that one of a load's reported paths feeds it in this one.
 - **Fuses.** If a path in a tested combination gets to a wire without crossing a fuse that's rated
   no higher, the wire has a fault and isn't counted as protected. That covers every closed path from
   the battery, through loads too, but for two kinds: one that goes on from ground, and one that has
@@ -85,10 +86,11 @@ Checked on every run, where a failed check would stop the program with no report
 - Where a path is cut short for turning away from ground, there's really no way on to ground. The
   proof about fuses relies on this.
 
-Only tested: the voltages and currents behind anything that isn't a fault, the loads that don't
-work, that no wire is reported for a path that the fuse rule leaves out, and the printed report.
-Random cars, with various voltages, loads, contacts and `operate` lines, are compared with a
-separate, slow model. Their reports are read back and compared with it too, and each fault's printed
-switch positions, given to `--only`, have to print the same fault again.
+Only tested: the voltages and currents behind anything that isn't a fault, that current flows in
+each load on the path of an overload or a wrongly powered load, the loads that don't work, that no
+wire is reported for a path that the fuse rule leaves out, and the printed report. Random cars, with
+various voltages, loads, contacts and `operate` lines, are compared with a separate, slow model.
+Their reports are read back and compared with it too, and each fault's printed switch positions,
+given to `--only`, have to print the same fault again.
 
 A plan of 60 switches and 780 wires, which is 7,201 combinations, takes about five seconds.
