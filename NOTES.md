@@ -2,44 +2,57 @@
 
 ## Open questions about the spec
 
-- **Does a path go on through a lamp?** It does here. So a lamp's ground wire needs a small enough
-  fuse ahead of the lamp, and a warning lamp that bridges a fuse leaves the wires behind it
-  unprotected. The lamp would limit the current, so this errs toward reporting too much.
-- **How do wires in parallel share a current?** A plan has no lengths, so each part of a loop is
-  judged as if it carried all that goes through the loop. That errs toward reporting too much, too.
-- **When is a lamp lit?** At a tenth of the battery's voltage, where a filament starts to glow. So
-  an indicator's warning lamp may ground through the other side's bulbs without a fault.
-- **Is a lamp that stays dark a fault?** Every fault has to have a continuous path, and such a lamp
-  may have none. So it's listed apart from the faults, with its switch positions, and still fails
-  the check.
-- **Should a loose end or an unreached wire fail the check?** They're only listed here, since a car
-  may have spare wires. But a misspelled terminal can then hide a short in a plan that exits with 0.
-- **Should every short in a combination be reported?** One is, here. So a short that's always there
-  can hide one that needs a switch, until it's mended. The check fails either way.
+- **Do the earlier steps of `--only` count toward a wire's protection?** They don't here, since it
+  judges only the last. So `--only 'a then b'` can count a wire as protected that `--only a` reports.
+  The full check judges both.
 
 ## Rules that must always hold
 
-1. Every fault comes with switch positions and an unbroken path from the battery that reproduce it.
-2. A wire is only called protected if every tested path from the battery to it crosses a fuse that's
-   rated no higher than the wire.
+1. Every fault comes with switch positions and a path from the battery that reproduce it. The path
+   is unbroken with the switches and relays as printed, and its `Switches:` given to `--only` shows
+   the fault again.
+2. A wire is only called protected if every tested path from the battery to it, in every round of
+   every try, crosses a fuse that's rated no higher than the wire.
 3. A combination that wasn't tested is never called sound.
 4. Every position of each switch, every pair of those and every named combination is tested.
-5. If a tested combination has a short, I'm told. If it has none, I'm told of every wire that it
-   overloads and every accessory that it powers by mistake.
+5. If any round of a try has a short, I'm told. If the try settles, I'm told of every wire that it
+   then overloads and every accessory that it powers by mistake.
 6. A line of my plan that can't be understood stops the check, and is never skipped.
+7. A relay moves only as its coil's voltage says, and a plan with a try that doesn't settle never
+   passes.
 
 ## Other rules
 
-- A fault that shows in many combinations is reported once: a short once for each path, an overload
-  where the current is highest, and an unprotected wire or a load that doesn't work in the first
-  combination that shows it.
+- A try sets the switches and goes in rounds, after each of which all relays move together. One
+  that's off pulls in at half of the battery's voltage, and one that's on drops out below a tenth.
+  The try has settled when none moves. Shorts and fuses are judged in every round, a short ends the
+  try, and loads and currents are judged only once it has settled.
+- If the relays come back to an earlier round's states, each that keeps moving CHATTERS. That's
+  reported after the shorts, in the first of the repeating rounds that pulls it in.
+- Each tested combination is tried from cold. Each that settles is then followed by every tested
+  combination that differs from it in one switch. Both go in the order that they were tested.
+- `--only` takes steps joined by `then`, starts from cold, and judges the last, or else the first
+  that shorts or chatters. A `then` that begins a step is a combination's name.
+- A relay can't be set in `combination` or `--only`, even to `off`. Its name has to be allowed for
+  both a new load and a new switch.
+- A fault or a load that doesn't work lists the relays that are on in its round, if any are.
+- The summary counts a combination as having a short, or chatter, if any try that ends in it does,
+  so one may count as both. With a relay in the plan, it ends with a warning about other orders.
+- An `operate` line with a relay after its `when` is met only by a settled try.
+- A fault that shows in many tries is reported once: a short once for each path, an overload where
+  the current is highest, and chatter, an unprotected wire or a load that doesn't work in the first
+  try that shows it.
 - A wrongly powered load is reported again whenever none of its reported paths carries current. A
   second feed that's only ever live alongside a reported one shows when that one is mended.
-- A combination gives at most one short, which is one with no fuse if there is one. Mending it may
-  uncover another. Its loads and currents aren't checked, and the summary counts such combinations.
+- A try gives at most one short, which is one with no fuse if there is one. Mending it may uncover
+  another.
 - Fuses are taken to hold, so one that's overloaded doesn't hide what's behind it.
 - A wire or a fuse may carry exactly its rating. Currents are rounded up to a hundredth of an amp.
-- A load that should be on works if it gets at least half of the battery's voltage.
+- Each part of a loop is judged as if it carried all that goes through the loop.
+- A load is on from a tenth of the battery's voltage. One that should be on works if it gets at least
+  half. If it doesn't, it's listed apart from the faults, with no path, and still fails the check.
+- A path goes on through a load. So a lamp's ground wire needs a small enough fuse ahead of the lamp,
+  and a warning lamp that bridges a fuse leaves the wires behind it unprotected.
 - A path ends at ground, and once it's in wiring that's joined to ground it only goes toward ground.
 - A wire that no tested path reaches is listed as not tested, and isn't counted as protected.
 - Unreached wires, `operate` lines that no tested combination meets, and terminals with only one
