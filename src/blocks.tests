@@ -1,4 +1,4 @@
-import ./helpers { combination_of, outline, plan_of }
+import ./helpers { outline, plan_of, round_of }
 
 // Makes a wire of each pair of letters. G is ground.
 fn wired(pairs: Str) -> Plan {
@@ -8,7 +8,7 @@ fn wired(pairs: Str) -> Plan {
 }
 
 fn blocks_of(plan: Plan) -> List<Block> {
-  split(plan, paths.closed_steps(plan, combination_of(plan, "")))
+  split(plan, paths.closed_steps(plan, round_of(plan, "")))
 }
 
 // Each block's top, and its parts.

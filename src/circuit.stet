@@ -1,4 +1,4 @@
-// Where the current goes in one combination that has no short.
+// Where the current goes in one round that has no short.
 import ./paths
 import ./paths { Step }
 import ./plan { PartId, Plan, battery, ground }

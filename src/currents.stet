@@ -14,7 +14,7 @@ pub data Current {
   exit: TerminalId,   // where the most goes out
 }
 
-// The loads' and the wiring's currents in one combination that has no short.
+// The loads' and the wiring's currents in one round that has no short.
 pub data Flow { circuit: Circuit, currents: List<Current> }
 
 pub fn Flow.of(plan: Plan, closed: [Step]) -> Flow {

@@ -3,7 +3,7 @@
 import ./meter { Meter, battery_volts }
 import ./paths
 import ./paths { Step }
-import ./plan { Combination, Hundredths, PartId, Plan, battery, ground }
+import ./plan { Hundredths, PartId, Plan, Round, battery, ground }
 
 pub type Problem =
   | short
@@ -25,38 +25,36 @@ pub fn Overload.is_in_loop(self) -> Bool { @block.size > 1 }
 const tolerance = 1e-5
 
 // The path starts at the battery.
-pub data Fault { problem: Problem, combination: Combination, path: List<Step> }
+pub data Fault { problem: Problem, round: Round, path: List<Step> }
 
 // The path joins the battery to ground, with no load between.
-pub spec fn is_short(plan: Plan, combination: Combination, path: [Step]) -> Bool {
-  paths.is_closed_path(plan, combination, path)
+pub spec fn is_short(plan: Plan, round: Round, path: [Step]) -> Bool {
+  paths.is_closed_path(plan, round, path)
     and path.last()?.to == ground
     and every step in path { paths.is_conductor(plan, step) }
 }
 
-pub spec fn has_short(plan: Plan, combination: Combination) -> Bool {
-  any path: List<Step> { is_short(plan, combination, path) }
+pub spec fn has_short(plan: Plan, round: Round) -> Bool {
+  any path: List<Step> { is_short(plan, round, path) }
 }
 
 // Whether an owner who sets the switches and follows the path will find the problem there.
 pub fn Fault.is_reproducible(self, plan: Plan) -> Bool {
-  claim if result {
-    @path.size > 0 and paths.is_closed_path(plan, @combination, @path)
-  }
+  claim if result { @path.size > 0 and paths.is_closed_path(plan, @round, @path) }
 
-  claim if result and @problem is :short { is_short(plan, @combination, @path) }
+  claim if result and @problem is :short { is_short(plan, @round, @path) }
 
   last = @path.last() else return false
-  is_continuous(plan, @combination, @path) and match @problem {
+  is_continuous(plan, @round, @path) and match @problem {
     :short => last.to == ground and @path.all(step => not plan.parts[step.part].is_load())
     :overload(overload) => last.to == ground
       and @crosses(overload.part)
       and plan.parts[overload.part].is_overloaded_by(overload.amps)
-      and overload.is_measured(plan, @combination)
+      and overload.is_measured(plan, @round)
     :stray_power(load, volts) => last.to == ground
       and @crosses(load)
-      and not plan.intended_loads(@combination).has(load)
-      and is_lit(plan, @combination, load, volts)
+      and not plan.intended_loads(@round).has(load)
+      and is_lit(plan, @round, load, volts)
     :unprotected(wire) => last.part == wire
       and plan.parts[wire].wire_rating() is some(rating)
       and not @path.any(step => plan.parts[step.part].protects(rating))
@@ -66,8 +64,8 @@ pub fn Fault.is_reproducible(self, plan: Plan) -> Bool {
 fn Fault.crosses(self, part: PartId) -> Bool { @path.any(step => step.part == part) }
 
 // The figure is the measured current, rounded up to a hundredth of an amp.
-fn Overload.is_measured(self, plan: Plan, combination: Combination) -> Bool {
-  meter = Meter.of(plan, combination) else return false
+fn Overload.is_measured(self, plan: Plan, round: Round) -> Bool {
+  meter = Meter.of(plan, round) else return false
   measured = meter.amps_through(plan, @block) else return false
   excess = F64(@amps.units) / 100.0 - measured
   slack = tolerance * max(1.0, measured / 1000.0)
@@ -77,14 +75,14 @@ fn Overload.is_measured(self, plan: Plan, combination: Combination) -> Bool {
 }
 
 // The load gets these volts, and they're at least a tenth of the battery's.
-fn is_lit(plan: Plan, combination: Combination, load: PartId, volts: F64) -> Bool {
-  meter = Meter.of(plan, combination) else return false
+fn is_lit(plan: Plan, round: Round, load: PartId, volts: F64) -> Bool {
+  meter = Meter.of(plan, round) else return false
   measured = meter.volts_across(plan.parts[load])
   (volts - measured).abs() <= tolerance and measured >= battery_volts(plan) / 10.0 - tolerance
 }
 
-fn is_continuous(plan: Plan, combination: Combination, path: [Step]) -> Bool {
-  claim result == paths.is_closed_path(plan, combination, path)
+fn is_continuous(plan: Plan, round: Round, path: [Step]) -> Bool {
+  claim result == paths.is_closed_path(plan, round, path)
 
   var at = battery
   for count, step in path {
@@ -93,7 +91,7 @@ fn is_continuous(plan: Plan, combination: Combination, path: [Step]) -> Bool {
     part = plan.parts.get(step.part) else return false
     is_joined =
       (step.from, step.to) == (part.from, part.to) or (step.to, step.from) == (part.from, part.to)
-    if step.from != at or not is_joined or not part.conducts(combination) { return false }
+    if step.from != at or not is_joined or not part.conducts(round) { return false }
     at = step.to
   }
 

@@ -1,4 +1,4 @@
-import ./helpers { combination_of, plan_of }
+import ./helpers { plan_of, round_of }
 
 const wiring = """
   switch horn off on
@@ -17,7 +17,7 @@ const tail = Step { part: 3, from: 2, to: 1 }
 
 fn accepts(problem: Problem, positions: Str, path: [Step]) -> Bool {
   plan = plan_of(wiring)
-  Fault { problem, combination: combination_of(plan, positions), path }.is_reproducible(plan)
+  Fault { problem, round: round_of(plan, positions), path }.is_reproducible(plan)
 }
 
 test "a short's path runs unbroken from the battery to ground, with no load" {
@@ -52,7 +52,7 @@ test "an overload's amps are what a meter shows, and a loop is called one" {
   expect not accepts(:overload(overload), "horn=on", [brown, tail])
 
   plan = plan_of("wire red 1A battery a\nwire red 1A a b\nlamp tail 3A b ground")
-  at_rest = combination_of(plan, "")
+  at_rest = round_of(plan, "")
   single = Overload { part: 0, amps: 3, block: [0], loads_on: [2] }
   expect single.is_measured(plan, at_rest)
   expect not Overload { ..single, amps: 2.99 }.is_measured(plan, at_rest)
@@ -65,8 +65,8 @@ test "a wrongly powered load's volts are what a meter shows, and enough to light
   expect not accepts(:stray_power(3, 12.0), "horn=on", [brown, tail])
 
   plan = plan_of("lamp warning 1W battery a\nlamp flasher 11W a ground")
-  expect is_lit(plan, combination_of(plan, ""), 0, 11.0)
-  expect not is_lit(plan, combination_of(plan, ""), 1, 1.0)
+  expect is_lit(plan, round_of(plan, ""), 0, 11.0)
+  expect not is_lit(plan, round_of(plan, ""), 1, 1.0)
 }
 
 test "an unprotected wire's path ends with it, and has no fuse that's small enough" {

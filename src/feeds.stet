@@ -4,43 +4,36 @@ part proofs/feeds
 import ./blocks
 import ./paths
 import ./paths { Step }
-import ./plan { Combination, Plan, TerminalId, battery, ground }
+import ./plan { Plan, Round, TerminalId, battery, ground }
 
 // A closed path from the battery that a current could take if a wire chafed or a load failed. It
 // ends if it gets to ground. Once it's past a load and in the wiring that's joined to ground, it
 // only goes toward ground. Otherwise it could turn back up another lamp's ground wire, where
 // there's no voltage to drive it.
-pub spec fn is_feed(plan: Plan, combination: Combination, path: [Step]) -> Bool {
-  paths.is_closed_path(plan, combination, path) and every i in 0..path.size {
+pub spec fn is_feed(plan: Plan, round: Round, path: [Step]) -> Bool {
+  paths.is_closed_path(plan, round, path) and every i in 0..path.size {
     path[i].from != ground
       and (has_no_load(plan, path[..i])
-        or not is_grounded(plan, combination, path[i].from)
-        or heads_for_ground(plan, combination, path[i]))
+        or not is_grounded(plan, round, path[i].from)
+        or heads_for_ground(plan, round, path[i]))
   }
 }
 
-spec fn is_grounded(plan: Plan, combination: Combination, terminal: TerminalId) -> Bool {
-  any route: List<Step> { joins(plan, combination, route, ground, terminal) }
+spec fn is_grounded(plan: Plan, round: Round, terminal: TerminalId) -> Bool {
+  any route: List<Step> { joins(plan, round, route, ground, terminal) }
 }
 
 // The step isn't a load, and from there a current can get to ground without coming back.
-spec fn heads_for_ground(plan: Plan, combination: Combination, step: Step) -> Bool {
+spec fn heads_for_ground(plan: Plan, round: Round, step: Step) -> Bool {
   paths.is_conductor(plan, step) and any route: List<Step> {
-    joins(plan, combination, route, step.to, ground)
-      and every later in route { later.to != step.from }
+    joins(plan, round, route, step.to, ground) and every later in route { later.to != step.from }
   }
 }
 
 // The route runs from one terminal to the other by wires, fuses and closed contacts.
-spec fn joins(
-  plan: Plan,
-  combination: Combination,
-  route: [Step],
-  start: TerminalId,
-  end: TerminalId,
-) -> Bool {
+spec fn joins(plan: Plan, round: Round, route: [Step], start: TerminalId, end: TerminalId) -> Bool {
   has_no_load(plan, route) and (route.last()?.to else start) == end and every i in 0..route.size {
-    paths.is_closed_step(plan, combination, route[i])
+    paths.is_closed_step(plan, round, route[i])
       and route[i].from == if i == 0 { start } else { route[i - 1].to }
   }
 }
@@ -50,30 +43,30 @@ spec fn has_no_load(plan: Plan, path: [Step]) -> Bool {
 }
 
 // A closed path from the battery that has no load on it, and doesn't go on from ground.
-spec fn is_direct_feed(plan: Plan, combination: Combination, path: [Step]) -> Bool {
-  paths.is_closed_path(plan, combination, path) and every step in path {
+spec fn is_direct_feed(plan: Plan, round: Round, path: [Step]) -> Bool {
+  paths.is_closed_path(plan, round, path) and every step in path {
     step.from != ground and plan.parts.get(step.part)?.kind is not some(:load(_))
   }
 }
 
 // The steps that feeds take.
-pub fn live_steps(plan: Plan, combination: Combination) -> List<Step> {
+pub fn live_steps(plan: Plan, round: Round) -> List<Step> {
   claim every step in result {
-    paths.is_closed_step(plan, combination, step) and step.from != ground
+    paths.is_closed_step(plan, round, step) and step.from != ground
   }
 
   claim every path: List<Step> {
-    if is_feed(plan, combination, path) { paths.is_path(path, result, battery) }
+    if is_feed(plan, round, path) { paths.is_path(path, result, battery) }
   }
 
   // The harm: a wire that would be a dead short if it chafed is never left out.
   claim every path: List<Step> {
-    if is_direct_feed(plan, combination, path) { paths.is_path(path, result, battery) }
+    if is_direct_feed(plan, round, path) { paths.is_path(path, result, battery) }
   }
 
-  closed = paths.closed_steps(plan, combination)
+  closed = paths.closed_steps(plan, round)
   conductors = closed.filter(step => not plan.parts[step.part].is_load())
-  prove are_conductors(plan, combination, conductors)
+  prove are_conductors(plan, round, conductors)
 
   // A short joins the battery's own wiring to ground. That still counts as live.
   direct = conductors.filter(step => step.from != ground)
@@ -87,21 +80,19 @@ pub fn live_steps(plan: Plan, combination: Combination) -> List<Step> {
 
   // A feed's step is kept for one of three reasons, as in `is_feed`.
   prove every step in closed {
-    if step.from != ground and not is_grounded(plan, combination, step.from) { live.has(step) }
+    if step.from != ground and not is_grounded(plan, round, step.from) { live.has(step) }
   } by {
-    if has_ground.get(step.from) == true {
-      reached_is_grounded(plan, combination, conductors, step.from)
-    }
+    if has_ground.get(step.from) == true { reached_is_grounded(plan, round, conductors, step.from) }
   }
 
   prove every step in closed {
-    if step.from != ground and heads_for_ground(plan, combination, step) { live.has(step) }
+    if step.from != ground and heads_for_ground(plan, round, step) { live.has(step) }
   } by {
-    is_not_from_gate(plan, combination, conductors, gates, step)
+    is_not_from_gate(plan, round, conductors, gates, step)
   }
 
   prove every path: List<Step> {
-    if is_feed(plan, combination, path) { paths.is_path(path, live, battery) }
+    if is_feed(plan, round, path) { paths.is_path(path, live, battery) }
   } by {
     prove every i in 0..path.size {
       if has_no_load(plan, path[..i]) { is_live.get(path[i].from) == true }

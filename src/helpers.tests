@@ -1,13 +1,21 @@
 // Shared by the tests of several modules.
+import ./combinations
 import ./parse
 import ./paths { Step }
-import ./plan { Combination, Plan }
+import ./plan { Plan, Round }
+import ./survey { Survey }
 
 pub fn plan_of(lines: Str) -> Plan { parse.read_plan("battery 12V\n{lines}") }
 
-pub fn combination_of(plan: Plan, positions: Str) -> Combination {
-  parse.read_choice(plan, positions)
+pub fn round_of(plan: Plan, positions: Str) -> Round {
+  Round { combination: parse.read_choice(plan, positions) }
 }
+
+pub fn tested_rounds(plan: Plan) -> List<Round> {
+  combinations.to_test(plan).map(combination => Round { combination })
+}
+
+pub fn survey_of(plan: Plan) -> Survey { Survey.of(plan, tested_rounds(plan)) }
 
 // A word for each part on a path.
 pub fn outline(plan: Plan, path: [Step]) -> Text {

@@ -4,6 +4,7 @@ import io
 import system
 import ./combinations
 import ./parse
+import ./plan { Round }
 import ./report
 import ./survey { Survey }
 
@@ -45,11 +46,12 @@ fn main() -> u8 {
       return complain(exit_bad_input, "--only: {e.message}")
     }
 
-    survey = Survey.of(plan, Set.of([combination]))
-    return finish(survey, report.single(plan, combination, survey))
+    round = Round { combination }
+    survey = Survey.of(plan, [round])
+    return finish(survey, report.single(plan, round, survey))
   }
 
-  survey = Survey.of(plan, combinations.to_test(plan))
+  survey = Survey.of(plan, combinations.to_test(plan).map(combination => Round { combination }))
   finish(survey, report.full(plan, survey))
 }
 

@@ -2,27 +2,27 @@
 // voltages only if they obey Kirchhoff's laws, and works out the rest by itself.
 import graph
 import ./paths
-import ./plan { Combination, Load, Part, PartId, Plan, battery, ground }
+import ./plan { Load, Part, PartId, Plan, Round, battery, ground }
 import ./voltages { Voltages }
 
-// Each terminal's voltage in one combination.
-pub type Meter { combination: Combination, volts: List<F64> }
+// Each terminal's voltage in one round.
+pub type Meter { round: Round, volts: List<F64> }
 
 // The currents at a net may be out of balance by this share of its loads' full current.
 const balance_tolerance = 1e-9
 
-// Returns none if the combination has a short, or the solver is wrong.
-pub fn Meter.of(plan: Plan, combination: Combination) -> Meter? {
-  nets = nets_of(plan, combination)
+// Returns none if the round has a short, or the solver is wrong.
+pub fn Meter.of(plan: Plan, round: Round) -> Meter? {
+  nets = nets_of(plan, round)
   if nets[battery] == nets[ground] { return none }
-  shares = Voltages.of(plan, paths.closed_steps(plan, combination)).shares
-  meter = Meter { combination, volts: shares.map(share => share * battery_volts(plan)) }
+  shares = Voltages.of(plan, paths.closed_steps(plan, round)).shares
+  meter = Meter { round, volts: shares.map(share => share * battery_volts(plan)) }
   if meter.obeys_laws(plan) { meter } else { none }
 }
 
 // The posts have their voltages, none is lost but in a load, and what flows into a net flows out.
 fn Meter.obeys_laws(self, plan: Plan) -> Bool {
-  nets = nets_of(plan, @combination)
+  nets = nets_of(plan, @round)
   inflows = @inflows(plan, nets)
   var limits = List.filled(nets.size, 0.0)
   for part in plan.parts {
@@ -30,7 +30,7 @@ fn Meter.obeys_laws(self, plan: Plan) -> Bool {
       for end in [part.from, part.to] {
         limits[nets[end]] += balance_tolerance * battery_volts(plan) / ohms(plan, load)
       }
-    } else if part.conducts(@combination) and @drop(part) != 0.0 {
+    } else if part.conducts(@round) and @drop(part) != 0.0 {
       return false
     }
   }
@@ -45,7 +45,7 @@ pub fn Meter.volts_across(self, part: Part) -> F64 { @drop(part).abs() }
 // Cuts these parts out, and adds up the current that had to cross them. Returns none if there's
 // another way between two of their terminals.
 pub fn Meter.amps_through(self, plan: Plan, cut: [PartId]) -> F64? {
-  nets = nets_of(plan, @combination, without: Set.of(cut))
+  nets = nets_of(plan, @round, without: Set.of(cut))
   ends = Set.of(cut.flat_map(id => [plan.parts[id].from, plan.parts[id].to]))
   sides = Set.of(ends.map(end => nets[end]))
   if sides.size < ends.size { return none }
@@ -58,7 +58,7 @@ pub fn Meter.amps_through(self, plan: Plan, cut: [PartId]) -> F64? {
 
 // Whether there's another way between the part's ends.
 pub fn Meter.is_in_loop(self, plan: Plan, part: PartId) -> Bool {
-  nets = nets_of(plan, @combination, without: Set.of([part]))
+  nets = nets_of(plan, @round, without: Set.of([part]))
   nets[plan.parts[part].from] == nets[plan.parts[part].to]
 }
 
@@ -78,10 +78,10 @@ fn Meter.inflows(self, plan: Plan, nets: [Size]) -> List<F64> {
 fn Meter.drop(self, part: Part) -> F64 { @volts[part.from] - @volts[part.to] }
 
 // Gives one number to the terminals that wires, fuses and closed contacts join.
-fn nets_of(plan: Plan, combination: Combination, without: Set<PartId> = Set()) -> List<Size> {
+fn nets_of(plan: Plan, round: Round, without: Set<PartId> = Set()) -> List<Size> {
   var joined = graph.UnionFind.new()
   for id, part in plan.parts {
-    if part.conducts(combination) and not part.is_load() and not without.has(id) {
+    if part.conducts(round) and not part.is_load() and not without.has(id) {
       _ = joined.union(part.from, part.to)
     }
   }

@@ -1,4 +1,4 @@
-import ./helpers { combination_of, plan_of }
+import ./helpers { plan_of, round_of }
 
 // The terminals are battery, ground, a, b and c.
 const in_series = """
@@ -10,7 +10,7 @@ const in_series = """
 
 fn is_lawful(volts: [F64]) -> Bool {
   plan = plan_of(in_series)
-  Meter { combination: combination_of(plan, ""), volts }.obeys_laws(plan)
+  Meter { round: round_of(plan, ""), volts }.obeys_laws(plan)
 }
 
 test is_lawful {
@@ -23,7 +23,7 @@ test is_lawful {
 
 fn amps(lines: Str, cut: [PartId]) -> Text? {
   plan = plan_of(lines)
-  meter = try Meter.of(plan, combination_of(plan, ""))
+  meter = try Meter.of(plan, round_of(plan, ""))
   (try meter.amps_through(plan, cut)).to_fixed(2)
 }
 

@@ -2,7 +2,7 @@
 // solves the whole circuit with a small resistance in each wire. It shares no code with the
 // checker.
 import ./cars { Car, Order, Piece, Setting, bridged_car, plain_car, switch_count, varied_car }
-import ./combinations
+import ./helpers { survey_of }
 import ./parse
 import ./paths { Step }
 import ./plan { Combination }
@@ -206,7 +206,7 @@ fn expect_nothing_missed(car: Car, positions: [Int], survey: Survey) {
 fn expect_nothing_invented(car: Car, survey: Survey, volts_rounding: F64) {
   share_margin = margin + volts_rounding / car.volts
   for fault in survey.faults {
-    positions = positions_of(fault.combination)
+    positions = positions_of(fault.round.combination)
     expect tested_positions(car).has(positions)
     pieces = fault.path.map(step => step.part)
     expect all_paths(car, positions, 0)
@@ -233,7 +233,7 @@ fn expect_nothing_invented(car: Car, survey: Survey, volts_rounding: F64) {
   }
 
   for failure in survey.failures {
-    positions = positions_of(failure.combination)
+    positions = positions_of(failure.round.combination)
     expect should_be_on(car, failure.load, positions)
     share = solve(car, positions)[failure.load] / full_amps(car, car.pieces[failure.load])
     expect share < 0.5 and (share - failure.volts / car.volts).abs() < share_margin
@@ -298,7 +298,7 @@ pub fn expect_same_findings(car: Car, survey: Survey, volts_rounding: F64 = 0.0)
 
 fn compare(car: Car) {
   plan = parse.read_plan(car.written())
-  survey = Survey.of(plan, combinations.to_test(plan))
+  survey = survey_of(plan)
   expect Set.of(survey.tested.keys().map(each => positions_of(each)))
     == Set.of(tested_positions(car))
   expect_same_findings(car, survey)

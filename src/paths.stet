@@ -2,7 +2,7 @@
 part proofs/paths
 
 import graph
-import ./plan { Combination, PartId, Plan, TerminalId, battery }
+import ./plan { PartId, Plan, Round, TerminalId, battery }
 
 // Crosses a part in one direction.
 pub data Step { part: PartId, from: TerminalId, to: TerminalId }
@@ -13,9 +13,9 @@ pub fn both_ways(plan: Plan, part: PartId) -> [Step; 2] {
 }
 
 // The step crosses one of the plan's parts from end to end, and that part conducts.
-pub spec fn is_closed_step(plan: Plan, combination: Combination, step: Step) -> Bool {
+pub spec fn is_closed_step(plan: Plan, round: Round, step: Step) -> Bool {
   plan.parts.get(step.part) is some(part)
-    and part.conducts(combination)
+    and part.conducts(round)
     and ((step.from == part.from and step.to == part.to)
       or (step.from == part.to and step.to == part.from))
 }
@@ -26,20 +26,20 @@ pub spec fn is_conductor(plan: Plan, step: Step) -> Bool {
 }
 
 // The path starts at the battery, has no gaps, and crosses only parts that conduct.
-pub spec fn is_closed_path(plan: Plan, combination: Combination, path: [Step]) -> Bool {
+pub spec fn is_closed_path(plan: Plan, round: Round, path: [Step]) -> Bool {
   every i in 0..path.size {
-    is_closed_step(plan, combination, path[i])
+    is_closed_step(plan, round, path[i])
       and path[i].from == if i == 0 { battery } else { path[i - 1].to }
   }
 }
 
 // Both directions of every part that conducts.
-pub fn closed_steps(plan: Plan, combination: Combination) -> List<Step> {
-  claim every step: Step { result.has(step) == is_closed_step(plan, combination, step) }
+pub fn closed_steps(plan: Plan, round: Round) -> List<Step> {
+  claim every step: Step { result.has(step) == is_closed_step(plan, round, step) }
 
   var steps = List<Step>()
   for id, part in plan.parts {
-    if part.conducts(combination) { steps.extend(both_ways(plan, id)) }
+    if part.conducts(round) { steps.extend(both_ways(plan, id)) }
   }
 
   steps

@@ -34,6 +34,9 @@ pub data Combination { moves: List<Move> }
 pub const all_at_rest = "all at rest"
 pub const others_at_rest = "(the others at rest)"
 
+// What decides which contacts are closed, and so what a check looks at.
+pub data Round { combination: Combination }
+
 pub data NamedCombination { name: Text, combination: Combination }
 
 pub type LoadKind = lamp | motor | accessory
@@ -90,9 +93,9 @@ pub spec fn Plan.has_possible_names(self) -> Bool {
 }
 
 // The switch is moved to one of the condition's positions, or isn't moved and rests in one.
-pub spec fn Condition.holds(self, combination: Combination) -> Bool {
-  if any move in combination.moves { move.switch == @switch } {
-    any move in combination.moves { move.switch == @switch and @positions.has(move.position) }
+pub spec fn Condition.holds(self, round: Round) -> Bool {
+  if any move in round.combination.moves { move.switch == @switch } {
+    any move in round.combination.moves { move.switch == @switch and @positions.has(move.position) }
   } else {
     @positions.has(rest)
   }
@@ -102,20 +105,20 @@ pub fn Combination.position_of(self, switch: SwitchId) -> PositionId {
   @moves.first_where(move => move.switch == switch)?.position else rest
 }
 
-pub fn Combination.meets(self, condition: Condition) -> Bool {
-  claim if @is_in_order() { result == condition.holds(self) }
+pub fn Round.meets(self, condition: Condition) -> Bool {
+  claim if @combination.is_in_order() { result == condition.holds(self) }
 
-  condition.positions.has(@position_of(condition.switch))
+  condition.positions.has(@combination.position_of(condition.switch))
 }
 
 // Fuses are taken to hold, so that one fault doesn't hide the next.
-pub fn Part.conducts(self, combination: Combination) -> Bool {
+pub fn Part.conducts(self, round: Round) -> Bool {
   // Only a contact is ever open, and that's just when its switch is in none of its positions.
-  claim if combination.is_in_order() {
-    result != (@kind is :contact(condition) and not condition.holds(combination))
+  claim if round.combination.is_in_order() {
+    result != (@kind is :contact(condition) and not condition.holds(round))
   }
 
-  if @kind is :contact(closed_when) { combination.meets(closed_when) } else { true }
+  if @kind is :contact(closed_when) { round.meets(closed_when) } else { true }
 }
 
 pub fn Part.is_load(self) -> Bool { @kind is :load(_) }
@@ -142,25 +145,25 @@ pub fn Plan.full_amps(self, load: Load) -> F64 {
   }
 }
 
-pub fn Duty.applies(self, combination: Combination) -> Bool {
-  @conditions.all(condition => combination.meets(condition))
+pub fn Duty.applies(self, round: Round) -> Bool {
+  @conditions.all(condition => round.meets(condition))
 }
 
 // All the conditions of one of the load's `operate` lines hold.
-pub spec fn Plan.intends(self, load: PartId, combination: Combination) -> Bool {
+pub spec fn Plan.intends(self, load: PartId, round: Round) -> Bool {
   any duty in @duties {
-    duty.loads.has(load) and every condition in duty.conditions { condition.holds(combination) }
+    duty.loads.has(load) and every condition in duty.conditions { condition.holds(round) }
   }
 }
 
-pub fn Plan.intended_loads(self, combination: Combination) -> Set<PartId> {
-  claim if combination.is_in_order() {
-    every load: PartId { result.has(load) == @intends(load, combination) }
+pub fn Plan.intended_loads(self, round: Round) -> Set<PartId> {
+  claim if round.combination.is_in_order() {
+    every load: PartId { result.has(load) == @intends(load, round) }
   }
 
   var loads = Set<PartId>()
   for duty in @duties {
-    if duty.applies(combination) { loads.extend(duty.loads) }
+    if duty.applies(round) { loads.extend(duty.loads) }
   }
 
   loads

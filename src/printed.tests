@@ -4,7 +4,7 @@ import ./cars { Car, switch_count, terminal_names }
 import ./faults { Fault, Overload, Problem }
 import ./model
 import ./paths { Step }
-import ./plan { Combination, Duty, Hundredths, Move, PartId }
+import ./plan { Combination, Duty, Hundredths, Move, PartId, Round }
 import ./survey { Failure, Survey }
 
 // Blank lines separate the sections.
@@ -56,7 +56,7 @@ fn read_survey(car: Car, sections: [Text]) -> Survey {
     faults,
     failures: listed(sections, "NOT WORKING").chunks(2).map(rows => Failure {
       load: located(car, rows[0]),
-      combination: read_switches(rows[1]),
+      round: Round { combination: read_switches(rows[1]) },
       volts: read_volts(car, rows[0]),
     }),
     untested_duties: listed(sections, "NOT TESTED: no tested combination")
@@ -88,7 +88,7 @@ fn read_fault(car: Car, section: Str) -> Fault {
 
   if problem is :short | :unprotected(_) { expect section.contains(about_fuses(car, path)) }
   if problem is not :unprotected(_) { expect path.last()?.to == 1 }
-  Fault { problem, combination: read_switches(section), path }
+  Fault { problem, round: Round { combination: read_switches(section) }, path }
 }
 
 // Follows the rows from the battery. Each has to start where the one before it ended.

@@ -3,7 +3,7 @@ import ./faults { Fault }
 import ./feeds { is_feed, live_steps }
 import ./paths
 import ./paths { Step }
-import ./plan { Combination, PartId, Plan, Rating, battery, ground }
+import ./plan { PartId, Plan, Rating, Round, battery, ground }
 
 // Each wire is in one of these.
 pub data Protection {
@@ -26,68 +26,68 @@ spec fn is_fuse_within(plan: Plan, step: Step, limit: Rating) -> Bool {
 }
 
 // The path is a feed that ends with the wire, and has no fuse that's rated as low as the wire.
-pub spec fn exposes(plan: Plan, combination: Combination, path: [Step], wire: PartId) -> Bool {
+pub spec fn exposes(plan: Plan, round: Round, path: [Step], wire: PartId) -> Bool {
   plan.parts.get(wire)?.kind is some(:wire(_, wire_rating))
-    and is_feed(plan, combination, path)
+    and is_feed(plan, round, path)
     and path.last()?.part == wire
     and every step in path { not is_fuse_within(plan, step, wire_rating) }
 }
 
-pub spec fn is_exposed_in(plan: Plan, combination: Combination, wire: PartId) -> Bool {
-  any path: List<Step> { exposes(plan, combination, path, wire) }
+pub spec fn is_exposed_in(plan: Plan, round: Round, wire: PartId) -> Bool {
+  any path: List<Step> { exposes(plan, round, path, wire) }
 }
 
 // Some closed path from the battery ends with the part, and doesn't go by way of ground.
-pub spec fn is_reached_in(plan: Plan, combination: Combination, part: PartId) -> Bool {
+pub spec fn is_reached_in(plan: Plan, round: Round, part: PartId) -> Bool {
   any path: List<Step> {
-    paths.is_closed_path(plan, combination, path)
+    paths.is_closed_path(plan, round, path)
       and path.last()?.part == part
       and every step in path { step.from != ground }
   }
 }
 
-// A wire's fault is from the first of the combinations that shows it.
-pub fn Protection.of(plan: Plan, combinations: [Combination]) -> Protection {
-  claim every _, fault in result.unprotected { combinations.has(fault.combination) }
+// A wire's fault is from the first of the rounds that shows it.
+pub fn Protection.of(plan: Plan, rounds: [Round]) -> Protection {
+  claim every _, fault in result.unprotected { rounds.has(fault.round) }
   claim every wire in result.protected {
-    every combination in combinations { is_fused(plan, live_steps(plan, combination), wire) }
+    every round in rounds { is_fused(plan, live_steps(plan, round), wire) }
   }
 
   claim every wire in result.protected {
-    any combination in combinations { is_reached_in(plan, combination, wire) }
+    any round in rounds { is_reached_in(plan, round, wire) }
   }
 
   claim every wire in result.protected { not result.unprotected.has(wire) }
   claim every wire, fault in result.unprotected { fault.problem is :unprotected(id) and id == wire }
-  claim every combination in combinations {
+  claim every round in rounds {
     every wire: PartId {
-      if is_exposed_in(plan, combination, wire) { result.unprotected.has(wire) }
+      if is_exposed_in(plan, round, wire) { result.unprotected.has(wire) }
     }
   }
 
   ratings = Set.of(plan.parts.filter_map(part => part.wire_rating())).keys()
   var reached = Set<PartId>(), unprotected = Map<PartId, Fault>()
-  for at, combination in combinations {
+  for at, round in rounds {
     invariant every part in reached {
-      any done in combinations { is_reached_in(plan, done, part) }
+      any done in rounds { is_reached_in(plan, done, part) }
     }
 
-    steps = live_steps(plan, combination)
+    steps = live_steps(plan, round)
     parts = reached_parts(plan, steps)
-    prove every part in parts { is_reached_in(plan, combination, part) }
+    prove every part in parts { is_reached_in(plan, round, part) }
     reached.extend(parts)
     for count, rating in ratings {
-      invariant every done in combinations[..at] {
+      invariant every done in rounds[..at] {
         are_fused_or_found(plan, live_steps(plan, done), ratings, unprotected)
       }
 
       invariant every wire, fault in unprotected {
-        combinations.has(fault.combination) and fault.problem is :unprotected(id) and id == wire
+        rounds.has(fault.round) and fault.problem is :unprotected(id) and id == wire
       }
 
       invariant are_fused_or_found(plan, steps, ratings[..count], unprotected)
 
-      find_unprotected(plan, combination, steps, rating, edit unprotected)
+      find_unprotected(plan, round, steps, rating, edit unprotected)
     }
   }
 
@@ -95,12 +95,12 @@ pub fn Protection.of(plan: Plan, combinations: [Combination]) -> Protection {
     if part.kind is :wire(_, rating) { ratings.has(rating) }
   }
 
-  prove every combination in combinations {
+  prove every round in rounds {
     every wire: PartId {
-      if is_exposed_in(plan, combination, wire) { unprotected.has(wire) }
+      if is_exposed_in(plan, round, wire) { unprotected.has(wire) }
     }
   } by {
-    prove not is_fused(plan, live_steps(plan, combination), wire)
+    prove not is_fused(plan, live_steps(plan, round), wire)
   }
 
   var protected = List<PartId>(), unreached = List<PartId>()
@@ -128,7 +128,7 @@ spec fn are_fused_or_found(
 // Adds the wires of one rating that the battery can reach without crossing a small enough fuse.
 fn find_unprotected(
   plan: Plan,
-  combination: Combination,
+  round: Round,
   steps: [Step],
   rating: Rating,
   edit found: Map<PartId, Fault>,
@@ -136,7 +136,7 @@ fn find_unprotected(
   claim every id, _ in old found { found.has(id) }
   claim every id, fault in found {
     identical((old found).get(id), some(fault))
-      or (fault.combination == combination and fault.problem is :unprotected(wire) and wire == id)
+      or (fault.round == round and fault.problem is :unprotected(wire) and wire == id)
   }
 
   claim every id, part in plan.parts {
@@ -155,7 +155,7 @@ fn find_unprotected(
     invariant every known, _ in old found { found.has(known) }
 
     if plan.parts[id].wire_rating() == rating and not found.has(id) {
-      found[id] = Fault { problem: :unprotected(id), combination, path: path_to(plan, unfused, id) }
+      found[id] = Fault { problem: :unprotected(id), round, path: path_to(plan, unfused, id) }
     }
   }
 }

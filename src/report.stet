@@ -3,7 +3,7 @@ import unicode
 import ./combinations
 import ./faults { Fault, Overload }
 import ./paths { Step }
-import ./plan { Combination, Condition, Duty, Hundredths, Part, PartId, Plan }
+import ./plan { Combination, Condition, Duty, Hundredths, Part, PartId, Plan, Round }
 import ./plan { all_at_rest, others_at_rest }
 import ./survey { Failure, Survey, loads_on }
 
@@ -31,11 +31,11 @@ pub fn full(plan: Plan, survey: Survey) -> Text {
 }
 
 // For a survey of one combination. It says what's on, and leaves out the long lists of what isn't.
-pub fn single(plan: Plan, combination: Combination, survey: Survey) -> Text {
+pub fn single(plan: Plan, round: Round, survey: Survey) -> Text {
   proved require plan.allows(survey.tested)
 
-  var sections: List<Text> = ["Switches: {positions(plan, combination)}\n"]
-  if loads_on(plan, combination) is some(loads) {
+  var sections: List<Text> = ["Switches: {positions(plan, round.combination)}\n"]
+  if loads_on(plan, round) is some(loads) {
     if loads.is_empty() { sections.push("Nothing is on.\n") }
     add_listing(edit sections, "ON:", loads.map(load => {
       "{label(plan, plan.parts[load.step.part])} gets {share_of_battery(plan, load.volts)}"
@@ -64,7 +64,7 @@ fn add_listing(edit sections: List<Text>, title: Str, items: [Text]) {
 fn describe_failure(plan: Plan, failure: Failure) -> Text {
   """
     {locate(plan, failure.load)} gets {share_of_battery(plan, failure.volts)}
-        Switches: {positions(plan, failure.combination)}
+        Switches: {positions(plan, failure.round.combination)}
     """
 }
 
@@ -91,7 +91,7 @@ fn describe_fault(plan: Plan, fault: Fault) -> Text {
   """
     {headline}
       {detail}
-      Switches: {positions(plan, fault.combination)}
+      Switches: {positions(plan, fault.round.combination)}
       Path from the battery:
     {path_table(plan, fault.path)}
     """

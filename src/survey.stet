@@ -7,14 +7,14 @@ import ./faults { Fault, Overload, Problem, has_short, is_short }
 import ./feeds { live_steps }
 import ./paths
 import ./paths { Step }
-import ./plan { Combination, Duty, Hundredths, PartId, Plan, battery, ground }
+import ./plan { Combination, Duty, Hundredths, PartId, Plan, Round, battery, ground }
 import ./protection { Protection, is_exposed_in, is_fused, is_reached_in }
 
 // A load that gets less than this share isn't doing its job.
 const working_share = 0.5
 
 // A load that should be on, and isn't. It's not a Fault, since there may be no path to show.
-pub data Failure { load: PartId, combination: Combination, volts: F64 }
+pub data Failure { load: PartId, round: Round, volts: F64 }
 
 pub data Survey {
   tested: Set<Combination>,
@@ -26,9 +26,9 @@ pub data Survey {
   unreached_wires: List<PartId>,
 }
 
-// A fault often shows in many combinations. These keep one of them.
+// A fault often shows in many rounds. These keep one of them.
 type Findings {
-  tested: Set<Combination> = Set(),
+  tested: Set<Round> = Set(),
   shorted_count: Int = 0,
   shorts: Map<List<Step>, Fault> = Map(),
   overloads: Map<PartId, Fault> = Map(),
@@ -36,24 +36,22 @@ type Findings {
   failures: Map<PartId, Failure> = Map(),
 }
   claim every path, fault in @shorts {
-    @tested.has(fault.combination) and fault.problem is :short and fault.path == path
+    @tested.has(fault.round) and fault.problem is :short and fault.path == path
   }
 
   claim every part, fault in @overloads {
-    @tested.has(fault.combination)
-      and fault.problem is :overload(overload)
-      and overload.part == part
+    @tested.has(fault.round) and fault.problem is :overload(overload) and overload.part == part
   }
 
   claim every load, faults in @strays {
     faults.size > 0 and every fault in faults {
-      @tested.has(fault.combination) and fault.problem is :stray_power(id, _) and id == load
+      @tested.has(fault.round) and fault.problem is :stray_power(id, _) and id == load
     }
   }
 
 // The load gets a tenth of the battery's voltage or more, and no `operate` line asks for it.
-spec fn is_stray(plan: Plan, combination: Combination, load: Powered) -> Bool {
-  load.share >= 0.1 and not plan.intends(load.step.part, combination)
+spec fn is_stray(plan: Plan, round: Round, load: Powered) -> Bool {
+  load.share >= 0.1 and not plan.intends(load.step.part, round)
 }
 
 spec fn is_overloaded(plan: Plan, part: PartId, current: Current) -> Bool {
@@ -71,9 +69,9 @@ spec fn tell_of_overload(faults: [Fault], part: PartId, amps: Hundredths) -> Boo
 }
 
 // There's a fault for each load that's on by mistake, and for each overload at no fewer amps.
-spec fn tell_all(faults: [Fault], plan: Plan, combination: Combination, flow: Flow) -> Bool {
+spec fn tell_all(faults: [Fault], plan: Plan, round: Round, flow: Flow) -> Bool {
   (every load in flow.circuit.powered {
-    if is_stray(plan, combination, load) { tell_of_stray(faults, load.step.part) }
+    if is_stray(plan, round, load) { tell_of_stray(faults, load.step.part) }
   })
     and every current in flow.currents {
       every part in current.block.parts {
@@ -82,39 +80,39 @@ spec fn tell_all(faults: [Fault], plan: Plan, combination: Combination, flow: Fl
     }
 }
 
-pub fn Survey.of(plan: Plan, combinations: Set<Combination>) -> Survey {
-  proved require plan.allows(combinations)
-  claim result.tested == combinations
-  claim every fault in result.faults {
-    combinations.has(fault.combination) and fault.is_reproducible(plan)
+pub fn Survey.of(plan: Plan, rounds: [Round]) -> Survey {
+  proved require every round in rounds { round.combination.is_possible(plan.switches) }
+  claim every each: Combination {
+    result.tested.has(each) == any round in rounds { round.combination == each }
   }
 
-  // No short is missed, though one fault may stand for all the combinations that close its path.
-  claim every combination in combinations {
-    if has_short(plan, combination) {
+  claim every fault in result.faults { rounds.has(fault.round) and fault.is_reproducible(plan) }
+
+  // No short is missed, though one fault may stand for all the rounds that close its path.
+  claim every round in rounds {
+    if has_short(plan, round) {
       any fault in result.faults {
-        fault.problem is :short and is_short(plan, combination, fault.path)
+        fault.problem is :short and is_short(plan, round, fault.path)
       }
     }
   }
 
   // Nor is an overload or a back path, going by the voltages and currents that are worked out.
-  claim every combination in combinations {
-    if not has_short(plan, combination)
-        and Flow.of(plan, paths.closed_steps(plan, combination)) returns flow {
-      tell_all(result.faults, plan, combination, flow)
+  claim every round in rounds {
+    if not has_short(plan, round) and Flow.of(plan, paths.closed_steps(plan, round)) returns flow {
+      tell_all(result.faults, plan, round, flow)
     }
   }
 
-  claim result.shorted_count == combinations.keys().count(each => has_short(plan, each))
+  claim result.shorted_count == rounds.count(each => has_short(plan, each))
   claim every wire in result.protected_wires {
-    every combination in combinations { is_fused(plan, live_steps(plan, combination), wire) }
+    every round in rounds { is_fused(plan, live_steps(plan, round), wire) }
   }
 
   // The harm: a wire that can be fed with no small enough fuse is never passed over.
-  claim every combination in combinations {
+  claim every round in rounds {
     every wire: PartId {
-      if is_exposed_in(plan, combination, wire) {
+      if is_exposed_in(plan, round, wire) {
         not result.protected_wires.has(wire)
           and any fault in result.faults { fault.problem is :unprotected(id) and id == wire }
       }
@@ -123,30 +121,28 @@ pub fn Survey.of(plan: Plan, combinations: Set<Combination>) -> Survey {
 
   // A wire isn't called protected just because no path gets to it.
   claim every wire in result.protected_wires {
-    any combination in combinations { is_reached_in(plan, combination, wire) }
+    any round in rounds { is_reached_in(plan, round, wire) }
   }
 
   var findings = Findings {}
-  listed = combinations.keys()
-  for count, combination in listed {
-    invariant every each: Combination { findings.tested.has(each) == listed[..count].has(each) }
-    invariant findings.shorted_count == listed[..count].count(each => has_short(plan, each))
-    invariant every done in listed[..count] { findings.have_short_of(plan, done) }
-    invariant every done in listed[..count] { findings.have_all_of(plan, done) }
+  for count, round in rounds {
+    invariant every each: Round { findings.tested.has(each) == rounds[..count].has(each) }
+    invariant findings.shorted_count == rounds[..count].count(each => has_short(plan, each))
+    invariant every done in rounds[..count] { findings.have_short_of(plan, done) }
+    invariant every done in rounds[..count] { findings.have_all_of(plan, done) }
 
-    findings.test(plan, combination)
+    findings.test(plan, round)
   }
 
-  protection = Protection.of(plan, listed)
+  protection = Protection.of(plan, rounds)
   faults = findings.faults() + by_line(protection.unprotected)
   prove findings.are_among(faults)
-  prove every combination in combinations {
-    if not has_short(plan, combination)
-        and Flow.of(plan, paths.closed_steps(plan, combination)) returns flow {
-      tell_all(faults, plan, combination, flow)
+  prove every round in rounds {
+    if not has_short(plan, round) and Flow.of(plan, paths.closed_steps(plan, round)) returns flow {
+      tell_all(faults, plan, round, flow)
     }
   } by {
-    all_is_told(findings, faults, plan, combination)
+    all_is_told(findings, faults, plan, round)
   }
 
   if not faults.all(fault => fault.is_reproducible(plan)) {
@@ -154,18 +150,18 @@ pub fn Survey.of(plan: Plan, combinations: Set<Combination>) -> Survey {
   }
 
   Survey {
-    tested: findings.tested,
+    tested: Set.of(rounds.map(round => round.combination)),
     shorted_count: findings.shorted_count,
     faults,
     failures: by_line(findings.failures),
-    untested_duties: plan.duties.filter(duty => not combinations.any(each => duty.applies(each))),
+    untested_duties: plan.duties.filter(duty => not rounds.any(each => duty.applies(each))),
     protected_wires: protection.protected,
     unreached_wires: protection.unreached,
   }
 }
 
 fn Findings.faults(self) -> List<Fault> {
-  claim every fault in result { @tested.has(fault.combination) }
+  claim every fault in result { @tested.has(fault.round) }
   claim every path, _ in @shorts {
     any fault in result { fault.problem is :short and fault.path == path }
   }
@@ -199,44 +195,40 @@ fn by_line<T: Copy>(found: Map<PartId, T>) -> List<T> {
 
 pub fn Survey.has_problems(self) -> Bool { not @faults.is_empty() or not @failures.is_empty() }
 
-// Returns none if the combination has a short.
-pub fn loads_on(plan: Plan, combination: Combination) -> List<Powered>? {
-  closed = paths.closed_steps(plan, combination)
-  if find_short(plan, combination, closed) is none {
-    Circuit.of(plan, closed).loads_on()
-  } else {
-    none
-  }
+// Returns none if the round has a short.
+pub fn loads_on(plan: Plan, round: Round) -> List<Powered>? {
+  closed = paths.closed_steps(plan, round)
+  if find_short(plan, round, closed) is none { Circuit.of(plan, closed).loads_on() } else { none }
 }
 
-fn Findings.test(edit self, plan: Plan, combination: Combination) {
-  proved require combination.is_in_order()
-  claim every each: Combination {
-    @tested.has(each) == ((old @tested).has(each) or each == combination)
+fn Findings.test(edit self, plan: Plan, round: Round) {
+  proved require round.combination.is_in_order()
+  claim every each: Round {
+    @tested.has(each) == ((old @tested).has(each) or each == round)
   }
 
-  claim @shorted_count == old @shorted_count + if has_short(plan, combination) { 1 } else { 0 }
-  claim @have_short_of(plan, combination)
-  claim @have_all_of(plan, combination)
+  claim @shorted_count == old @shorted_count + if has_short(plan, round) { 1 } else { 0 }
+  claim @have_short_of(plan, round)
+  claim @have_all_of(plan, round)
   claim @keep(old self)
 
-  _ = @tested.add(combination)
-  closed = paths.closed_steps(plan, combination)
-  if find_short(plan, combination, closed) is some(fault) {
+  _ = @tested.add(round)
+  closed = paths.closed_steps(plan, round)
+  if find_short(plan, round, closed) is some(fault) {
     @shorted_count += 1
     if not @shorts.has(fault.path) { @shorts[fault.path] = fault }
     return
   }
 
   flow = Flow.of(plan, closed)
-  intended = plan.intended_loads(combination)
-  @find_strays(plan, combination, flow.circuit, intended)
-  @find_failures(combination, flow.circuit, intended)
+  intended = plan.intended_loads(round)
+  @find_strays(plan, round, flow.circuit, intended)
+  @find_failures(round, flow.circuit, intended)
   for count, current in flow.currents {
     invariant @keep(old self)
     invariant @have_overloads_of(plan, flow.currents[..count])
 
-    @find_overloads(plan, combination, flow.circuit, current)
+    @find_overloads(plan, round, flow.circuit, current)
   }
 }
 
@@ -244,11 +236,11 @@ fn Findings.test(edit self, plan: Plan, combination: Combination) {
 fn Findings.find_overloads(
   edit self,
   plan: Plan,
-  combination: Combination,
+  round: Round,
   circuit: Circuit,
   current: Current,
 ) {
-  proved require @tested.has(combination)
+  proved require @tested.has(round)
   claim @keep(old self)
   claim every part in current.block.parts {
     if is_overloaded(plan, part, current) { @have_overload(part, current.amps) }
@@ -268,31 +260,26 @@ fn Findings.find_overloads(
     }
 
     path = current.path(plan, circuit, part)
-    @overloads[part] = Fault { problem: :overload(overload), combination, path }
+    @overloads[part] = Fault { problem: :overload(overload), round, path }
   }
 }
 
-fn Findings.find_failures(
-  edit self,
-  combination: Combination,
-  circuit: Circuit,
-  intended: Set<PartId>,
-) {
+fn Findings.find_failures(edit self, round: Round, circuit: Circuit, intended: Set<PartId>) {
   for load in intended {
     powered = circuit.powered.first_where(each => each.step.part == load)
     if @failures.has(load) or (powered is some(each) and each.gets(working_share)) { continue }
-    @failures[load] = Failure { load, combination, volts: powered?.volts else 0.0 }
+    @failures[load] = Failure { load, round, volts: powered?.volts else 0.0 }
   }
 }
 
 fn Findings.find_strays(
   edit self,
   plan: Plan,
-  combination: Combination,
+  round: Round,
   circuit: Circuit,
   intended: Set<PartId>,
 ) {
-  proved require @tested.has(combination)
+  proved require @tested.has(round)
   claim every load, _ in old @strays { @strays.has(load) }
   claim every load in circuit.powered {
     if load.share >= 0.1 and not intended.has(load.step.part) { @strays.has(load.step.part) }
@@ -305,27 +292,25 @@ fn Findings.find_strays(
     edit known = @strays.get_or_insert(load.step.part, [])
     if known.any(fault => circuit.flows_along(fault.path)) { continue }
     path = circuit.path_through(plan, [load.step])
-    known.push(Fault { problem: :stray_power(load.step.part, load.volts), combination, path })
+    known.push(Fault { problem: :stray_power(load.step.part, load.volts), round, path })
   }
 }
 
 // Prefers a path with no fuse, since that's the one that starts a fire.
-fn find_short(plan: Plan, combination: Combination, closed: [Step]) -> Fault? {
+fn find_short(plan: Plan, round: Round, closed: [Step]) -> Fault? {
   proved require every step: Step {
-    if paths.is_closed_step(plan, combination, step) { closed.has(step) }
+    if paths.is_closed_step(plan, round, step) { closed.has(step) }
   }
 
-  claim (result is not none) == has_short(plan, combination)
+  claim (result is not none) == has_short(plan, round)
   claim if result is some(fault) {
-    fault.problem is :short
-      and fault.combination == combination
-      and is_short(plan, combination, fault.path)
+    fault.problem is :short and fault.round == round and is_short(plan, round, fault.path)
   }
 
   conductors = closed.filter(step => not plan.parts[step.part].is_load())
   is_live = paths.reached(plan, conductors, battery)
   prove every path: List<Step> {
-    if is_short(plan, combination, path) {
+    if is_short(plan, round, path) {
       paths.is_path(path, conductors, battery) and is_live.get(ground) == true
     }
   } by {
@@ -338,9 +323,9 @@ fn find_short(plan: Plan, combination: Combination, closed: [Step]) -> Fault? {
     else paths.shortest(plan, conductors, battery, ground)
     else panic("ground was reached")
 
-  // A short keeps the combination's other checks from running, so it's checked even if it's not
+  // A short keeps the round's other checks from running, so it's checked even if it's not
   // new.
-  fault = Fault { problem: :short, combination, path }
+  fault = Fault { problem: :short, round, path }
   if not fault.is_reproducible(plan) { panic("a short's path doesn't reproduce it") }
   fault
 }

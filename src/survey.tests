@@ -1,13 +1,12 @@
-import ./combinations
-import ./helpers { outline, plan_of }
+import ./helpers { outline, plan_of, survey_of }
 import ./parse
 
 // A line for each fault of one kind, with its switch positions and its path.
 fn found(lines: Str, is_wanted: fn(Problem) -> Bool) -> List<Text> {
   plan = plan_of(lines)
-  survey = Survey.of(plan, combinations.to_test(plan))
+  survey = survey_of(plan)
   survey.faults.filter(fault => is_wanted(fault.problem)).map(fault => {
-    positions = fault.combination.moves.map(move => {
+    positions = fault.round.combination.moves.map(move => {
       switch = plan.switches[move.switch]
       "{switch.name}={switch.positions[move.position]}"
     })
@@ -125,7 +124,7 @@ fn overloads(lines: Str) -> List<Text> { found(lines, problem => problem is :ove
 
 fn overload_amps(lines: Str) -> List<Text> {
   plan = plan_of(lines)
-  Survey.of(plan, combinations.to_test(plan)).faults.filter_map(fault => {
+  survey_of(plan).faults.filter_map(fault => {
     if fault.problem is :overload(overload) { overload.amps.text() } else { none }
   })
 }
@@ -178,7 +177,7 @@ test "a load that should be on needs half of the voltage" {
     lamp e 5W battery z
     operate e d c b a
     """)
-  survey = Survey.of(plan, combinations.to_test(plan))
+  survey = survey_of(plan)
   expect survey.failures.map(failure => failure.load) == [3, 4]
   expect survey.faults.is_empty() and survey.has_problems()
 }
@@ -205,5 +204,5 @@ test "the smallest and largest loads together can still be traced" (
   }
 
   plan = parse.read_plan(text)
-  expect Survey.of(plan, combinations.to_test(plan)).shorted_count == 0
+  expect survey_of(plan).shorted_count == 0
 }

@@ -10,7 +10,7 @@ pub type Voltages { pub readonly shares: List<F64> }
 // The conductance from one net to each of its neighbors, as amps at the full voltage.
 type Links = Map<Size, F64>
 
-// `closed` has the steps of a combination that has no short.
+// `closed` has the steps of a round that has no short.
 pub fn Voltages.of(plan: Plan, closed: [Step]) -> Voltages {
   var joined = graph.UnionFind.new()
   for step in closed {

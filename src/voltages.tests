@@ -1,10 +1,10 @@
-import ./helpers { combination_of, plan_of }
+import ./helpers { plan_of, round_of }
 import ./paths
 
 // The volts across each load, from its first terminal to its second.
 fn across(lines: Str) -> Text {
   plan = plan_of(lines)
-  voltages = Voltages.of(plan, paths.closed_steps(plan, combination_of(plan, "")))
+  voltages = Voltages.of(plan, paths.closed_steps(plan, round_of(plan, "")))
   var volts = List<Text>()
   for id, part in plan.parts {
     drop = voltages.drop(Step { part: id, from: part.from, to: part.to })

@@ -1,22 +1,15 @@
 // Why no feed takes a step that `live_steps` leaves out.
 part of feeds
 
-spec fn are_conductors(plan: Plan, combination: Combination, steps: [Step]) -> Bool {
+spec fn are_conductors(plan: Plan, round: Round, steps: [Step]) -> Bool {
   every step: Step {
-    steps.has(step)
-      == (paths.is_closed_step(plan, combination, step) and paths.is_conductor(plan, step))
+    steps.has(step) == (paths.is_closed_step(plan, round, step) and paths.is_conductor(plan, step))
   }
 }
 
-proof fn reached_is_grounded(
-  plan: Plan,
-  combination: Combination,
-  conductors: [Step],
-  terminal: TerminalId,
-) {
-  require are_conductors(plan, combination, conductors),
-    paths.leads_to(conductors, ground, terminal)
-  claim is_grounded(plan, combination, terminal)
+proof fn reached_is_grounded(plan: Plan, round: Round, conductors: [Step], terminal: TerminalId) {
+  require are_conductors(plan, round, conductors), paths.leads_to(conductors, ground, terminal)
+  claim is_grounded(plan, round, terminal)
 }
 
 spec fn gate_of(gates: [TerminalId?], terminal: TerminalId) -> TerminalId? {
@@ -69,17 +62,17 @@ proof fn gates_are_passed(
 
 proof fn is_not_from_gate(
   plan: Plan,
-  combination: Combination,
+  round: Round,
   conductors: [Step],
   gates: [TerminalId?],
   step: Step,
 ) {
-  require are_conductors(plan, combination, conductors), are_sealed(gates, conductors)
-  require heads_for_ground(plan, combination, step)
+  require are_conductors(plan, round, conductors), are_sealed(gates, conductors)
+  require heads_for_ground(plan, round, step)
   claim gate_of(gates, step.to) != step.from
 
   prove every route: List<Step> {
-    if joins(plan, combination, route, step.to, ground) and gate_of(gates, step.to) == step.from {
+    if joins(plan, round, route, step.to, ground) and gate_of(gates, step.to) == step.from {
       any later in route { later.to == step.from }
     }
   } by {

@@ -13,22 +13,15 @@ spec fn Findings.have_overloads_of(self, plan: Plan, currents: [Current]) -> Boo
   }
 }
 
-spec fn Findings.have_strays_of(
-  self,
-  plan: Plan,
-  combination: Combination,
-  loads: [Powered],
-) -> Bool {
+spec fn Findings.have_strays_of(self, plan: Plan, round: Round, loads: [Powered]) -> Bool {
   every load in loads {
-    if is_stray(plan, combination, load) { @strays.has(load.step.part) }
+    if is_stray(plan, round, load) { @strays.has(load.step.part) }
   }
 }
 
-spec fn Findings.have_all_of(self, plan: Plan, combination: Combination) -> Bool {
-  if not has_short(plan, combination)
-      and Flow.of(plan, paths.closed_steps(plan, combination)) returns flow {
-    @have_strays_of(plan, combination, flow.circuit.powered)
-      and @have_overloads_of(plan, flow.currents)
+spec fn Findings.have_all_of(self, plan: Plan, round: Round) -> Bool {
+  if not has_short(plan, round) and Flow.of(plan, paths.closed_steps(plan, round)) returns flow {
+    @have_strays_of(plan, round, flow.circuit.powered) and @have_overloads_of(plan, flow.currents)
   }
 }
 
@@ -41,17 +34,17 @@ spec fn Findings.keep(self, earlier: Findings) -> Bool {
     }
 }
 
-spec fn Findings.have_short_of(self, plan: Plan, combination: Combination) -> Bool {
-  if has_short(plan, combination) {
-    any path, _ in @shorts { is_short(plan, combination, path) }
+spec fn Findings.have_short_of(self, plan: Plan, round: Round) -> Bool {
+  if has_short(plan, round) {
+    any path, _ in @shorts { is_short(plan, round, path) }
   }
 }
 
-proof fn all_is_told(findings: Findings, faults: [Fault], plan: Plan, combination: Combination) {
-  require findings.are_among(faults), findings.have_all_of(plan, combination)
-  claim if not has_short(plan, combination)
-      and Flow.of(plan, paths.closed_steps(plan, combination)) returns flow {
-    tell_all(faults, plan, combination, flow)
+proof fn all_is_told(findings: Findings, faults: [Fault], plan: Plan, round: Round) {
+  require findings.are_among(faults), findings.have_all_of(plan, round)
+  claim if not has_short(plan, round)
+      and Flow.of(plan, paths.closed_steps(plan, round)) returns flow {
+    tell_all(faults, plan, round, flow)
   }
 }
 
