@@ -21,7 +21,7 @@ pub fn survey_of(plan: Plan) -> Survey { Survey.of(plan, tested_rounds(plan)) }
 pub fn outline(plan: Plan, path: [Step]) -> Text {
   words: List<Text> = path.map(step => match plan.parts[step.part].kind {
     :wire(name, _) | :fuse(name, _) => copy name
-    :contact(condition) => copy plan.switches[condition.switch].name
+    :contact(condition) => copy plan.name_of(condition.control)
     :load(load) => copy load.name
   })
 

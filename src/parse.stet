@@ -2,7 +2,7 @@
 import unicode
 import ./plan { Condition, Draw, Hundredths, Load, LoadKind, Part, PartId, PartKind, Plan, Rating }
 import ./plan { Combination, Duty, Move, NamedCombination, all_at_rest, others_at_rest, rest }
-import ./plan { Switch, SwitchId, TerminalId, Volts, battery, ground }
+import ./plan { Control, Switch, SwitchId, TerminalId, Volts, battery, ground }
 
 // `line` is none for something that's missing from the whole plan.
 pub data Mistake { line: Int?, message: Text }
@@ -12,6 +12,7 @@ pub data BadLine { message: Text }
 
 // Lines may come in any order, so they're read in passes. Each uses names from the ones before.
 const pass_count = 3
+const parts_pass = 1
 
 table Keyword | pass: Int | form: Str {
   battery     | 0         | "battery 12V"
@@ -22,6 +23,7 @@ table Keyword | pass: Int | form: Str {
   lamp        | 1         | "lamp NAME 21W FROM TO"
   motor       | 1         | "motor NAME 60W FROM TO"
   accessory   | 1         | "accessory NAME 2A FROM TO"
+  relay       | 1         | "relay NAME 0.15A FROM TO"
   operate     | 2         | "operate LOAD... when SWITCH=POSITION..."
   combination | 2         | "combination NAME SWITCH=POSITION..."
 }
@@ -47,7 +49,7 @@ pub fn read_plan(text: Str) -> Plan {
   }
 
   statements = read_statements(text)
-  var reader = Reader {}
+  var reader = Reader { plan: Plan { relays: find_relays(statements) } }
   for pass in 0..pass_count {
     invariant reader.entry_count() == statements.count(each => each.keyword.pass < pass)
 
@@ -74,6 +76,19 @@ pub fn read_plan(text: Str) -> Plan {
   }
 
   reader.plan
+}
+
+// A contact may come before its relay, so the relays are looked for first. Each line of their pass
+// becomes one part, or else the plan is refused.
+fn find_relays(statements: [Statement]) -> Map<Text, PartId> {
+  var relays = Map<Text, PartId>()
+  for id, statement in statements.filter(each => each.keyword.pass == parts_pass) {
+    if statement.keyword is :relay and statement.words.first() is some(name) {
+      relays[unicode.name_key(name)] = id
+    }
+  }
+
+  relays
 }
 
 spec fn has_words(line: Str) -> Bool { line.cut('#').0.word_list().size > 0 }
@@ -156,8 +171,9 @@ fn Reader.add(edit self, statement: Statement) {
     (:contact, [condition, from, to]) => {
       @add_part(:contact(read_condition(@plan, condition)), from, to, line)
     }
-    (:lamp | :motor | :accessory, [name, draw, from, to]) => {
+    (:lamp | :motor | :accessory | :relay, [name, draw, from, to]) => {
       kind = LoadKind.from_name(statement.keyword.name) else panic("these keywords name loads")
+      if kind is :relay { check_switch_name(@plan, name) }
       if is_same_name(name, "when") { fail BadLine { message: "a load can't be named 'when'" } }
       if @loads.has(unicode.name_key(name)) { fail repeated("a load", name) }
       @loads[unicode.name_key(name)] = @plan.parts.size
@@ -182,8 +198,7 @@ fn Reader.set_battery(edit self, word: Str) {
 }
 
 fn Reader.add_switch(edit self, name: Str, positions: [Text]) {
-  check_name(name)
-  if find_switch(@plan, name) is not none { fail repeated("a switch", name) }
+  check_switch_name(@plan, name)
   var seen = Set<Text>()
   for position in positions {
     check_name(position)
@@ -263,14 +278,15 @@ fn read_combination(plan: Plan, words: [Text]) -> Combination {
   for count, condition in conditions {
     invariant moves.all_distinct(move => move.switch)
     invariant every move in moves {
-      any done in conditions[..count] { done.switch == move.switch }
+      any done in conditions[..count] { done.control == :switch(move.switch) }
     }
 
-    [position] = condition.positions else fail BadLine {
-      message: "{plan.switches[condition.switch].name} can be in only one position",
-    }
-
-    if position != rest { moves.push(Move { switch: condition.switch, position }) }
+    name = plan.name_of(condition.control)
+    :switch(switch) = condition.control
+      else fail BadLine { message: "{name} is a relay, so only its coil can move it" }
+    [position] = condition.positions
+      else fail BadLine { message: "{name} can be in only one position" }
+    if position != rest { moves.push(Move { switch, position }) }
   }
 
   Combination { moves: moves.sorted_by(move => move.switch) }
@@ -278,15 +294,15 @@ fn read_combination(plan: Plan, words: [Text]) -> Combination {
 
 fn read_conditions(plan: Plan, words: [Text]) -> List<Condition> {
   claim if succeeds {
-    result.all_distinct(condition => condition.switch)
+    result.all_distinct(condition => condition.control)
       and every condition in result { is_known(plan, condition) }
   }
 
   var conditions = List<Condition>()
   for word in words {
     condition = read_condition(plan, word)
-    if conditions.any(earlier => earlier.switch == condition.switch) {
-      fail BadLine { message: "{plan.switches[condition.switch].name} is given twice" }
+    if conditions.any(earlier => earlier.control == condition.control) {
+      fail BadLine { message: "{plan.name_of(condition.control)} is given twice" }
     }
 
     conditions.push(condition)
@@ -301,9 +317,9 @@ fn read_condition(plan: Plan, word: Str) -> Condition {
 
   (name, some(listed)) = word.cut('=')
     else fail BadLine { message: "expected SWITCH=POSITION, but found '{word}'" }
-  switch = find_switch(plan, name) else fail BadLine { message: "no switch is named '{name}'" }
-  known = plan.switches[switch].positions
-  var condition = Condition { switch, positions: [] }
+  control = find_control(plan, name) else fail BadLine { message: "no switch is named '{name}'" }
+  known = plan.positions_of(control)
+  var condition = Condition { control, positions: [] }
   for wanted in listed.split(',') {
     position = known.find_where(each => is_same_name(each, wanted))
       else fail BadLine { message: "{name} has no position '{wanted}', only {known.join(", ")}" }
@@ -314,8 +330,15 @@ fn read_condition(plan: Plan, word: Str) -> Condition {
 }
 
 spec fn is_known(plan: Plan, condition: Condition) -> Bool {
-  plan.switches.get(condition.switch) is some(switch)
-    and every position in condition.positions { position < switch.positions.size }
+  if condition.control is :switch(id) {
+    plan.switches.get(id) is some(switch)
+      and every position in condition.positions { position < switch.positions.size }
+  }
+}
+
+fn find_control(plan: Plan, name: Str) -> Control? {
+  if find_switch(plan, name) is some(switch) { return :switch(switch) }
+  :relay(try plan.relays.get(unicode.name_key(name)))
 }
 
 fn find_switch(plan: Plan, name: Str) -> SwitchId? {
@@ -323,6 +346,11 @@ fn find_switch(plan: Plan, name: Str) -> SwitchId? {
 }
 
 fn is_same_name(a: Str, b: Str) -> Bool { unicode.name_key(a) == unicode.name_key(b) }
+
+fn check_switch_name(plan: Plan, name: Str) {
+  check_name(name)
+  if find_switch(plan, name) is not none { fail repeated("a switch", name) }
+}
 
 fn check_name(name: Str) {
   if name.has('=') or name.has(',') {

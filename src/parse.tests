@@ -25,7 +25,12 @@ test "reads each kind of part, in any order and any case" {
   expect plan.terminals == ["battery", "ground", "b", "c", "a"]
   expect plan.switches == [Switch { name: "lights", positions: ["off", "side", "head"] }]
   expect plan.parts == [
-    Part { kind: :contact(Condition { switch: 0, positions: [1, 2] }), from: 2, to: 3, line: 1 },
+    Part {
+      kind: :contact(Condition { control: :switch(0), positions: [1, 2] }),
+      from: 2,
+      to: 3,
+      line: 1,
+    },
     Part { kind: :wire("red/white", 17.5), from: 0, to: 4, line: 2 },
     Part { kind: :fuse("F1", 8), from: 4, to: 2, line: 4 },
     Part {
@@ -40,8 +45,50 @@ test "reads each kind of part, in any order and any case" {
 test "reads what each switch should operate" {
   expect read_plan("operate tail\noperate TAIL when lights=side,head\n" + start).duties == [
     Duty { loads: [0], conditions: [], line: 1 },
-    Duty { loads: [0], conditions: [Condition { switch: 0, positions: [1, 2] }], line: 2 },
+    Duty {
+      loads: [0],
+      conditions: [Condition { control: :switch(0), positions: [1, 2] }],
+      line: 2,
+    },
   ]
+}
+
+test "a relay's coil is a load, and a contact or a condition may name it, even on an earlier line" {
+  plan = read_plan(
+    start + """
+      operate fan-relay when FAN-relay=off lights=head
+      contact Fan-Relay=on battery a
+      switch horn off on
+      relay fan-relay 1.8W a ground
+      """
+  )
+  coil = Load { kind: :relay, name: "fan-relay", draw: :watts(1.8) }
+  expect plan.parts[1].kind == :contact(Condition { control: :relay(2), positions: [1] })
+  expect plan.parts[2] == Part { kind: :load(coil), from: 2, to: 1, line: 7 }
+  expect plan.relays.values() == [2] and plan.switches.size == 2
+  expect plan.duties[0].loads == [2]
+  expect plan.duties[0].conditions[0] == Condition { control: :relay(2), positions: [0] }
+}
+
+// What's said about lines that come after a relay's, which is line 4.
+fn complaint_after_relay(lines: Str) -> Text { complaint("relay main 1A a b\n{lines}") }
+
+test complaint_after_relay {
+  "relay Main 1A a b"                  => "5: there's already a load named 'Main'"
+  "relay tail 1A a b"                  => "5: there's already a load named 'tail'"
+  "lamp main 1A a b"                   => "5: there's already a load named 'main'"
+  "relay Lights 1A a b"                => "5: there's already a switch named 'Lights'"
+  "switch main off on"                 => "there's already a switch named 'main'"
+  "relay when 1A a b"                  => "5: a load can't be named 'when'"
+  "relay a=b 1A a b"                   => "5: the name 'a=b' can't have = or a comma in it"
+  "relay a,b 1A a b"                   => "5: the name 'a,b' can't have = or a comma in it"
+  "relay"                              => "5: expected a line like 'relay NAME 0.15A FROM TO'"
+  "relay x 1A a\ncontact x=on a b"     => "5: expected a line like 'relay NAME 0.15A FROM TO'"
+  "contact main=in a b"                => "5: main has no position 'in', only off, on"
+  "contact tail=on a b"                => "5: no switch is named 'tail'"
+  "operate tail when main=on main=off" => "5: main is given twice"
+  "combination c lights=side main=on"  => "5: main is a relay, so only its coil can move it"
+  "combination c main=off"             => "5: main is a relay, so only its coil can move it"
 }
 
 test "reads a file from Windows" {
@@ -160,7 +207,7 @@ test "a number has to have its unit, and be in range" {
 test "lists several mistakes at once" {
   expect mistakes_in(start + "fuse F 1A a b\nfuse f 1A a b\nwire red 8A a a")
     == ["5: there's already a fuse named 'f'", "6: both ends are on 'a'"]
-  expect complaint("relay x").starts_with("'relay' isn't one of battery, switch, wire")
+  expect complaint("diode x").starts_with("'diode' isn't one of battery, switch, wire")
 }
 
 test "two combinations can't have one name" {

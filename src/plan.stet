@@ -21,8 +21,15 @@ pub const rest: PositionId = 0
 
 pub data Switch { name: Text, positions: List<Text> } where positions.size > rest
 
-// Holds when the switch is in any of these positions.
-pub data Condition { switch: SwitchId, positions: List<PositionId> }
+// A relay rests in the first of these, too.
+pub const relay_positions: List<Text> = ["off", "on"]
+const pulled_in: PositionId = 1
+
+// What a contact or a `when` depends on. A relay goes by its coil, which is one of the loads.
+pub type Control = switch(SwitchId) | relay(coil: PartId)
+
+// Holds when the switch or the relay is in any of these positions.
+pub data Condition { control: Control, positions: List<PositionId> }
 
 pub data Move { switch: SwitchId, position: PositionId }
 
@@ -35,11 +42,14 @@ pub const all_at_rest = "all at rest"
 pub const others_at_rest = "(the others at rest)"
 
 // What decides which contacts are closed, and so what a check looks at.
-pub data Round { combination: Combination }
+pub data Round {
+  combination: Combination,
+  relays_on: List<PartId> = [],  // Their coils, in the plan's order.
+}
 
 pub data NamedCombination { name: Text, combination: Combination }
 
-pub type LoadKind = lamp | motor | accessory
+pub type LoadKind = lamp | motor | accessory | relay
 
 // What a load draws at the battery's full voltage.
 pub type Draw = watts(Rating) | amps(Rating)
@@ -63,6 +73,7 @@ pub data Plan {
   terminals: List<Text> = ["battery", "ground"],
   switches: List<Switch> = [],
   parts: List<Part> = [],
+  relays: Map<Text, PartId> = Map(),  // Each coil in order, by `unicode.name_key` of its name.
   duties: List<Duty> = [],
   named: List<NamedCombination> = [],
 }
@@ -92,12 +103,17 @@ pub spec fn Plan.has_possible_names(self) -> Bool {
   every named in @named { named.combination.is_possible(@switches) }
 }
 
-// The switch is moved to one of the condition's positions, or isn't moved and rests in one.
+// The switch is moved to one of the condition's positions, or isn't moved and rests in one. Or
+// the relay is in one of them.
 pub spec fn Condition.holds(self, round: Round) -> Bool {
-  if any move in round.combination.moves { move.switch == @switch } {
-    any move in round.combination.moves { move.switch == @switch and @positions.has(move.position) }
-  } else {
-    @positions.has(rest)
+  moves = round.combination.moves
+  match @control {
+    :switch(switch) => if any move in moves { move.switch == switch } {
+      any move in moves { move.switch == switch and @positions.has(move.position) }
+    } else {
+      @positions.has(rest)
+    }
+    :relay(coil) => @positions.has(if round.relays_on.has(coil) { pulled_in } else { rest })
   }
 }
 
@@ -108,12 +124,17 @@ pub fn Combination.position_of(self, switch: SwitchId) -> PositionId {
 pub fn Round.meets(self, condition: Condition) -> Bool {
   claim if @combination.is_in_order() { result == condition.holds(self) }
 
-  condition.positions.has(@combination.position_of(condition.switch))
+  position = match condition.control {
+    :switch(switch) => @combination.position_of(switch)
+    :relay(coil) => if @relays_on.has(coil) { pulled_in } else { rest }
+  }
+
+  condition.positions.has(position)
 }
 
 // Fuses are taken to hold, so that one fault doesn't hide the next.
 pub fn Part.conducts(self, round: Round) -> Bool {
-  // Only a contact is ever open, and that's just when its switch is in none of its positions.
+  // Only a contact is ever open, and that's just when its condition doesn't hold.
   claim if round.combination.is_in_order() {
     result != (@kind is :contact(condition) and not condition.holds(round))
   }
@@ -135,6 +156,23 @@ pub fn Part.is_overloaded_by(self, amps: Hundredths) -> Bool {
   match @kind {
     :wire(_, rating) | :fuse(_, rating) => amps > rating
     :contact(_) | :load(_) => false
+  }
+}
+
+pub fn Plan.name_of(self, control: Control) -> Str {
+  match control {
+    :switch(switch) => @switches[switch].name
+    :relay(coil) => {
+      :load(load) = @parts[coil].kind else panic("a coil is a load")
+      load.name
+    }
+  }
+}
+
+pub fn Plan.positions_of(self, control: Control) -> [Text] {
+  match control {
+    :switch(switch) => @switches[switch].positions
+    :relay(_) => relay_positions
   }
 }
 

@@ -169,15 +169,14 @@ fn rating_of(part: Part) -> Text {
 }
 
 fn condition_text(plan: Plan, condition: Condition) -> Text {
-  switch = plan.switches[condition.switch]
-  names = condition.positions.map(position => switch.positions[position])
-  "{switch.name}={names.join(",")}"
+  names = condition.positions.map(position => plan.positions_of(condition.control)[position])
+  "{plan.name_of(condition.control)}={names.join(",")}"
 }
 
 fn positions(plan: Plan, combination: Combination) -> Text {
   if combination.moves.is_empty() { return all_at_rest }
   moved = combination.moves.map(move => {
-    condition_text(plan, Condition { switch: move.switch, positions: [move.position] })
+    condition_text(plan, Condition { control: :switch(move.switch), positions: [move.position] })
   })
 
   others = if moved.size < plan.switches.size { " {others_at_rest}" } else { "" }
