@@ -1,0 +1,65 @@
+// Sets the switches, and follows the relays round by round until they settle or can't.
+import ./circuit { Circuit }
+import ./faults { has_short, is_short }
+import ./paths
+import ./paths { Step }
+import ./plan { PartId, Plan, Round, battery, ground }
+
+// A relay pulls in at the first share of the battery's voltage, and drops out below the second.
+const pull_in_share = 0.5
+const hold_share = 0.1
+
+pub type Ending =
+  | settled              // No relay moves after the last round.
+  | short                // The last round has one.
+  | chatter(from: Size)  // The rounds from this one on repeat forever.
+
+pub data Try { rounds: List<Round>, ending: Ending } where rounds.size > 0
+
+pub fn Try.last(self) -> read Round { @rounds[@rounds.size - 1] }
+
+pub fn Try.of(plan: Plan, first: Round) -> Try {
+  var rounds: List<Round> = [first], seen = Map<List<PartId>, Size>()
+  loop {
+    round = rounds[rounds.size - 1]
+    closed = paths.closed_steps(plan, round)
+    if is_shorted(plan, round, closed) { return Try { rounds, ending: :short } }
+
+    next = Round { ..round, relays_on: relays_after(plan, round, closed) }
+    if not plan.relays.any((_, coil) => next.relays_on.has(coil) != round.relays_on.has(coil)) {
+      return Try { rounds, ending: :settled }
+    }
+
+    if seen.get(next.relays_on) is some(from) { return Try { rounds, ending: :chatter(from) } }
+    seen[round.relays_on] = rounds.size - 1
+    rounds.push(next)
+  }
+}
+
+// The relays that are on once they've all moved, after a round that has no short.
+fn relays_after(plan: Plan, round: Round, closed: [Step]) -> List<PartId> {
+  if plan.relays.is_empty() { return [] }
+  powered = Circuit.of(plan, closed).powered
+  plan.relays.values().filter(coil => {
+    needed = if round.relays_on.has(coil) { hold_share } else { pull_in_share }
+    powered.any(load => load.step.part == coil and load.gets(needed))
+  })
+}
+
+fn is_shorted(plan: Plan, round: Round, closed: [Step]) -> Bool {
+  proved require every step: Step { closed.has(step) == paths.is_closed_step(plan, round, step) }
+
+  claim if has_short(plan, round) { result }
+
+  conductors = closed.filter(step => not plan.parts[step.part].is_load())
+  is_live = paths.reached(plan, conductors, battery)
+  prove every path: List<Step> {
+    if is_short(plan, round, path) {
+      paths.is_path(path, conductors, battery) and is_live.get(ground) == true
+    }
+  } by {
+    paths.stays_marked(is_live, conductors, path, path.size)
+  }
+
+  is_live[ground]
+}
