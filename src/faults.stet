@@ -7,6 +7,7 @@ import ./plan { Hundredths, PartId, Plan, Round, battery, ground }
 
 pub type Problem =
   | short
+  | chatter(coil: PartId)  // A relay keeps moving, and the fault's round is one that pulls it in.
   | overload(Overload)
   | stray_power(load: PartId, volts: F64)  // A load is on that no `operate` line asks for.
   | unprotected(wire: PartId)
@@ -47,6 +48,7 @@ pub fn Fault.is_reproducible(self, plan: Plan) -> Bool {
   last = @path.last() else return false
   is_continuous(plan, @round, @path) and match @problem {
     :short => last.to == ground and @path.all(step => not plan.parts[step.part].is_load())
+    :chatter(coil) => last.to == ground and @crosses(coil) and pulls_in(plan, @round, coil)
     :overload(overload) => last.to == ground
       and @crosses(overload.part)
       and plan.parts[overload.part].is_overloaded_by(overload.amps)
@@ -79,6 +81,13 @@ fn is_lit(plan: Plan, round: Round, load: PartId, volts: F64) -> Bool {
   meter = Meter.of(plan, round) else return false
   measured = meter.volts_across(plan.parts[load])
   (volts - measured).abs() <= tolerance and measured >= battery_volts(plan) / 10.0 - tolerance
+}
+
+// The relay is off, and its coil gets at least half of the battery's voltage.
+fn pulls_in(plan: Plan, round: Round, coil: PartId) -> Bool {
+  meter = Meter.of(plan, round) else return false
+  not round.relays_on.has(coil)
+    and meter.volts_across(plan.parts[coil]) >= battery_volts(plan) / 2.0 - tolerance
 }
 
 fn is_continuous(plan: Plan, round: Round, path: [Step]) -> Bool {

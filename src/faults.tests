@@ -74,3 +74,14 @@ test "an unprotected wire's path ends with it, and has no fuse that's small enou
   expect not accepts(:unprotected(0), "horn=on", [brown, contact, black])
   expect not accepts(:unprotected(2), "horn=on", [Step { ..brown, part: 4 }, contact, black])
 }
+
+test "chatter has a path through the coil to ground, in a round that pulls it in" {
+  plan = plan_of("relay a 1W battery ground\nlamp pilot 1W battery x\nrelay b 1.01W x ground")
+  cold = round_of(plan, "")
+  fault = Fault { problem: :chatter(0), round: cold, path: [Step { part: 0, from: 0, to: 1 }] }
+  to_b: List<Step> = [Step { part: 1, from: 0, to: 2 }, Step { part: 2, from: 2, to: 1 }]
+  expect fault.is_reproducible(plan)
+  expect not Fault { ..fault, path: to_b }.is_reproducible(plan)
+  expect not Fault { ..fault, round: Round { ..cold, relays_on: [0] } }.is_reproducible(plan)
+  expect not Fault { ..fault, problem: :chatter(2), path: to_b }.is_reproducible(plan)
+}

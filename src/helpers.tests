@@ -4,6 +4,7 @@ import ./parse
 import ./paths { Step }
 import ./plan { Plan, Round }
 import ./survey { Survey }
+import ./tries
 
 pub fn plan_of(lines: Str) -> Plan { parse.read_plan("battery 12V\n{lines}") }
 
@@ -11,11 +12,9 @@ pub fn round_of(plan: Plan, positions: Str) -> Round {
   Round { combination: parse.read_choice(plan, positions) }
 }
 
-pub fn tested_rounds(plan: Plan) -> List<Round> {
-  combinations.to_test(plan).map(combination => Round { combination })
+pub fn survey_of(plan: Plan) -> Survey {
+  Survey.of(plan, tries.to_run(plan, combinations.to_test(plan)))
 }
-
-pub fn survey_of(plan: Plan) -> Survey { Survey.of(plan, tested_rounds(plan)) }
 
 // A word for each part on a path.
 pub fn outline(plan: Plan, path: [Step]) -> Text {

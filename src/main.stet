@@ -7,6 +7,7 @@ import ./parse
 import ./plan { Round }
 import ./report
 import ./survey { Survey }
+import ./tries
 
 const exit_problems: u8 = 1
 const exit_bad_input: u8 = 2
@@ -46,12 +47,12 @@ fn main() -> u8 {
       return complain(exit_bad_input, "--only: {e.message}")
     }
 
-    round = Round { combination }
-    survey = Survey.of(plan, [round])
-    return finish(survey, report.single(plan, round, survey))
+    attempt = tries.Try.of(plan, Round { combination })
+    survey = Survey.of(plan, [attempt])
+    return finish(survey, report.single(plan, attempt, survey))
   }
 
-  survey = Survey.of(plan, combinations.to_test(plan).map(combination => Round { combination }))
+  survey = Survey.of(plan, tries.to_run(plan, combinations.to_test(plan)))
   finish(survey, report.full(plan, survey))
 }
 

@@ -217,6 +217,7 @@ fn expect_nothing_invented(car: Car, survey: Survey, volts_rounding: F64) {
 
     match fault.problem {
       :short => expect is_grounded(car, positions, 0)
+      :chatter(_) => panic("these cars have no relays")
       :overload(found) => if not found.is_in_loop() {
         expect (solve(car, positions)[found.part] - F64(found.amps.units) / 100.0).abs()
           < 0.01 + margin

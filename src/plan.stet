@@ -187,6 +187,10 @@ pub fn Duty.applies(self, round: Round) -> Bool {
   @conditions.all(condition => round.meets(condition))
 }
 
+pub fn Duty.depends_on_relay(self) -> Bool {
+  @conditions.any(condition => condition.control is :relay(_))
+}
+
 // All the conditions of one of the load's `operate` lines hold.
 pub spec fn Plan.intends(self, load: PartId, round: Round) -> Bool {
   any duty in @duties {

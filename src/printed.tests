@@ -53,6 +53,7 @@ fn read_survey(car: Car, sections: [Text]) -> Survey {
   Survey {
     tested: Set(),
     shorted_count: if has_shorts { whole(between(summary, "checked in ", " ")) } else { 0 },
+    chatter_count: 0,
     faults,
     failures: listed(sections, "NOT WORKING").chunks(2).map(rows => Failure {
       load: located(car, rows[0]),

@@ -1,9 +1,11 @@
-import ./helpers { outline, plan_of, tested_rounds }
+import ./combinations
+import ./helpers { outline, plan_of }
 
 // The protected wires, the path to each unprotected one, and the unreached ones.
 fn verdicts(lines: Str) -> Text {
   plan = plan_of(lines)
-  protection = Protection.of(plan, tested_rounds(plan))
+  protection =
+    Protection.of(plan, combinations.to_test(plan).map(combination => Round { combination }))
   faults = protection.unprotected.values().map(fault => outline(plan, fault.path))
   "{colors(plan, protection.protected)} | {faults.join(", ")} | {colors(plan, protection.unreached)}"
 }

@@ -6,6 +6,7 @@ import ./paths { Step }
 import ./plan { Combination, Condition, Duty, Hundredths, Part, PartId, Plan, Round }
 import ./plan { all_at_rest, others_at_rest }
 import ./survey { Failure, Survey, loads_on }
+import ./tries { Try }
 
 pub fn full(plan: Plan, survey: Survey) -> Text {
   proved require plan.allows(survey.tested)
@@ -30,12 +31,12 @@ pub fn full(plan: Plan, survey: Survey) -> Text {
   sections.join("\n")
 }
 
-// For a survey of one combination. It says what's on, and leaves out the long lists of what isn't.
-pub fn single(plan: Plan, round: Round, survey: Survey) -> Text {
+// For a survey of one try. It says what's on, and leaves out the long lists of what isn't.
+pub fn single(plan: Plan, attempt: Try, survey: Survey) -> Text {
   proved require plan.allows(survey.tested)
 
-  var sections: List<Text> = ["Switches: {positions(plan, round.combination)}\n"]
-  if loads_on(plan, round) is some(loads) {
+  var sections: List<Text> = ["Switches: {positions(plan, attempt.last().combination)}\n"]
+  if loads_on(plan, attempt) is some(loads) {
     if loads.is_empty() { sections.push("Nothing is on.\n") }
     add_listing(edit sections, "ON:", loads.map(load => {
       "{label(plan, plan.parts[load.step.part])} gets {share_of_battery(plan, load.volts)}"
@@ -64,8 +65,17 @@ fn add_listing(edit sections: List<Text>, title: Str, items: [Text]) {
 fn describe_failure(plan: Plan, failure: Failure) -> Text {
   """
     {locate(plan, failure.load)} gets {share_of_battery(plan, failure.volts)}
-        Switches: {positions(plan, failure.round.combination)}
+        {describe_round(plan, failure.round).join("\n    ")}
     """
+}
+
+fn describe_round(plan: Plan, round: Round) -> List<Text> {
+  var lines: List<Text> = ["Switches: {positions(plan, round.combination)}"]
+  if not round.relays_on.is_empty() {
+    lines.push("Relays on: {round.relays_on.map(coil => plan.name_of(:relay(coil))).join(", ")}")
+  }
+
+  lines
 }
 
 fn describe_duty(plan: Plan, duty: Duty) -> Text {
@@ -76,6 +86,8 @@ fn describe_duty(plan: Plan, duty: Duty) -> Text {
 fn describe_fault(plan: Plan, fault: Fault) -> Text {
   (headline, detail) = match fault.problem {
     :short => ("SHORT: battery to ground, with no load between", best_fuse(plan, fault.path))
+    :chatter(coil) =>
+      ("CHATTERS: {locate(plan, coil)}", "It pulls in and drops out without settling.")
     :overload(overload) =>
       ("OVERLOADED: {locate(plan, overload.part)}", overload_detail(plan, overload))
     :stray_power(load, volts) => (
@@ -91,7 +103,7 @@ fn describe_fault(plan: Plan, fault: Fault) -> Text {
   """
     {headline}
       {detail}
-      Switches: {positions(plan, fault.round.combination)}
+      {describe_round(plan, fault.round).join("\n  ")}
       Path from the battery:
     {path_table(plan, fault.path)}
     """
@@ -198,15 +210,20 @@ fn summary(plan: Plan, survey: Survey) -> Text {
     "Found {found} in {survey.tested.size.with_noun("tested combination", "tested combinations")}.",
   ]
   if not survey.failures.is_empty() { lines.push("Loads not working: {survey.failures.size}.") }
-  if survey.shorted_count > 0 {
+  for (cause, count) in [("A short", survey.shorted_count), ("Chatter", survey.chatter_count)] {
+    if count == 0 { continue }
     lines.push(
-      "A short keeps the loads and currents from being checked in {survey.shorted_count.with_commas()} of them."
+      "{cause} keeps the loads and currents from being checked in {count.with_commas()} of them."
     )
   }
 
   wire_count = plan.parts.count(part => part.wire_rating() is not none)
   lines.push("Wires protected on every tested path: {survey.protected_wires.size} of {wire_count}.")
   lines.push(coverage(plan, survey.tested))
+  if not plan.relays.is_empty() {
+    lines.push("Relays can stay in, so another order of switching could have a fault.")
+  }
+
   lines.join("\n") + "\n"
 }
 

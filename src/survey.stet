@@ -1,4 +1,4 @@
-// Tests a plan in each of some combinations, and gathers what's wrong.
+// Tests a plan in each of some tries, and gathers what's wrong.
 part proofs/survey
 
 import ./circuit { Circuit, Powered }
@@ -9,6 +9,7 @@ import ./paths
 import ./paths { Step }
 import ./plan { Combination, Duty, Hundredths, PartId, Plan, Round, battery, ground }
 import ./protection { Protection, is_exposed_in, is_fused, is_reached_in }
+import ./tries { Try }
 
 // A load that gets less than this share isn't doing its job.
 const working_share = 0.5
@@ -18,7 +19,8 @@ pub data Failure { load: PartId, round: Round, volts: F64 }
 
 pub data Survey {
   tested: Set<Combination>,
-  shorted_count: Int,   // How many of those have a short.
+  shorted_count: Int,   // How many of those have a try with a short.
+  chatter_count: Int,   // How many have a try that chatters.
   faults: List<Fault>,  // The most urgent kinds come first.
   failures: List<Failure>,
   untested_duties: List<Duty>,
@@ -26,26 +28,32 @@ pub data Survey {
   unreached_wires: List<PartId>,
 }
 
-// A fault often shows in many rounds. These keep one of them.
+// A fault often shows in many tries. These keep one of them.
 type Findings {
-  tested: Set<Round> = Set(),
-  shorted_count: Int = 0,
+  tested: Set<Combination> = Set(),
   shorts: Map<List<Step>, Fault> = Map(),
+  chatters: Map<PartId, Fault> = Map(),
   overloads: Map<PartId, Fault> = Map(),
   strays: Map<PartId, List<Fault>> = Map(),
   failures: Map<PartId, Failure> = Map(),
 }
   claim every path, fault in @shorts {
-    @tested.has(fault.round) and fault.problem is :short and fault.path == path
+    @tested.has(fault.round.combination) and fault.problem is :short and fault.path == path
+  }
+
+  claim every coil, fault in @chatters {
+    @tested.has(fault.round.combination) and fault.problem is :chatter(id) and id == coil
   }
 
   claim every part, fault in @overloads {
-    @tested.has(fault.round) and fault.problem is :overload(overload) and overload.part == part
+    @tested.has(fault.round.combination)
+      and fault.problem is :overload(overload)
+      and overload.part == part
   }
 
   claim every load, faults in @strays {
     faults.size > 0 and every fault in faults {
-      @tested.has(fault.round) and fault.problem is :stray_power(id, _) and id == load
+      @tested.has(fault.round.combination) and fault.problem is :stray_power(id, _) and id == load
     }
   }
 
@@ -80,16 +88,18 @@ spec fn tell_all(faults: [Fault], plan: Plan, round: Round, flow: Flow) -> Bool 
     }
 }
 
-pub fn Survey.of(plan: Plan, rounds: [Round]) -> Survey {
-  proved require every round in rounds { round.combination.is_possible(plan.switches) }
+pub fn Survey.of(plan: Plan, tries: [Try]) -> Survey {
+  proved require every attempt in tries { attempt.last().combination.is_possible(plan.switches) }
   claim every each: Combination {
-    result.tested.has(each) == any round in rounds { round.combination == each }
+    result.tested.has(each) == any attempt in tries { attempt.last().combination == each }
   }
 
-  claim every fault in result.faults { rounds.has(fault.round) and fault.is_reproducible(plan) }
+  claim every fault in result.faults {
+    result.tested.has(fault.round.combination) and fault.is_reproducible(plan)
+  }
 
   // No short is missed, though one fault may stand for all the rounds that close its path.
-  claim every round in rounds {
+  claim every round in rounds_of(tries) {
     if has_short(plan, round) {
       any fault in result.faults {
         fault.problem is :short and is_short(plan, round, fault.path)
@@ -98,19 +108,23 @@ pub fn Survey.of(plan: Plan, rounds: [Round]) -> Survey {
   }
 
   // Nor is an overload or a back path, going by the voltages and currents that are worked out.
-  claim every round in rounds {
-    if not has_short(plan, round) and Flow.of(plan, paths.closed_steps(plan, round)) returns flow {
-      tell_all(result.faults, plan, round, flow)
+  claim every attempt in tries {
+    if attempt.ending is :settled
+        and Flow.of(plan, paths.closed_steps(plan, attempt.last())) returns flow {
+      tell_all(result.faults, plan, attempt.last(), flow)
     }
   }
 
-  claim result.shorted_count == rounds.count(each => has_short(plan, each))
+  claim result.shorted_count == result.tested.keys().count(each => {
+    tries.any(attempt => attempt.last().combination == each and has_short(plan, attempt.last()))
+  })
+
   claim every wire in result.protected_wires {
-    every round in rounds { is_fused(plan, live_steps(plan, round), wire) }
+    every round in rounds_of(tries) { is_fused(plan, live_steps(plan, round), wire) }
   }
 
   // The harm: a wire that can be fed with no small enough fuse is never passed over.
-  claim every round in rounds {
+  claim every round in rounds_of(tries) {
     every wire: PartId {
       if is_exposed_in(plan, round, wire) {
         not result.protected_wires.has(wire)
@@ -121,28 +135,33 @@ pub fn Survey.of(plan: Plan, rounds: [Round]) -> Survey {
 
   // A wire isn't called protected just because no path gets to it.
   claim every wire in result.protected_wires {
-    any round in rounds { is_reached_in(plan, round, wire) }
+    any round in rounds_of(tries) { is_reached_in(plan, round, wire) }
   }
 
   var findings = Findings {}
-  for count, round in rounds {
-    invariant every each: Round { findings.tested.has(each) == rounds[..count].has(each) }
-    invariant findings.shorted_count == rounds[..count].count(each => has_short(plan, each))
-    invariant every done in rounds[..count] { findings.have_short_of(plan, done) }
-    invariant every done in rounds[..count] { findings.have_all_of(plan, done) }
+  for count, attempt in tries {
+    invariant every each: Combination {
+      findings.tested.has(each) == any done in tries[..count] { done.last().combination == each }
+    }
 
-    findings.test(plan, round)
+    invariant every done in tries[..count] { findings.have_short_of(plan, done.last()) }
+    invariant every done in tries[..count] {
+      if done.ending is :settled { findings.have_all_of(plan, done.last()) }
+    }
+
+    findings.test(plan, attempt)
   }
 
-  protection = Protection.of(plan, rounds)
+  protection = Protection.of(plan, rounds_of(tries))
   faults = findings.faults() + by_line(protection.unprotected)
   prove findings.are_among(faults)
-  prove every round in rounds {
-    if not has_short(plan, round) and Flow.of(plan, paths.closed_steps(plan, round)) returns flow {
-      tell_all(faults, plan, round, flow)
+  prove every attempt in tries {
+    if attempt.ending is :settled
+        and Flow.of(plan, paths.closed_steps(plan, attempt.last())) returns flow {
+      tell_all(faults, plan, attempt.last(), flow)
     }
   } by {
-    all_is_told(findings, faults, plan, round)
+    all_is_told(findings, faults, plan, attempt.last())
   }
 
   if not faults.all(fault => fault.is_reproducible(plan)) {
@@ -150,25 +169,43 @@ pub fn Survey.of(plan: Plan, rounds: [Round]) -> Survey {
   }
 
   Survey {
-    tested: Set.of(rounds.map(round => round.combination)),
-    shorted_count: findings.shorted_count,
+    tested: findings.tested,
+    shorted_count: count_with(findings.tested, tries, attempt => attempt.ending is :short),
+    chatter_count: count_with(findings.tested, tries, attempt => attempt.ending is :chatter(_)),
     faults,
     failures: by_line(findings.failures),
-    untested_duties: plan.duties.filter(duty => not rounds.any(each => duty.applies(each))),
+    untested_duties: plan.duties.filter(duty => not tries.any(attempt => meets(attempt, duty))),
     protected_wires: protection.protected,
     unreached_wires: protection.unreached,
   }
 }
 
+fn rounds_of(tries: [Try]) -> List<Round> { tries.flat_map(attempt => attempt.rounds) }
+
+// How many of the combinations have such a try that ends in them.
+fn count_with(tested: Set<Combination>, tries: [Try], is_wanted: fn(Try) -> Bool) -> Int {
+  var found = Set<Combination>()
+  for attempt in tries {
+    if is_wanted(attempt) { _ = found.add(attempt.last().combination) }
+  }
+
+  tested.keys().count(each => found.has(each))
+}
+
+// A relay has no position to go by until it has settled.
+fn meets(attempt: Try, duty: Duty) -> Bool {
+  duty.applies(attempt.last()) and (attempt.ending is :settled or not duty.depends_on_relay())
+}
+
 fn Findings.faults(self) -> List<Fault> {
-  claim every fault in result { @tested.has(fault.round) }
+  claim every fault in result { @tested.has(fault.round.combination) }
   claim every path, _ in @shorts {
     any fault in result { fault.problem is :short and fault.path == path }
   }
 
   claim @are_among(result)
 
-  var faults = @shorts.values() + by_line(@overloads)
+  var faults = @shorts.values() + by_line(@chatters) + by_line(@overloads)
   groups = by_line(@strays)
   for count, group in groups {
     invariant every done in groups[..count] {
@@ -195,32 +232,55 @@ fn by_line<T: Copy>(found: Map<PartId, T>) -> List<T> {
 
 pub fn Survey.has_problems(self) -> Bool { not @faults.is_empty() or not @failures.is_empty() }
 
-// Returns none if the round has a short.
-pub fn loads_on(plan: Plan, round: Round) -> List<Powered>? {
-  closed = paths.closed_steps(plan, round)
-  if find_short(plan, round, closed) is none { Circuit.of(plan, closed).loads_on() } else { none }
+// Returns none if the try doesn't settle.
+pub fn loads_on(plan: Plan, attempt: Try) -> List<Powered>? {
+  if attempt.ending is not :settled { return none }
+  Circuit.of(plan, paths.closed_steps(plan, attempt.last())).loads_on()
 }
 
-fn Findings.test(edit self, plan: Plan, round: Round) {
-  proved require round.combination.is_in_order()
-  claim every each: Round {
-    @tested.has(each) == ((old @tested).has(each) or each == round)
+fn Findings.test(edit self, plan: Plan, attempt: Try) {
+  proved require attempt.last().combination.is_in_order()
+  claim every each: Combination {
+    @tested.has(each) == ((old @tested).has(each) or each == attempt.last().combination)
   }
 
-  claim @shorted_count == old @shorted_count + if has_short(plan, round) { 1 } else { 0 }
-  claim @have_short_of(plan, round)
+  claim @have_short_of(plan, attempt.last())
+  claim if attempt.ending is :settled { @have_all_of(plan, attempt.last()) }
+  claim @keep(old self)
+
+  round = attempt.last()
+  _ = @tested.add(round.combination)
+  match attempt.ending {
+    :short => {
+      fault = trace_short(plan, round)
+      if not @shorts.has(fault.path) { @shorts[fault.path] = fault }
+    }
+    :chatter(from) => @find_chatter(plan, attempt.rounds[from..])
+    :settled => @test_loads(plan, round)
+  }
+}
+
+// A relay that moves at all in these rounds is pulled in by one of them, since they repeat.
+fn Findings.find_chatter(edit self, plan: Plan, cycle: [Round]) {
+  for at, round in cycle {
+    next = cycle.get(at + 1) else cycle[0]
+    for coil in next.relays_on {
+      if round.relays_on.has(coil) or @chatters.has(coil) { continue }
+      circuit = Circuit.of(plan, paths.closed_steps(plan, round))
+      load = circuit.powered.first_where(each => each.step.part == coil)
+        else panic("a coil that pulls in has current")
+      path = circuit.path_through(plan, [load.step])
+      @chatters[coil] = Fault { problem: :chatter(coil), round, path }
+    }
+  }
+}
+
+fn Findings.test_loads(edit self, plan: Plan, round: Round) {
+  proved require round.combination.is_in_order(), @tested.has(round.combination)
   claim @have_all_of(plan, round)
   claim @keep(old self)
 
-  _ = @tested.add(round)
-  closed = paths.closed_steps(plan, round)
-  if find_short(plan, round, closed) is some(fault) {
-    @shorted_count += 1
-    if not @shorts.has(fault.path) { @shorts[fault.path] = fault }
-    return
-  }
-
-  flow = Flow.of(plan, closed)
+  flow = Flow.of(plan, paths.closed_steps(plan, round))
   intended = plan.intended_loads(round)
   @find_strays(plan, round, flow.circuit, intended)
   @find_failures(round, flow.circuit, intended)
@@ -240,7 +300,7 @@ fn Findings.find_overloads(
   circuit: Circuit,
   current: Current,
 ) {
-  proved require @tested.has(round)
+  proved require @tested.has(round.combination)
   claim @keep(old self)
   claim every part in current.block.parts {
     if is_overloaded(plan, part, current) { @have_overload(part, current.amps) }
@@ -279,7 +339,7 @@ fn Findings.find_strays(
   circuit: Circuit,
   intended: Set<PartId>,
 ) {
-  proved require @tested.has(round)
+  proved require @tested.has(round.combination)
   claim every load, _ in old @strays { @strays.has(load) }
   claim every load in circuit.powered {
     if load.share >= 0.1 and not intended.has(load.step.part) { @strays.has(load.step.part) }
@@ -297,33 +357,16 @@ fn Findings.find_strays(
 }
 
 // Prefers a path with no fuse, since that's the one that starts a fire.
-fn find_short(plan: Plan, round: Round, closed: [Step]) -> Fault? {
-  proved require every step: Step {
-    if paths.is_closed_step(plan, round, step) { closed.has(step) }
-  }
+fn trace_short(plan: Plan, round: Round) -> Fault {
+  claim result.problem is :short and result.round == round and is_short(plan, round, result.path)
 
-  claim (result is not none) == has_short(plan, round)
-  claim if result is some(fault) {
-    fault.problem is :short and fault.round == round and is_short(plan, round, fault.path)
-  }
-
-  conductors = closed.filter(step => not plan.parts[step.part].is_load())
-  is_live = paths.reached(plan, conductors, battery)
-  prove every path: List<Step> {
-    if is_short(plan, round, path) {
-      paths.is_path(path, conductors, battery) and is_live.get(ground) == true
-    }
-  } by {
-    paths.stays_marked(is_live, conductors, path, path.size)
-  }
-
-  if not is_live[ground] { return none }
+  conductors = paths.closed_steps(plan, round).filter(step => not plan.parts[step.part].is_load())
   unfused = conductors.filter(step => plan.parts[step.part].kind is not :fuse(_, _))
   path = paths.shortest(plan, unfused, battery, ground)
     else paths.shortest(plan, conductors, battery, ground)
-    else panic("ground was reached")
+    else panic("the round has a short")
 
-  // A short keeps the round's other checks from running, so it's checked even if it's not
+  // A short keeps the try's other checks from running, so it's checked even if it's not
   // new.
   fault = Fault { problem: :short, round, path }
   if not fault.is_reproducible(plan) { panic("a short's path doesn't reproduce it") }

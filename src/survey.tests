@@ -206,3 +206,42 @@ test "the smallest and largest loads together can still be traced" (
   plan = parse.read_plan(text)
   expect survey_of(plan).shorted_count == 0
 }
+
+test "only the relays that keep moving chatter, and each is reported once" {
+  wiring = switches + """
+    contact horn=on battery z
+    relay follower 1W z ground
+    relay main 1W battery ground
+    contact main=on battery x
+    contact horn=off x y
+    relay horn 1W y ground
+    """
+  expect found(wiring, problem => problem is :chatter(_)) == [": horn follower", ": main horn horn"]
+  survey = survey_of(plan_of(wiring))
+  expect survey.chatter_count == 7 and survey.faults.size == 2
+}
+
+test "a round that passes is judged for its fuses, but not for its loads or currents" {
+  wiring = """
+    relay main 1W battery ground
+    contact main=off battery x
+    wire thin 1A x y
+    motor fan 90W y ground
+    operate main
+    """
+  expect found(wiring, _ => true) == [": main thin"]
+  expect survey_of(plan_of(wiring)).protected_wires == []
+}
+
+test "an operate line that depends on a relay is only met once it has settled" {
+  trouble = each("# It chatters.", "contact main=on battery ground")
+  plan = plan_of("""
+    {trouble}
+    relay main 1W x ground
+    contact main=off battery x
+    operate main
+    operate main when main=on
+    operate main when main=off
+    """)
+  expect survey_of(plan).untested_duties.map(duty => duty.line) == [6, 7]
+}

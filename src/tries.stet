@@ -3,7 +3,7 @@ import ./circuit { Circuit }
 import ./faults { has_short, is_short }
 import ./paths
 import ./paths { Step }
-import ./plan { PartId, Plan, Round, battery, ground }
+import ./plan { Combination, PartId, Plan, Round, battery, ground }
 
 // A relay pulls in at the first share of the battery's voltage, and drops out below the second.
 const pull_in_share = 0.5
@@ -17,6 +17,11 @@ pub type Ending =
 pub data Try { rounds: List<Round>, ending: Ending } where rounds.size > 0
 
 pub fn Try.last(self) -> read Round { @rounds[@rounds.size - 1] }
+
+// The tries that test these combinations.
+pub fn to_run(plan: Plan, tested: Set<Combination>) -> List<Try> {
+  tested.map(combination => Try.of(plan, Round { combination }))
+}
 
 pub fn Try.of(plan: Plan, first: Round) -> Try {
   var rounds: List<Round> = [first], seen = Map<List<PartId>, Size>()
@@ -49,7 +54,7 @@ fn relays_after(plan: Plan, round: Round, closed: [Step]) -> List<PartId> {
 fn is_shorted(plan: Plan, round: Round, closed: [Step]) -> Bool {
   proved require every step: Step { closed.has(step) == paths.is_closed_step(plan, round, step) }
 
-  claim if has_short(plan, round) { result }
+  claim result == has_short(plan, round)
 
   conductors = closed.filter(step => not plan.parts[step.part].is_load())
   is_live = paths.reached(plan, conductors, battery)

@@ -1,5 +1,4 @@
 import ./helpers { plan_of }
-import ./plan { Combination }
 
 // The relays that are on in each round, and how it ends. Those in `held` are on at first.
 fn followed(lines: Str, held: [Text] = []) -> Text {

@@ -20,7 +20,7 @@ spec fn Findings.have_strays_of(self, plan: Plan, round: Round, loads: [Powered]
 }
 
 spec fn Findings.have_all_of(self, plan: Plan, round: Round) -> Bool {
-  if not has_short(plan, round) and Flow.of(plan, paths.closed_steps(plan, round)) returns flow {
+  if Flow.of(plan, paths.closed_steps(plan, round)) returns flow {
     @have_strays_of(plan, round, flow.circuit.powered) and @have_overloads_of(plan, flow.currents)
   }
 }
