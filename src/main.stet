@@ -4,7 +4,6 @@ import io
 import system
 import ./combinations
 import ./parse
-import ./plan { Round }
 import ./report
 import ./survey { Survey }
 import ./tries
@@ -16,7 +15,7 @@ const exit_lost_output: u8 = 3
 // Checks a classic car's wiring plan under different switch positions.
 data Options {
   plan: cli.FileOrDash,  // the plan's file, or - for standard input
-  only: Text?,           // test one combination, by its name or as "lights=head brake=on"
+  only: Text?,           // test one combination, as NAME, "lights=head brake=on" or "A then B"
 }
 
 Options is cli.Cli { plan as "PLAN", only as "--only COMBINATION" }
@@ -43,11 +42,11 @@ fn main() -> u8 {
   }
 
   if options.only is some(choice) {
-    combination = parse.read_choice(plan, choice) catch e {
+    steps = parse.read_steps(plan, choice) catch e {
       return complain(exit_bad_input, "--only: {e.message}")
     }
 
-    attempt = tries.Try.of(plan, Round { combination })
+    attempt = tries.follow(plan, steps)
     survey = Survey.of(plan, [attempt])
     return finish(survey, report.single(plan, attempt, survey))
   }

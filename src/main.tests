@@ -372,6 +372,85 @@ test "--only tests one combination, and says what's on" with scenarios {
   })
 }
 
+const latch = """
+  battery 12V
+  switch ignition off on
+  switch button off on
+  fuse F1 8A battery box
+  contact ignition=on box key
+  contact button=on key coil
+  contact latch=on key coil
+  relay latch 0.15A coil ground
+  wire white/black 8A coil window
+  accessory demister 5A window ground
+  operate latch demister when ignition=on latch=on
+  combination press ignition=on button=on
+
+  """
+
+test "--only takes steps, and a latch stays in from one to the next" with scenarios {
+  with_tool(() => {
+    write_file("car", latch)
+    result =
+      run_command("car --only 'ignition=on (the others at rest) then press then ignition=on'")
+    expect result.exit_code == 0
+    expect result.stdout == """
+      Switches: ignition=on (the others at rest) then ignition=on button=on then ignition=on (the others at rest)
+
+      ON:
+        relay latch gets 12 V of 12 V
+        accessory demister gets 12 V of 12 V
+
+      Found no faults in 1 tested combination.
+      Wires protected on every tested path: 1 of 1.
+      Combinations not tested: 3. Any of them could have a fault.
+      Relays can stay in, so another order of switching could have a fault.
+
+      """
+    expect run_command("car --only 'press then all at rest then ignition=on'").stdout
+      .contains("\n\nNothing is on.\n")
+  })
+}
+
+test "a relay can't be set like a switch" with scenarios {
+  with_tool(() => {
+    write_file("car", latch)
+    expect run_command("car --only 'press then latch=on'")
+      == refusal("wirecheck: --only: latch is a relay, so only its coil can move it\n")
+    write_file("car", latch + "combination held ignition=on latch=on")
+    expect run_command("car")
+      == refusal("wirecheck: car:13: latch is a relay, so only its coil can move it\n")
+  })
+}
+
+test "--only judges the last step, or else the first that shorts or chatters" with scenarios {
+  (trouble, headline) = each(("s=short", "SHORT"), ("s=buzz", "CHATTERS"))
+  with_tool(() => {
+    write_file(
+      "car",
+      """
+        battery 12V
+        switch s off stray short buzz
+        contact s=stray battery x
+        lamp dome 5W x ground
+        contact s=short battery ground
+        contact s=buzz battery y
+        contact horn=off y z
+        relay horn 1W z ground
+        """,
+    )
+    expect run_command("car --only s=stray").exit_code == 1
+    expect run_command("car --only 's=stray then s=off'").exit_code == 0
+
+    stopped = run_command("car --only 's=stray then {trouble} then s=off'")
+    expect stopped == run_command("car --only 's=stray then {trouble}'")
+    expect stopped.exit_code == 1
+    expect stopped.stdout.starts_with("Switches: s=stray then {trouble}\n\n{headline}: ")
+    expect stopped.stdout.contains("\n  Switches: s=stray then {trouble}\n")
+    expect stopped.stdout.contains("Found 1 fault in 1 tested combination.")
+  })
+}
+
 test "--only can't be given twice" with scenarios {
   with_tool(() => {
     write_file("car", "battery 12V\nswitch a off on\nswitch b off on\ncontact a=on battery ground")

@@ -2,7 +2,7 @@
 import unicode
 import ./plan { Condition, Draw, Hundredths, Load, LoadKind, Part, PartId, PartKind, Plan, Rating }
 import ./plan { Combination, Duty, Move, NamedCombination, all_at_rest, others_at_rest, rest }
-import ./plan { Control, Switch, SwitchId, TerminalId, Volts, battery, ground }
+import ./plan { Control, Switch, SwitchId, TerminalId, Volts, battery, ground, next_step }
 
 // `line` is none for something that's missing from the whole plan.
 pub data Mistake { line: Int?, message: Text }
@@ -252,6 +252,30 @@ fn Reader.missing_piece(self) -> Text? {
   }
 
   none
+}
+
+// Reads combinations that are joined by `then`. One that begins a step is a combination's name.
+pub fn read_steps(plan: Plan, text: Str) -> List<Combination> {
+  claim if succeeds { result.size > 0 }
+  claim if succeeds and plan.has_possible_names() {
+    every step in result { step.is_possible(plan.switches) }
+  }
+
+  var steps = List<Combination>(), words = List<Text>()
+  for word in text.words() {
+    if is_same_name(word, next_step) and not words.is_empty() {
+      steps.push(read_choice(plan, words.join(" ")))
+      words.clear()
+    } else {
+      words.push(word)
+    }
+  }
+
+  if words.is_empty() and not steps.is_empty() {
+    fail BadLine { message: "expected a combination after '{next_step}'" }
+  }
+
+  steps + [read_choice(plan, words.join(" "))]
 }
 
 // Reads a combination's name, or its positions as a fault gives them.

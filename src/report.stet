@@ -4,7 +4,7 @@ import ./combinations
 import ./faults { Fault, Overload }
 import ./paths { Step }
 import ./plan { Combination, Condition, Duty, Hundredths, Part, PartId, Plan, Round }
-import ./plan { all_at_rest, others_at_rest }
+import ./plan { all_at_rest, next_step, others_at_rest }
 import ./survey { Failure, Survey, loads_on }
 import ./tries { Try }
 
@@ -35,7 +35,7 @@ pub fn full(plan: Plan, survey: Survey) -> Text {
 pub fn single(plan: Plan, attempt: Try, survey: Survey) -> Text {
   proved require plan.allows(survey.tested)
 
-  var sections: List<Text> = ["Switches: {positions(plan, attempt.last().combination)}\n"]
+  var sections: List<Text> = ["Switches: {steps_to(plan, attempt.last())}\n"]
   if loads_on(plan, attempt) is some(loads) {
     if loads.is_empty() { sections.push("Nothing is on.\n") }
     add_listing(edit sections, "ON:", loads.map(load => {
@@ -70,7 +70,7 @@ fn describe_failure(plan: Plan, failure: Failure) -> Text {
 }
 
 fn describe_round(plan: Plan, round: Round) -> List<Text> {
-  var lines: List<Text> = ["Switches: {positions(plan, round.combination)}"]
+  var lines: List<Text> = ["Switches: {steps_to(plan, round)}"]
   if not round.relays_on.is_empty() {
     lines.push("Relays on: {round.relays_on.map(coil => plan.name_of(:relay(coil))).join(", ")}")
   }
@@ -183,6 +183,10 @@ fn rating_of(part: Part) -> Text {
 fn condition_text(plan: Plan, condition: Condition) -> Text {
   names = condition.positions.map(position => plan.positions_of(condition.control)[position])
   "{plan.name_of(condition.control)}={names.join(",")}"
+}
+
+fn steps_to(plan: Plan, round: Round) -> Text {
+  (round.earlier + [round.combination]).map(step => positions(plan, step)).join(" {next_step} ")
 }
 
 fn positions(plan: Plan, combination: Combination) -> Text {

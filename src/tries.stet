@@ -23,6 +23,21 @@ pub fn to_run(plan: Plan, tested: Set<Combination>) -> List<Try> {
   tested.map(combination => Try.of(plan, Round { combination }))
 }
 
+// Takes the steps from cold, and returns the try of the last, or of the first that doesn't settle.
+pub fn follow(plan: Plan, steps: [Combination]) -> Try {
+  require steps.size > 0
+
+  var at = 0, relays_on = List<PartId>()
+  while at < steps.size - 1 {
+    passed = Try.of(plan, Round { combination: steps[at], relays_on: copy relays_on })
+    if passed.ending is not :settled { break }
+    relays_on = passed.last().relays_on
+    at += 1
+  }
+
+  Try.of(plan, Round { earlier: steps[..at], combination: steps[at], relays_on })
+}
+
 pub fn Try.of(plan: Plan, first: Round) -> Try {
   var rounds: List<Round> = [first], seen = Map<List<PartId>, Size>()
   loop {
