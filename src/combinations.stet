@@ -2,7 +2,7 @@
 part proofs/combinations
 
 import big
-import ./plan { Combination, Move, Plan, Switch, rest }
+import ./plan { Combination, Move, Plan, PositionId, Switch, SwitchId, rest }
 
 // The simplest come first: all at rest, one switch moved, two moved, and then the named ones.
 pub fn to_test(plan: Plan) -> Set<Combination> {
@@ -65,6 +65,25 @@ fn possible_moves(switches: [Switch]) -> List<Move> {
   }
 
   moves
+}
+
+// The tested combinations that differ from `first` in just one switch, in the order of `tested`.
+pub fn neighbors(plan: Plan, tested: Set<Combination>, first: Combination) -> List<Combination> {
+  var found = List<Combination>()
+  for switch, each in plan.switches {
+    for position in 0..each.positions.size {
+      second = moved(first, switch, position)
+      if second != first and tested.has(second) { found.push(second) }
+    }
+  }
+
+  found.sorted_by(second => tested.position(second) else panic("only tested ones were kept"))
+}
+
+fn moved(first: Combination, switch: SwitchId, position: PositionId) -> Combination {
+  var moves = first.moves.filter(move => move.switch != switch)
+  if position != rest { moves.push(Move { switch, position }) }
+  Combination { moves: moves.sorted_by(move => move.switch) }
 }
 
 // Combinations that put every switch in the same position are equal, so a Set counts them once.

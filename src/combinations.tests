@@ -7,8 +7,10 @@ fn plan_with(lines: Str) -> Plan {
 const three_switches = "switch a 0 1\nswitch b 0 1 2\nswitch c 0 1\n"
 
 // One digit for the position of each switch.
-fn digits(plan: Plan) -> List<Text> {
-  to_test(plan).keys().map(combination => {
+fn digits(plan: Plan) -> List<Text> { digits_of(plan, to_test(plan).keys()) }
+
+fn digits_of(plan: Plan, combinations: [Combination]) -> List<Text> {
+  combinations.map(combination => {
     var positions: List<Text> = List.filled(plan.switches.size, "0")
     for move in combination.moves { positions[move.switch] = "{move.position}" }
     positions.join("")
@@ -34,6 +36,19 @@ test "a combination counts once, however it's written" {
   )
   expect digits(plan)[10..] == ["121"]
   expect untested(plan) == "1"
+}
+
+test "neighbors differ in one switch, are tested, and come simplest first" {
+  plan = plan_with(three_switches + "combination all a=1 b=2 c=1")
+  (first, expected) = each(
+    ("", "100 010 020 001"),
+    ("b=2", "000 010 120 021"),
+    ("b=1 c=1", "010 001 021"),
+    ("b=2 c=1", "020 001 011 121"),
+    ("all", "120 101 021"),
+  )
+  found = neighbors(plan, to_test(plan), parse.read_choice(plan, first))
+  expect digits_of(plan, found).join(" ") == expected
 }
 
 test "a plan with no switches has one combination" {

@@ -328,6 +328,61 @@ test "a relay that gets too little doesn't pull in" with scenarios {
   })
 }
 
+test "a relay that stays in through a warning lamp is found after the key is turned off"
+    with scenarios {
+  with_tool(() => {
+    result = check("""
+      switch ignition off on
+      fuse F1 8A battery box
+      contact ignition=on box key
+      relay main 0.3A key ground
+      contact main=on box feed
+      wire green 8A feed radio+
+      accessory radio 2A radio+ ground
+      lamp warning 2W feed key
+      operate main radio when ignition=on
+      """)
+    expect result.exit_code == 1
+    expect result.stdout == """
+      POWERED BY MISTAKE: relay main from key to ground (line 5)
+        It gets 4.3 V of 12 V, by a back path through lamp warning.
+        Switches: ignition=on then all at rest
+        Relays on: main
+        Path from the battery:
+          fuse F1            8 A  to box     line 3
+          contact main=on         to feed    line 6
+          lamp warning       2 W  to key     line 9
+          relay main       0.3 A  to ground  line 5
+
+      POWERED BY MISTAKE: accessory radio from radio+ to ground (line 8)
+        It gets 12 V of 12 V.
+        Switches: ignition=on then all at rest
+        Relays on: main
+        Path from the battery:
+          fuse F1          8 A  to box     line 3
+          contact main=on       to feed    line 6
+          green wire       8 A  to radio+  line 7
+          accessory radio  2 A  to ground  line 8
+
+      POWERED BY MISTAKE: lamp warning from feed to key (line 9)
+        It gets 7.7 V of 12 V, by a back path through relay main.
+        Switches: ignition=on then all at rest
+        Relays on: main
+        Path from the battery:
+          fuse F1            8 A  to box     line 3
+          contact main=on         to feed    line 6
+          lamp warning       2 W  to key     line 9
+          relay main       0.3 A  to ground  line 5
+
+      Found 3 faults in 2 tested combinations.
+      Wires protected on every tested path: 1 of 1.
+      Every combination of the switches was tested.
+      Relays can stay in, so another order of switching could have a fault.
+
+      """
+  })
+}
+
 test "--only tests one combination, and says what's on" with scenarios {
   with_tool(() => {
     write_file(
@@ -409,6 +464,15 @@ test "--only takes steps, and a latch stays in from one to the next" with scenar
       """
     expect run_command("car --only 'press then all at rest then ignition=on'").stdout
       .contains("\n\nNothing is on.\n")
+  })
+}
+
+test "a latch that's wanted passes" with scenarios {
+  with_tool(() => {
+    expect run_command("-", input: latch).exit_code == 0
+    unwanted = run_command("-", input: latch.replace("latch=on\ncomb", "button=on\ncomb"))
+    expect unwanted.exit_code == 1
+    expect unwanted.stdout.contains("Switches: ignition=on button=on then ignition=on (the others")
   })
 }
 

@@ -245,3 +245,26 @@ test "an operate line that depends on a relay is only met once it has settled" {
     """)
   expect survey_of(plan).untested_duties.map(duty => duty.line) == [6, 7]
 }
+
+// The relay is still in for one round after the switch has gone from left to right.
+const changeover = """
+  switch s off left right
+  contact s=left battery coil
+  relay main 1W coil ground
+  operate main when s=left
+  contact main=on battery x
+  contact s=right x y
+
+  """
+
+test "a short or an unprotected wire that lasts one round after a switch moves is found" {
+  expect found(changeover + "wire thin 1A y z", _ => true) == ["s=right: main s thin"]
+  survey = survey_of(plan_of(changeover + "fuse F 1A y ground"))
+  expect survey.shorted_count == 1 and survey.tested.size == 3 and survey.faults.size == 1
+  expect survey.faults[0].round.earlier.map(step => step.position_of(0)) == [1]
+}
+
+test "a combination that didn't settle from cold isn't followed by another" {
+  wiring = changeover + "fuse F 1A y ground\ncontact s=left x ground"
+  expect shorts(wiring) == ["s=left: main s"]
+}

@@ -1,5 +1,6 @@
 // Sets the switches, and follows the relays round by round until they settle or can't.
 import ./circuit { Circuit }
+import ./combinations
 import ./faults { has_short, is_short }
 import ./paths
 import ./paths { Step }
@@ -18,10 +19,40 @@ pub data Try { rounds: List<Round>, ending: Ending } where rounds.size > 0
 
 pub fn Try.last(self) -> read Round { @rounds[@rounds.size - 1] }
 
-// The tries that test these combinations.
+// Tries each combination from cold, and then again after each neighbor that settled from cold.
 pub fn to_run(plan: Plan, tested: Set<Combination>) -> List<Try> {
-  tested.map(combination => Try.of(plan, Round { combination }))
+  cold = tested.map(combination => Try.of(plan, Round { combination }))
+  if plan.relays.is_empty() { return cold }
+
+  // A try that would start where an earlier one has been can only find the same, so it's left out.
+  var visited = Set<Setting>(), warm = List<Try>()
+  for attempt in cold { visited.extend(attempt.settings()) }
+  for first in cold {
+    if first.ending is not :settled { continue }
+    left = first.last()
+    for combination in combinations.neighbors(plan, tested, left.combination) {
+      start = Round {
+        earlier: [copy left.combination],
+        combination,
+        relays_on: copy left.relays_on,
+      }
+
+      if visited.has(setting_of(start)) { continue }
+      attempt = Try.of(plan, start)
+      visited.extend(attempt.settings())
+      warm.push(attempt)
+    }
+  }
+
+  cold + warm
 }
+
+// Where a round's switches and relays stand, however they got there.
+type Setting = (Combination, List<PartId>)
+
+fn setting_of(round: Round) -> Setting { (round.combination, round.relays_on) }
+
+fn Try.settings(self) -> List<Setting> { @rounds.map(round => setting_of(round)) }
 
 // Takes the steps from cold, and returns the try of the last, or of the first that doesn't settle.
 pub fn follow(plan: Plan, steps: [Combination]) -> Try {
