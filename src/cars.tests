@@ -4,9 +4,10 @@ import random
 pub const terminal_names: List<Text> = ["battery", "ground", "a", "b", "c", "d", "e"]
 pub const switch_count = 3
 
-pub type Kind = wire | fuse | contact | lamp | motor | accessory
+pub type Kind = wire | fuse | contact | lamp | motor | accessory | relay
 
-// The switch is in one of these positions.
+// The switch is in one of these positions. If piece N is a relay, it's switch `switch_count + N`,
+// and its position is 1 when it's on.
 pub data Setting { switch: Int, positions: List<Int> }
 
 // `amount` is a rating or a load's draw. A contact is closed in its `setting`. `length` is what the
@@ -31,7 +32,9 @@ pub data Car {
   named: List<List<Int>>,  // Each has a position for every switch.
 }
 
-pub fn Piece.is_load(self) -> Bool { @kind is :lamp | :motor | :accessory }
+pub fn Piece.is_load(self) -> Bool { @kind is :lamp | :motor | :accessory | :relay }
+
+pub fn Car.has_relay(self) -> Bool { @pieces.any(piece => piece.kind == :relay) }
 
 // It has 12 V, loads in amps, contacts of one position, and one simple order for each lamp.
 pub fn plain_car(seed: u64) -> Car {
@@ -89,6 +92,52 @@ pub fn varied_car(seed: u64) -> Car {
   Car { volts: [6.0, 12.6, 24.0][rng.below(3)], position_counts, pieces, orders, named }
 }
 
+// It has up to four relays. Few parts but loads go to ground, so that most tries get past a round.
+pub fn relay_car(seed: u64) -> Car {
+  var rng = random.new(seed), pieces = List<Piece>(), orders = List<Order>()
+  position_counts = List.filled_by(switch_count, _ => 2 + rng.below(4) / 3)
+  var kinds = List.filled(1 + rng.below(3), Kind.relay)
+  kinds.extend([Kind.fuse, :motor, :lamp, :wire][rng.below(4)..])
+  kinds.grow_by(3 + rng.below(4), :contact)
+  rng.shuffle(edit kinds)
+  relays = List.filled_by(kinds.size, id => id).filter(id => kinds[id] == :relay)
+  for id, kind in kinds {
+    setting = if rng.below(2) == 0 {
+      Setting {
+        switch: switch_count + relays[rng.below(relays.size)],
+        positions: [min(rng.below(3), 1)],
+      }
+    } else {
+      random_setting(edit rng, position_counts, rng.below(switch_count))
+    }
+
+    var ends: List<Int> = [0, 2, 3, 4, 5]
+    rng.shuffle(edit ends)
+    amount = [0.25, 0.25, 1.0, 2.25, 7.5][rng.below(5)]
+    var piece = Piece { kind, ends: [ends[0], ends[1]], amount, setting, length: 1.0 }
+    if id == 0 { piece.ends = [0, 2] }  // Both posts have to be connected.
+    if id == relays[0] or rng.below(12) < if piece.is_load() { 8 } else { 1 } { piece.ends[1] = 1 }
+    if piece.is_load() and rng.below(3) > 0 {
+      orders.push(Order { loads: [id], settings: [setting] })
+    }
+
+    pieces.push(piece)
+  }
+
+  // Chance seldom wires a latch, so half of the cars get one. A switch pulls it in, and it feeds
+  // more of the car once that's back at rest.
+  if rng.below(2) == 0 {
+    latch = switch_count + pieces.size
+    pieces.push(Piece { ..pieces[relays[0]], ends: [6, 1] })
+    for (switch, position, from, to) in [(0, 1, 0, 6), (latch, 1, 0, 6), (0, 0, 6, 3)] {
+      setting = Setting { switch, positions: [position] }
+      pieces.push(Piece { kind: :contact, ends: [from, to], amount: 1.0, setting, length: 1.0 })
+    }
+  }
+
+  Car { volts: 12.0, position_counts, pieces, orders, named: List.filled(rng.below(2), [1, 1, 1]) }
+}
+
 // Each side has two lamps in series, in the same ratio, so a lamp between the sides gets nothing.
 // The way across that lamp is shorter than the second side's wires.
 pub fn bridged_car(seed: u64) -> Car {
@@ -132,6 +181,10 @@ fn random_setting(edit rng: random.Rng, position_counts: [Int], switch: Int) -> 
 }
 
 pub fn Setting.written(self) -> Text {
+  if @switch >= switch_count {
+    return "p{@switch - switch_count}={if @positions == [1] { "on" } else { "off" }}"
+  }
+
   "s{@switch}={@positions.map(position => "{position}").join(",")}"
 }
 

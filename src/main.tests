@@ -544,6 +544,11 @@ test "a random car's faults are true, and come back with --only" (seed: u64) wit
   with_tool(() => for each in model.ten_seeds(seed) { _ = check_car(cars.varied_car(each)) })
 }
 
+test "the faults of a car with relays are true, and come back with --only" (seed: u64)
+    with scenarios {
+  with_tool(() => for each in model.ten_seeds(seed) { _ = check_car(cars.relay_car(each)) })
+}
+
 // Random cars seldom have such a fault.
 test "a fault that needs three switches comes back with --only" with scenarios {
   (kind, expected) = each(

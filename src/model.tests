@@ -1,13 +1,15 @@
 // Compares the checker with a slow model on small random cars. The model lists every path, and
 // solves the whole circuit with a small resistance in each wire. It shares no code with the
 // checker.
-import ./cars { Car, Order, Piece, Setting, bridged_car, plain_car, switch_count, varied_car }
+import ./cars { Car, Order, Piece, Setting, bridged_car, plain_car, relay_car, switch_count }
+import ./cars { varied_car }
 import ./helpers { survey_of }
 import ./parse
 import ./paths { Step }
-import ./plan { Combination }
+import ./plan { Combination, Round }
 import ./survey { Survey }
 
+// Most `positions` here have one for each switch, and then one for each piece, as Setting says.
 type Hop { piece: Int, to: Int }
 
 pub fn all_positions(car: Car) -> List<List<Int>> {
@@ -138,24 +140,93 @@ fn net_of(car: Car, positions: [Int], terminal: Int) -> Int {
   joined.map(path => path.last()?.to else terminal).min() else panic("the empty path is there")
 }
 
-// The path is closed, and the voltage falls across each of its loads. This takes the wires out of
-// the car, since what they lose would look like a small current in a load that has none.
-fn carries_current(car: Car, positions: [Int], path: [Step]) -> Bool {
+// This takes the wires out of the car, since what they lose would look like a small current in a
+// load that has none, or keep a relay that gets just half from pulling in.
+fn lossless_shares(car: Car, positions: [Int]) -> List<F64> {
   nets = List.filled_by(7, terminal => net_of(car, positions, terminal))
   loads = car.pieces
     .filter(piece => piece.is_load())
     .map(piece => Piece { ..piece, ends: [nets[piece.ends[0]], nets[piece.ends[1]]] })
   shares = shares_of(Car { ..car, pieces: loads }, positions)
+  nets.map(net => shares[net])
+}
+
+// The path is closed, and the voltage falls across each of its loads.
+fn carries_current(car: Car, positions: [Int], path: [Step]) -> Bool {
+  shares = lossless_shares(car, positions)
   var from = 0
   for step in path {
     piece = car.pieces[step.part]
     to = piece.ends.sum() - from
     if not is_closed(piece, positions) { return false }
-    if piece.is_load() and shares[nets[from]] - shares[nets[to]] < 1e-12 { return false }
+    if piece.is_load() and shares[from] - shares[to] < 1e-12 { return false }
     from = to
   }
 
   true
+}
+
+type Outcome = settles | shorts | chatters
+
+// A try. `steps` has only the switches' positions, and `cycle` the rounds that repeat.
+type Run {
+  steps: List<List<Int>>,
+  rounds: List<List<Int>>,
+  cycle: List<List<Int>>,
+  outcome: Outcome,
+}
+
+fn Run.end(self) -> List<Int> { @rounds[@rounds.size - 1] }
+
+fn Run.keeps_moving(self, relay: Int) -> Bool {
+  [0, 1].all(position => @cycle.any(round => round[switch_count + relay] == position))
+}
+
+fn next_round(car: Car, positions: [Int]) -> List<Int> {
+  var next = copy positions
+  if not car.has_relay() { return next }
+  shares = lossless_shares(car, positions)
+  for id, piece in car.pieces {
+    if piece.kind != :relay { continue }
+    share = (shares[piece.ends[0]] - shares[piece.ends[1]]).abs() + 1e-10
+    if share >= 0.5 { next[switch_count + id] = 1 }
+    if share < 0.1 { next[switch_count + id] = 0 }
+  }
+
+  next
+}
+
+fn run(car: Car, steps: [List<Int>], relays: [Int]) -> Run {
+  var rounds = List<List<Int>>(), now = steps[steps.size - 1] + relays
+  while not rounds.has(now) {
+    rounds.push(copy now)
+    if is_grounded(car, now, 0) { return Run { steps, rounds, cycle: [], outcome: :shorts } }
+    now = next_round(car, now)
+  }
+
+  cycle = copy rounds[(rounds.find(now) else panic("it came back"))..]
+  Run { steps, rounds, outcome: if cycle.size == 1 { :settles } else { :chatters }, cycle }
+}
+
+// Every try, even those that are sure to repeat another, so long as there's a relay to stay in.
+fn all_runs(car: Car) -> List<Run> {
+  tested = tested_positions(car)
+  var runs = tested.map(positions => run(car, [positions], List.filled(car.pieces.size, 0)))
+  if not car.has_relay() { return runs }
+  for at, first in tested {
+    for second in tested {
+      if runs[at].outcome == :settles and [0, 1, 2].count(s => first[s] != second[s]) == 1 {
+        runs.push(run(car, [copy first, second], runs[at].end()[switch_count..]))
+      }
+    }
+  }
+
+  runs
+}
+
+// Each round once, of those that `pick` takes from the runs.
+fn distinct(runs: [Run], pick: fn(Run) -> List<List<Int>>) -> List<List<Int>> {
+  Set.of(runs.flat_map(pick)).keys()
 }
 
 // The model's wires lose a little voltage, so it can't settle a value that's this near a limit.
@@ -167,7 +238,20 @@ fn positions_of(combination: Combination) -> List<Int> {
   positions
 }
 
-// Expects that whatever the model finds in one combination is in the survey.
+fn positions_in(car: Car, round: Round) -> List<Int> {
+  positions_of(round.combination)
+    + List.filled_by(car.pieces.size, id => if round.relays_on.any(on => on == id) { 1 } else { 0 })
+}
+
+// Expects that the model has a try with the round's steps, and that the round is in it.
+fn run_with(car: Car, runs: [Run], round: Round) -> Run {
+  steps = (round.earlier + [round.combination]).map(step => positions_of(step))
+  found = runs.first_where(each => each.steps == steps) else panic("{steps} isn't tried")
+  expect found.rounds.has(positions_in(car, round)) and round.relays_on.is_sorted()
+  found
+}
+
+// Expects that whatever the model finds in a round that shorts or settles is in the survey.
 fn expect_nothing_missed(car: Car, positions: [Int], survey: Survey) {
   if is_grounded(car, positions, 0) {
     expect survey.faults.any(fault => {
@@ -202,22 +286,28 @@ fn expect_nothing_missed(car: Car, positions: [Int], survey: Survey) {
   }
 }
 
-// Expects that the model sees each of the survey's findings, in the combination that it gives.
-fn expect_nothing_invented(car: Car, survey: Survey, volts_rounding: F64) {
+// Expects that the model sees each of the survey's findings, in the round that it gives.
+fn expect_nothing_invented(car: Car, runs: [Run], survey: Survey, volts_rounding: F64) {
   share_margin = margin + volts_rounding / car.volts
   for fault in survey.faults {
-    positions = positions_of(fault.round.combination)
-    expect tested_positions(car).has(positions)
+    positions = positions_in(car, fault.round)
+    tried = run_with(car, runs, fault.round)
     pieces = fault.path.map(step => step.part)
     expect all_paths(car, positions, 0)
       .any(path => path.map(hop => hop.piece) == pieces[..].map(id => Int(id)))
     if fault.problem is :overload(_) | :stray_power(_, _) {
+      expect tried.outcome == :settles and positions == tried.end()
       expect carries_current(car, positions, fault.path)
     }
 
     match fault.problem {
       :short => expect is_grounded(car, positions, 0)
-      :chatter(_) => panic("these cars have no relays")
+      :chatter(coil) => {
+        expect tried.keeps_moving(coil) and tried.cycle.has(positions)
+        expect runs.all(each => each.steps.size >= tried.steps.size or not each.keeps_moving(coil))
+        expect pieces.has(coil) and carries_current(car, positions, fault.path)
+        expect positions[switch_count + coil] < next_round(car, positions)[switch_count + coil]
+      }
       :overload(found) => if not found.is_in_loop() {
         expect (solve(car, positions)[found.part] - F64(found.amps.units) / 100.0).abs()
           < 0.01 + margin
@@ -234,16 +324,18 @@ fn expect_nothing_invented(car: Car, survey: Survey, volts_rounding: F64) {
   }
 
   for failure in survey.failures {
-    positions = positions_of(failure.round.combination)
+    positions = positions_in(car, failure.round)
+    tried = run_with(car, runs, failure.round)
+    expect tried.outcome == :settles and positions == tried.end()
     expect should_be_on(car, failure.load, positions)
     share = solve(car, positions)[failure.load] / full_amps(car, car.pieces[failure.load])
     expect share < 0.5 and (share - failure.volts / car.volts).abs() < share_margin
   }
 }
 
-fn expect_same_protection(car: Car, survey: Survey) {
+fn expect_same_protection(car: Car, runs: [Run], survey: Survey) {
   var reached = Set<Int>(), exposed = Set<Int>(), is_exact = true
-  for positions in tested_positions(car) {
+  for positions in distinct(runs, each => copy each.rounds) {
     // The checker errs toward too many faults around a short, or a fuse in the ground wiring.
     is_shorted = is_grounded(car, positions, 0)
     if is_shorted
@@ -284,16 +376,35 @@ fn expect_same_protection(car: Car, survey: Survey) {
   }
 }
 
+fn count_ending(runs: [Run], outcome: Outcome) -> Int {
+  distinct(runs.filter(each => each.outcome == outcome), each => each.steps.last_items(1)).size
+}
+
 // `volts_rounding` is for a survey that's been read back from a report.
 pub fn expect_same_findings(car: Car, survey: Survey, volts_rounding: F64 = 0.0) {
-  tested = tested_positions(car)
-  expect survey.shorted_count == tested.count(positions => is_grounded(car, positions, 0))
+  runs = all_runs(car)
+  expect survey.shorted_count == count_ending(runs, :shorts)
+  expect survey.chatter_count == count_ending(runs, :chatters)
   expect survey.faults.any(fault => fault.problem is :short) == (survey.shorted_count > 0)
-  for positions in tested { expect_nothing_missed(car, positions, survey) }
-  expect_nothing_invented(car, survey, volts_rounding)
-  expect_same_protection(car, survey)
+  for id in 0..car.pieces.size {
+    expect survey.faults.count(fault => fault.problem is :chatter(coil) and coil == id)
+      == if runs.any(each => each.keeps_moving(id)) { 1 } else { 0 }
+  }
 
-  untried = car.orders.count(order => not tested.any(positions => applies(order, positions)))
+  for positions in distinct(runs.filter(each => each.outcome != :chatters), each => [each.end()]) {
+    expect_nothing_missed(car, positions, survey)
+  }
+
+  expect_nothing_invented(car, runs, survey, volts_rounding)
+  expect_same_protection(car, runs, survey)
+
+  untried = car.orders.count(order => {
+    names_relay = order.settings.any(setting => setting.switch >= switch_count)
+    not runs.any(
+      each => applies(order, each.end()) and (each.outcome == :settles or not names_relay)
+    )
+  })
+
   expect survey.untested_duties.size == untried
 }
 
@@ -313,6 +424,37 @@ test "plain cars agree with the model" (seed: u64) {
 
 test "varied cars agree with the model" (seed: u64) {
   for each in ten_seeds(seed) { compare(varied_car(each)) }
+}
+
+test "cars with relays agree with the model" (seed: u64) {
+  for each in ten_seeds(seed) { compare(relay_car(each)) }
+}
+
+test "some cars with relays show each kind of problem only after a second step" {
+  var kinds = Set<Text>()
+  for seed in 0..1000 {
+    survey = survey_of(parse.read_plan(relay_car(u64(seed)).written()))
+    var found: List<Text> = survey.faults
+      .filter(fault => not fault.round.earlier.is_empty())
+      .map(fault => {
+        match fault.problem {
+          :short => "short"
+          :chatter(_) => "chatter"
+          :overload(_) => "overload"
+          :stray_power(_, _) => "stray"
+          :unprotected(_) => "unprotected"
+        }
+      })
+
+    if survey.failures.any(failure => not failure.round.earlier.is_empty()) {
+      found.push("failure")
+    }
+
+    if not found.is_empty() { compare(relay_car(u64(seed))) }
+    kinds.extend(found)
+  }
+
+  expect kinds.size == 6
 }
 
 test "cars with two matching sides agree with the model" (seed: u64) {

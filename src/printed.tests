@@ -30,7 +30,9 @@ pub fn expect_true_report(car: Car, report: Str) {
   expect summary.contains("every tested path: {survey.protected_wires.size} of {wire_count}.\n")
 
   untested = model.all_positions(car).size - tested
-  expect summary.lines().last()
+  warning = "Relays can stay in, so another order of switching could have a fault."
+  expect summary.ends_with(warning) == car.has_relay()
+  expect summary.trim_suffix(warning).lines().last()
     == if untested == 0 {
       "Every combination of the switches was tested."
     } else {
@@ -49,17 +51,12 @@ fn read_survey(car: Car, sections: [Text]) -> Survey {
   })
 
   summary = sections[sections.size - 1]
-  has_shorts = summary.contains("A short keeps")
   Survey {
     tested: Set(),
-    shorted_count: if has_shorts { whole(between(summary, "checked in ", " ")) } else { 0 },
-    chatter_count: 0,
+    shorted_count: unchecked_count(summary, "A short"),
+    chatter_count: unchecked_count(summary, "Chatter"),
     faults,
-    failures: listed(sections, "NOT WORKING").chunks(2).map(rows => Failure {
-      load: located(car, rows[0]),
-      round: Round { combination: read_switches(rows[1]) },
-      volts: read_volts(car, rows[0]),
-    }),
+    failures: read_failures(car, listed(sections, "NOT WORKING")),
     untested_duties: listed(sections, "NOT TESTED: no tested combination")
       .map(row => Duty { loads: [], conditions: [], line: whole(between(row, "(line ", ")")) }),
     protected_wires,
@@ -67,10 +64,29 @@ fn read_survey(car: Car, sections: [Text]) -> Survey {
   }
 }
 
+fn unchecked_count(summary: Str, cause: Str) -> Int {
+  start = "\n{cause} keeps the loads and currents from being checked in "
+  if summary.contains(start) { whole(between(summary, start, " of them.\n")) } else { 0 }
+}
+
+// Each load's row is followed by one or two that are indented further.
+fn read_failures(car: Car, rows: [Text]) -> List<Failure> {
+  var entries = List<Text>()
+  for row in rows {
+    if not row.starts_with("    ") { entries.push("") }
+    entries[entries.size - 1].add("{row}\n")
+  }
+
+  entries.map(entry => {
+    Failure { load: located(car, entry), round: read_round(entry), volts: read_volts(car, entry) }
+  })
+}
+
 fn read_fault(car: Car, section: Str) -> Fault {
   path = read_path(car, section.cut_text("Path from the battery:\n").1 else "")
   problem: Problem = match section.cut(':').0 {
     "SHORT" => :short
+    "CHATTERS" => :chatter(located(car, section))
     "OVERLOADED" => {
       part = located(car, section)
       expect section.contains("It's rated {car.pieces[part].amount} A and ")
@@ -89,7 +105,7 @@ fn read_fault(car: Car, section: Str) -> Fault {
 
   if problem is :short | :unprotected(_) { expect section.contains(about_fuses(car, path)) }
   if problem is not :unprotected(_) { expect path.last()?.to == 1 }
-  Fault { problem, round: Round { combination: read_switches(section) }, path }
+  Fault { problem, round: read_round(section), path }
 }
 
 // Follows the rows from the battery. Each has to start where the one before it ended.
@@ -117,8 +133,16 @@ fn about_fuses(car: Car, path: [Step]) -> Text {
   "The smallest fuse on this path is p{id}, {car.pieces[id].amount} A."
 }
 
-fn read_switches(text: Str) -> Combination {
-  switches = switches_in(text)
+fn read_round(text: Str) -> Round {
+  var earlier = switches_in(text).split_text(" then ").map(step => read_switches(step))
+  combination = earlier.pop() else panic("no switches in {text}")
+  if not text.contains("Relays on: ") { return Round { earlier, combination } }
+  names = between(text, "Relays on: ", "\n")
+  relays_on = names.split_text(", ").map(name => PartId(whole(name.trim_prefix("p"))))
+  Round { earlier, combination, relays_on }
+}
+
+fn read_switches(switches: Str) -> Combination {
   if switches == "all at rest" { return Combination { moves: [] } }
   moves = switches.trim_suffix(" (the others at rest)").words().map(word => {
     Move { switch: whole(between(word, "s", "=")), position: whole(word.cut('=').1 else "") }
@@ -145,7 +169,7 @@ fn name_of(car: Car, id: Int) -> Text {
   match car.pieces[id].kind {
     :wire => "p{id} wire"
     :contact => "contact {car.pieces[id].setting.written()}"
-    :fuse | :lamp | :motor | :accessory => "{car.pieces[id].kind.name} p{id}"
+    :fuse | :lamp | :motor | :accessory | :relay => "{car.pieces[id].kind.name} p{id}"
   }
 }
 
