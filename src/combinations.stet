@@ -67,12 +67,45 @@ fn possible_moves(switches: [Switch]) -> List<Move> {
   moves
 }
 
+// They differ in just one switch.
+pub spec fn are_neighbors(plan: Plan, a: Combination, b: Combination) -> Bool {
+  any switch in 0..plan.switches.size { differ_only_in(plan, a, b, switch) }
+}
+
+spec fn differ_only_in(plan: Plan, a: Combination, b: Combination, switch: SwitchId) -> Bool {
+  every id in 0..plan.switches.size { (a.position_of(id) != b.position_of(id)) == (id == switch) }
+}
+
 // The tested combinations that differ from `first` in just one switch, in the order of `tested`.
 pub fn neighbors(plan: Plan, tested: Set<Combination>, first: Combination) -> List<Combination> {
+  proved require plan.allows(tested), tested.has(first)
+  claim every second in result { tested.has(second) }
+  claim every second in tested {
+    if are_neighbors(plan, first, second) { result.has(second) }
+  }
+
   var found = List<Combination>()
   for switch, each in plan.switches {
     for position in 0..each.positions.size {
+      invariant every second in found { tested.has(second) }
+      invariant every second in tested {
+        every id in 0..=switch {
+          if differ_only_in(plan, first, second, id)
+              and (id < switch or second.position_of(id) < position) {
+            found.has(second)
+          }
+        }
+      }
+
       second = moved(first, switch, position)
+      prove every other in tested {
+        if differ_only_in(plan, first, other, switch) and other.position_of(switch) == position {
+          other == second
+        }
+      } by {
+        is_written_one_way(plan, other, second)
+      }
+
       if second != first and tested.has(second) { found.push(second) }
     }
   }
@@ -81,6 +114,21 @@ pub fn neighbors(plan: Plan, tested: Set<Combination>, first: Combination) -> Li
 }
 
 fn moved(first: Combination, switch: SwitchId, position: PositionId) -> Combination {
+  proved require first.is_in_order()
+  claim result.is_in_order()
+  claim every id: SwitchId {
+    result.position_of(id) == if id == switch { position } else { first.position_of(id) }
+  }
+
+  claim every move: Move {
+    result.moves.has(move)
+      == if move.switch == switch {
+        move.position == position and position != rest
+      } else {
+        first.moves.has(move)
+      }
+  }
+
   var moves = first.moves.filter(move => move.switch != switch)
   if position != rest { moves.push(Move { switch, position }) }
   Combination { moves: moves.sorted_by(move => move.switch) }

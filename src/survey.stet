@@ -9,7 +9,7 @@ import ./paths
 import ./paths { Step }
 import ./plan { Combination, Duty, Hundredths, PartId, Plan, Round, battery, ground }
 import ./protection { Protection, is_exposed_in, is_fused, is_reached_in }
-import ./tries { Try }
+import ./tries { Try, leads_to, moves_in }
 
 // A load that gets less than this share isn't doing its job.
 const working_share = 0.5
@@ -66,6 +66,10 @@ spec fn is_overloaded(plan: Plan, part: PartId, current: Current) -> Bool {
   plan.parts.get(part)?.kind is some(:wire(_, rating) | :fuse(_, rating)) and current.amps > rating
 }
 
+spec fn tell_of_chatter(faults: [Fault], coil: PartId) -> Bool {
+  any fault in faults { fault.problem is :chatter(id) and id == coil }
+}
+
 spec fn tell_of_stray(faults: [Fault], load: PartId) -> Bool {
   any fault in faults { fault.problem is :stray_power(id, _) and id == load }
 }
@@ -89,7 +93,10 @@ spec fn tell_all(faults: [Fault], plan: Plan, round: Round, flow: Flow) -> Bool 
 }
 
 pub fn Survey.of(plan: Plan, tries: [Try]) -> Survey {
-  proved require every attempt in tries { attempt.last().combination.is_possible(plan.switches) }
+  proved require every attempt in tries {
+    attempt.is_lawful(plan) and attempt.last().combination.is_possible(plan.switches)
+  }
+
   claim every each: Combination {
     result.tested.has(each) == any attempt in tries { attempt.last().combination == each }
   }
@@ -107,7 +114,19 @@ pub fn Survey.of(plan: Plan, tries: [Try]) -> Survey {
     }
   }
 
-  // Nor is an overload or a back path, going by the voltages and currents that are worked out.
+  // Nor is a relay that keeps moving.
+  claim every attempt in tries {
+    every coil: PartId {
+      if attempt.keeps_moving(coil) { tell_of_chatter(result.faults, coil) }
+    }
+  }
+
+  // The harm: relays that don't settle never leave a plan without a fault.
+  claim every attempt in tries {
+    if attempt.ending is not :settled { result.faults.size > 0 }
+  }
+
+  // No overload or back path is missed, going by the voltages and currents that are worked out.
   claim every attempt in tries {
     if attempt.ending is :settled
         and Flow.of(plan, paths.closed_steps(plan, attempt.last())) returns flow {
@@ -116,7 +135,11 @@ pub fn Survey.of(plan: Plan, tries: [Try]) -> Survey {
   }
 
   claim result.shorted_count == result.tested.keys().count(each => {
-    tries.any(attempt => attempt.last().combination == each and has_short(plan, attempt.last()))
+    tries.any(attempt => attempt.last().combination == each and attempt.ending is :short)
+  })
+
+  claim result.chatter_count == result.tested.keys().count(each => {
+    tries.any(attempt => attempt.last().combination == each and attempt.ending is :chatter(_))
   })
 
   claim every wire in result.protected_wires {
@@ -145,6 +168,7 @@ pub fn Survey.of(plan: Plan, tries: [Try]) -> Survey {
     }
 
     invariant every done in tries[..count] { findings.have_short_of(plan, done.last()) }
+    invariant every done in tries[..count] { findings.have_chatter_of(done) }
     invariant every done in tries[..count] {
       if done.ending is :settled { findings.have_all_of(plan, done.last()) }
     }
@@ -155,6 +179,17 @@ pub fn Survey.of(plan: Plan, tries: [Try]) -> Survey {
   protection = Protection.of(plan, rounds_of(tries))
   faults = findings.faults() + by_line(protection.unprotected)
   prove findings.are_among(faults)
+  prove every attempt in tries { tell_of_short(faults, plan, attempt.last()) }
+  prove every attempt in tries {
+    every round in attempt.rounds { tell_of_short(faults, plan, round) }
+  } by {
+    shorts_are_told(faults, plan, attempt)
+  }
+
+  prove every attempt in tries { attempt.ending is :settled or faults.size > 0 } by {
+    unsettled_is_told(faults, plan, attempt)
+  }
+
   prove every attempt in tries {
     if attempt.ending is :settled
         and Flow.of(plan, paths.closed_steps(plan, attempt.last())) returns flow {
@@ -180,12 +215,27 @@ pub fn Survey.of(plan: Plan, tries: [Try]) -> Survey {
   }
 }
 
-fn rounds_of(tries: [Try]) -> List<Round> { tries.flat_map(attempt => attempt.rounds) }
+fn rounds_of(tries: [Try]) -> List<Round> {
+  claim every round: Round {
+    result.has(round) == any attempt in tries { attempt.rounds.has(round) }
+  }
+
+  tries.flat_map(attempt => attempt.rounds)
+}
 
 // How many of the combinations have such a try that ends in them.
 fn count_with(tested: Set<Combination>, tries: [Try], is_wanted: fn(Try) -> Bool) -> Int {
+  claim result == tested.keys().count(each => {
+    tries.any(attempt => attempt.last().combination == each and is_wanted(attempt))
+  })
+
   var found = Set<Combination>()
-  for attempt in tries {
+  for count, attempt in tries {
+    invariant every each: Combination {
+      found.has(each)
+        == tries[..count].any(done => done.last().combination == each and is_wanted(done))
+    }
+
     if is_wanted(attempt) { _ = found.add(attempt.last().combination) }
   }
 
@@ -239,12 +289,13 @@ pub fn loads_on(plan: Plan, attempt: Try) -> List<Powered>? {
 }
 
 fn Findings.test(edit self, plan: Plan, attempt: Try) {
-  proved require attempt.last().combination.is_in_order()
+  proved require attempt.is_lawful(plan), attempt.last().combination.is_in_order()
   claim every each: Combination {
     @tested.has(each) == ((old @tested).has(each) or each == attempt.last().combination)
   }
 
   claim @have_short_of(plan, attempt.last())
+  claim @have_chatter_of(attempt)
   claim if attempt.ending is :settled { @have_all_of(plan, attempt.last()) }
   claim @keep(old self)
 
@@ -262,16 +313,43 @@ fn Findings.test(edit self, plan: Plan, attempt: Try) {
 
 // A relay that moves at all in these rounds is pulled in by one of them, since they repeat.
 fn Findings.find_chatter(edit self, plan: Plan, cycle: [Round]) {
+  proved require every round in cycle { @tested.has(round.combination) }
+  claim @keep(old self)
+  claim every coil: PartId {
+    if moves_in(cycle, coil) { @chatters.has(coil) }
+  }
+
   for at, round in cycle {
-    next = cycle.get(at + 1) else cycle[0]
-    for coil in next.relays_on {
-      if round.relays_on.has(coil) or @chatters.has(coil) { continue }
-      circuit = Circuit.of(plan, paths.closed_steps(plan, round))
-      load = circuit.powered.first_where(each => each.step.part == coil)
-        else panic("a coil that pulls in has current")
-      path = circuit.path_through(plan, [load.step])
-      @chatters[coil] = Fault { problem: :chatter(coil), round, path }
+    invariant @keep(old self)
+    invariant every done in 0..at {
+      every coil: PartId {
+        if pulls_in(cycle, done, coil) { @chatters.has(coil) }
+      }
     }
+
+    @note_pulling_in(plan, round, next: cycle[if at + 1 < cycle.size { at + 1 } else { 0 }])
+  }
+
+  prove every coil: PartId {
+    if moves_in(cycle, coil) { @chatters.has(coil) }
+  } by {
+    is_pulled_in(cycle, coil)
+  }
+}
+
+// Each relay that pulls in between two rounds of a cycle chatters.
+fn Findings.note_pulling_in(edit self, plan: Plan, round: Round, next: Round) {
+  proved require @tested.has(round.combination)
+  claim every coil, _ in old @chatters { @chatters.has(coil) }
+  claim every coil in next.relays_on { round.relays_on.has(coil) or @chatters.has(coil) }
+
+  for coil in next.relays_on {
+    if round.relays_on.has(coil) or @chatters.has(coil) { continue }
+    circuit = Circuit.of(plan, paths.closed_steps(plan, round))
+    load = circuit.powered.first_where(each => each.step.part == coil)
+      else panic("a coil that pulls in has current")
+    path = circuit.path_through(plan, [load.step])
+    @chatters[coil] = Fault { problem: :chatter(coil), round, path }
   }
 }
 

@@ -28,6 +28,7 @@ spec fn Findings.have_all_of(self, plan: Plan, round: Round) -> Bool {
 // Nothing that was found earlier has been lost.
 spec fn Findings.keep(self, earlier: Findings) -> Bool {
   (every path, _ in earlier.shorts { @shorts.has(path) })
+    and (every coil, _ in earlier.chatters { @chatters.has(coil) })
     and (every load, _ in earlier.strays { @strays.has(load) })
     and every part, fault in earlier.overloads {
       if fault.problem is :overload(found) { @have_overload(part, found.amps) }
@@ -42,14 +43,90 @@ spec fn Findings.have_short_of(self, plan: Plan, round: Round) -> Bool {
 
 proof fn all_is_told(findings: Findings, faults: [Fault], plan: Plan, round: Round) {
   require findings.are_among(faults), findings.have_all_of(plan, round)
-  claim if not has_short(plan, round)
-      and Flow.of(plan, paths.closed_steps(plan, round)) returns flow {
+  claim if Flow.of(plan, paths.closed_steps(plan, round)) returns flow {
     tell_all(faults, plan, round, flow)
   }
 }
 
 spec fn Findings.are_among(self, faults: [Fault]) -> Bool {
-  (every load, _ in @strays { tell_of_stray(faults, load) }) and every part, fault in @overloads {
-    if fault.problem is :overload(found) { tell_of_overload(faults, part, found.amps) }
+  (every coil, _ in @chatters { tell_of_chatter(faults, coil) })
+    and (every load, _ in @strays { tell_of_stray(faults, load) })
+    and every part, fault in @overloads {
+      if fault.problem is :overload(found) { tell_of_overload(faults, part, found.amps) }
+    }
+}
+
+spec fn Findings.have_chatter_of(self, attempt: Try) -> Bool {
+  every coil: PartId {
+    if attempt.keeps_moving(coil) { @chatters.has(coil) }
+  }
+}
+
+// The relay is off in this round of the cycle, and on in the one after it.
+spec fn pulls_in(cycle: [Round], at: Int, coil: PartId) -> Bool {
+  0 <= at < cycle.size
+    and not cycle[at].relays_on.has(coil)
+    and cycle[if at + 1 < cycle.size { at + 1 } else { 0 }].relays_on.has(coil)
+}
+
+proof fn is_pulled_in(cycle: [Round], coil: PartId) {
+  require moves_in(cycle, coil)
+  claim any at in 0..cycle.size { pulls_in(cycle, at, coil) }
+
+  // If it were never pulled in, it would stay off to the end, and then from the start.
+  if not any at in 0..cycle.size { pulls_in(cycle, at, coil) } {
+    stays_off(cycle, coil, cycle.size - 1)
+    prove not pulls_in(cycle, cycle.size - 1, coil)
+    prove every at in 0..cycle.size { not cycle[at].relays_on.has(coil) } by {
+      stays_off(cycle, coil, at)
+    }
+  }
+}
+
+proof fn stays_off(cycle: [Round], coil: PartId, end: Int) {
+  require 0 <= end < cycle.size, every at in 0..cycle.size { not pulls_in(cycle, at, coil) }
+  claim every at in 0..=end {
+    if not cycle[at].relays_on.has(coil) { not cycle[end].relays_on.has(coil) }
+  }
+
+  if end > 0 {
+    stays_off(cycle, coil, end - 1)
+    prove not pulls_in(cycle, end - 1, coil)
+  }
+}
+
+spec fn tell_of_short(faults: [Fault], plan: Plan, round: Round) -> Bool {
+  if has_short(plan, round) {
+    any fault in faults {
+      fault.problem is :short and is_short(plan, round, fault.path)
+    }
+  }
+}
+
+// Only a try's last round can have a short.
+proof fn shorts_are_told(faults: [Fault], plan: Plan, attempt: Try) {
+  require attempt.is_lawful(plan), tell_of_short(faults, plan, attempt.last())
+  claim every round in attempt.rounds { tell_of_short(faults, plan, round) }
+
+  prove every at in 0..attempt.rounds.size - 1 { not has_short(plan, attempt.rounds[at]) } by {
+    prove leads_to(plan, attempt.rounds[at], attempt.rounds[at + 1])
+  }
+}
+
+proof fn unsettled_is_told(faults: [Fault], plan: Plan, attempt: Try) {
+  require attempt.is_lawful(plan), tell_of_short(faults, plan, attempt.last())
+  require every coil: PartId {
+    if attempt.keeps_moving(coil) { tell_of_chatter(faults, coil) }
+  }
+
+  claim attempt.ending is :settled or faults.size > 0
+
+  if attempt.ending is :chatter(from) {
+    cycle = attempt.rounds[from..]
+    prove every coil in plan.relays.values() {
+      if cycle[0].relays_on.has(coil) != cycle[cycle.size - 1].relays_on.has(coil) {
+        attempt.keeps_moving(coil)
+      }
+    }
   }
 }
