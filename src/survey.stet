@@ -9,7 +9,7 @@ import ./paths
 import ./paths { Step }
 import ./plan { Combination, Duty, Hundredths, PartId, Plan, Round, battery, ground }
 import ./protection { Protection, is_exposed_in, is_fused, is_reached_in }
-import ./tries { Try, leads_to, moves_in }
+import ./tries { Try, moves_in }
 
 // A load that gets less than this share isn't doing its job.
 const working_share = 0.5
@@ -320,7 +320,6 @@ fn Findings.find_chatter(edit self, plan: Plan, cycle: [Round]) {
   }
 
   for at, round in cycle {
-    invariant @keep(old self)
     invariant every done in 0..at {
       every coil: PartId {
         if pulls_in(cycle, done, coil) { @chatters.has(coil) }

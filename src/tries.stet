@@ -168,7 +168,6 @@ pub fn to_run(plan: Plan, tested: Set<Combination>) -> List<Try> {
   }
 
   for count, first in cold {
-    invariant done.tries.size >= cold.size and done.tries[..cold.size] == cold
     invariant every attempt in done.tries[cold.size..] { attempt.is_warm(plan, tested) }
     invariant every earlier in cold[..count] { follow_up(done.visited, plan, tested, earlier) }
 

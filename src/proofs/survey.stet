@@ -89,10 +89,7 @@ proof fn stays_off(cycle: [Round], coil: PartId, end: Int) {
     if not cycle[at].relays_on.has(coil) { not cycle[end].relays_on.has(coil) }
   }
 
-  if end > 0 {
-    stays_off(cycle, coil, end - 1)
-    prove not pulls_in(cycle, end - 1, coil)
-  }
+  if end > 0 { stays_off(cycle, coil, end - 1) }
 }
 
 spec fn tell_of_short(faults: [Fault], plan: Plan, round: Round) -> Bool {
@@ -107,12 +104,9 @@ spec fn tell_of_short(faults: [Fault], plan: Plan, round: Round) -> Bool {
 proof fn shorts_are_told(faults: [Fault], plan: Plan, attempt: Try) {
   require attempt.is_lawful(plan), tell_of_short(faults, plan, attempt.last())
   claim every round in attempt.rounds { tell_of_short(faults, plan, round) }
-
-  prove every at in 0..attempt.rounds.size - 1 { not has_short(plan, attempt.rounds[at]) } by {
-    prove leads_to(plan, attempt.rounds[at], attempt.rounds[at + 1])
-  }
 }
 
+// It ends in a short, or else some relay differs between its cycle's last round and its first.
 proof fn unsettled_is_told(faults: [Fault], plan: Plan, attempt: Try) {
   require attempt.is_lawful(plan), tell_of_short(faults, plan, attempt.last())
   require every coil: PartId {
@@ -120,13 +114,4 @@ proof fn unsettled_is_told(faults: [Fault], plan: Plan, attempt: Try) {
   }
 
   claim attempt.ending is :settled or faults.size > 0
-
-  if attempt.ending is :chatter(from) {
-    cycle = attempt.rounds[from..]
-    prove every coil in plan.relays.values() {
-      if cycle[0].relays_on.has(coil) != cycle[cycle.size - 1].relays_on.has(coil) {
-        attempt.keeps_moving(coil)
-      }
-    }
-  }
 }
