@@ -42,13 +42,14 @@ awk 'BEGIN {
   for (n = 0; n < 100000; n++) {
     print "fuse f" n " 5A battery a" n "\nwire w" n " 8A a" n " b" n "\ncontact s=on b" n " c" n
     print "lamp l" n " 5W c" n " ground\noperate l" n " when s=on\ncombination n" n " s=on"
+    print "contact r" n "=on b" n " d" n "\nrelay r" n " 1W c" n " ground"
   }
   print "operate"
 }' > long.plan
 code=0
 timeout 45 "$PROGRAM" long.plan 2> err || code=$?
 [ "$code" = 2 ]
-grep -qF 'long.plan:600003: expected a line like' err
+grep -qF 'long.plan:800003: expected a line like' err
 
 # Every combination of 16 switches, by name. It takes a few seconds.
 awk 'BEGIN {
@@ -63,3 +64,29 @@ awk 'BEGIN {
 timeout 45 "$PROGRAM" named.plan > out
 grep -qF 'Found no faults in 65,536 tested combinations.' out
 grep -qF 'Every combination of the switches was tested.' out
+
+# 60 fans, each on a relay that its own switch latches until the key is off.
+awk 'BEGIN {
+  print "battery 12V\nswitch key off on\ncontact key=on battery live"
+  for (s = 0; s < 60; s++) {
+    print "switch s" s " off on\nfuse f" s " 8A live box" s
+    print "contact s" s "=on box" s " coil" s "\ncontact r" s "=on box" s " coil" s
+    print "relay r" s " 0.15A coil" s " ground"
+    print "wire green 8A coil" s " fan" s "\nmotor m" s " 90W fan" s " ground"
+    print "operate r" s " m" s " when r" s "=on"
+  }
+}' > latches.plan
+timeout 45 "$PROGRAM" latches.plan > out
+grep -qF 'Found no faults in 1,892 tested combinations.' out
+grep -qF 'Wires protected on every tested path: 60 of 60.' out
+
+# A ring of 300 relays, in which each pulls in the next and the last cuts off the first.
+awk 'BEGIN {
+  print "battery 12V\ncontact r299=off battery c0"
+  for (r = 0; r < 300; r++) print "relay r" r " 1W c" r " ground"
+  for (r = 1; r < 300; r++) print "contact r" r - 1 "=on battery c" r
+}' > chatter.plan
+code=0
+timeout 45 "$PROGRAM" chatter.plan > out || code=$?
+[ "$code" = 1 ]
+[ "$(grep -c '^CHATTERS' out)" = 300 ]

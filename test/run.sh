@@ -40,6 +40,10 @@ expect_text out 'SHORT: battery to ground'
 expect_exit 0 "$PROGRAM" - < "$examples/fog-lamp.plan"
 expect_text out 'Wires protected on every tested path: 3 of 3.'
 
+expect_exit 0 "$PROGRAM" "$examples/fan-relay.plan"
+expect_exit 0 "$PROGRAM" "$examples/fan-relay.plan" --only 'ignition=on thermostat=hot then thermostat=hot'
+expect_text out 'Nothing is on.'
+
 # A report that can't be written isn't taken for a pass.
 if [ -w /dev/full ]; then
   expect_exit 3 sh -c '"$0" "$1" > /dev/full' "$PROGRAM" "$examples/fog-lamp.plan"
