@@ -23,21 +23,16 @@
 
 ## Other rules
 
-- A try sets the switches and goes in rounds, after each of which all relays move together. One
-  that's off pulls in at half of the battery's voltage, and one that's on drops out below a tenth.
-  The try has settled when none moves. Shorts and fuses are judged in every round, a short ends the
-  try, and loads and currents are judged only once it has settled.
-- If the relays come back to an earlier round's states, each that keeps moving CHATTERS. That's
-  reported after the shorts, in the first of the repeating rounds that pulls it in.
-- Each tested combination is tried from cold. Each that settles is then followed by every tested
-  combination that differs from it in one switch. Both go in the order that they were tested.
-- `--only` takes steps joined by `then`, starts from cold, and judges the last, or else the first
-  that shorts or chatters. A `then` that begins a step is a combination's name.
+- Chatter is reported after the shorts, in the first of the repeating rounds that pulls the relay in.
+- The tries from cold come first. The others are in the order that their first combinations were
+  tested, and then their second ones.
+- `--only` prints its steps as far as the one that it judges, and lists what's on only if that one
+  settles. A `then` that begins a step is a combination's name.
 - A relay can't be set in `combination` or `--only`, even to `off`. Its name has to be allowed for
   both a new load and a new switch.
 - A fault or a load that doesn't work lists the relays that are on in its round, if any are.
 - The summary counts a combination as having a short, or chatter, if any try that ends in it does,
-  so one may count as both. With a relay in the plan, it ends with a warning about other orders.
+  so one may count as both.
 - An `operate` line with a relay after its `when` is met only by a settled try.
 - A fault that shows in many tries is reported once: a short once for each path, an overload where
   the current is highest, and chatter, an unprotected wire or a load that doesn't work in the first

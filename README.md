@@ -2,8 +2,8 @@
 
 `wirecheck` tries a classic car's wiring plan with every switch at rest, each switch moved alone,
 each pair, and any combinations that you name. It reports shorts, overloaded wires and fuses,
-accessories that are powered by mistake, and wires that no fuse protects. Each fault comes with the
-switch positions and the path that reproduce it.
+accessories that are powered by mistake, relays that chatter, and wires that no fuse protects. Each
+fault comes with the switch positions and the path that reproduce it.
 
     stet build -o tmp/wirecheck
     tmp/wirecheck examples/two-fuse-saloon.plan
@@ -44,11 +44,53 @@ two *terminals*, which you name as you like. Two are built in: `battery` is the 
 | `wire red/white 8A dash tails` | A wire's color, its rating and its two terminals. |
 | `fuse F1 8A battery box` | A fuse's name, its continuous rating and its terminals. |
 | `lamp tail 5W tails ground` | A load, in watts or amps. `motor` and `accessory` work the same way. |
+| `relay main 0.15A key ground` | A relay's name, and its coil's draw and terminals. |
 | `operate tail when lights=side,head` | These loads should be on when all of these conditions hold, and off unless another such line applies. With no `when`, they're always on. |
 | `combination night lights=head` | Another combination to test. Switches that it leaves out are at rest. |
 
 Loads are fixed resistances, and wires have none. So the check knows nothing of a motor's starting
-current, voltage drop, diodes or the dynamo. Write a relay as a contact of the switch that works it.
+current, voltage drop, diodes or the dynamo.
+
+## Relays
+
+This is examples/fan-relay.plan, in which a thermostat works a fan through a relay:
+
+    battery 12V
+    switch ignition   off on
+    switch thermostat cold hot
+
+    fuse     F1          15A  battery  box
+    contact  ignition=on      box      key
+    wire     white     17.5A  key      dash
+    contact  thermostat=hot   dash     stat
+    relay    fan-relay 0.15A  stat     ground
+    contact  fan-relay=on     box      out
+    wire     green     17.5A  out      fan+
+    motor    fan         90W  fan+     ground
+
+    operate fan-relay fan when ignition=on thermostat=hot
+
+The coil is a load like any other, so it needs an `operate` line. The relay is also `off` or `on`,
+and `contact` lines and `when` conditions name it like a switch. A latch that you want is written
+`when latch=on`. Only its coil moves a relay, so it adds no combinations.
+
+A *try* sets the switches and goes in rounds, after each of which all relays move together. One
+that's off pulls in at half of the battery's voltage, and one that's on drops out below a tenth.
+Shorts and fuses are judged in every round, and a short ends the try. Loads and currents are judged
+once no relay moves. If the relays come back to an earlier round's states instead, each that keeps
+moving CHATTERS.
+
+Each tested combination is tried from cold, with all relays off. Each that settles is then followed
+by every tested combination that differs from it in one switch, with the relays as it left them. So
+if you add `lamp fan-on 2W out stat` to the plan above, the relay holds itself in through that lamp,
+and the fan is reported with:
+
+    Switches: ignition=on thermostat=hot then ignition=on (the others at rest)
+    Relays on: fan-relay
+
+Longer orders of switching aren't tried, and the report ends with a warning of that. To try one, give
+`--only` any number of combinations or names, joined by `then`. It starts from cold and judges only
+the last, or else the first that shorts or chatters.
 
 ## What's proved, and what isn't
 
@@ -59,38 +101,49 @@ Proved, for every run that gets as far as a report:
   those, and every named one. Each is a real way to set the switches, and none is counted twice.
   The untested count is all the ways less those tested, and the report's line about it begins
   "Combinations not tested" unless every way was tested.
-- **Switches.** A contact is closed just when its switch is in one of its positions. A load is meant
-  to be on just when all the conditions of one of its `operate` lines hold.
-- **Shorts.** If a tested combination has a short, one of the faults is a short whose path is closed
-  in that combination.
-- **Overloads and back paths.** In a tested combination with no short, there's a fault for each wire
+- **Switches.** A contact is closed just when its switch or relay is in one of its positions. A load
+  is meant to be on just when all the conditions of one of its `operate` lines hold.
+- **Relays.** After a round with no short, a relay is on just when its coil got half of the voltage,
+  or it was on and got a tenth. That goes by the voltages that are worked out, and allows a billionth
+  for rounding. A try only counts as settled if it has no short and no relay would move. One that
+  doesn't settle always gives a fault, and each relay that keeps moving has its own.
+- **Tries.** Each chosen combination is tried from cold. If that settles and the plan has a relay,
+  each chosen combination that differs in one switch is in some round with the relays as they were
+  left. Which step `--only` judges, and that it carries the relays along, is only tested.
+- **Shorts.** If any round of a try has a short, one of the faults is a short whose path is closed
+  in that round.
+- **Overloads and back paths.** Once a try has settled, there's a fault for each wire
   or fuse whose current is over its rating, and for each load that gets a tenth of the voltage and
   isn't meant to be on. This goes by the voltages and currents that are worked out. That those are
-  right, and cover every wire, is only tested. The fault may come from another combination, and
+  right, and cover every wire, is only tested. The fault may come from another try, and
   it's only tested that one of a load's reported paths feeds it in this one.
-- **Fuses.** If a path in a tested combination gets to a wire without crossing a fuse that's rated
+- **Fuses.** If a path in any round of a try gets to a wire without crossing a fuse that's rated
   no higher, the wire has a fault and isn't counted as protected. That covers every closed path from
   the battery, through loads too, but for two kinds: one that goes on from ground, and one that has
   passed a load, come to wiring that's joined to ground, and then crosses a load or turns away from
-  ground. A wire only counts as protected if a closed path gets to it in some tested combination.
-- **Faults.** Each fault's switch positions are among those tested, and a check that finds a fault
-  or a load that doesn't work never exits with 0.
+  ground. A wire only counts as protected if a closed path gets to it in some round.
+- **Faults.** Each fault's last switch positions are among those tested, and a check that finds a
+  fault or a load that doesn't work never exits with 0. That its steps lead to the relays that it
+  lists is only tested.
 
 The proofs stop at the list of faults. Printing it is only tested.
 
 Checked on every run, where a failed check would stop the program with no report:
-- Each fault's path starts at the battery, is unbroken with the switches as given, and shows that
-  kind of fault. The proof about shorts relies on this.
-- An overload's amps and a wrongly powered load's volts are measured a second way, from voltages
-  that have to obey Kirchhoff's laws. For a loop, which parts belong to it is partly taken on trust.
+- Each fault's path starts at the battery, is unbroken with the switches and relays as given, and
+  shows that kind of fault. The proof about shorts relies on this.
+- An overload's amps, and the volts of a wrongly powered load or a chattering relay, are measured a
+  second way, from voltages that have to obey Kirchhoff's laws. For a loop, which parts belong to it
+  is partly taken on trust.
 - Where a path is cut short for turning away from ground, there's really no way on to ground. The
   proof about fuses relies on this.
 
 Only tested: the voltages and currents behind anything that isn't a fault, that current flows in
-each load on the path of an overload or a wrongly powered load, the loads that don't work, that no
-wire is reported for a path that the fuse rule leaves out, and the printed report. Random cars, with
-various voltages, loads, contacts and `operate` lines, are compared with a separate, slow model.
-Their reports are read back and compared with it too, and each fault's printed switch positions,
-given to `--only`, have to print the same fault again.
+each load on the path of an overload, a wrongly powered load or a chattering relay, the loads that
+don't work, the `operate` lines that aren't met, that no wire is reported for a path that the fuse
+rule leaves out, and the printed report. Random cars, with various voltages, loads, contacts, relays
+and `operate` lines, are compared with a separate, slow model. Their reports are read back and
+compared with it too, and each fault's printed switch positions, given to `--only`, have to print
+the same fault again.
 
-A plan of 60 switches and 780 wires, which is 7,201 combinations, takes about five seconds.
+A plan of 60 switches and 780 wires, which is 7,201 combinations, takes about five seconds. One of 60
+switches that each work a fan through a relay takes about three.
