@@ -2,9 +2,11 @@
 
 ## Open questions about the spec
 
-- **Do the earlier steps of `--only` count toward a wire's protection?** They don't here, since it
-  judges only the last. So `--only 'a then b'` can count a wire as protected that `--only a` reports.
-  The full check judges both.
+- **Should `factory` also hide a wire's overload?** It doesn't here: only UNPROTECTED is left out. The
+  request for the mark says that a factory wire gets no fault of its own, but it speaks only of
+  missing fuses, and rule 5 says that you're told of every overloaded wire. A fan that you add can
+  overload the factory's wire, so that's still a fault, and fails the check. To hide it too, rule 5
+  would have to change.
 
 ## Rules that must always hold
 
@@ -20,6 +22,9 @@
 6. A line of my plan that can't be understood stops the check, and is never skipped.
 7. A relay moves only as its coil's voltage says, and a plan with a try that doesn't settle never
    passes.
+8. Marking a wire never changes what's reported about a wire that I haven't marked.
+9. The summary counts every fault that's left out.
+10. A plan with no marks gets the same report as it did before there were marks.
 
 ## Other rules
 
@@ -28,6 +33,11 @@
   tested, and then their second ones.
 - `--only` prints its steps as far as the one that it judges, and lists what's on only if that one
   settles. A `then` that begins a step is a combination's name.
+- The earlier steps of `--only` just set the relays, and don't count toward a wire's protection. So
+  `--only 'a then b'` can count a wire as protected that `--only a` reports.
+- A factory wire that no small enough fuse protects gets no UNPROTECTED fault. It's counted once in
+  "Faults left out", doesn't change the exit code, and isn't counted as protected.
+- A short is no wire's own fault, so it's reported even if its path has only factory wires.
 - A relay can't be set in `combination` or `--only`, even to `off`. Its name has to be allowed for
   both a new load and a new switch.
 - A fault or a load that doesn't work lists the relays that are on in its round, if any are.
