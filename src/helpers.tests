@@ -19,7 +19,7 @@ pub fn survey_of(plan: Plan) -> Survey {
 // A word for each part on a path.
 pub fn outline(plan: Plan, path: [Step]) -> Text {
   words: List<Text> = path.map(step => match plan.parts[step.part].kind {
-    :wire(name, _) | :fuse(name, _) => copy name
+    :wire(name, _, _) | :fuse(name, _) => copy name
     :contact(condition) => copy plan.name_of(condition.control)
     :load(load) => copy load.name
   })

@@ -163,7 +163,12 @@ fn Reader.add(edit self, statement: Statement) {
   match (statement.keyword, statement.words[..]) {
     (:battery, [volts]) => @set_battery(volts)
     (:switch, [name, _, _, ..]) => @add_switch(name, statement.words[1..])
-    (:wire, [color, amps, from, to]) => @add_part(:wire(color, read_amps(amps)), from, to, line)
+    (:wire, [color, amps, from, to]) => {
+      @add_part(:wire(color, read_amps(amps), is_factory: false), from, to, line)
+    }
+    (:wire, [color, amps, from, to, mark]) if is_same_name(mark, "factory") => {
+      @add_part(:wire(color, read_amps(amps), is_factory: true), from, to, line)
+    }
     (:fuse, [name, amps, from, to]) => {
       if not @fuses.add(unicode.name_key(name)) { fail repeated("a fuse", name) }
       @add_part(:fuse(name, read_amps(amps)), from, to, line)

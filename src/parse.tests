@@ -31,7 +31,7 @@ test "reads each kind of part, in any order and any case" {
       to: 3,
       line: 1,
     },
-    Part { kind: :wire("red/white", 17.5), from: 0, to: 4, line: 2 },
+    Part { kind: :wire("red/white", 17.5, is_factory: false), from: 0, to: 4, line: 2 },
     Part { kind: :fuse("F1", 8), from: 4, to: 2, line: 4 },
     Part {
       kind: :load(Load { kind: :motor, name: "fan", draw: :amps(2) }),
@@ -89,6 +89,39 @@ test complaint_after_relay {
   "operate tail when main=on main=off" => "5: main is given twice"
   "combination c lights=side main=on"  => "5: main is a relay, so only its coil can move it"
   "combination c main=off"             => "5: main is a relay, so only its coil can move it"
+}
+
+test "a wire may end with the word factory, in any case" {
+  mark = each("factory", "FACTORY", "Factory # as built")
+  expect read_plan(start + "wire red 8A a b {mark}").parts[1]
+    == Part { kind: :wire("red", 8, is_factory: true), from: 2, to: 3, line: 4 }
+}
+
+test "a color or a terminal that's named factory isn't a mark" {
+  plan = read_plan(start + "wire factory 8A a factory\nwire red 8A b factory factory")
+  expect plan.terminals[2..] == ["a", "factory", "b"]
+  expect plan.parts[1..] == [
+    Part { kind: :wire("factory", 8, is_factory: false), from: 2, to: 3, line: 4 },
+    Part { kind: :wire("red", 8, is_factory: true), from: 4, to: 3, line: 5 },
+  ]
+}
+
+test "no other word may follow a wire's terminals" {
+  words = each("factroy", "factory2", "factory factory", "c factory", "factory c")
+  expect complaint("wire red 8A a b {words}") == "expected a line like 'wire COLOR 8A FROM TO'"
+}
+
+test "only a wire may be marked" {
+  part = each(
+    "fuse F 8A",
+    "contact lights=side",
+    "lamp x 5W",
+    "motor x 5W",
+    "accessory x 2A",
+    "relay x 1A",
+  )
+  expect complaint("{part} a b") == ""
+  expect complaint("{part} a b factory").starts_with("expected a line like '{part.cut(' ').0} ")
 }
 
 test "reads a file from Windows" {

@@ -22,7 +22,7 @@ pub spec fn is_closed_step(plan: Plan, round: Round, step: Step) -> Bool {
 
 // The step crosses a wire, a fuse or a contact.
 pub spec fn is_conductor(plan: Plan, step: Step) -> Bool {
-  plan.parts.get(step.part)?.kind is some(:wire(_, _) | :fuse(_, _) | :contact(_))
+  plan.parts.get(step.part)?.kind is some(:wire(_, _, _) | :fuse(_, _) | :contact(_))
 }
 
 // The path starts at the battery, has no gaps, and crosses only parts that conduct.

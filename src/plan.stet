@@ -59,7 +59,7 @@ pub type Draw = watts(Rating) | amps(Rating)
 pub data Load { kind: LoadKind, name: Text, draw: Draw }
 
 pub type PartKind =
-  | wire(color: Text, rating: Rating)
+  | wire(color: Text, rating: Rating, is_factory: Bool)
   | fuse(name: Text, rating: Rating)
   | contact(closed_when: Condition)
   | load(Load)
@@ -147,7 +147,7 @@ pub fn Part.conducts(self, round: Round) -> Bool {
 pub fn Part.is_load(self) -> Bool { @kind is :load(_) }
 
 pub fn Part.wire_rating(self) -> Rating? {
-  if @kind is :wire(_, rating) { rating } else { none }
+  if @kind is :wire(_, rating, _) { rating } else { none }
 }
 
 pub fn Part.protects(self, wire_rating: Rating) -> Bool {
@@ -156,7 +156,7 @@ pub fn Part.protects(self, wire_rating: Rating) -> Bool {
 
 pub fn Part.is_overloaded_by(self, amps: Hundredths) -> Bool {
   match @kind {
-    :wire(_, rating) | :fuse(_, rating) => amps > rating
+    :wire(_, rating, _) | :fuse(_, rating) => amps > rating
     :contact(_) | :load(_) => false
   }
 }

@@ -14,7 +14,7 @@ pub data Protection {
 
 // Every path that ends with the wire crosses a fuse that's rated no higher than the wire.
 pub spec fn is_fused(plan: Plan, steps: [Step], wire: PartId) -> Bool {
-  plan.parts.get(wire)?.kind is some(:wire(_, wire_rating)) and every path: List<Step> {
+  plan.parts.get(wire)?.kind is some(:wire(_, wire_rating, _)) and every path: List<Step> {
     if paths.is_path(path, steps, battery) and path.last()?.part == wire {
       any step in path { is_fuse_within(plan, step, wire_rating) }
     }
@@ -27,7 +27,7 @@ spec fn is_fuse_within(plan: Plan, step: Step, limit: Rating) -> Bool {
 
 // The path is a feed that ends with the wire, and has no fuse that's rated as low as the wire.
 pub spec fn exposes(plan: Plan, round: Round, path: [Step], wire: PartId) -> Bool {
-  plan.parts.get(wire)?.kind is some(:wire(_, wire_rating))
+  plan.parts.get(wire)?.kind is some(:wire(_, wire_rating, _))
     and is_feed(plan, round, path)
     and path.last()?.part == wire
     and every step in path { not is_fuse_within(plan, step, wire_rating) }
@@ -92,7 +92,7 @@ pub fn Protection.of(plan: Plan, rounds: [Round]) -> Protection {
   }
 
   prove every part in plan.parts {
-    if part.kind is :wire(_, rating) { ratings.has(rating) }
+    if part.kind is :wire(_, rating, _) { ratings.has(rating) }
   }
 
   prove every round in rounds {
@@ -119,7 +119,7 @@ spec fn are_fused_or_found(
   found: Map<PartId, Fault>,
 ) -> Bool {
   every id, part in plan.parts {
-    if part.kind is :wire(_, rating) and ratings.has(rating) {
+    if part.kind is :wire(_, rating, _) and ratings.has(rating) {
       found.has(id) or is_fused(plan, steps, id)
     }
   }

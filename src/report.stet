@@ -162,7 +162,7 @@ fn locate(plan: Plan, id: PartId) -> Text {
 
 fn label(plan: Plan, part: Part) -> Text {
   match part.kind {
-    :wire(color, _) => "{color} wire"
+    :wire(color, _, _) => "{color} wire"
     :fuse(name, _) => "fuse {name}"
     :contact(closed_when) => "contact {condition_text(plan, closed_when)}"
     :load(load) => "{load.kind.name} {load.name}"
@@ -171,7 +171,7 @@ fn label(plan: Plan, part: Part) -> Text {
 
 fn rating_of(part: Part) -> Text {
   match part.kind {
-    :wire(_, amps) | :fuse(_, amps) => "{number(amps)} A"
+    :wire(_, amps, _) | :fuse(_, amps) => "{number(amps)} A"
     :contact(_) => ""
     :load(load) => match load.draw {
       :watts(watts) => "{number(watts)} W"

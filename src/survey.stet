@@ -63,7 +63,8 @@ spec fn is_stray(plan: Plan, round: Round, load: Powered) -> Bool {
 }
 
 spec fn is_overloaded(plan: Plan, part: PartId, current: Current) -> Bool {
-  plan.parts.get(part)?.kind is some(:wire(_, rating) | :fuse(_, rating)) and current.amps > rating
+  plan.parts.get(part)?.kind is some(:wire(_, rating, _) | :fuse(_, rating))
+    and current.amps > rating
 }
 
 spec fn tell_of_chatter(faults: [Fault], coil: PartId) -> Bool {
