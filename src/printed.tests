@@ -56,6 +56,7 @@ fn read_survey(car: Car, sections: [Text]) -> Survey {
     shorted_count: unchecked_count(summary, "A short"),
     chatter_count: unchecked_count(summary, "Chatter"),
     faults,
+    left_out_wires: Set(),
     failures: read_failures(car, listed(sections, "NOT WORKING")),
     untested_duties: listed(sections, "NOT TESTED: no tested combination")
       .map(row => Duty { loads: [], conditions: [], line: whole(between(row, "(line ", ")")) }),

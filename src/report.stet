@@ -213,6 +213,10 @@ fn summary(plan: Plan, survey: Survey) -> Text {
   var lines: List<Text> = [
     "Found {found} in {survey.tested.size.with_noun("tested combination", "tested combinations")}.",
   ]
+  if not survey.left_out_wires.is_empty() {
+    lines.push("Faults left out for factory wires: {survey.left_out_wires.size.with_commas()}.")
+  }
+
   if not survey.failures.is_empty() { lines.push("Loads not working: {survey.failures.size}.") }
   for (cause, count) in [("A short", survey.shorted_count), ("Chatter", survey.chatter_count)] {
     if count == 0 { continue }

@@ -19,9 +19,10 @@ pub data Failure { load: PartId, round: Round, volts: F64 }
 
 pub data Survey {
   tested: Set<Combination>,
-  shorted_count: Int,   // How many of those have a try with a short.
-  chatter_count: Int,   // How many have a try that chatters.
-  faults: List<Fault>,  // The most urgent kinds come first.
+  shorted_count: Int,           // How many of those have a try with a short.
+  chatter_count: Int,           // How many have a try that chatters.
+  faults: List<Fault>,          // The most urgent kinds come first.
+  left_out_wires: Set<PartId>,  // Factory wires that are unprotected. `faults` doesn't say so.
   failures: List<Failure>,
   untested_duties: List<Duty>,
   protected_wires: List<PartId>,
@@ -65,6 +66,14 @@ spec fn is_stray(plan: Plan, round: Round, load: Powered) -> Bool {
 spec fn is_overloaded(plan: Plan, part: PartId, current: Current) -> Bool {
   plan.parts.get(part)?.kind is some(:wire(_, rating, _) | :fuse(_, rating))
     and current.amps > rating
+}
+
+spec fn is_marked(plan: Plan, part: PartId) -> Bool {
+  plan.parts.get(part)?.kind is some(:wire(_, _, is_factory)) and is_factory
+}
+
+spec fn tell_of_unprotected(faults: [Fault], wire: PartId) -> Bool {
+  any fault in faults { fault.problem is :unprotected(id) and id == wire }
 }
 
 spec fn tell_of_chatter(faults: [Fault], coil: PartId) -> Bool {
@@ -147,12 +156,17 @@ pub fn Survey.of(plan: Plan, tries: [Try]) -> Survey {
     every round in rounds_of(tries) { is_fused(plan, live_steps(plan, round), wire) }
   }
 
-  // The harm: a wire that can be fed with no small enough fuse is never passed over.
+  // The harm: a wire that can be fed with no small enough fuse is never passed over. It has a
+  // fault, unless it's the factory's, and then it's counted as left out.
   claim every round in rounds_of(tries) {
     every wire: PartId {
       if is_exposed_in(plan, round, wire) {
         not result.protected_wires.has(wire)
-          and any fault in result.faults { fault.problem is :unprotected(id) and id == wire }
+          and if is_marked(plan, wire) {
+            result.left_out_wires.has(wire)
+          } else {
+            tell_of_unprotected(result.faults, wire)
+          }
       }
     }
   }
@@ -178,7 +192,15 @@ pub fn Survey.of(plan: Plan, tries: [Try]) -> Survey {
   }
 
   protection = Protection.of(plan, rounds_of(tries))
-  faults = findings.faults() + by_line(protection.unprotected)
+
+  // The mark only excuses a missing fuse. An overload may come from the owner's own work, and they
+  // have to be told of every one.
+  left_out_wires =
+    Set.of(protection.unprotected.keys().filter(wire => plan.parts[wire].is_factory_wire()))
+  var unprotected = copy protection.unprotected
+  unprotected.retain((wire, _) => not left_out_wires.has(wire))
+
+  faults = findings.faults() + by_line(unprotected)
   prove findings.are_among(faults)
   prove every attempt in tries { tell_of_short(faults, plan, attempt.last()) }
   prove every attempt in tries {
@@ -209,6 +231,7 @@ pub fn Survey.of(plan: Plan, tries: [Try]) -> Survey {
     shorted_count: count_with(findings.tested, tries, attempt => attempt.ending is :short),
     chatter_count: count_with(findings.tested, tries, attempt => attempt.ending is :chatter(_)),
     faults,
+    left_out_wires,
     failures: by_line(findings.failures),
     untested_duties: plan.duties.filter(duty => not tries.any(attempt => meets(attempt, duty))),
     protected_wires: protection.protected,
