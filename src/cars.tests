@@ -17,6 +17,7 @@ pub data Piece {
   ends: [Int; 2],
   amount: F64,
   is_in_watts: Bool = false,
+  is_factory: Bool = false,
   setting: Setting,
   length: F64,
 }
@@ -174,6 +175,13 @@ pub fn behind_three_switches(kind: Kind) -> Car {
   Car { volts: 12.0, position_counts: [3, 3, 3], pieces, orders: [], named: [[1, 2, 1]] }
 }
 
+// The same car, with about half of its wires marked as the factory's.
+pub fn Car.marked(self, seed: u64) -> Car {
+  var rng = random.new(seed ^ 0xfac), pieces = copy @pieces
+  for edit piece in pieces { piece.is_factory = piece.kind == :wire and rng.below(2) == 0 }
+  Car { ..self, pieces }
+}
+
 fn random_setting(edit rng: random.Rng, position_counts: [Int], switch: Int) -> Setting {
   var positions = List.filled_by(position_counts[switch], position => position)
   rng.shuffle(edit positions)
@@ -194,11 +202,12 @@ pub fn Car.written(self) -> Text {
   for id, piece in @pieces {
     ends = "{terminal_names[piece.ends[0]]} {terminal_names[piece.ends[1]]}"
     unit = if piece.is_in_watts { "W" } else { "A" }
+    mark = if piece.is_factory { " factory" } else { "" }
     text.add(
       if piece.kind == :contact {
         "contact {piece.setting.written()} {ends}\n"
       } else {
-        "{piece.kind.name} p{id} {piece.amount}{unit} {ends}\n"
+        "{piece.kind.name} p{id} {piece.amount}{unit} {ends}{mark}\n"
       }
     )
   }

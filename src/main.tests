@@ -758,6 +758,26 @@ test "the faults of a car with relays are true, and come back with --only" (seed
   with_tool(() => for each in model.ten_seeds(seed) { _ = check_car(cars.relay_car(each)) })
 }
 
+// Expects that the marks turn their wires' UNPROTECTED faults into a count, and do nothing else.
+fn check_marks(car: cars.Car, seed: u64, options: Str) {
+  marked = car.marked(seed)
+  stdout = printed.with_marks(marked, run_command("- {options}", input: car.written()).stdout)
+  passes = stdout.contains("Found no faults") and not stdout.contains("NOT WORKING")
+  expect run_command("- {options}", input: marked.written())
+    == CommandResult { exit_code: if passes { 0 } else { 1 }, stdout }
+}
+
+test "marks change nothing else in a random car's report" (seed: u64) with scenarios {
+  with_tool(
+    () => for each in model.ten_seeds(seed) {
+      for car in [cars.varied_car(each), cars.relay_car(each)] {
+        check_marks(car, each, "")
+        check_marks(car, each, "--only 's0=1 then s1=1 s2=1'")
+      }
+    }
+  )
+}
+
 // Random cars seldom have such a fault.
 test "a fault that needs three switches comes back with --only" with scenarios {
   (kind, expected) = each(

@@ -366,7 +366,10 @@ fn expect_same_protection(car: Car, runs: [Run], survey: Survey) {
 
   for id, piece in car.pieces {
     if piece.kind != :wire { continue }
-    is_reported = survey.faults.any(fault => fault.problem is :unprotected(wire) and wire == id)
+    has_fault = survey.faults.any(fault => fault.problem is :unprotected(wire) and wire == id)
+    is_left_out = survey.left_out_wires.any(wire => wire == id)
+    expect if piece.is_factory { not has_fault } else { not is_left_out }
+    is_reported = has_fault or is_left_out
     is_protected = survey.protected_wires.any(wire => wire == id)
     if exposed.has(id) { expect is_reported and not is_protected }
     if is_exact {
@@ -428,6 +431,12 @@ test "varied cars agree with the model" (seed: u64) {
 
 test "cars with relays agree with the model" (seed: u64) {
   for each in ten_seeds(seed) { compare(relay_car(each)) }
+}
+
+test "cars with factory wires agree with the model" (seed: u64) {
+  for each in ten_seeds(seed) {
+    for car in [varied_car(each), relay_car(each)] { compare(car.marked(each)) }
+  }
 }
 
 test "some cars with relays show each kind of problem only after a second step" {

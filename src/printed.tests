@@ -186,3 +186,23 @@ fn between(text: Str, start: Str, end: Str) -> Text {
 }
 
 fn whole(text: Str) -> Int { text.to_int() else panic("'{text}' isn't a number") }
+
+// What the report on a marked car has to be, going by the report on that car with no marks.
+pub fn with_marks(car: Car, unmarked: Str) -> Text {
+  all = sections_of(unmarked)
+  var kept = all.filter(section => {
+    not (section.starts_with("UNPROTECTED") and car.pieces[located(car, section)].is_factory)
+  })
+
+  left_out = all.size - kept.size
+  summary = kept.pop() else panic("no summary in {unmarked}")
+  count = kept.count(section => is_fault(section))
+  found = if count == 0 { "no faults" } else { count.with_noun("fault", "faults") }
+  var lines: List<Text> = summary.lines().map(line => copy line)
+  lines[0] = "Found {found} in {between(summary, " in ", "\n")}"
+  if left_out > 0 {
+    lines.insert(1, "Faults left out for factory wires: {left_out}.")
+  }
+
+  (kept + [lines.join("\n")]).join("\n\n") + "\n"
+}
