@@ -171,6 +171,21 @@ pub fn Survey.of(plan: Plan, tries: [Try]) -> Survey {
     }
   }
 
+  // Each fault that the check of the fuses finds is kept as it is, or else counted as left out.
+  claim if Protection.of(plan, rounds_of(tries)) returns found {
+    (every wire: PartId {
+      result.left_out_wires.has(wire) == (found.unprotected.has(wire) and is_marked(plan, wire))
+    })
+      and every wire, fault in found.unprotected {
+        is_marked(plan, wire) or any kept in result.faults { identical(kept, fault) }
+      }
+  }
+
+  claim every wire in result.left_out_wires { not result.protected_wires.has(wire) }
+  claim every fault in result.faults {
+    if fault.problem is :unprotected(wire) { not is_marked(plan, wire) }
+  }
+
   // A wire isn't called protected just because no path gets to it.
   claim every wire in result.protected_wires {
     any round in rounds_of(tries) { is_reached_in(plan, round, wire) }
@@ -273,6 +288,7 @@ fn meets(attempt: Try, duty: Duty) -> Bool {
 
 fn Findings.faults(self) -> List<Fault> {
   claim every fault in result { @tested.has(fault.round.combination) }
+  claim every fault in result { fault.problem is not :unprotected(_) }
   claim every path, _ in @shorts {
     any fault in result { fault.problem is :short and fault.path == path }
   }
