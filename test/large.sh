@@ -24,6 +24,13 @@ awk 'BEGIN {
 grep -qF 'Found no faults in 7,201 tested combinations.' out
 grep -qF 'Wires protected on every tested path: 780 of 780.' out
 
+# The same with fuses that are too large, and every wire marked as the factory's.
+sed '/^fuse /s/ 5A / 35A /; /^wire /s/$/ factory/' wide.plan > factory.plan
+"$PROGRAM" factory.plan > out
+grep -qF 'Found no faults in 7,201 tested combinations.' out
+grep -qF 'Faults left out for factory wires: 780.' out
+grep -qF 'Wires protected on every tested path: 0 of 780.' out
+
 # One loop of 50,000 wires, with a thin one halfway around.
 awk 'BEGIN {
   print "battery 12V\nfuse f 8A battery t0\nmotor fan 5A t1 ground\noperate fan"

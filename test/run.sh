@@ -37,6 +37,13 @@ expect_text out 'Found 12 faults in 55 tested combinations.'
 expect_exit 1 "$PROGRAM" "$examples/two-fuse-saloon.plan" --only 'ignition=on fan=auto'
 expect_text out 'SHORT: battery to ground'
 
+# With every wire marked as the factory's, only the unprotected ones drop out of the report.
+sed '/^wire /s/$/ factory/' "$examples/two-fuse-saloon.plan" > marked.plan
+expect_exit 1 "$PROGRAM" marked.plan
+expect_text out 'OVERLOADED: green wire from A4 to dash'
+expect_text out 'Found 6 faults in 55 tested combinations.'
+expect_text out 'Faults left out for factory wires: 6.'
+
 expect_exit 0 "$PROGRAM" - < "$examples/fog-lamp.plan"
 expect_text out 'Wires protected on every tested path: 3 of 3.'
 
