@@ -42,6 +42,7 @@ two *terminals*, which you name as you like. Two are built in: `battery` is the 
 | `switch lights off side head` | A switch and its positions. It rests in the first. |
 | `contact lights=side,head box dash` | A contact that joins `box` to `dash` in those positions. |
 | `wire red/white 8A dash tails` | A wire's color, its rating and its two terminals. |
+| `wire brown 35A battery A1 factory` | The same, for a wire that you've [marked as the factory's](#factory-wires). |
 | `fuse F1 8A battery box` | A fuse's name, its continuous rating and its terminals. |
 | `lamp tail 5W tails ground` | A load, in watts or amps. `motor` and `accessory` work the same way. |
 | `relay main 0.15A key ground` | A relay's name, and its coil's draw and terminals. |
@@ -50,6 +51,26 @@ two *terminals*, which you name as you like. Two are built in: `battery` is the 
 
 Loads are fixed resistances, and wires have none. So the check knows nothing of a motor's starting
 current, voltage drop, diodes or the dynamo.
+
+## Factory wires
+
+The factory left many wires without a small enough fuse. If you won't be changing one, end its line
+with the word `factory`, after its two terminals:
+
+    wire brown 35A battery A1 factory
+
+It then gets no UNPROTECTED fault, so that it doesn't bury the faults in your own work. Such faults
+aren't counted as found and don't change the exit code. The summary counts each of them once, with
+`--only` too:
+
+    Found no faults in 2 tested combinations.
+    Faults left out for factory wires: 2.
+    Wires protected on every tested path: 0 of 2.
+
+The mark covers only the wire on that line, and doesn't make it count as protected. The wire still
+carries current, shows in the paths of other faults, and is listed if no tested path reaches it.
+**An overloaded factory wire is still a fault**, since it may be your fan that overloads it. Only a
+wire can be marked, and a terminal may still be named `factory`.
 
 ## Relays
 
@@ -96,7 +117,7 @@ the last, or else the first that shorts or chatters.
 
 Proved, for every run that gets as far as a report:
 - **Reading.** A plan that's accepted has one entry for each line that isn't blank or a comment.
-  That the entry says what the line does is only tested.
+  That the entry says what the line does, `factory` included, is only tested.
 - **Combinations.** Those chosen include all at rest, every position of each switch, every pair of
   those, and every named one. Each is a real way to set the switches, and none is counted twice.
   The untested count is all the ways less those tested, and the report's line about it begins
@@ -118,19 +139,24 @@ Proved, for every run that gets as far as a report:
   right, and cover every wire, is only tested. The fault may come from another try, and
   it's only tested that one of a load's reported paths feeds it in this one.
 - **Fuses.** If a path in any round of a try gets to a wire without crossing a fuse that's rated
-  no higher, the wire has a fault and isn't counted as protected. That covers every closed path from
-  the battery, through loads too, but for two kinds: one that goes on from ground, and one that has
-  passed a load, come to wiring that's joined to ground, and then crosses a load or turns away from
-  ground. A wire only counts as protected if a closed path gets to it in some round.
+  no higher, the wire isn't counted as protected. It has a fault, or if it's marked `factory`, it's
+  counted as left out. That covers every closed path from the battery, through loads too, but for
+  two kinds: one that goes on from ground, and one that has passed a load, come to wiring that's
+  joined to ground, and then crosses a load or turns away from ground. A wire only counts as
+  protected if a closed path gets to it in some round.
+- **Factory wires.** Those counted as left out are just the marked ones that the check of the fuses
+  finds unprotected, each once. No marked wire has an UNPROTECTED fault, and every other wire keeps
+  the one that was found for it. What's said above of shorts and overloads holds for marked wires
+  too. That a mark changes nothing else in the report is only tested.
 - **Faults.** Each fault's last switch positions are among those tested, and a check that finds a
-  fault or a load that doesn't work never exits with 0. That its steps lead to the relays that it
-  lists is only tested.
+  load that doesn't work, or a fault that isn't left out, never exits with 0. That a fault's steps
+  lead to the relays that it lists is only tested.
 
 The proofs stop at the list of faults. Printing it is only tested.
 
 Checked on every run, where a failed check would stop the program with no report:
-- Each fault's path starts at the battery, is unbroken with the switches and relays as given, and
-  shows that kind of fault. The proof about shorts relies on this.
+- Each reported fault's path starts at the battery, is unbroken with the switches and relays as
+  given, and shows that kind of fault. The proof about shorts relies on this.
 - An overload's amps, and the volts of a wrongly powered load or a chattering relay, are measured a
   second way, from voltages that have to obey Kirchhoff's laws. For a loop, which parts belong to it
   is partly taken on trust.
@@ -143,7 +169,8 @@ don't work, the `operate` lines that aren't met, that no wire is reported for a 
 rule leaves out, and the printed report. Random cars, with various voltages, loads, contacts, relays
 and `operate` lines, are compared with a separate, slow model. Their reports are read back and
 compared with it too, and each fault's printed switch positions, given to `--only`, have to print
-the same fault again.
+the same fault again. With some of their wires marked `factory`, their reports have to be the same
+but for those wires' UNPROTECTED faults and the summary's counts of faults.
 
 A plan of 60 switches and 780 wires, which is 7,201 combinations, takes about five seconds. One of 60
 switches that each work a fan through a relay takes about three.
