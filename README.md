@@ -115,62 +115,63 @@ the last, or else the first that shorts or chatters.
 
 ## What's proved, and what isn't
 
-Proved, for every run that gets as far as a report:
-- **Reading.** A plan that's accepted has one entry for each line that isn't blank or a comment.
-  That the entry says what the line does, `factory` included, is only tested.
-- **Combinations.** Those chosen include all at rest, every position of each switch, every pair of
-  those, and every named one. Each is a real way to set the switches, and none is counted twice.
-  The untested count is all the ways less those tested, and the report's line about it begins
-  "Combinations not tested" unless every way was tested.
+These are proved of every run that gets as far as a report. They go by the voltages and currents that
+the program works out. **That those figures are right, and cover every wire, isn't proved.**
+
+- **Reading.** No line is skipped, unless it's blank or a comment. That each is read correctly,
+  `factory` included, is only tested.
+- **Combinations.** Without `--only`, the check tests all at rest, every position of each switch,
+  every pair of those, and every named combination. Each is a real way to set the switches, and is
+  counted once. If any way is left over, the report says "Combinations not tested", and the count of
+  those is right.
 - **Switches.** A contact is closed just when its switch or relay is in one of its positions. A load
   is meant to be on just when all the conditions of one of its `operate` lines hold.
-- **Relays.** After a round with no short, a relay is on just when its coil got half of the voltage,
-  or it was on and got a tenth. That goes by the voltages that are worked out, and allows a billionth
-  for rounding. A try only counts as settled if it has no short and no relay would move. One that
-  doesn't settle always gives a fault, and each relay that keeps moving has its own.
-- **Tries.** Each chosen combination is tried from cold. If that settles and the plan has a relay,
-  each chosen combination that differs in one switch is in some round with the relays as they were
-  left. Which step `--only` judges, and that it carries the relays along, is only tested.
-- **Shorts.** If any round of a try has a short, one of the faults is a short whose path is closed
-  in that round.
-- **Overloads and back paths.** Once a try has settled, there's a fault for each wire
-  or fuse whose current is over its rating, and for each load that gets a tenth of the voltage and
-  isn't meant to be on. This goes by the voltages and currents that are worked out. That those are
-  right, and cover every wire, is only tested. The fault may come from another try, and
-  it's only tested that one of a load's reported paths feeds it in this one.
-- **Fuses.** If a path in any round of a try gets to a wire without crossing a fuse that's rated
-  no higher, the wire isn't counted as protected. It has a fault, or if it's marked `factory`, it's
-  counted as left out. That covers every closed path from the battery, through loads too, but for
-  two kinds: one that goes on from ground, and one that has passed a load, come to wiring that's
-  joined to ground, and then crosses a load or turns away from ground. A wire only counts as
-  protected if a closed path gets to it in some round.
-- **Factory wires.** Those counted as left out are just the marked ones that the check of the fuses
-  finds unprotected, each once. No marked wire has an UNPROTECTED fault, and every other wire keeps
-  the one that was found for it. What's said above of shorts and overloads holds for marked wires
-  too. That a mark changes nothing else in the report is only tested.
-- **Faults.** Each fault's last switch positions are among those tested, and a check that finds a
-  load that doesn't work, or a fault that isn't left out, never exits with 0. That a fault's steps
-  lead to the relays that it lists is only tested.
+- **Relays.** A relay pulls in at half of the voltage and drops out below a tenth, allowing a
+  billionth for rounding. A try only counts as settled if it has no short and no relay would move.
+  One that doesn't settle always gives a fault, and each relay that keeps moving has its own.
+- **Tries.** Without `--only`, each tested combination is tried from cold. If it settles, each
+  tested combination that's one switch away is also tried, with the relays as they were left. That
+  `--only` follows its steps and judges the right one is only tested.
+- **Shorts.** If any round of a try has a short, the report has a short that happens in that round.
+- **Overloads and back paths.** Once a try has settled, there's a fault for each wire or fuse whose
+  current is over its rating, and for each load that gets a tenth of the voltage and isn't meant to
+  be on. The fault may be printed with another try's switches and path.
+- **Fuses.** A wire only counts as protected if some tested path reaches it, and every such path
+  crosses a fuse that's rated no higher. If one doesn't, the wire has a fault, or is counted as left
+  out if it's marked `factory`. This covers every round, and paths through loads too. A path ends at
+  ground. Once it has passed a load and come to wiring that's joined to ground, it only counts while
+  it heads for ground and crosses no more loads.
+- **Factory wires.** A marked wire that's found unprotected is counted once as left out, and has no
+  UNPROTECTED fault. No other wire is left out, and no mark hides a short or an overload. That a mark
+  changes nothing else in the report is only tested.
+- **Faults.** Each fault's last switch positions are among those tested. The exit code is never 0 if
+  the report has a fault or a load that doesn't work.
 
-The proofs stop at the list of faults. Printing it is only tested.
+It isn't proved that a sound plan passes. In one known case there's a fault too many: **next to a
+short, a properly fused wire can be called UNPROTECTED**, or counted as left out. So mend shorts
+first. REVIEWS.md has an example.
 
-Checked on every run, where a failed check would stop the program with no report:
+These are checked on every run, and a failed check would stop the program with no report:
 - Each reported fault's path starts at the battery, is unbroken with the switches and relays as
   given, and shows that kind of fault. The proof about shorts relies on this.
 - An overload's amps, and the volts of a wrongly powered load or a chattering relay, are measured a
   second way, from voltages that have to obey Kirchhoff's laws. For a loop, which parts belong to it
   is partly taken on trust.
-- Where a path is cut short for turning away from ground, there's really no way on to ground. The
+- Where a path is dropped for turning away from ground, there's really no way on to ground. The
   proof about fuses relies on this.
 
-Only tested: the voltages and currents behind anything that isn't a fault, that current flows in
-each load on the path of an overload, a wrongly powered load or a chattering relay, the loads that
-don't work, the `operate` lines that aren't met, that no wire is reported for a path that the fuse
-rule leaves out, and the printed report. Random cars, with various voltages, loads, contacts, relays
-and `operate` lines, are compared with a separate, slow model. Their reports are read back and
-compared with it too, and each fault's printed switch positions, given to `--only`, have to print
-the same fault again. With some of their wires marked `factory`, their reports have to be the same
-but for those wires' UNPROTECTED faults and the summary's counts of faults.
+These are only tested:
+- The report as it's printed, and that a fault's `Switches:` given to `--only` shows it again, with
+  the same relays on.
+- The voltages and currents behind anything that isn't a fault.
+- That current flows in each load on the path of an overload, a wrongly powered load or a chattering
+  relay, and that a wrongly powered load always has a reported path that's feeding it.
+- Finding the loads that don't work, and the `operate` lines that aren't met.
+- That no wire is called unprotected by a path that doesn't count. The random cars are only checked
+  for this if they have no short, and no fuse in their ground wiring.
+
+The tests compare random cars, and their printed reports, with a separate, slow model. The cars have
+various voltages, loads, contacts, relays, `operate` lines and `factory` marks.
 
 A plan of 60 switches and 780 wires, which is 7,201 combinations, takes about five seconds. One of 60
 switches that each work a fan through a relay takes about three.
