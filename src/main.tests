@@ -732,6 +732,43 @@ test "a short through nothing but factory wires is still a fault" with scenarios
   })
 }
 
+const headlamps = """
+  fuse F1 15A battery box
+  wire blue 8A box heads factory
+  lamp left 55W heads ground
+  lamp right 55W heads ground
+  operate left right
+  """
+
+test "the charging voltage can't hide an overload" with scenarios {
+  with_tool(() => {
+    write_file("car.plan", "battery 13.8V\n" + headlamps.replace("15A", "8A"))
+    expect run_command("car.plan") == refusal("""
+      wirecheck: car.plan:1: '13.8V' isn't 6V, 12V or 24V, so give the voltage that's marked on the lamps
+
+      """)
+
+    result = run_command("-", input: "battery 12.0v\n" + headlamps)
+    expect result.exit_code == 1
+    expect result.stdout == """
+      OVERLOADED: blue wire from box to heads (line 3)
+        It's rated 8 A and carries 9.17 A.
+        On at the time: lamp left, lamp right
+        Switches: all at rest
+        Path from the battery:
+          fuse F1    15 A  to box     line 2
+          blue wire   8 A  to heads   line 3
+          lamp left  55 W  to ground  line 4
+
+      Found 1 fault in 1 tested combination.
+      Faults left out for factory wires: 1.
+      Wires protected on every tested path: 0 of 1.
+      Every combination of the switches was tested.
+
+      """
+  })
+}
+
 // Expects a true report whose switch positions bring each fault back, and returns those faults.
 fn check_car(car: cars.Car) -> List<Text> {
   write_file("car", car.written())
