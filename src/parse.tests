@@ -237,6 +237,30 @@ test "a number has to have its unit, and be in range" {
   expect mistakes_in("battery 0V") == ["1: '0V' isn't a voltage from 1V to 100V"]
 }
 
+// The amps that a 48 W lamp is taken to draw, or none if the voltage is refused.
+fn amps_at(volts: Str) -> F64? {
+  plan = read_plan("battery {volts}\nlamp head 48W battery ground") catch _ { return none }
+  :load(lamp) = plan.parts[0].kind else panic("a lamp is a load")
+  plan.full_amps(lamp)
+}
+
+test "watts only become amps at a voltage that lamps are made for" {
+  for hundredths in 0..=12_000 {
+    expected: F64? = match hundredths {
+      600 => 8.0
+      1200 => 4.0
+      2400 => 2.0
+      else => none
+    }
+
+    expect amps_at("{hundredths / 100}.{(hundredths % 100).zero_pad(2)}V") == expected
+  }
+}
+
+test "a voltage may be written in any way" {
+  expect amps_at(each("12V", "12v", "12.0v", "12.000V", "012V", "+12V", "12.V")) == 4.0
+}
+
 test "lists several mistakes at once" {
   expect mistakes_in(start + "fuse F 1A a b\nfuse f 1A a b\nwire red 8A a a")
     == ["5: there's already a fuse named 'f'", "6: both ends are on 'a'"]
