@@ -63,8 +63,8 @@
 - Unreached wires, `operate` lines that no tested combination meets, and terminals with only one
   part on them are listed, but don't change the exit code. `--only` leaves those lists out.
 - `--only` can be given just once.
-- The battery is from 1 to 100 V, and ratings and loads are from 0.01 to 10,000, with at most two
-  decimals. The arithmetic needs some range, and no car is outside this one.
+- Ratings and loads are from 0.01 to 10,000, with at most two decimals. The arithmetic needs some
+  range, and no car is outside this one.
 - A plan is refused if nothing is connected to `battery` or to `ground`, or a part has both ends on
   one terminal.
 - Lines end with LF or CR LF. Any other line break in the middle of a line is refused, even in a

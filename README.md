@@ -38,7 +38,7 @@ two *terminals*, which you name as you like. Two are built in: `battery` is the 
 
 | Line | Meaning |
 |-|-|
-| `battery 12V` | The battery's voltage. |
+| `battery 12V` | The voltage that's marked on the lamps: 6, 12 or 24. |
 | `switch lights off side head` | A switch and its positions. It rests in the first. |
 | `contact lights=side,head box dash` | A contact that joins `box` to `dash` in those positions. |
 | `wire red/white 8A dash tails` | A wire's color, its rating and its two terminals. |
@@ -48,6 +48,9 @@ two *terminals*, which you name as you like. Two are built in: `battery` is the 
 | `relay main 0.15A key ground` | A relay's name, and its coil's draw and terminals. |
 | `operate tail when lights=side,head` | These loads should be on when all of these conditions hold, and off unless another such line applies. With no `when`, they're always on. |
 | `combination night lights=head` | Another combination to test. Switches that it leaves out are at rest. |
+
+Any other voltage is refused. Don't give the charging voltage, such as 13.8 V: a load's watts are
+taken to be at the plan's voltage, so a higher one would hide an overload.
 
 Loads are fixed resistances, and wires have none. So the check knows nothing of a motor's starting
 current, voltage drop, diodes or the dynamo.

@@ -90,7 +90,7 @@ pub fn varied_car(seed: u64) -> Car {
   }
 
   named = List.filled_by(rng.below(4), _ => position_counts.map(count => rng.below(count)))
-  Car { volts: [6.0, 12.6, 24.0][rng.below(3)], position_counts, pieces, orders, named }
+  Car { volts: [6.0, 12.0, 24.0][rng.below(3)], position_counts, pieces, orders, named }
 }
 
 // It has up to four relays. Few parts but loads go to ground, so that most tries get past a round.

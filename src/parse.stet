@@ -198,8 +198,9 @@ fn Reader.add(edit self, statement: Statement) {
 fn Reader.set_battery(edit self, word: Str) {
   if @has_battery { fail BadLine { message: "the plan already has a battery" } }
   @has_battery = true
-  @plan.volts = read_volts(word)
-    else fail BadLine { message: "'{word}' isn't a voltage from 1V to 100V" }
+  @plan.volts = read_volts(word) else fail BadLine {
+    message: "'{word}' isn't 6V, 12V or 24V, so give the voltage that's marked on the lamps",
+  }
 }
 
 fn Reader.add_switch(edit self, name: Str, positions: [Text]) {

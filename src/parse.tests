@@ -234,7 +234,8 @@ test "a number has to have its unit, and be in range" {
   word = each("8", "8V", "0A", "-1A", "10000.01A", "0.001A", "A", "99999999999999999999A")
   expect complaint("fuse F1 {word} a b").starts_with("'{word}' isn't a rating")
   expect complaint("lamp x {word} a b").starts_with("'{word}' isn't a load")
-  expect mistakes_in("battery 0V") == ["1: '0V' isn't a voltage from 1V to 100V"]
+  expect mistakes_in("battery 0V")
+    == ["1: '0V' isn't 6V, 12V or 24V, so give the voltage that's marked on the lamps"]
 }
 
 // The amps that a 48 W lamp is taken to draw, or none if the voltage is refused.

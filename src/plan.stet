@@ -1,8 +1,11 @@
 // A car's wiring: terminals, the parts that join them, and the switches.
 
-// Both are beyond any car. Within these ranges, the smallest current that can light a lamp stays
-// far above the rounding error of the largest.
-pub type Volts = Hundredths where 1 <= it <= 100
+// What lamps are made for. A load's watts are at this voltage, so a higher one, such as the
+// dynamo's, would make its current seem lower.
+pub type Volts = Hundredths where it == 6 or it == 12 or it == 24
+
+// This is beyond any car. Within this range, the smallest current that can light a lamp stays far
+// above the rounding error of the largest.
 pub type Rating = Hundredths where 0.01 <= it <= 10_000
 pub type Hundredths = Decimal(2)
 

@@ -190,7 +190,7 @@ test "the smallest and largest loads together can still be traced" (
 ) {
   names: List<Text> = ["battery", "ground", "a", "b", "c", "d", "e", "f"]
   var text =
-    "battery 100V\nwire red 0.01A battery a\nwire black 0.01A b ground\nwire blue 0.01A c d\n"
+    "battery 24V\nwire red 0.01A battery a\nwire black 0.01A b ground\nwire blue 0.01A c d\n"
   for id, (from, to, size) in loads {
     draw = match size {
       :tiny => "0.01W"
