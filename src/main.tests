@@ -769,6 +769,68 @@ test "the charging voltage can't hide an overload" with scenarios {
   })
 }
 
+test "headlamps in series don't work" with scenarios {
+  with_tool(() => {
+    result = check("""
+      switch lights off head
+      fuse F1 8A battery box
+      contact lights=head box dash
+      wire blue 8A dash heads
+      lamp left 55W heads link
+      lamp right 55W link ground
+      operate left right when lights=head
+      """)
+    expect result.exit_code == 1
+    expect result.stdout == """
+      NOT WORKING: these should be on, but get half of the voltage or less
+        lamp left from heads to link (line 6) gets 6 V of 12 V
+          Switches: lights=head
+        lamp right from link to ground (line 7) gets 6 V of 12 V
+          Switches: lights=head
+
+      Found no faults in 2 tested combinations.
+      Loads not working: 2.
+      Wires protected on every tested path: 1 of 1.
+      Every combination of the switches was tested.
+
+      """
+  })
+}
+
+test "a lamp that gets just under half is listed under words that fit its volts" with scenarios {
+  with_tool(() => {
+    result = check("lamp big 21.2W battery link\nlamp small 21W link ground\noperate big small")
+    expect result.stdout.starts_with("""
+      NOT WORKING: these should be on, but get half of the voltage or less
+        lamp big from battery to link (line 2) gets 6 V of 12 V
+          Switches: all at rest
+
+      Found
+      """)
+  })
+}
+
+test "twin fans in series work" with scenarios {
+  with_tool(() => {
+    result = run_command("-", input: """
+      battery 24V # twin fans in series \u{2800}→ low speed
+      fuse F1 8A battery box
+      wire grün 8A box lu\u{308}fter
+      motor upper 90W lu\u{308}fter link
+      motor lower 90W link ground
+      operate upper lower
+      """)
+    expect result == CommandResult {
+      stdout: """
+        Found no faults in 1 tested combination.
+        Wires protected on every tested path: 1 of 1.
+        Every combination of the switches was tested.
+
+        """,
+    }
+  })
+}
+
 // Expects a true report whose switch positions bring each fault back, and returns those faults.
 fn check_car(car: cars.Car) -> List<Text> {
   write_file("car", car.written())
