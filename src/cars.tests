@@ -161,6 +161,15 @@ pub fn bridged_car(seed: u64) -> Car {
   Car { volts: 12.0, position_counts: [2, 2, 2], pieces, orders: [], named: [] }
 }
 
+// Two loads that should always be on. The first is of 21 W.
+pub fn in_series(first: Kind, second: Kind, second_watts: F64) -> Car {
+  setting = Setting { switch: 0, positions: [1] }
+  upper = Piece { kind: first, ends: [0, 2], amount: 21.0, is_in_watts: true, setting, length: 1.0 }
+  pieces: List<Piece> = [upper, Piece { ..upper, kind: second, ends: [2, 1], amount: second_watts }]
+  orders: List<Order> = [Order { loads: [0, 1], settings: [] }]
+  Car { volts: 12.0, position_counts: [2, 2, 2], pieces, orders, named: [] }
+}
+
 // A thin wire and then one more piece, which only the named combination connects to the battery.
 pub fn behind_three_switches(kind: Kind) -> Car {
   setting = Setting { switch: 0, positions: [1] }

@@ -1,6 +1,7 @@
 // Compares the checker with a slow model on small random cars. The model lists every path, and
 // solves the whole circuit with a small resistance in each wire. It shares no code with the
 // checker.
+import ./cars
 import ./cars { Car, Order, Piece, Setting, bridged_car, plain_car, relay_car, switch_count }
 import ./cars { varied_car }
 import ./helpers { survey_of }
@@ -151,6 +152,14 @@ fn lossless_shares(car: Car, positions: [Int]) -> List<F64> {
   nets.map(net => shares[net])
 }
 
+// A lamp needs more than half of the voltage, and any other load needs half.
+fn is_working(car: Car, positions: [Int], load: Int) -> Bool {
+  (piece, shares) = (car.pieces[load], lossless_shares(car, positions))
+  share = (shares[piece.ends[0]] - shares[piece.ends[1]]).abs()
+  is_half = (share - 0.5).abs() < 1e-10
+  if is_half { piece.kind != :lamp } else { share > 0.5 }
+}
+
 // The path is closed, and the voltage falls across each of its loads.
 fn carries_current(car: Car, positions: [Int], path: [Step]) -> Bool {
   shares = lossless_shares(car, positions)
@@ -275,7 +284,7 @@ fn expect_nothing_missed(car: Car, positions: [Int], survey: Survey) {
 
     if not piece.is_load() { continue }
     if should_be_on(car, id, positions) {
-      if share < 0.5 - margin { expect survey.failures.any(failure => failure.load == id) }
+      expect is_working(car, positions, id) or survey.failures.any(failure => failure.load == id)
     } else if share > 0.1 + margin {
       expect survey.faults.any(fault => {
         fault.problem is :stray_power(load, _)
@@ -329,7 +338,8 @@ fn expect_nothing_invented(car: Car, runs: [Run], survey: Survey, volts_rounding
     expect tried.outcome == :settles and positions == tried.end()
     expect should_be_on(car, failure.load, positions)
     share = solve(car, positions)[failure.load] / full_amps(car, car.pieces[failure.load])
-    expect share < 0.5 and (share - failure.volts / car.volts).abs() < share_margin
+    expect not is_working(car, positions, failure.load)
+    expect (share - failure.volts / car.volts).abs() < share_margin
   }
 }
 
@@ -468,6 +478,11 @@ test "some cars with relays show each kind of problem only after a second step" 
 
 test "cars with two matching sides agree with the model" (seed: u64) {
   for each in ten_seeds(seed) { compare(bridged_car(each)) }
+}
+
+test "loads in series that get about half of the voltage agree with the model" {
+  kinds = [cars.Kind.lamp, :motor, :accessory, :relay]
+  compare(cars.in_series(each(kinds), each(kinds), each(20.99, 21.0, 21.01)))
 }
 
 test "a car with several wires between its lamps agrees with the model" {

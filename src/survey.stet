@@ -7,7 +7,7 @@ import ./faults { Fault, Overload, Problem, has_short, is_short }
 import ./feeds { live_steps }
 import ./paths
 import ./paths { Step }
-import ./plan { Combination, Duty, Hundredths, PartId, Plan, Round, battery, ground }
+import ./plan { Combination, Duty, Hundredths, Load, PartId, Plan, Round, battery, ground }
 import ./protection { Protection, is_exposed_in, is_fused, is_reached_in }
 import ./tries { Try, moves_in }
 
@@ -61,6 +61,15 @@ type Findings {
 // The load gets a tenth of the battery's voltage or more, and no `operate` line asks for it.
 spec fn is_stray(plan: Plan, round: Round, load: Powered) -> Bool {
   load.share >= 0.1 and not plan.intends(load.step.part, round)
+}
+
+// The part is a lamp that should be on, and it gets half of the battery's voltage or less.
+spec fn is_dim_lamp(plan: Plan, round: Round, circuit: Circuit, part: PartId) -> Bool {
+  plan.parts.get(part)?.kind is some(:load(Load { kind: :lamp, .. }))
+    and plan.intends(part, round)
+    and every load in circuit.powered {
+      if load.step.part == part { load.share <= 0.5 }
+    }
 }
 
 spec fn is_overloaded(plan: Plan, part: PartId, current: Current) -> Bool {
@@ -141,6 +150,18 @@ pub fn Survey.of(plan: Plan, tries: [Try]) -> Survey {
     if attempt.ending is :settled
         and Flow.of(plan, paths.closed_steps(plan, attempt.last())) returns flow {
       tell_all(result.faults, plan, attempt.last(), flow)
+    }
+  }
+
+  // Nor is a lamp that's too dim.
+  claim every attempt in tries {
+    if attempt.ending is :settled
+        and Flow.of(plan, paths.closed_steps(plan, attempt.last())) returns flow {
+      every lamp: PartId {
+        if is_dim_lamp(plan, attempt.last(), flow.circuit, lamp) {
+          any failure in result.failures { failure.load == lamp }
+        }
+      }
     }
   }
 
