@@ -25,6 +25,8 @@
 8. Marking a wire never changes what's reported about a wire that I haven't marked.
 9. The summary counts every fault that's left out.
 10. A plan with no marks gets the same report as it did before there were marks.
+11. A lamp that should be on, and gets half of the voltage or less in a try that settles, fails the
+    check.
 
 ## Other rules
 
@@ -54,8 +56,9 @@
 - Fuses are taken to hold, so one that's overloaded doesn't hide what's behind it.
 - A wire or a fuse may carry exactly its rating. Currents are rounded up to a hundredth of an amp.
 - Each part of a loop is judged as if it carried all that goes through the loop.
-- A load is on from a tenth of the battery's voltage. One that should be on works if it gets at least
-  half. If it doesn't, it's listed apart from the faults, with no path, and still fails the check.
+- A load is on from a tenth of the battery's voltage. A lamp that should be on works if it gets more
+  than half, and a motor, an accessory or a coil if it gets at least half. One that doesn't is listed
+  apart from the faults, with no path, and still fails the check.
 - A path goes on through a load. So a lamp's ground wire needs a small enough fuse ahead of the lamp,
   and a warning lamp that bridges a fuse leaves the wires behind it unprotected.
 - A path ends at ground, and once it's in wiring that's joined to ground it only goes toward ground.

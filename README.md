@@ -52,6 +52,9 @@ two *terminals*, which you name as you like. Two are built in: `battery` is the 
 Any other voltage is refused. Don't give the charging voltage, such as 13.8 V: a load's watts are
 taken to be at the plan's voltage, so a higher one would hide an overload.
 
+A lamp that should be on has to get more than half of the voltage, so two alike in series don't work.
+A motor, an accessory or a coil works at exactly half, as twin fans in series do.
+
 Loads are fixed resistances, and wires have none. So the check knows nothing of a motor's starting
 current, voltage drop, diodes or the dynamo.
 
@@ -139,6 +142,8 @@ the program works out. **That those figures are right, and cover every wire, isn
 - **Overloads and back paths.** Once a try has settled, there's a fault for each wire or fuse whose
   current is over its rating, and for each load that gets a tenth of the voltage and isn't meant to
   be on. The fault may be printed with another try's switches and path.
+- **Dim lamps.** Once a try has settled, each lamp that's meant to be on and gets half of the voltage
+  or less is listed as not working.
 - **Fuses.** A wire only counts as protected if some tested path reaches it, and every such path
   crosses a fuse that's rated no higher. If one doesn't, the wire has a fault, or is counted as left
   out if it's marked `factory`. This covers every round, and paths through loads too. A path ends at
@@ -169,7 +174,7 @@ These are only tested:
 - The voltages and currents behind anything that isn't a fault.
 - That current flows in each load on the path of an overload, a wrongly powered load or a chattering
   relay, and that a wrongly powered load always has a reported path that's feeding it.
-- Finding the loads that don't work, and the `operate` lines that aren't met.
+- Finding the other loads that don't work, and the `operate` lines that aren't met.
 - That no wire is called unprotected by a path that doesn't count. The random cars are only checked
   for this if they have no short, and no fuse in their ground wiring.
 

@@ -15,7 +15,10 @@ pub type Circuit {
 // A filament starts to glow at about this share of its voltage.
 const glow_share = 0.1
 
-// Lets a load that gets exactly some share reach it, whichever way the division rounded.
+// A load that gets less than this share isn't doing its job.
+const working_share = 0.5
+
+// Lets a load that gets exactly some share be judged so, whichever way the division rounded.
 const share_tolerance = 1e-9
 
 // Two voltages that should be equal can differ by nearly this share, from rounding alone. The least
@@ -23,6 +26,15 @@ const share_tolerance = 1e-9
 const rounding_noise = 1e-14
 
 pub fn Powered.gets(self, share: F64) -> Bool { @share >= share - share_tolerance }
+
+// A lamp barely glows at half of the voltage, but twin fans are put in series on purpose.
+pub fn Powered.works(self, plan: Plan) -> Bool {
+  if plan.parts[@step.part].is_lamp() {
+    @share > working_share + share_tolerance
+  } else {
+    @gets(working_share)
+  }
+}
 
 pub fn Circuit.of(plan: Plan, closed: [Step]) -> Circuit {
   // No load that has a voltage across it is left out.

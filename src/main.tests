@@ -124,7 +124,7 @@ test "a misspelled terminal and an operate line that's never tried are pointed o
       """)
     expect result.exit_code == 1
     expect result.stdout == """
-      NOT WORKING: these should be on, but get less than half of the voltage
+      NOT WORKING: these should be on, but get half of the voltage or less
         lamp tail from x to ground (line 7) gets 0 V of 12 V
           Switches: a=on (the others at rest)
 
@@ -279,7 +279,7 @@ test "a fault and a load that doesn't work say which relays are on" with scenari
           contact lower=on        to out   line 8
           green wire         5 A  to fan+  line 9
 
-      NOT WORKING: these should be on, but get less than half of the voltage
+      NOT WORKING: these should be on, but get half of the voltage or less
         lamp pilot from pilot+ to ground (line 12) gets 0 V of 12 V
           Switches: cooling=on
           Relays on: upper, lower
@@ -309,7 +309,7 @@ test "a relay that gets too little doesn't pull in" with scenarios {
       """)
     expect result.exit_code == 1
     expect result.stdout == """
-      NOT WORKING: these should be on, but get less than half of the voltage
+      NOT WORKING: these should be on, but get half of the voltage or less
         relay fan-relay from coil to ground (line 6) gets 4.3 V of 12 V
           Switches: cooling=on
         motor fan from fan+ to ground (line 9) gets 0 V of 12 V
@@ -631,7 +631,7 @@ test "a factory wire is still listed if no path reaches it" with scenarios {
       """)
     expect result.exit_code == 1
     expect result.stdout == """
-      NOT WORKING: these should be on, but get less than half of the voltage
+      NOT WORKING: these should be on, but get half of the voltage or less
         motor heater from heater+ to ground (line 11) gets 0 V of 12 V
           Switches: ignition=on
           Relays on: main

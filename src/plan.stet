@@ -149,6 +149,8 @@ pub fn Part.conducts(self, round: Round) -> Bool {
 
 pub fn Part.is_load(self) -> Bool { @kind is :load(_) }
 
+pub fn Part.is_lamp(self) -> Bool { @kind is :load(load) and load.kind == :lamp }
+
 pub fn Part.is_factory_wire(self) -> Bool { @kind is :wire(_, _, is_factory) and is_factory }
 
 pub fn Part.wire_rating(self) -> Rating? {

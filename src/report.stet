@@ -52,7 +52,7 @@ fn problems(plan: Plan, survey: Survey) -> List<Text> {
   var sections = survey.faults.map(fault => describe_fault(plan, fault))
   add_listing(
     edit sections,
-    "NOT WORKING: these should be on, but get less than half of the voltage",
+    "NOT WORKING: these should be on, but get half of the voltage or less",
     survey.failures.map(failure => describe_failure(plan, failure)),
   )
   sections

@@ -11,9 +11,6 @@ import ./plan { Combination, Duty, Hundredths, Load, PartId, Plan, Round, batter
 import ./protection { Protection, is_exposed_in, is_fused, is_reached_in }
 import ./tries { Try, moves_in }
 
-// A load that gets less than this share isn't doing its job.
-const working_share = 0.5
-
 // A load that should be on, and isn't. It's not a Fault, since there may be no path to show.
 pub data Failure { load: PartId, round: Round, volts: F64 }
 
@@ -57,6 +54,8 @@ type Findings {
       @tested.has(fault.round.combination) and fault.problem is :stray_power(id, _) and id == load
     }
   }
+
+  claim every load, failure in @failures { failure.load == load }
 
 // The load gets a tenth of the battery's voltage or more, and no `operate` line asks for it.
 spec fn is_stray(plan: Plan, round: Round, load: Powered) -> Bool {
@@ -111,6 +110,16 @@ spec fn tell_all(faults: [Fault], plan: Plan, round: Round, flow: Flow) -> Bool 
     }
 }
 
+spec fn tell_of_dim_lamps(failures: [Failure], plan: Plan, round: Round) -> Bool {
+  if Flow.of(plan, paths.closed_steps(plan, round)) returns flow {
+    every lamp: PartId {
+      if is_dim_lamp(plan, round, flow.circuit, lamp) {
+        any failure in failures { failure.load == lamp }
+      }
+    }
+  }
+}
+
 pub fn Survey.of(plan: Plan, tries: [Try]) -> Survey {
   proved require every attempt in tries {
     attempt.is_lawful(plan) and attempt.last().combination.is_possible(plan.switches)
@@ -155,14 +164,7 @@ pub fn Survey.of(plan: Plan, tries: [Try]) -> Survey {
 
   // Nor is a lamp that's too dim.
   claim every attempt in tries {
-    if attempt.ending is :settled
-        and Flow.of(plan, paths.closed_steps(plan, attempt.last())) returns flow {
-      every lamp: PartId {
-        if is_dim_lamp(plan, attempt.last(), flow.circuit, lamp) {
-          any failure in result.failures { failure.load == lamp }
-        }
-      }
-    }
+    if attempt.ending is :settled { tell_of_dim_lamps(result.failures, plan, attempt.last()) }
   }
 
   claim result.shorted_count == result.tested.keys().count(each => {
@@ -258,6 +260,13 @@ pub fn Survey.of(plan: Plan, tries: [Try]) -> Survey {
     all_is_told(findings, faults, plan, attempt.last())
   }
 
+  failures = by_line(findings.failures)
+  prove every attempt in tries {
+    if attempt.ending is :settled { tell_of_dim_lamps(failures, plan, attempt.last()) }
+  } by {
+    dim_lamps_are_told(findings, failures, plan, attempt.last())
+  }
+
   if not faults.all(fault => fault.is_reproducible(plan)) {
     panic("a fault's path doesn't reproduce it")
   }
@@ -268,7 +277,7 @@ pub fn Survey.of(plan: Plan, tries: [Try]) -> Survey {
     chatter_count: count_with(findings.tested, tries, attempt => attempt.ending is :chatter(_)),
     faults,
     left_out_wires,
-    failures: by_line(findings.failures),
+    failures,
     untested_duties: plan.duties.filter(duty => not tries.any(attempt => meets(attempt, duty))),
     protected_wires: protection.protected,
     unreached_wires: protection.unreached,
@@ -421,7 +430,7 @@ fn Findings.test_loads(edit self, plan: Plan, round: Round) {
   flow = Flow.of(plan, paths.closed_steps(plan, round))
   intended = plan.intended_loads(round)
   @find_strays(plan, round, flow.circuit, intended)
-  @find_failures(round, flow.circuit, intended)
+  @find_failures(plan, round, flow.circuit, intended)
   for count, current in flow.currents {
     invariant @keep(old self)
     invariant @have_overloads_of(plan, flow.currents[..count])
@@ -462,10 +471,20 @@ fn Findings.find_overloads(
   }
 }
 
-fn Findings.find_failures(edit self, round: Round, circuit: Circuit, intended: Set<PartId>) {
+fn Findings.find_failures(
+  edit self,
+  plan: Plan,
+  round: Round,
+  circuit: Circuit,
+  intended: Set<PartId>,
+) {
+  proved require every load: PartId { intended.has(load) == plan.intends(load, round) }
+  claim every load, _ in old @failures { @failures.has(load) }
+  claim @have_dim_lamps_of(plan, round, circuit)
+
   for load in intended {
     powered = circuit.powered.first_where(each => each.step.part == load)
-    if @failures.has(load) or (powered is some(each) and each.gets(working_share)) { continue }
+    if @failures.has(load) or (powered is some(each) and each.works(plan)) { continue }
     @failures[load] = Failure { load, round, volts: powered?.volts else 0.0 }
   }
 }

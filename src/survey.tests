@@ -168,17 +168,19 @@ test "each wire of a loop has to be able to carry it all, but not a loop that le
     == [": thin link fan"]
 }
 
-test "a load that should be on needs half of the voltage" {
+test "a lamp that should be on needs more than half of the voltage, and any other load half" {
+  kind = each("lamp", "motor", "accessory", "relay")
   plan = plan_of("""
-    lamp a 5W battery x
-    lamp b 5W x ground
-    lamp c 5W battery y
-    lamp d 5.01W y ground
-    lamp e 5W battery z
+    {kind} a 5W battery x
+    {kind} b 5W x ground
+    {kind} c 5W battery y
+    {kind} d 5.01W y ground
+    {kind} e 5W battery z
     operate e d c b a
     """)
   survey = survey_of(plan)
-  expect survey.failures.map(failure => failure.load) == [3, 4]
+  expected: List<PartId> = if kind == "lamp" { [0, 1, 3, 4] } else { [3, 4] }
+  expect survey.failures.map(failure => failure.load) == expected
   expect survey.faults.is_empty() and survey.has_problems()
 }
 

@@ -19,9 +19,17 @@ spec fn Findings.have_strays_of(self, plan: Plan, round: Round, loads: [Powered]
   }
 }
 
+spec fn Findings.have_dim_lamps_of(self, plan: Plan, round: Round, circuit: Circuit) -> Bool {
+  every lamp: PartId {
+    if is_dim_lamp(plan, round, circuit, lamp) { @failures.has(lamp) }
+  }
+}
+
 spec fn Findings.have_all_of(self, plan: Plan, round: Round) -> Bool {
   if Flow.of(plan, paths.closed_steps(plan, round)) returns flow {
-    @have_strays_of(plan, round, flow.circuit.powered) and @have_overloads_of(plan, flow.currents)
+    @have_strays_of(plan, round, flow.circuit.powered)
+      and @have_dim_lamps_of(plan, round, flow.circuit)
+      and @have_overloads_of(plan, flow.currents)
   }
 }
 
@@ -30,6 +38,7 @@ spec fn Findings.keep(self, earlier: Findings) -> Bool {
   (every path, _ in earlier.shorts { @shorts.has(path) })
     and (every coil, _ in earlier.chatters { @chatters.has(coil) })
     and (every load, _ in earlier.strays { @strays.has(load) })
+    and (every load, _ in earlier.failures { @failures.has(load) })
     and every part, fault in earlier.overloads {
       if fault.problem is :overload(found) { @have_overload(part, found.amps) }
     }
@@ -46,6 +55,15 @@ proof fn all_is_told(findings: Findings, faults: [Fault], plan: Plan, round: Rou
   claim if Flow.of(plan, paths.closed_steps(plan, round)) returns flow {
     tell_all(faults, plan, round, flow)
   }
+}
+
+proof fn dim_lamps_are_told(findings: Findings, failures: [Failure], plan: Plan, round: Round) {
+  require findings.have_all_of(plan, round)
+  require every lamp, _ in findings.failures {
+    any failure in failures { failure.load == lamp }
+  }
+
+  claim tell_of_dim_lamps(failures, plan, round)
 }
 
 spec fn Findings.are_among(self, faults: [Fault]) -> Bool {
