@@ -831,6 +831,26 @@ test "twin fans in series work" with scenarios {
   })
 }
 
+test "a blank character can't hide a dead short" with scenarios {
+  (volts, blank, number) = each(("12V", '\u{2800}', "U+2800"), ("6V", '\u{fffc}', "U+FFFC"))
+  with_tool(() => {
+    write_file(
+      "car.plan",
+      """
+        battery {volts}
+        fuse F1 8A battery box
+        lamp tail 5W box ground
+        operate tail
+        wire red 8A battery{blank} ground
+        """,
+    )
+    expect run_command("car.plan") == refusal("""
+      wirecheck: car.plan:5: this line has a character that isn't ASCII, a letter, an accent or a digit, {number}
+
+      """)
+  })
+}
+
 // Expects a true report whose switch positions bring each fault back, and returns those faults.
 fn check_car(car: cars.Car) -> List<Text> {
   write_file("car", car.written())
