@@ -72,5 +72,5 @@
   one terminal.
 - Lines end with LF or CR LF. Any other line break in the middle of a line is refused, even in a
   comment, since it could hide the line after it.
-- Outside a comment, a no-break space or any other character that can't be seen is refused, since it
-  would make a different name that looks the same.
+- Outside a comment, control characters are refused, and so are the few letters and accents that
+  Unicode says aren't drawn, such as U+3164. A byte-order mark may begin the file.

@@ -36,6 +36,11 @@ a space starts a comment. Names have no spaces and no `#`, and case doesn't matt
 two *terminals*, which you name as you like. Two are built in: `battery` is the live post, and
 `ground` is the body and the other post, whether the car is positive or negative ground.
 
+Outside a comment, the only characters allowed beyond ASCII are letters, accents and digits, of any
+script (Unicode's categories L, M and N). Any other is refused with its line and its U+ number, since
+a pasted blank could make two names that look the same. **Letters of different scripts can still
+look alike**: `battery` with a Cyrillic `а` is another terminal, so read the report's LOOSE ENDS.
+
 | Line | Meaning |
 |-|-|
 | `battery 12V` | The voltage that's marked on the lamps: 6, 12 or 24. |

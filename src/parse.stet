@@ -114,19 +114,16 @@ fn read_statements(text: Str) -> List<Statement> {
     }
 
     line = index + 1
-    if content.trim().char_list().any(c => is_line_break(c)) {
-      mistakes.push(Mistake { line, message: "this line has a line break other than LF or CR LF" })
+    if content.trim().char_list().first_where(c => is_line_break(c)) is some(c) {
+      message = line_has("a line break other than LF or CR LF", c)
+      mistakes.push(Mistake { line, message })
       continue
     }
 
     (code, comment) = content.cut('#')
     words: List<Text> = code.words().map(word => copy word)
     first = words.first() else continue
-    if words.any(word => word.char_list().any(c => c.is_unsafe_to_print())) {
-      mistakes.push(Mistake { line, message: "this line has a control character" })
-    } else if code.char_list().first_where(c => is_invisible(c)) is some(c) {
-      number = Int(c).hex(4).upper_ascii()
-      message = "this line has an invisible character, U+{number}, so type it again"
+    if bad_character(code) is some(message) {
       mistakes.push(Mistake { line, message })
     } else if comment is not none and code.trim_end() == code {
       message = "a name can't have # in it, and a comment needs a space before it"
@@ -143,6 +140,32 @@ fn read_statements(text: Str) -> List<Statement> {
   statements
 }
 
+// Says why a line's text, without its comment, can't have one of its characters.
+fn bad_character(code: Str) -> Text? {
+  for word in code.words() {
+    for c in word.chars {
+      if c.is_unsafe_to_print() { return line_has("a control character", c) }
+      if is_ascii(c) { continue }
+      if is_invisible(c) {
+        return line_has("an invisible character", c) + ", so type it again"
+      }
+
+      if unicode.category(c).label[0] is not 'L' | 'M' | 'N' {
+        return line_has("a character that isn't ASCII, a letter, an accent or a digit", c)
+      }
+    }
+  }
+
+  none
+}
+
+fn line_has(what: Str, c: Char) -> Text {
+  number = if is_ascii(c) { "" } else { ", U+{Int(c).hex(4).upper_ascii()}" }
+  "this line has {what}{number}"
+}
+
+fn is_ascii(c: Char) -> Bool { Int(c) <= 0x7f }
+
 // An editor may start a new line at any of these. What follows would then look like a line of the
 // plan, but be read as part of a comment, or as more positions of a switch.
 fn is_line_break(c: Char) -> Bool {
@@ -150,9 +173,9 @@ fn is_line_break(c: Char) -> Bool {
 }
 
 // Text that's pasted from a web page often has these. They don't end a word, so they'd make a name
-// that looks like another, or like nothing at all.
+// that looks like another, or like nothing at all. Unicode counts a few as letters or accents.
 fn is_invisible(c: Char) -> Bool {
-  (c.is_space() and Int(c) > 0x7f) or unicode.is_default_ignorable(c)
+  (c.is_space() and not is_ascii(c)) or unicode.is_default_ignorable(c)
 }
 
 fn Reader.add(edit self, statement: Statement) {

@@ -130,9 +130,16 @@ test "reads a file from Windows" {
 
 test "a line can't hide behind an unusual line break" {
   before = each("# The horn", "operate tail # always", "switch horn off on")
-  line_break = each("\r", "\u{b}", "\u{c}", "\u{85}", "\u{2028}", "\u{2029}")
+  (line_break, number) = each(
+    ("\r", ""),
+    ("\u{b}", ""),
+    ("\u{c}", ""),
+    ("\u{85}", ", U+0085"),
+    ("\u{2028}", ", U+2028"),
+    ("\u{2029}", ", U+2029"),
+  )
   expect complaint("{before}{line_break}wire red 8A battery ground")
-    == "this line has a line break other than LF or CR LF"
+    == "this line has a line break other than LF or CR LF{number}"
 }
 
 test "a spare carriage return or a page break hides nothing, so it's allowed" {
