@@ -851,6 +851,63 @@ test "a blank character can't hide a dead short" with scenarios {
   })
 }
 
+test "a fused wire next to a short is protected" with scenarios {
+  mark = each("", "factory")
+  with_tool(() => {
+    result = check("""
+      switch fan off on
+      fuse F1 35A battery box
+      accessory clock 1W box stud
+      wire black 35A stud ground
+      fuse F2 8A battery dash
+      wire green 8A dash fan-switch {mark}
+      contact fan=on fan-switch stud
+      operate clock
+      """)
+    expect result.exit_code == 1
+    expect result.stdout == """
+      SHORT: battery to ground, with no load between
+        The smallest fuse on this path is F2, 8 A.
+        Switches: fan=on
+        Path from the battery:
+          fuse F2          8 A  to dash        line 6
+          green wire       8 A  to fan-switch  line 7
+          contact fan=on        to stud        line 8
+          black wire      35 A  to ground      line 5
+
+      Found 1 fault in 2 tested combinations.
+      A short keeps the loads and currents from being checked in 1 of them.
+      Wires protected on every tested path: 2 of 2.
+      Every combination of the switches was tested.
+
+      """
+  })
+}
+
+test "a spare ground wire doesn't fail a sound plan" with scenarios {
+  mark = each("", "factory")
+  with_tool(() => {
+    result = check("""
+      fuse F1 35A battery box
+      lamp tail 5W box holder
+      wire black 35A holder stud
+      wire strap 35A stud ground
+      fuse F2 8A holder radio-case
+      wire green 8A radio-case stud {mark}
+      operate tail
+      wire spare 35A holder ground
+      """)
+    expect result == CommandResult {
+      stdout: """
+        Found no faults in 1 tested combination.
+        Wires protected on every tested path: 4 of 4.
+        Every combination of the switches was tested.
+
+        """,
+    }
+  })
+}
+
 // Expects a true report whose switch positions bring each fault back, and returns those faults.
 fn check_car(car: cars.Car) -> List<Text> {
   write_file("car", car.written())
