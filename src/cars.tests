@@ -139,6 +139,37 @@ pub fn relay_car(seed: u64) -> Car {
   Car { volts: 12.0, position_counts, pieces, orders, named: List.filled(rng.below(2), [1, 1, 1]) }
 }
 
+// It's mostly ground wiring, with loops and fuses in it. About half of these cars have a short.
+pub fn looped_car(seed: u64) -> Car {
+  var rng = random.new(seed), pieces = List<Piece>()
+  kinds: List<Kind> = [:wire, :wire, :wire, :wire, :fuse, :fuse, :fuse, :contact, :lamp]
+  for id in 0..7 + rng.below(6) {
+    var ends: List<Int> = [1, 2, 3, 4, 5, 6]
+    rng.shuffle(edit ends)
+    var piece = Piece {
+      kind: kinds[rng.below(kinds.size)],
+      ends: [ends[0], ends[1]],
+      amount: [3.0, 8.0, 8.0, 20.0][rng.below(4)],
+      setting: Setting { switch: rng.below(switch_count), positions: [rng.below(2)] },
+      length: 1.0 + 20.0 * rng.float(),
+    }
+
+    // Both posts have to be connected.
+    if id == 0 { piece = Piece { ..piece, kind: :lamp, ends: [0, 2] } }
+    if id == 1 { piece.ends = [1, 2 + rng.below(5)] }
+    if id == 2 and rng.below(2) == 0 { piece.ends = [0, 2 + rng.below(5)] }
+    pieces.push(piece)
+  }
+
+  // Some have their lamps fed only from the shorted wiring.
+  if rng.below(4) == 0 {
+    pieces[0].kind = :wire
+    pieces[3].kind = :lamp
+  }
+
+  Car { volts: 12.0, position_counts: [2, 2, 2], pieces, orders: [], named: [] }
+}
+
 // Each side has two lamps in series, in the same ratio, so a lamp between the sides gets nothing.
 // The way across that lamp is shorter than the second side's wires.
 pub fn bridged_car(seed: u64) -> Car {

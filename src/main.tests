@@ -934,6 +934,11 @@ test "the faults of a car with relays are true, and come back with --only" (seed
   with_tool(() => for each in model.ten_seeds(seed) { _ = check_car(cars.relay_car(each)) })
 }
 
+test "the faults of a car with ground loops are true, and come back with --only" (seed: u64)
+    with scenarios {
+  with_tool(() => for each in model.ten_seeds(seed) { _ = check_car(cars.looped_car(each)) })
+}
+
 // Expects that the marks turn their wires' UNPROTECTED faults into a count, and do nothing else.
 fn check_marks(car: cars.Car, seed: u64, options: Str) {
   marked = car.marked(seed)

@@ -76,14 +76,34 @@ fn is_grounded(car: Car, positions: [Int], terminal: Int) -> Bool {
   })
 }
 
-// A path that has come to grounded wiring only counts if it stays there and gets to ground.
-fn current_paths(car: Car, positions: [Int]) -> List<List<Hop>> {
-  grounded = List.filled_by(7, terminal => is_grounded(car, positions, terminal))
-  all_paths(car, positions, 0).filter(path => {
-    arrival = path.find_where(hop => grounded[hop.to]) else return not path.is_empty()
-    arrival == path.size - 1
-      or (path[path.size - 1].to == 1 and not has_load(car, path[arrival + 1..]))
+// Wires, fuses and closed contacts join the terminal to ground, and not by way of the battery.
+fn is_ground_wiring(car: Car, positions: [Int], terminal: Int) -> Bool {
+  terminal != 0 and all_paths(car, positions, terminal).any(path => {
+    (path.last()?.to else terminal) == 1
+      and not has_load(car, path)
+      and path.all(hop => hop.to != 0)
   })
+}
+
+// The pieces of each path that counts for the fuses. Once a path has passed a load and come to
+// ground wiring, it only counts further as the start of one that gets to ground with no more loads.
+fn counting_paths(car: Car, positions: [Int]) -> Set<List<Int>> {
+  grounded = List.filled_by(7, terminal => is_ground_wiring(car, positions, terminal))
+  var found = Set<List<Int>>()
+  for path in all_paths(car, positions, 0) {
+    arrival = List
+      .filled_by(path.size, at => at)
+      .first_where(at => grounded[path[at].to] and has_load(car, path[..at + 1]))
+    if arrival is some(at)
+        and at < path.size - 1
+        and (path[path.size - 1].to != 1 or has_load(car, path[at + 1..])) {
+      continue
+    }
+
+    for size in 1..=path.size { _ = found.add(path[..size].map(hop => hop.piece)) }
+  }
+
+  found
 }
 
 fn conductance(car: Car, piece: Piece) -> F64 {
@@ -326,9 +346,13 @@ fn expect_nothing_invented(car: Car, runs: [Run], survey: Survey, volts_rounding
         expect not should_be_on(car, load, positions)
         expect share > 0.1 - margin and (share - volts / car.volts).abs() < share_margin
       }
-      :unprotected(wire) => expect pieces.last() == wire and pieces.all(id => {
-        car.pieces[id].kind != :fuse or car.pieces[id].amount > car.pieces[wire].amount
-      })
+      :unprotected(wire) => {
+        expect pieces.last() == wire and pieces.all(id => {
+          car.pieces[id].kind != :fuse or car.pieces[id].amount > car.pieces[wire].amount
+        })
+
+        expect counting_paths(car, positions).has(pieces.map(id => Int(id)))
+      }
     }
   }
 
@@ -344,33 +368,14 @@ fn expect_nothing_invented(car: Car, runs: [Run], survey: Survey, volts_rounding
 }
 
 fn expect_same_protection(car: Car, runs: [Run], survey: Survey) {
-  var reached = Set<Int>(), exposed = Set<Int>(), is_exact = true
+  var reached = Set<Int>(), exposed = Set<Int>()
   for positions in distinct(runs, each => copy each.rounds) {
-    // The checker errs toward too many faults around a short, or a fuse in the ground wiring.
-    is_shorted = is_grounded(car, positions, 0)
-    if is_shorted
-        or car.pieces.any(
-          piece => piece.kind == :fuse and is_grounded(car, positions, piece.ends[0])
-        ) {
-      is_exact = false
-    }
-
-    paths = if is_shorted {
-      all_paths(car, positions, 0).filter(path => not has_load(car, path))
-    } else {
-      current_paths(car, positions)
-    }
-
-    for path in paths {
-      for at, hop in path {
-        if car.pieces[hop.piece].kind != :wire { continue }
-        _ = reached.add(hop.piece)
-        fuses =
-          path[..at].map(earlier => car.pieces[earlier.piece]).filter(piece => piece.kind == :fuse)
-        if fuses.all(fuse => fuse.amount > car.pieces[hop.piece].amount) {
-          _ = exposed.add(hop.piece)
-        }
-      }
+    for path in counting_paths(car, positions) {
+      wire = path[path.size - 1]
+      if car.pieces[wire].kind != :wire { continue }
+      _ = reached.add(wire)
+      fuses = path.map(id => car.pieces[id]).filter(piece => piece.kind == :fuse)
+      if fuses.all(fuse => fuse.amount > car.pieces[wire].amount) { _ = exposed.add(wire) }
     }
   }
 
@@ -381,11 +386,8 @@ fn expect_same_protection(car: Car, runs: [Run], survey: Survey) {
     expect if piece.is_factory { not has_fault } else { not is_left_out }
     is_reported = has_fault or is_left_out
     is_protected = survey.protected_wires.any(wire => wire == id)
-    if exposed.has(id) { expect is_reported and not is_protected }
-    if is_exact {
-      expect is_reported == exposed.has(id)
-      expect is_protected == (reached.has(id) and not exposed.has(id))
-    }
+    expect is_reported == exposed.has(id)
+    expect is_protected == (reached.has(id) and not exposed.has(id))
   }
 }
 
@@ -441,6 +443,10 @@ test "varied cars agree with the model" (seed: u64) {
 
 test "cars with relays agree with the model" (seed: u64) {
   for each in ten_seeds(seed) { compare(relay_car(each)) }
+}
+
+test "cars with loops in their ground wiring agree with the model" (seed: u64) {
+  for each in ten_seeds(seed) { compare(cars.looped_car(each).marked(each)) }
 }
 
 test "cars with factory wires agree with the model" (seed: u64) {
