@@ -126,3 +126,18 @@ pub fn shortest(plan: Plan, steps: [Step], from: TerminalId, to: TerminalId) -> 
   path = try network(plan, steps).shortest_path(from, to, List.filled(steps.size, u32(1)))
   path.edges.map(edge => steps[edge])
 }
+
+// A shortest path from any of the starts to the first of the goals that they lead to.
+pub fn between(plan: Plan, steps: [Step], starts: [TerminalId], goals: [TerminalId]) -> List<Step>? {
+  edges: List<(Int, Int)> = steps.map(step => (step.from, step.to))
+  links =
+    graph.Graph.from_edges(plan.terminals.size, edges) else panic("steps join the plan's terminals")
+  nodes: List<Int> = starts.map(start => start)
+  var is_reached = List.filled(plan.terminals.size, false)
+  _ = links.mark_reached(edit is_reached, nodes, (_, _) => true)
+  goal = try goals.first_where(each => is_reached[each])
+
+  path = network(plan, steps).shortest_paths(nodes, List.filled(steps.size, u32(1))).path(goal)
+    else panic("the goal was reached")
+  path.edges.map(edge => steps[edge])
+}
