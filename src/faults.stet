@@ -26,7 +26,13 @@ pub fn Overload.is_in_loop(self) -> Bool { @block.size > 1 }
 const tolerance = 1e-5
 
 // The path starts at the battery.
-pub data Fault { problem: Problem, round: Round, path: List<Step> }
+pub data Fault {
+  problem: Problem,
+  round: Round,
+  path: List<Step>,
+  // The wire is in a tangle of ground loops, and its path may not count.
+  is_doubtful: Bool = false,
+}
 
 // The path joins the battery to ground, with no load between.
 pub spec fn is_short(plan: Plan, round: Round, path: [Step]) -> Bool {

@@ -2,38 +2,57 @@
 part proofs/feeds
 
 import ./blocks
+import ./blocks { Block }
+import ./maze { Maze }
 import ./paths
 import ./paths { Step }
-import ./plan { Plan, Round, TerminalId, battery, ground }
+import ./plan { PartId, Plan, Round, TerminalId, battery, ground }
 
 // A closed path from the battery that a current could take if a wire chafed or a load failed. It
-// ends if it gets to ground. Once it's past a load and in the wiring that's joined to ground, it
-// only goes toward ground. Otherwise it could turn back up another lamp's ground wire, where
-// there's no voltage to drive it.
+// ends if it gets to ground. Once it has passed a load and come to ground wiring, it has to be able
+// to go on to ground. Otherwise it could turn back up another lamp's ground wire, where there's no
+// voltage to drive it.
 pub spec fn is_feed(plan: Plan, round: Round, path: [Step]) -> Bool {
-  paths.is_closed_path(plan, round, path) and every i in 0..path.size {
-    path[i].from != ground
-      and (has_no_load(plan, path[..i])
-        or not is_grounded(plan, round, path[i].from)
-        or heads_for_ground(plan, round, path[i]))
+  paths.is_closed_path(plan, round, path) and every at in 0..path.size {
+    path[at].from != ground
+      and if is_returning(plan, round, path, at) { can_finish(plan, round, path, at) }
   }
 }
 
+// The step at `at` is taken from ground wiring, after a load.
+spec fn is_returning(plan: Plan, round: Round, path: [Step], at: Int) -> Bool {
+  0 <= at < path.size
+    and not has_no_load(plan, path[..at])
+    and is_grounded(plan, round, path[at].from)
+}
+
+spec fn can_finish(plan: Plan, round: Round, path: [Step], at: Int) -> Bool {
+  any way: List<Step> { finishes(plan, round, way, path, at) }
+}
+
+// The way starts as the path does, and gets to ground with no load from the step at `at` on, and
+// without returning to a terminal.
+spec fn finishes(plan: Plan, round: Round, way: [Step], path: [Step], at: Int) -> Bool {
+  0 <= at < path.size <= way.size
+    and way[..path.size] == path
+    and paths.is_closed_path(plan, round, way)
+    and way.last()?.to == ground
+    and has_no_load(plan, way[at..])
+    and paths.never_returns(way)
+}
+
+// The terminal is in the ground wiring.
 spec fn is_grounded(plan: Plan, round: Round, terminal: TerminalId) -> Bool {
   any route: List<Step> { joins(plan, round, route, ground, terminal) }
 }
 
-// The step isn't a load, and from there a current can get to ground without coming back.
-spec fn heads_for_ground(plan: Plan, round: Round, step: Step) -> Bool {
-  paths.is_conductor(plan, step) and any route: List<Step> {
-    joins(plan, round, route, step.to, ground) and every later in route { later.to != step.from }
-  }
-}
-
-// The route runs from one terminal to the other by wires, fuses and closed contacts.
+// The route runs from one terminal to the other by wires, fuses and closed contacts, and stays
+// off the battery.
 spec fn joins(plan: Plan, round: Round, route: [Step], start: TerminalId, end: TerminalId) -> Bool {
   has_no_load(plan, route) and (route.last()?.to else start) == end and every i in 0..route.size {
     paths.is_closed_step(plan, round, route[i])
+      and route[i].from != battery
+      and route[i].to != battery
       and route[i].from == if i == 0 { start } else { route[i - 1].to }
   }
 }
@@ -49,67 +68,109 @@ spec fn is_direct_feed(plan: Plan, round: Round, path: [Step]) -> Bool {
   }
 }
 
-// The steps that feeds take.
-pub fn live_steps(plan: Plan, round: Round) -> List<Step> {
+// One round's closed steps, and the shape of its ground wiring.
+pub type Wiring {
+  pub readonly round: Round,
+  closed: List<Step>,
+  pub readonly blocks: List<Block>,  // None of these has the battery in it.
+  has_ground: List<Bool>,
+  gates: List<TerminalId?>,
+}
+
+pub fn Wiring.of(plan: Plan, round: Round) -> Wiring {
+  closed = paths.closed_steps(plan, round)
+  links = closed.filter(step => is_link(plan, step))
+  all = blocks.split(plan, links)
+  has_ground = paths.reached(plan, links, ground)
+  gates = find_gates(plan, links, all)
+  Wiring { round, closed, blocks: all, has_ground, gates }
+}
+
+// The step could be part of the ground wiring.
+fn is_link(plan: Plan, step: Step) -> Bool {
+  not plan.parts[step.part].is_load() and step.from != battery and step.to != battery
+}
+
+// The step is in the ground wiring, and doesn't lead into a dead end.
+fn Wiring.is_toward_ground(self, plan: Plan, step: Step) -> Bool {
+  @has_ground[step.from] and is_link(plan, step) and @gates[step.to] != step.from
+}
+
+// Says for each terminal whether these steps lead to it from the battery with no load between. A
+// short makes that so of some ground wiring.
+fn find_live(plan: Plan, usable: [Step]) -> List<Bool> {
+  direct = usable.filter(step => step.from != ground and not plan.parts[step.part].is_load())
+  paths.reached(plan, direct, battery)
+}
+
+fn Wiring.may_take(self, plan: Plan, is_live: [Bool], step: Step) -> Bool {
+  step.from != ground
+    and (is_live[step.from] or not @has_ground[step.from] or @is_toward_ground(plan, step))
+}
+
+// The steps that feeds take. A path that's made of them may still not be a feed.
+pub fn Wiring.live_steps(self, plan: Plan) -> List<Step> {
   claim every step in result {
-    paths.is_closed_step(plan, round, step) and step.from != ground
+    paths.is_closed_step(plan, @round, step) and step.from != ground
   }
 
   claim every path: List<Step> {
-    if is_feed(plan, round, path) { paths.is_path(path, result, battery) }
+    if is_feed(plan, @round, path) { paths.is_path(path, result, battery) }
   }
 
   // The harm: a wire that would be a dead short if it chafed is never left out.
   claim every path: List<Step> {
-    if is_direct_feed(plan, round, path) { paths.is_path(path, result, battery) }
+    if is_direct_feed(plan, @round, path) { paths.is_path(path, result, battery) }
   }
 
-  closed = paths.closed_steps(plan, round)
-  conductors = closed.filter(step => not plan.parts[step.part].is_load())
-  prove are_conductors(plan, round, conductors)
+  is_live = find_live(plan, @closed)
+  @closed.filter(step => @may_take(plan, is_live, step))
+}
 
-  // A short joins the battery's own wiring to ground. That still counts as live.
-  direct = conductors.filter(step => step.from != ground)
-  is_live = paths.reached(plan, direct, battery)
-  has_ground = paths.reached(plan, conductors, ground)
-  gates = find_gates(plan, conductors)
-  live = closed.filter(step => {
-    leads_away = plan.parts[step.part].is_load() or gates[step.to] == step.from
-    step.from != ground and (is_live[step.from] or not has_ground[step.from] or not leads_away)
+// Where the feeds can go that take only some of a round's steps. A feed ends with one of the
+// `sure` parts, or else is the head of a way through the maze.
+pub data Feeds { sure: Set<PartId>, maze: Maze }
+
+pub fn Wiring.feeds(self, plan: Plan, usable: [Step]) -> Feeds {
+  is_live = find_live(plan, usable)
+  steps = usable.filter(step => @may_take(plan, is_live, step))
+  is_reached = paths.reached(plan, steps, battery)
+
+  // A path that comes to shorted ground wiring by a load can do no more than one that comes
+  // directly.
+  heads = steps.filter(step => {
+    is_detour = plan.parts[step.part].is_load() and is_live[step.to] and @has_ground[step.to]
+    is_reached[step.from] and not is_detour
   })
 
-  // A feed's step is kept for one of three reasons, as in `is_feed`.
-  prove every step in closed {
-    if step.from != ground and not is_grounded(plan, round, step.from) { live.has(step) }
-  } by {
-    if has_ground.get(step.from) == true { reached_is_grounded(plan, round, conductors, step.from) }
+  sure = heads.filter(step => is_live[step.from] or not @has_ground[step.from])
+  tails = @closed.filter(step => @is_toward_ground(plan, step))
+  Feeds {
+    sure: Set.of(sure.map(step => step.part)),
+    maze: Maze { entries: [battery], heads, tails, exits: [ground] },
   }
+}
 
-  prove every step in closed {
-    if step.from != ground and heads_for_ground(plan, round, step) { live.has(step) }
-  } by {
-    is_not_from_gate(plan, round, conductors, gates, step)
-  }
+// Whether a closed path from the battery is a feed.
+pub fn Wiring.counts(self, plan: Plan, path: [Step]) -> Bool {
+  if path.any(step => step.from == ground) { return false }
+  load_at = path.find_where(step => plan.parts[step.part].is_load()) else return true
+  grounded_at = path[load_at + 1..].find_where(step => @has_ground[step.from]) else return true
 
-  prove every path: List<Step> {
-    if is_feed(plan, round, path) { paths.is_path(path, live, battery) }
-  } by {
-    prove every i in 0..path.size {
-      if has_no_load(plan, path[..i]) { is_live.get(path[i].from) == true }
-    } by {
-      prove paths.is_path(path[..i], direct, battery)
-    }
-  }
-
-  live
+  passed = Set.of(path.map(step => step.from))
+  onward = @closed.filter(step => @is_toward_ground(plan, step) and not passed.has(step.to))
+  rest = paths.shortest(plan, onward, path[path.size - 1].to, ground) else return false
+  way = path + rest
+  Set.of(way.map(step => step.to) + [battery]).size == way.size + 1
+    and way[load_at + 1 + grounded_at..].all(step => not plan.parts[step.part].is_load())
 }
 
 // A terminal's gate, if it has one, is a terminal that every way from it to ground has to pass.
-fn find_gates(plan: Plan, conductors: [Step]) -> List<TerminalId?> {
+fn find_gates(plan: Plan, conductors: [Step], all: [Block]) -> List<TerminalId?> {
   claim are_sealed(result, conductors)
 
   var gates: List<TerminalId?> = List.filled(plan.terminals.size, none)
-  for block in blocks.split(plan, conductors) {
+  for block in all {
     for terminal in block.below { gates[terminal] = block.top }
   }
 

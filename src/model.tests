@@ -352,6 +352,7 @@ fn expect_nothing_invented(car: Car, runs: [Run], survey: Survey, volts_rounding
         })
 
         expect counting_paths(car, positions).has(pieces.map(id => Int(id)))
+        expect not fault.is_doubtful
       }
     }
   }

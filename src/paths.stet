@@ -82,6 +82,13 @@ pub spec fn is_path(path: [Step], steps: [Step], start: TerminalId) -> Bool {
   }
 }
 
+// No step goes to a terminal that the path has been at.
+pub spec fn never_returns(path: [Step]) -> Bool {
+  every later in 0..path.size {
+    every earlier in 0..=later { path[later].to != path[earlier].from }
+  }
+}
+
 pub spec fn leads_to(steps: [Step], start: TerminalId, end: Int) -> Bool {
   any path: List<Step> {
     path.size <= longest and is_path(path, steps, start) and (path.last()?.to else start) == end
@@ -128,7 +135,12 @@ pub fn shortest(plan: Plan, steps: [Step], from: TerminalId, to: TerminalId) -> 
 }
 
 // A shortest path from any of the starts to the first of the goals that they lead to.
-pub fn between(plan: Plan, steps: [Step], starts: [TerminalId], goals: [TerminalId]) -> List<Step>? {
+pub fn between(
+  plan: Plan,
+  steps: [Step],
+  starts: [TerminalId],
+  goals: [TerminalId],
+) -> List<Step>? {
   edges: List<(Int, Int)> = steps.map(step => (step.from, step.to))
   links =
     graph.Graph.from_edges(plan.terminals.size, edges) else panic("steps join the plan's terminals")

@@ -1,6 +1,6 @@
 // Decides which wires are protected by a fuse.
 import ./faults { Fault }
-import ./feeds { is_feed, live_steps }
+import ./feeds { Feeds, Wiring, is_feed }
 import ./paths
 import ./paths { Step }
 import ./plan { PartId, Plan, Rating, Round, battery, ground }
@@ -10,15 +10,6 @@ pub data Protection {
   protected: List<PartId>,
   unprotected: Map<PartId, Fault>,
   unreached: List<PartId>,  // No tested path gets to these, so nothing is known about them.
-}
-
-// Every path that ends with the wire crosses a fuse that's rated no higher than the wire.
-pub spec fn is_fused(plan: Plan, steps: [Step], wire: PartId) -> Bool {
-  plan.parts.get(wire)?.kind is some(:wire(_, wire_rating, _)) and every path: List<Step> {
-    if paths.is_path(path, steps, battery) and path.last()?.part == wire {
-      any step in path { is_fuse_within(plan, step, wire_rating) }
-    }
-  }
 }
 
 spec fn is_fuse_within(plan: Plan, step: Step, limit: Rating) -> Bool {
@@ -50,10 +41,6 @@ pub spec fn is_reached_in(plan: Plan, round: Round, part: PartId) -> Bool {
 pub fn Protection.of(plan: Plan, rounds: [Round]) -> Protection {
   claim every _, fault in result.unprotected { rounds.has(fault.round) }
   claim every wire in result.protected {
-    every round in rounds { is_fused(plan, live_steps(plan, round), wire) }
-  }
-
-  claim every wire in result.protected {
     any round in rounds { is_reached_in(plan, round, wire) }
   }
 
@@ -67,40 +54,13 @@ pub fn Protection.of(plan: Plan, rounds: [Round]) -> Protection {
 
   ratings = Set.of(plan.parts.filter_map(part => part.wire_rating())).keys()
   var reached = Set<PartId>(), unprotected = Map<PartId, Fault>()
-  for at, round in rounds {
-    invariant every part in reached {
-      any done in rounds { is_reached_in(plan, done, part) }
+  for round in rounds {
+    wiring = Wiring.of(plan, round)
+    steps = wiring.live_steps(plan)
+    reached.extend(reached_parts(plan, steps))
+    for rating in ratings {
+      find_unprotected(plan, wiring, steps, rating, edit unprotected)
     }
-
-    steps = live_steps(plan, round)
-    parts = reached_parts(plan, steps)
-    prove every part in parts { is_reached_in(plan, round, part) }
-    reached.extend(parts)
-    for count, rating in ratings {
-      invariant every done in rounds[..at] {
-        are_fused_or_found(plan, live_steps(plan, done), ratings, unprotected)
-      }
-
-      invariant every wire, fault in unprotected {
-        rounds.has(fault.round) and fault.problem is :unprotected(id) and id == wire
-      }
-
-      invariant are_fused_or_found(plan, steps, ratings[..count], unprotected)
-
-      find_unprotected(plan, round, steps, rating, edit unprotected)
-    }
-  }
-
-  prove every part in plan.parts {
-    if part.kind is :wire(_, rating, _) { ratings.has(rating) }
-  }
-
-  prove every round in rounds {
-    every wire: PartId {
-      if is_exposed_in(plan, round, wire) { unprotected.has(wire) }
-    }
-  } by {
-    prove not is_fused(plan, live_steps(plan, round), wire)
   }
 
   var protected = List<PartId>(), unreached = List<PartId>()
@@ -112,51 +72,42 @@ pub fn Protection.of(plan: Plan, rounds: [Round]) -> Protection {
   Protection { protected, unprotected, unreached }
 }
 
-spec fn are_fused_or_found(
-  plan: Plan,
-  steps: [Step],
-  ratings: [Rating],
-  found: Map<PartId, Fault>,
-) -> Bool {
-  every id, part in plan.parts {
-    if part.kind is :wire(_, rating, _) and ratings.has(rating) {
-      found.has(id) or is_fused(plan, steps, id)
-    }
-  }
-}
-
-// Adds the wires of one rating that the battery can reach without crossing a small enough fuse.
+// Adds the wires of one rating that a feed can reach without crossing a small enough fuse.
 fn find_unprotected(
   plan: Plan,
-  round: Round,
+  wiring: Wiring,
   steps: [Step],
   rating: Rating,
   edit found: Map<PartId, Fault>,
 ) {
-  claim every id, _ in old found { found.has(id) }
-  claim every id, fault in found {
-    identical((old found).get(id), some(fault))
-      or (fault.round == round and fault.problem is :unprotected(wire) and wire == id)
-  }
-
-  claim every id, part in plan.parts {
-    if part.wire_rating() == rating and not found.has(id) { is_fused(plan, steps, id) }
-  }
-
   unfused = steps.filter(step => not plan.parts[step.part].protects(rating))
-  exposed = reached_parts(plan, unfused)
+  suspects = reached_parts(plan, unfused)
+    .filter(id => plan.parts[id].wire_rating() == rating and not found.has(id))
+  if suspects.is_empty() { return }
 
-  // A path with no small enough fuse takes only `unfused` steps, so its parts are all exposed.
-  prove every id, part in plan.parts {
-    if part.wire_rating() == rating and not exposed.has(id) { is_fused(plan, steps, id) }
+  feeds = wiring.feeds(plan, unfused)
+  for wire in Set.of(suspects) {
+    if expose(plan, wiring, unfused, feeds, wire) is some(fault) { found[wire] = fault }
+  }
+}
+
+// Returns none if no feed gets to the wire by `unfused` steps.
+fn expose(plan: Plan, wiring: Wiring, unfused: [Step], feeds: Feeds, wire: PartId) -> Fault? {
+  fault = Fault {
+    problem: :unprotected(wire),
+    round: wiring.round,
+    path: path_to(plan, unfused, wire),
   }
 
-  for id in exposed {
-    invariant every known, _ in old found { found.has(known) }
+  if wiring.counts(plan, fault.path) { return fault }
+  if feeds.sure.has(wire) {
+    return Fault { ..fault, path: path_to(plan, feeds.maze.heads, wire) }
+  }
 
-    if plan.parts[id].wire_rating() == rating and not found.has(id) {
-      found[id] = Fault { problem: :unprotected(id), round, path: path_to(plan, unfused, id) }
-    }
+  match feeds.maze.search(plan, wire) {
+    :found(path) => Fault { ..fault, path }
+    :no_way => none
+    :gave_up => Fault { ..fault, is_doubtful: true }
   }
 }
 

@@ -62,3 +62,29 @@ test "a short doesn't make a wire count as protected" {
     """)
     == " | s red | "
 }
+
+test "a path in a ground loop crosses the wire the way that can get to ground" {
+  expect verdicts("""
+    lamp head 60W battery a
+    wire near 8A a b
+    wire strap 8A b ground
+    wire long 8A a c
+    wire far 8A c d
+    wire back 8A d b
+    wire spare 8A a ground
+    """)
+    .contains(", head long far back")
+}
+
+const shorted = "wire brown 35A battery box\nwire strap 35A box ground\n"
+
+test "a path can't get to ground by way of shorted wiring that it has already passed" {
+  wiring = shorted + "lamp warning 2W box a\nwire red 8A a b\nfuse F 8A b box\n"
+  expect verdicts(wiring) == "red | brown, brown strap | "
+  expect verdicts(wiring + "fuse G 8A b ground") == " | brown, brown strap, brown warning red | "
+}
+
+test "a wire that a short's wiring feeds directly isn't shown by a shorter path through a load" {
+  expect verdicts(shorted + "wire red 35A box a\nwire thin 8A a b\nlamp warning 2W battery a")
+    .contains("brown red thin")
+}

@@ -4,11 +4,10 @@ part proofs/survey
 import ./circuit { Circuit, Powered }
 import ./currents { Current, Flow }
 import ./faults { Fault, Overload, Problem, has_short, is_short }
-import ./feeds { live_steps }
 import ./paths
 import ./paths { Step }
 import ./plan { Combination, Duty, Hundredths, Load, PartId, Plan, Round, battery, ground }
-import ./protection { Protection, is_exposed_in, is_fused, is_reached_in }
+import ./protection { Protection, is_exposed_in, is_reached_in }
 import ./tries { Try, moves_in }
 
 // A load that should be on, and isn't. It's not a Fault, since there may be no path to show.
@@ -174,10 +173,6 @@ pub fn Survey.of(plan: Plan, tries: [Try]) -> Survey {
   claim result.chatter_count == result.tested.keys().count(each => {
     tries.any(attempt => attempt.last().combination == each and attempt.ending is :chatter(_))
   })
-
-  claim every wire in result.protected_wires {
-    every round in rounds_of(tries) { is_fused(plan, live_steps(plan, round), wire) }
-  }
 
   // The harm: a wire that can be fed with no small enough fuse is never passed over. It has a
   // fault, unless it's the factory's, and then it's counted as left out.

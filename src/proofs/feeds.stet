@@ -60,6 +60,13 @@ proof fn gates_are_passed(
   }
 }
 
+// The step isn't a load, and from there a current can get to ground without coming back.
+spec fn heads_for_ground(plan: Plan, round: Round, step: Step) -> Bool {
+  paths.is_conductor(plan, step) and any route: List<Step> {
+    joins(plan, round, route, step.to, ground) and every later in route { later.to != step.from }
+  }
+}
+
 proof fn is_not_from_gate(
   plan: Plan,
   round: Round,
