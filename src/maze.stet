@@ -26,14 +26,42 @@ data Branch { step: Step, not_in_head: List<TerminalId>, not_in_tail: List<Termi
 const max_work = 500_000
 const min_branches = 50
 
+// The maze of just these parts. Its entries and exits are where the other parts meet them.
+pub fn Maze.within(self, plan: Plan, parts: [PartId]) -> Maze {
+  var is_inside = List.filled(plan.parts.size, false)
+  for part in parts { is_inside[part] = true }
+
+  var is_entry = List.filled(plan.terminals.size, false), is_exit = copy is_entry
+  for entry in @entries { is_entry[entry] = true }
+  for exit in @exits { is_exit[exit] = true }
+  for step in @heads {
+    if not is_inside[step.part] { is_entry[step.to] = true }
+  }
+
+  for step in @tails {
+    if not is_inside[step.part] { is_exit[step.from] = true }
+  }
+
+  heads = @heads.filter(step => is_inside[step.part])
+  tails = @tails.filter(step => is_inside[step.part])
+  Maze {
+    entries: Set.of(heads.map(step => step.from).filter(terminal => is_entry[terminal])).keys(),
+    heads,
+    tails,
+    exits: Set.of(tails.map(step => step.to).filter(terminal => is_exit[terminal])).keys(),
+  }
+}
+
 // Finds the shortest head and the shortest tail. If they meet at a terminal, then one of them has
-// to do without it, so it tries both. Loops in which they don't meet cost nothing.
+// to do without it, so it tries both, breadth first. Loops in which they don't meet cost nothing.
 pub fn Maze.search(self, plan: Plan, wire: PartId) -> Outcome {
-  crossings = @heads.filter(step => step.part == wire and @tails.has(step))
-  var waiting =
-    crossings.map(step => Branch { step, not_in_head: [step.to], not_in_tail: [step.from] })
+  var waiting = Deque<Branch>()
+  for step in @heads.filter(each => each.part == wire and @tails.has(each)) {
+    waiting.push_back(Branch { step, not_in_head: [step.to], not_in_tail: [step.from] })
+  }
+
   var work = 0, count = 0
-  while waiting.pop() is some(branch) {
+  while waiting.pop_front() is some(branch) {
     if work > max_work and count >= min_branches { return :gave_up }
     work += @heads.size + @tails.size
     count += 1
@@ -46,8 +74,8 @@ pub fn Maze.search(self, plan: Plan, wire: PartId) -> Outcome {
     in_tail = Set.of(tail.map(step => step.to))
     clash = head.first_where(step => in_tail.has(step.from))?.from
       else return :found(head + [branch.step])
-    waiting.push(Branch { ..branch, not_in_head: branch.not_in_head + [clash] })
-    waiting.push(Branch { ..branch, not_in_tail: branch.not_in_tail + [clash] })
+    waiting.push_back(Branch { ..branch, not_in_head: branch.not_in_head + [clash] })
+    waiting.push_back(Branch { ..branch, not_in_tail: branch.not_in_tail + [clash] })
   }
 
   :no_way

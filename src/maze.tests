@@ -1,3 +1,5 @@
+import ./plan { Part }
+
 // These mazes only use a plan for its count of terminals.
 fn plan_with(count: Size) -> Plan { Plan { terminals: List.filled(count, "") } }
 
@@ -45,6 +47,19 @@ test "a small maze has a way just when one is found" (drawn: List<(u8, u8, u8)>)
       :no_way => expect all_heads(maze, wire).is_empty()
       :gave_up => panic("a small maze is always settled")
     }
+  }
+}
+
+test "a way across a wire is also one in any part of the maze that has the wire" (
+  drawn: List<(u8, u8, u8)>,
+  chosen: u16,
+) {
+  maze = drawn_maze(drawn)
+  parts = List.filled_by(12, part => PartId(part)).filter(part => (Int(chosen) >> part) % 2 == 1)
+  wire = Part { kind: :wire("red", 8, is_factory: false), from: 0, to: 1, line: 1 }
+  local = maze.within(Plan { ..plan_with(7), parts: List.filled(12, wire) }, parts)
+  for part in parts {
+    expect all_heads(maze, part).is_empty() or not all_heads(local, part).is_empty()
   }
 }
 

@@ -1,6 +1,8 @@
 // Decides which wires are protected by a fuse.
+import ./blocks { Block }
 import ./faults { Fault }
 import ./feeds { Feeds, Wiring, is_feed }
+import ./maze { Maze, Outcome }
 import ./paths
 import ./paths { Step }
 import ./plan { PartId, Plan, Rating, Round, battery, ground }
@@ -104,11 +106,43 @@ fn expose(plan: Plan, wiring: Wiring, unfused: [Step], feeds: Feeds, wire: PartI
     return Fault { ..fault, path: path_to(plan, feeds.maze.heads, wire) }
   }
 
-  match feeds.maze.search(plan, wire) {
+  match search_ground_wiring(plan, wiring, feeds.maze, wire) {
     :found(path) => Fault { ..fault, path }
     :no_way => none
     :gave_up => Fault { ..fault, is_doubtful: true }
   }
+}
+
+// The wire's own block decides, unless a short lets a path block its own way to ground before it
+// gets to a load.
+fn search_ground_wiring(plan: Plan, wiring: Wiring, maze: Maze, wire: PartId) -> Outcome {
+  block = wiring.blocks.first_where(each => each.parts.has(wire))
+    else panic("all ground wiring is in a block")
+  local = maze.within(plan, block.parts)
+  outcome: Outcome = if easy_head(plan, block, local, wire) is some(head) {
+    :found(head)
+  } else {
+    local.search(plan, wire)
+  }
+
+  :found(head) = outcome else return outcome
+  inside = Set.of(block.parts)
+  outside = maze.heads.filter(step => not inside.has(step.part))
+  if paths.shortest(plan, outside, battery, head[0].from) is some(start)
+      and wiring.counts(plan, start + head) {
+    return :found(start + head)
+  }
+
+  maze.search(plan, wire)
+}
+
+// Any block has a way from an entry across the wire to its top. So one that has no small enough
+// fuse in it needs no search, however large it is.
+fn easy_head(plan: Plan, block: Block, local: Maze, wire: PartId) -> List<Step>? {
+  entry = try local.entries.first_where(each => each != block.top)
+  way = block.path_across(plan, wire, entry, block.top)
+  at = way.find_where(step => step.part == wire) else panic("the way crosses the wire")
+  if Set.of(local.heads).has_all(Set.of(way[..at + 1])) { way[..at + 1] } else { none }
 }
 
 spec fn covers_paths(parts: [PartId], steps: [Step]) -> Bool {

@@ -1,5 +1,7 @@
+import random
 import ./combinations
 import ./helpers { outline, plan_of }
+import ./plan { Combination }
 
 // The protected wires, the path to each unprotected one, and the unreached ones.
 fn verdicts(lines: Str) -> Text {
@@ -74,6 +76,38 @@ test "a path in a ground loop crosses the wire the way that can get to ground" {
     wire spare 8A a ground
     """)
     .contains(", head long far back")
+}
+
+// A square of ground wires, with a lamp at one terminal and a strap at another.
+fn grid(side: Int, lamp_at: Int, strap_at: Int) -> Text {
+  var lines = "lamp head 60W battery g{lamp_at}\nwire strap 8A g{strap_at} ground\n"
+  for at in 0..side * side {
+    if at % side > 0 { lines.add("wire across 8A g{at - 1} g{at}\n") }
+    if at >= side { lines.add("wire down 8A g{at - side} g{at}\n") }
+  }
+
+  lines
+}
+
+test "a large tangle with no fuse in it is settled" {
+  var rng = random.new(u64(each(0..8)))
+  lines = grid(20, rng.below(400), rng.below(400)).lines().filter(line => {
+    not (line.contains("across") or line.contains("down")) or rng.below(4) > 0
+  })
+
+  protection =
+    Protection.of(plan_of(lines.join("\n")), [Round { combination: Combination { moves: [] } }])
+  expect protection.unprotected.all((_, fault) => not fault.is_doubtful)
+}
+
+// The way to the green wire and the way on from its fuse would have to cross.
+fn crossed_grid(side: Int) -> Text {
+  grid(side, 0, side - 1) + "wire green 8A g{side * side - 1} z\nfuse F 8A z g{side * (side - 1)}\n"
+}
+
+test "a tangle with a fuse in it is settled if it's small, and otherwise errs on the safe side" {
+  expect verdicts(crossed_grid(5)).starts_with("green | ")
+  expect verdicts(crossed_grid(12)).starts_with(" | ")
 }
 
 const shorted = "wire brown 35A battery box\nwire strap 35A box ground\n"
