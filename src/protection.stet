@@ -2,7 +2,7 @@
 import ./blocks { Block }
 import ./faults { Fault }
 import ./feeds { Feeds, Wiring, is_feed }
-import ./maze { Maze, Outcome }
+import ./maze { DeadEnds, Maze, Outcome }
 import ./paths
 import ./paths { Step }
 import ./plan { PartId, Plan, Rating, Round, battery, ground }
@@ -55,13 +55,13 @@ pub fn Protection.of(plan: Plan, rounds: [Round]) -> Protection {
   }
 
   ratings = Set.of(plan.parts.filter_map(part => part.wire_rating())).keys()
-  var reached = Set<PartId>(), unprotected = Map<PartId, Fault>()
+  var reached = Set<PartId>(), unprotected = Map<PartId, Fault>(), dead_ends = DeadEnds()
   for round in rounds {
     wiring = Wiring.of(plan, round)
     steps = wiring.live_steps(plan)
     reached.extend(reached_parts(plan, steps))
     for rating in ratings {
-      find_unprotected(plan, wiring, steps, rating, edit unprotected)
+      find_unprotected(plan, wiring, steps, rating, edit dead_ends, edit unprotected)
     }
   }
 
@@ -80,21 +80,41 @@ fn find_unprotected(
   wiring: Wiring,
   steps: [Step],
   rating: Rating,
+  edit dead_ends: DeadEnds,
   edit found: Map<PartId, Fault>,
 ) {
   unfused = steps.filter(step => not plan.parts[step.part].protects(rating))
-  suspects = reached_parts(plan, unfused)
-    .filter(id => plan.parts[id].wire_rating() == rating and not found.has(id))
+  suspects = Set.of(
+    reached_parts(plan, unfused)
+      .filter(id => plan.parts[id].wire_rating() == rating and not found.has(id))
+  )
   if suspects.is_empty() { return }
 
   feeds = wiring.feeds(plan, unfused)
-  for wire in Set.of(suspects) {
-    if expose(plan, wiring, unfused, feeds, wire) is some(fault) { found[wire] = fault }
+  var ruled_out = Set<PartId>()
+  for block in wiring.blocks {
+    if block.parts.any(part => suspects.has(part)) {
+      ruled_out.extend(dead_ends.among(plan, feeds.maze, block.parts))
+    }
+  }
+
+  for wire in suspects {
+    if ruled_out.has(wire) and not feeds.sure.has(wire) { continue }
+    if expose(plan, wiring, unfused, feeds, wire, edit dead_ends) is some(fault) {
+      found[wire] = fault
+    }
   }
 }
 
 // Returns none if no feed gets to the wire by `unfused` steps.
-fn expose(plan: Plan, wiring: Wiring, unfused: [Step], feeds: Feeds, wire: PartId) -> Fault? {
+fn expose(
+  plan: Plan,
+  wiring: Wiring,
+  unfused: [Step],
+  feeds: Feeds,
+  wire: PartId,
+  edit dead_ends: DeadEnds,
+) -> Fault? {
   fault = Fault {
     problem: :unprotected(wire),
     round: wiring.round,
@@ -106,7 +126,7 @@ fn expose(plan: Plan, wiring: Wiring, unfused: [Step], feeds: Feeds, wire: PartI
     return Fault { ..fault, path: path_to(plan, feeds.maze.heads, wire) }
   }
 
-  match search_ground_wiring(plan, wiring, feeds.maze, wire) {
+  match search_ground_wiring(plan, wiring, feeds.maze, wire, edit dead_ends) {
     :found(path) => Fault { ..fault, path }
     :no_way => none
     :gave_up => Fault { ..fault, is_doubtful: true }
@@ -115,14 +135,20 @@ fn expose(plan: Plan, wiring: Wiring, unfused: [Step], feeds: Feeds, wire: PartI
 
 // The wire's own block decides, unless a short lets a path block its own way to ground before it
 // gets to a load.
-fn search_ground_wiring(plan: Plan, wiring: Wiring, maze: Maze, wire: PartId) -> Outcome {
+fn search_ground_wiring(
+  plan: Plan,
+  wiring: Wiring,
+  maze: Maze,
+  wire: PartId,
+  edit dead_ends: DeadEnds,
+) -> Outcome {
   block = wiring.blocks.first_where(each => each.parts.has(wire))
     else panic("all ground wiring is in a block")
   local = maze.within(plan, block.parts)
   outcome: Outcome = if easy_head(plan, block, local, wire) is some(head) {
     :found(head)
   } else {
-    local.search(plan, wire)
+    dead_ends.search(plan, local, wire)
   }
 
   :found(head) = outcome else return outcome

@@ -122,3 +122,19 @@ test "a wire that a short's wiring feeds directly isn't shown by a shorter path 
   expect verdicts(shorted + "wire red 35A box a\nwire thin 8A a b\nlamp warning 2W battery a")
     .contains("brown red thin")
 }
+
+test "a wire that's ruled out in one round is still found in another" {
+  wiring = """
+    switch s off on
+    lamp tail 5W battery holder
+    wire black 35A holder stud
+    wire strap 35A stud ground
+    wire spare 35A holder ground
+    fuse F 8A holder case
+    wire green 8A case stud
+
+    """
+  expect verdicts(wiring).starts_with("green | ")
+  other_way = each("contact s=on case ground", "contact s=on battery x\nlamp dome 5W x stud")
+  expect verdicts(wiring + other_way).starts_with(" | ")
+}

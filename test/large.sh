@@ -97,3 +97,49 @@ code=0
 timeout 45 "$PROGRAM" chatter.plan > out || code=$?
 [ "$code" = 1 ]
 [ "$(grep -c '^CHATTERS' out)" = 300 ]
+
+# The first plan again, with 60 fused loops of ground wiring and a small tangle that are always live.
+# None of their green wires can be reached without its fuse by a path that goes on to ground.
+awk 'BEGIN {
+  for (n = 0; n < 60; n++) {
+    print "fuse big" n " 35A battery box" n "\nlamp tail" n " 5W box" n " holder" n "\noperate tail" n
+    print "wire black 35A holder" n " stud" n "\nwire strap 35A stud" n " ground"
+    print "fuse small" n " 8A holder" n " case" n "\nwire green 8A case" n " stud" n
+    print "wire spare 35A holder" n " ground"
+  }
+  print "lamp dome 5W box0 g0\noperate dome\nwire strap 35A g4 ground"
+  print "wire green 8A g24 z\nfuse z 8A z g20"
+  for (g = 0; g < 25; g++) {
+    if (g % 5) print "wire black 35A g" g - 1 " g" g
+    if (g >= 5) print "wire black 35A g" g - 5 " g" g
+  }
+}' | cat wide.plan - > loops.plan
+timeout 45 "$PROGRAM" loops.plan > out
+grep -qF 'Found no faults in 7,201 tested combinations.' out
+grep -qF 'Wires protected on every tested path: 1062 of 1062.' out
+
+# One loop of ground wiring with 2^500 ways through it, each of which would have to double back.
+awk 'BEGIN {
+  print "battery 12V\nfuse big 35A battery box\nlamp tail 5W box d0\noperate tail"
+  for (n = 0; n < 1000; n++) {
+    print "wire black 35A d" int(n / 2) " m" n "\nwire black 35A m" n " d" int(n / 2) + 1
+  }
+  print "wire green 8A d500 z\nfuse small 8A z d0\nwire strap 35A d0 ground\nwire strap 35A d500 ground"
+}' > diamonds.plan
+timeout 45 "$PROGRAM" diamonds.plan > out
+grep -qF 'Wires protected on every tested path: 2003 of 2003.' out
+
+# A tangle of 900 terminals that can't be settled. Its green wire is blamed, and the check ends.
+awk 'BEGIN {
+  print "battery 12V\nfuse big 35A battery box\nlamp tail 5W box g0\noperate tail"
+  print "wire strap 35A g29 ground\nwire green 8A g899 z\nfuse small 8A z g870"
+  for (g = 0; g < 900; g++) {
+    if (g % 30) print "wire black 35A g" g - 1 " g" g
+    if (g >= 30) print "wire black 35A g" g - 30 " g" g
+  }
+}' > tangle.plan
+code=0
+timeout 45 "$PROGRAM" tangle.plan > out || code=$?
+[ "$code" = 1 ]
+grep -qF 'UNPROTECTED: green wire' out
+grep -qF 'Wires protected on every tested path: 1741 of 1742.' out
