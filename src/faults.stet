@@ -52,7 +52,7 @@ pub fn Fault.is_reproducible(self, plan: Plan) -> Bool {
   claim if result and @problem is :short { is_short(plan, @round, @path) }
 
   last = @path.last() else return false
-  is_continuous(plan, @round, @path) and match @problem {
+  paths.is_continuous(plan, @round, @path) and match @problem {
     :short => last.to == ground and @path.all(step => not plan.parts[step.part].is_load())
     :chatter(coil) => last.to == ground and @crosses(coil) and pulls_in(plan, @round, coil)
     :overload(overload) => last.to == ground
@@ -94,21 +94,4 @@ fn pulls_in(plan: Plan, round: Round, coil: PartId) -> Bool {
   meter = Meter.of(plan, round) else return false
   not round.relays_on.has(coil)
     and meter.volts_across(plan.parts[coil]) >= battery_volts(plan) / 2.0 - tolerance
-}
-
-fn is_continuous(plan: Plan, round: Round, path: [Step]) -> Bool {
-  claim result == paths.is_closed_path(plan, round, path)
-
-  var at = battery
-  for count, step in path {
-    invariant at == if count == 0 { battery } else { path[count - 1].to }
-
-    part = plan.parts.get(step.part) else return false
-    is_joined =
-      (step.from, step.to) == (part.from, part.to) or (step.to, step.from) == (part.from, part.to)
-    if step.from != at or not is_joined or not part.conducts(round) { return false }
-    at = step.to
-  }
-
-  true
 }

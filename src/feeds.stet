@@ -3,6 +3,7 @@ part proofs/feeds
 
 import ./blocks
 import ./blocks { Block }
+import ./maze
 import ./maze { Maze }
 import ./paths
 import ./paths { Step }
@@ -78,11 +79,22 @@ pub type Wiring {
 }
 
 pub fn Wiring.of(plan: Plan, round: Round) -> Wiring {
+  claim result.round == round and result.is_of(plan)
+
   closed = paths.closed_steps(plan, round)
   links = closed.filter(step => is_link(plan, step))
+  prove are_links(plan, round, links)
+
   all = blocks.split(plan, links)
   has_ground = paths.reached(plan, links, ground)
   gates = find_gates(plan, links, all)
+  proof marks_are_ground_wiring(plan, round, links, has_ground)
+  prove every step: Step {
+    if heads_for_ground(plan, round, step) { gate_of(gates, step.to) != step.from }
+  } by {
+    is_not_from_gate(plan, round, links, gates, step)
+  }
+
   Wiring { round, closed, blocks: all, has_ground, gates }
 }
 
@@ -93,23 +105,51 @@ fn is_link(plan: Plan, step: Step) -> Bool {
 
 // The step is in the ground wiring, and doesn't lead into a dead end.
 fn Wiring.is_toward_ground(self, plan: Plan, step: Step) -> Bool {
+  claim result == @leads_on(plan, step)
+
   @has_ground[step.from] and is_link(plan, step) and @gates[step.to] != step.from
 }
 
 // Says for each terminal whether these steps lead to it from the battery with no load between. A
 // short makes that so of some ground wiring.
 fn find_live(plan: Plan, usable: [Step]) -> List<Bool> {
+  claim marks_live(plan, usable, result)
+
   direct = usable.filter(step => step.from != ground and not plan.parts[step.part].is_load())
   paths.reached(plan, direct, battery)
 }
 
-fn Wiring.may_take(self, plan: Plan, is_live: [Bool], step: Step) -> Bool {
-  step.from != ground
-    and (is_live[step.from] or not @has_ground[step.from] or @is_toward_ground(plan, step))
+// Leaves out the steps that only a path that has passed a load could take, away from ground.
+fn Wiring.onward(self, plan: Plan, usable: [Step], is_live: [Bool]) -> List<Step> {
+  proved require @is_of(plan), marks_live(plan, usable, is_live)
+  claim every step in result { usable.has(step) and step.from != ground }
+  claim every path: List<Step> {
+    if is_feed(plan, @round, path) and paths.is_path(path, usable, battery) {
+      paths.is_path(path, result, battery)
+    }
+  }
+
+  kept = usable.filter(step => {
+    step.from != ground
+      and (is_live[step.from] or not @has_ground[step.from] or @is_toward_ground(plan, step))
+  })
+
+  prove every path: List<Step> {
+    if is_feed(plan, @round, path) and paths.is_path(path, usable, battery) {
+      every at in 0..path.size { kept.has(path[at]) }
+    }
+  } by {
+    prove every at in 0..path.size { kept.has(path[at]) } by {
+      step_is_kept(self, plan, usable, is_live, path, at)
+    }
+  }
+
+  kept
 }
 
 // The steps that feeds take. A path that's made of them may still not be a feed.
 pub fn Wiring.live_steps(self, plan: Plan) -> List<Step> {
+  proved require @is_of(plan)
   claim every step in result {
     paths.is_closed_step(plan, @round, step) and step.from != ground
   }
@@ -120,49 +160,95 @@ pub fn Wiring.live_steps(self, plan: Plan) -> List<Step> {
 
   // The harm: a wire that would be a dead short if it chafed is never left out.
   claim every path: List<Step> {
-    if is_direct_feed(plan, @round, path) { paths.is_path(path, result, battery) }
+    if is_direct_feed(plan, @round, path) {
+      is_feed(plan, @round, path) and paths.is_path(path, result, battery)
+    }
   }
 
-  is_live = find_live(plan, @closed)
-  @closed.filter(step => @may_take(plan, is_live, step))
+  @onward(plan, @closed, find_live(plan, @closed))
 }
 
-// Where the feeds can go that take only some of a round's steps. A feed ends with one of the
-// `sure` parts, or else is the head of a way through the maze.
+// Where the feeds can go that take only some of a round's steps. One that gets to a `sure` part
+// needn't go on to ground.
 pub data Feeds { sure: Set<PartId>, maze: Maze }
 
+pub spec fn Feeds.may_reach(self, part: PartId) -> Bool { @sure.has(part) or @maze.crosses(part) }
+
 pub fn Wiring.feeds(self, plan: Plan, usable: [Step]) -> Feeds {
+  proved require @is_of(plan)
+  claim every path: List<Step> {
+    if is_feed(plan, @round, path)
+        and paths.is_path(path, usable, battery)
+        and path.last() is some(last) {
+      result.may_reach(last.part)
+    }
+  }
+
   is_live = find_live(plan, usable)
-  steps = usable.filter(step => @may_take(plan, is_live, step))
+  steps = @onward(plan, usable, is_live)
   is_reached = paths.reached(plan, steps, battery)
+  taken = steps.filter(step => is_reached[step.from])
+  prove every path: List<Step> {
+    if paths.is_path(path, steps, battery) { paths.is_path(path, taken, battery) }
+  } by {
+    paths.stays_marked(is_reached, steps, battery, path, path.size)
+  }
 
   // A path that comes to shorted ground wiring by a load can do no more than one that comes
   // directly.
-  heads = steps.filter(step => {
-    is_detour = plan.parts[step.part].is_load() and is_live[step.to] and @has_ground[step.to]
-    is_reached[step.from] and not is_detour
+  heads = taken.filter(step => {
+    not (plan.parts[step.part].is_load() and is_live[step.to] and @has_ground[step.to])
   })
 
-  sure = heads.filter(step => is_live[step.from] or not @has_ground[step.from])
+  sure = taken.filter(step => is_live[step.from] or not @has_ground[step.from])
   tails = @closed.filter(step => @is_toward_ground(plan, step))
-  Feeds {
+  feeds = Feeds {
     sure: Set.of(sure.map(step => step.part)),
     maze: Maze { entries: [battery], heads, tails, exits: [ground] },
   }
+
+  prove @are_sorted_into(feeds, plan, taken, is_live)
+  prove every path: List<Step> {
+    if is_feed(plan, @round, path)
+        and paths.is_path(path, usable, battery)
+        and path.last() is some(last) {
+      feeds.may_reach(last.part)
+    }
+  } by {
+    feed_is_covered(self, feeds, plan, usable, taken, is_live, path)
+  }
+
+  feeds
 }
 
-// Whether a closed path from the battery is a feed.
 pub fn Wiring.counts(self, plan: Plan, path: [Step]) -> Bool {
-  if path.any(step => step.from == ground) { return false }
+  proved require @is_of(plan)
+  claim if result { is_feed(plan, @round, path) }
+
+  if not paths.is_continuous(plan, @round, path) or path.any(step => step.from == ground) {
+    return false
+  }
+
   load_at = path.find_where(step => plan.parts[step.part].is_load()) else return true
-  grounded_at = path[load_at + 1..].find_where(step => @has_ground[step.from]) else return true
+  past_load = path[load_at + 1..].find_where(step => @has_ground[step.from]) else return true
+  arrival = load_at + 1 + past_load
 
   passed = Set.of(path.map(step => step.from))
   onward = @closed.filter(step => @is_toward_ground(plan, step) and not passed.has(step.to))
-  rest = paths.shortest(plan, onward, path[path.size - 1].to, ground) else return false
-  way = path + rest
-  Set.of(way.map(step => step.to) + [battery]).size == way.size + 1
-    and way[load_at + 1 + grounded_at..].all(step => not plan.parts[step.part].is_load())
+  way = path + (paths.shortest(plan, onward, path[path.size - 1].to, ground) else return false)
+  is_finished = paths.is_continuous(plan, @round, way)
+    and way[way.size - 1].to == ground
+    and paths.is_simple(way)
+    and way[arrival..].all(step => not plan.parts[step.part].is_load())
+  prove every at in 0..path.size {
+    if is_returning(plan, @round, path, at) { arrival <= at }
+  }
+
+  prove every at in arrival..path.size {
+    if is_finished { finishes(plan, @round, way, path, at) }
+  }
+
+  is_finished
 }
 
 // A terminal's gate, if it has one, is a terminal that every way from it to ground has to pass.

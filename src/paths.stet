@@ -98,14 +98,22 @@ pub spec fn leads_to(steps: [Step], start: TerminalId, end: Int) -> Bool {
 // A graph has no more terminals than this. The limit leaves a proof room to add a step to a path.
 const longest = 1 << 32
 
-// A complete marking has the start of each of a path's first `count` steps.
-pub proof fn stays_marked(is_marked: [Bool], steps: [Step], path: [Step], count: Int) {
-  require is_complete(is_marked, steps, battery), 0 <= count <= path.size
-  claim if is_path(path, steps, battery) {
-    every i in 0..count { is_marked.get(path[i].from) == true }
+// A complete marking has both ends of each of a path's first `count` steps.
+pub proof fn stays_marked(
+  is_marked: [Bool],
+  steps: [Step],
+  start: TerminalId,
+  path: [Step],
+  count: Int,
+) {
+  require is_complete(is_marked, steps, start), 0 <= count <= path.size
+  claim if is_path(path, steps, start) {
+    every i in 0..count {
+      is_marked.get(path[i].from) == true and is_marked.get(path[i].to) == true
+    }
   }
 
-  if count > 0 { stays_marked(is_marked, steps, path, count - 1) }
+  if count > 0 { stays_marked(is_marked, steps, start, path, count - 1) }
 }
 
 // The step is the last of some path from the battery.
@@ -141,15 +149,64 @@ pub fn between(
   starts: [TerminalId],
   goals: [TerminalId],
 ) -> List<Step>? {
+  claim if result is none {
+    every start in starts {
+      every path: List<Step> {
+        if is_path(path, steps, start) { not goals.has(path.last()?.to else start) }
+      }
+    }
+  }
+
   edges: List<(Int, Int)> = steps.map(step => (step.from, step.to))
   links =
     graph.Graph.from_edges(plan.terminals.size, edges) else panic("steps join the plan's terminals")
   nodes: List<Int> = starts.map(start => start)
   var is_reached = List.filled(plan.terminals.size, false)
   _ = links.mark_reached(edit is_reached, nodes, (_, _) => true)
+  prove every start in starts { is_complete(is_reached, steps, start) }
+  prove every start in starts {
+    every path: List<Step> {
+      if is_path(path, steps, start) { is_reached.get(path.last()?.to else start) == true }
+    }
+  } by {
+    stays_marked(is_reached, steps, start, path, path.size)
+  }
+
   goal = try goals.first_where(each => is_reached[each])
 
   path = network(plan, steps).shortest_paths(nodes, List.filled(steps.size, u32(1))).path(goal)
     else panic("the goal was reached")
   path.edges.map(edge => steps[edge])
+}
+
+pub fn is_continuous(plan: Plan, round: Round, path: [Step]) -> Bool {
+  claim result == is_closed_path(plan, round, path)
+
+  var at = battery
+  for count, step in path {
+    invariant at == if count == 0 { battery } else { path[count - 1].to }
+
+    part = plan.parts.get(step.part) else return false
+    is_joined =
+      (step.from, step.to) == (part.from, part.to) or (step.to, step.from) == (part.from, part.to)
+    if step.from != at or not is_joined or not part.conducts(round) { return false }
+    at = step.to
+  }
+
+  true
+}
+
+pub fn is_simple(path: [Step]) -> Bool {
+  claim if result { never_returns(path) }
+
+  var passed = Set<TerminalId>()
+  for count, step in path {
+    invariant every i in 0..count { passed.has(path[i].from) }
+    invariant never_returns(path[..count])
+
+    _ = passed.add(step.from)
+    if passed.has(step.to) { return false }
+  }
+
+  true
 }

@@ -30,6 +30,13 @@ pub spec fn is_exposed_in(plan: Plan, round: Round, wire: PartId) -> Bool {
   any path: List<Step> { exposes(plan, round, path, wire) }
 }
 
+// The fault is the wire's, and its path is a feed unless the search gave up.
+pub spec fn blames_fairly(plan: Plan, fault: Fault, wire: PartId) -> Bool {
+  fault.problem is :unprotected(id)
+    and id == wire
+    and (fault.is_doubtful or is_feed(plan, fault.round, fault.path))
+}
+
 // Some closed path from the battery ends with the part, and doesn't go by way of ground.
 pub spec fn is_reached_in(plan: Plan, round: Round, part: PartId) -> Bool {
   any path: List<Step> {
@@ -47,7 +54,7 @@ pub fn Protection.of(plan: Plan, rounds: [Round]) -> Protection {
   }
 
   claim every wire in result.protected { not result.unprotected.has(wire) }
-  claim every wire, fault in result.unprotected { fault.problem is :unprotected(id) and id == wire }
+  claim every wire, fault in result.unprotected { blames_fairly(plan, fault, wire) }
   claim every round in rounds {
     every wire: PartId {
       if is_exposed_in(plan, round, wire) { result.unprotected.has(wire) }
@@ -56,13 +63,30 @@ pub fn Protection.of(plan: Plan, rounds: [Round]) -> Protection {
 
   ratings = Set.of(plan.parts.filter_map(part => part.wire_rating())).keys()
   var reached = Set<PartId>(), unprotected = Map<PartId, Fault>(), dead_ends = DeadEnds()
-  for round in rounds {
+  for at, round in rounds {
+    invariant every part in reached {
+      any done in rounds { is_reached_in(plan, done, part) }
+    }
+
     wiring = Wiring.of(plan, round)
     steps = wiring.live_steps(plan)
-    reached.extend(reached_parts(plan, steps))
-    for rating in ratings {
+    parts = reached_parts(plan, steps)
+    prove every part in parts { is_reached_in(plan, round, part) }
+    reached.extend(parts)
+    for count, rating in ratings {
+      invariant every done in rounds[..at] { are_all_found(plan, done, ratings, unprotected) }
+      invariant every wire, fault in unprotected {
+        rounds.has(fault.round) and blames_fairly(plan, fault, wire)
+      }
+
+      invariant are_all_found(plan, round, ratings[..count], unprotected)
+
       find_unprotected(plan, wiring, steps, rating, edit dead_ends, edit unprotected)
     }
+  }
+
+  prove every part in plan.parts {
+    if part.kind is :wire(_, rating, _) { ratings.has(rating) }
   }
 
   var protected = List<PartId>(), unreached = List<PartId>()
@@ -74,6 +98,19 @@ pub fn Protection.of(plan: Plan, rounds: [Round]) -> Protection {
   Protection { protected, unprotected, unreached }
 }
 
+spec fn are_all_found(
+  plan: Plan,
+  round: Round,
+  ratings: [Rating],
+  found: Map<PartId, Fault>,
+) -> Bool {
+  every id, part in plan.parts {
+    if part.kind is :wire(_, rating, _) and ratings.has(rating) {
+      found.has(id) or not is_exposed_in(plan, round, id)
+    }
+  }
+}
+
 // Adds the wires of one rating that a feed can reach without crossing a small enough fuse.
 fn find_unprotected(
   plan: Plan,
@@ -83,27 +120,82 @@ fn find_unprotected(
   edit dead_ends: DeadEnds,
   edit found: Map<PartId, Fault>,
 ) {
+  proved require wiring.is_of(plan),
+    every path: List<Step> {
+      if is_feed(plan, wiring.round, path) { paths.is_path(path, steps, battery) }
+    }
+
+  claim every id, _ in old found { found.has(id) }
+  claim every id, fault in found {
+    identical((old found).get(id), some(fault))
+      or (fault.round == wiring.round and blames_fairly(plan, fault, id))
+  }
+
+  claim every id, part in plan.parts {
+    if part.wire_rating() == rating and not found.has(id) {
+      not is_exposed_in(plan, wiring.round, id)
+    }
+  }
+
   unfused = steps.filter(step => not plan.parts[step.part].protects(rating))
+  prove every id, part in plan.parts {
+    every path: List<Step> {
+      if part.wire_rating() == rating and exposes(plan, wiring.round, path, id) {
+        paths.is_path(path, unfused, battery)
+      }
+    }
+  }
+
   suspects = Set.of(
     reached_parts(plan, unfused)
       .filter(id => plan.parts[id].wire_rating() == rating and not found.has(id))
   )
-  if suspects.is_empty() { return }
-
-  feeds = wiring.feeds(plan, unfused)
-  var ruled_out = Set<PartId>()
-  for block in wiring.blocks {
-    if block.parts.any(part => suspects.has(part)) {
-      ruled_out.extend(dead_ends.among(plan, feeds.maze, block.parts))
+  prove every id, part in plan.parts {
+    if part.wire_rating() == rating and is_exposed_in(plan, wiring.round, id) {
+      found.has(id) or suspects.has(id)
     }
   }
 
-  for wire in suspects {
-    if ruled_out.has(wire) and not feeds.sure.has(wire) { continue }
+  if suspects.is_empty() { return }
+
+  feeds = wiring.feeds(plan, unfused)
+  prove every id, part in plan.parts {
+    if part.wire_rating() == rating and is_exposed_in(plan, wiring.round, id) {
+      feeds.may_reach(id)
+    }
+  }
+
+  ruled_out = already_ruled_out(plan, wiring, feeds, suspects, dead_ends)
+  wires = suspects.keys().filter(wire => not ruled_out.has(wire))
+  for count, wire in wires {
+    invariant every id, _ in old found { found.has(id) }
+    invariant every done in wires[..count] { found.has(done) or not feeds.may_reach(done) }
+
     if expose(plan, wiring, unfused, feeds, wire, edit dead_ends) is some(fault) {
       found[wire] = fault
     }
   }
+}
+
+// The parts that an earlier search has settled, in the blocks that have a suspect.
+fn already_ruled_out(
+  plan: Plan,
+  wiring: Wiring,
+  feeds: Feeds,
+  suspects: Set<PartId>,
+  dead_ends: DeadEnds,
+) -> Set<PartId> {
+  claim every part in result { not feeds.may_reach(part) }
+
+  var parts = Set<PartId>()
+  for block in wiring.blocks {
+    if not block.parts.any(part => suspects.has(part)) { continue }
+    parts.extend(
+      dead_ends.among(plan, feeds.maze, block.parts).filter(part => not feeds.sure.has(part))
+    )
+  }
+
+  parts
 }
 
 // Returns none if no feed gets to the wire by `unfused` steps.
@@ -115,22 +207,32 @@ fn expose(
   wire: PartId,
   edit dead_ends: DeadEnds,
 ) -> Fault? {
-  fault = Fault {
+  proved require wiring.is_of(plan)
+  claim if result is none { not feeds.may_reach(wire) }
+  claim if result is some(fault) {
+    fault.round == wiring.round and blames_fairly(plan, fault, wire)
+  }
+
+  nearest = Fault {
     problem: :unprotected(wire),
     round: wiring.round,
     path: path_to(plan, unfused, wire),
   }
 
-  if wiring.counts(plan, fault.path) { return fault }
-  if feeds.sure.has(wire) {
-    return Fault { ..fault, path: path_to(plan, feeds.maze.heads, wire) }
+  if wiring.counts(plan, nearest.path) { return nearest }
+
+  path = if feeds.sure.has(wire) {
+    path_to(plan, feeds.maze.heads, wire)
+  } else {
+    match search_ground_wiring(plan, wiring, feeds.maze, wire, edit dead_ends) {
+      :found(head) => head
+      :no_way => return none
+      :gave_up => return Fault { ..nearest, is_doubtful: true }
+    }
   }
 
-  match search_ground_wiring(plan, wiring, feeds.maze, wire, edit dead_ends) {
-    :found(path) => Fault { ..fault, path }
-    :no_way => none
-    :gave_up => Fault { ..fault, is_doubtful: true }
-  }
+  if not wiring.counts(plan, path) { panic("a wire is blamed by a path that doesn't count") }
+  Fault { ..nearest, path }
 }
 
 // The wire's own block decides, unless a short lets a path block its own way to ground before it
@@ -142,6 +244,9 @@ fn search_ground_wiring(
   wire: PartId,
   edit dead_ends: DeadEnds,
 ) -> Outcome {
+  proved require wiring.is_of(plan)
+  claim if result is :no_way { not maze.crosses(wire) }
+
   block = wiring.blocks.first_where(each => each.parts.has(wire))
     else panic("all ground wiring is in a block")
   local = maze.within(plan, block.parts)

@@ -7,7 +7,7 @@ import ./faults { Fault, Overload, Problem, has_short, is_short }
 import ./paths
 import ./paths { Step }
 import ./plan { Combination, Duty, Hundredths, Load, PartId, Plan, Round, battery, ground }
-import ./protection { Protection, is_exposed_in, is_reached_in }
+import ./protection { Protection, blames_fairly, is_exposed_in, is_reached_in }
 import ./tries { Try, moves_in }
 
 // A load that should be on, and isn't. It's not a Fault, since there may be no path to show.
@@ -202,6 +202,11 @@ pub fn Survey.of(plan: Plan, tries: [Try]) -> Survey {
   claim every wire in result.left_out_wires { not result.protected_wires.has(wire) }
   claim every fault in result.faults {
     if fault.problem is :unprotected(wire) { not is_marked(plan, wire) }
+  }
+
+  // The harm: nobody is sent to change a fuse by a path that no current could take.
+  claim every fault in result.faults {
+    if fault.problem is :unprotected(wire) { blames_fairly(plan, fault, wire) }
   }
 
   // A wire isn't called protected just because no path gets to it.

@@ -115,7 +115,7 @@ fn is_shorted(plan: Plan, round: Round, closed: [Step]) -> Bool {
       paths.is_path(path, conductors, battery) and is_live.get(ground) == true
     }
   } by {
-    paths.stays_marked(is_live, conductors, path, path.size)
+    paths.stays_marked(is_live, conductors, battery, path, path.size)
   }
 
   is_live[ground]

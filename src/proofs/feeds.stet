@@ -1,15 +1,229 @@
-// Why no feed takes a step that `live_steps` leaves out.
+// Why no feed takes a step that's left out, and each is the head of a way through the maze.
 part of feeds
 
-spec fn are_conductors(plan: Plan, round: Round, steps: [Step]) -> Bool {
+spec fn is_link_step(plan: Plan, step: Step) -> Bool {
+  paths.is_conductor(plan, step) and step.from != battery and step.to != battery
+}
+
+spec fn are_links(plan: Plan, round: Round, steps: [Step]) -> Bool {
   every step: Step {
-    steps.has(step) == (paths.is_closed_step(plan, round, step) and paths.is_conductor(plan, step))
+    steps.has(step) == (paths.is_closed_step(plan, round, step) and is_link_step(plan, step))
   }
 }
 
-proof fn reached_is_grounded(plan: Plan, round: Round, conductors: [Step], terminal: TerminalId) {
-  require are_conductors(plan, round, conductors), paths.leads_to(conductors, ground, terminal)
+spec fn marks_ground(plan: Plan, round: Round, has_ground: [Bool]) -> Bool {
+  (every terminal: TerminalId {
+    (has_ground.get(terminal) == true) == is_grounded(plan, round, terminal)
+  })
+    and every step: Step {
+      if paths.is_closed_step(plan, round, step)
+          and is_link_step(plan, step)
+          and has_ground.get(step.from) == true {
+        has_ground.get(step.to) == true
+      }
+    }
+}
+
+spec fn marks_live(plan: Plan, usable: [Step], is_live: [Bool]) -> Bool {
+  is_live.get(battery) == true and every step in usable {
+    if step.from != ground and paths.is_conductor(plan, step) and is_live.get(step.from) == true {
+      is_live.get(step.to) == true
+    }
+  }
+}
+
+pub spec fn Wiring.is_of(self, plan: Plan) -> Bool {
+  opaque
+  (every step: Step {
+    @closed.has(step) == paths.is_closed_step(plan, @round, step)
+  })
+    and marks_ground(plan, @round, @has_ground)
+    and every step: Step {
+      if heads_for_ground(plan, @round, step) { gate_of(@gates, step.to) != step.from }
+    }
+}
+
+spec fn Wiring.leads_on(self, plan: Plan, step: Step) -> Bool {
+  @has_ground.get(step.from) == true
+    and is_link_step(plan, step)
+    and gate_of(@gates, step.to) != step.from
+}
+
+proof fn marks_are_ground_wiring(plan: Plan, round: Round, links: [Step], has_ground: [Bool]) {
+  require are_links(plan, round, links), paths.is_complete(has_ground, links, ground)
+  require every terminal, is_marked in has_ground {
+    if is_marked { paths.leads_to(links, ground, terminal) }
+  }
+
+  claim marks_ground(plan, round, has_ground)
+
+  prove every terminal: TerminalId {
+    if has_ground.get(terminal) == true { is_grounded(plan, round, terminal) }
+  } by {
+    reached_is_grounded(plan, round, links, terminal)
+  }
+
+  prove every terminal: TerminalId {
+    every route: List<Step> {
+      if joins(plan, round, route, ground, terminal) { has_ground.get(terminal) == true }
+    }
+  } by {
+    prove paths.is_path(route, links, ground)
+    paths.stays_marked(has_ground, links, ground, route, route.size)
+  }
+}
+
+proof fn reached_is_grounded(plan: Plan, round: Round, links: [Step], terminal: TerminalId) {
+  require are_links(plan, round, links), paths.leads_to(links, ground, terminal)
   claim is_grounded(plan, round, terminal)
+}
+
+// A path stays live for as long as it crosses no load.
+proof fn stays_live(plan: Plan, usable: [Step], is_live: [Bool], path: [Step], from: Int, to: Int) {
+  require marks_live(plan, usable, is_live), paths.is_path(path, usable, battery)
+  require 0 <= from <= to < path.size, is_live.get(path[from].from) == true
+  require every i in from..to { path[i].from != ground and paths.is_conductor(plan, path[i]) }
+  claim is_live.get(path[to].from) == true
+  decreases to
+
+  if from < to { stays_live(plan, usable, is_live, path, from, to - 1) }
+}
+
+// From where it comes to the ground wiring, each step of a way leads on to ground.
+proof fn way_leads_on(wiring: Wiring, plan: Plan, way: [Step], path: [Step], at: Int, i: Int) {
+  require wiring.is_of(plan), is_returning(plan, wiring.round, path, at)
+  require finishes(plan, wiring.round, way, path, at), at <= i < way.size <= 1 << 48
+  claim wiring.leads_on(plan, way[i])
+  decreases i
+
+  prove at > 0 and way[at] == path[at]
+
+  if i > at { way_leads_on(wiring, plan, way, path, at, i - 1) }
+  prove every later in at..way.size { is_link_step(plan, way[later]) }
+  prove joins(plan, wiring.round, way[i + 1..], way[i].to, ground)
+  prove every later in way[i + 1..] { later.to != way[i].from }
+  prove heads_for_ground(plan, wiring.round, way[i])
+}
+
+proof fn step_is_kept(
+  wiring: Wiring,
+  plan: Plan,
+  usable: [Step],
+  is_live: [Bool],
+  path: [Step],
+  at: Int,
+) {
+  require wiring.is_of(plan), marks_live(plan, usable, is_live), 0 <= at < path.size
+  require is_feed(plan, wiring.round, path), paths.is_path(path, usable, battery)
+  claim is_live.get(path[at].from) == true
+    or wiring.has_ground.get(path[at].from) != true
+    or (is_returning(plan, wiring.round, path, at) and wiring.leads_on(plan, path[at]))
+
+  if has_no_load(plan, path[..at]) {
+    stays_live(plan, usable, is_live, path, 0, at)
+  } else if wiring.has_ground.get(path[at].from) == true {
+    prove is_returning(plan, wiring.round, path, at) and can_finish(plan, wiring.round, path, at)
+    prove every way: List<Step> {
+      if finishes(plan, wiring.round, way, path, at) { wiring.leads_on(plan, path[at]) }
+    } by {
+      way_leads_on(wiring, plan, way, path, at, at)
+    }
+  }
+}
+
+// The load leads to ground wiring that a short makes live.
+spec fn Wiring.is_detour(self, plan: Plan, is_live: [Bool], step: Step) -> Bool {
+  not paths.is_conductor(plan, step)
+    and is_live.get(step.to) == true
+    and @has_ground.get(step.to) == true
+}
+
+spec fn Wiring.are_sorted_into(
+  self,
+  feeds: Feeds,
+  plan: Plan,
+  taken: [Step],
+  is_live: [Bool],
+) -> Bool {
+  feeds.maze.entries.has(battery)
+    and feeds.maze.exits.has(ground)
+    and (every step in taken {
+      @is_detour(plan, is_live, step) or feeds.maze.heads.has(step)
+    })
+    and (every step in taken {
+      if is_live.get(step.from) == true or @has_ground.get(step.from) != true {
+        feeds.sure.has(step.part)
+      }
+    })
+    and every step in @closed {
+      if @leads_on(plan, step) { feeds.maze.tails.has(step) }
+    }
+}
+
+// After a detour, a feed would be live to its end.
+proof fn takes_no_detour(
+  wiring: Wiring,
+  plan: Plan,
+  usable: [Step],
+  is_live: [Bool],
+  path: [Step],
+  at: Int,
+) {
+  require wiring.is_of(plan), marks_live(plan, usable, is_live), 0 <= at < path.size - 1
+  require is_feed(plan, wiring.round, path), paths.is_path(path, usable, battery)
+  require wiring.is_detour(plan, is_live, path[at])
+  claim is_live.get(path[path.size - 1].from) == true
+
+  prove path[..at + 1][at] == path[at]
+  prove is_returning(plan, wiring.round, path, at + 1)
+    and can_finish(plan, wiring.round, path, at + 1)
+  prove every way: List<Step> {
+    if finishes(plan, wiring.round, way, path, at + 1) {
+      every i in at + 1..path.size { paths.is_conductor(plan, path[i]) }
+    }
+  } by {
+    prove every i in at + 1..path.size { way[at + 1..][i - at - 1] == path[i] }
+  }
+
+  stays_live(plan, usable, is_live, path, at + 1, path.size - 1)
+}
+
+proof fn feed_is_covered(
+  wiring: Wiring,
+  feeds: Feeds,
+  plan: Plan,
+  usable: [Step],
+  taken: [Step],
+  is_live: [Bool],
+  path: [Step],
+) {
+  require wiring.is_of(plan), marks_live(plan, usable, is_live), path.size > 0
+  require wiring.are_sorted_into(feeds, plan, taken, is_live), is_feed(plan, wiring.round, path)
+  require paths.is_path(path, usable, battery), paths.is_path(path, taken, battery)
+  claim feeds.may_reach(path[path.size - 1].part)
+
+  at = path.size - 1
+  if is_live.get(path[at].from) != true and wiring.has_ground.get(path[at].from) == true {
+    step_is_kept(wiring, plan, usable, is_live, path, at)
+    prove every i in 0..at {
+      if wiring.is_detour(plan, is_live, path[i]) { false }
+    } by {
+      takes_no_detour(wiring, plan, usable, is_live, path, i)
+    }
+
+    prove every i in 0..=at { feeds.maze.heads.has(path[i]) }
+    prove can_finish(plan, wiring.round, path, at)
+    prove every way: List<Step> {
+      if finishes(plan, wiring.round, way, path, at) { feeds.maze.crosses(path[at].part) }
+    } by {
+      prove every i in at..way.size { feeds.maze.tails.has(way[i]) } by {
+        way_leads_on(wiring, plan, way, path, at, i)
+      }
+
+      prove every i in 0..=at { way[i] == path[i] }
+      maze.shows_crossing(feeds.maze, way, at)
+    }
+  }
 }
 
 spec fn gate_of(gates: [TerminalId?], terminal: TerminalId) -> TerminalId? {
@@ -74,7 +288,7 @@ proof fn is_not_from_gate(
   gates: [TerminalId?],
   step: Step,
 ) {
-  require are_conductors(plan, round, conductors), are_sealed(gates, conductors)
+  require are_links(plan, round, conductors), are_sealed(gates, conductors)
   require heads_for_ground(plan, round, step)
   claim gate_of(gates, step.to) != step.from
 
