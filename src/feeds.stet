@@ -3,7 +3,6 @@ part proofs/feeds
 
 import ./blocks
 import ./blocks { Block }
-import ./maze
 import ./maze { Maze }
 import ./paths
 import ./paths { Step }
@@ -83,8 +82,6 @@ pub fn Wiring.of(plan: Plan, round: Round) -> Wiring {
 
   closed = paths.closed_steps(plan, round)
   links = closed.filter(step => is_link(plan, step))
-  prove are_links(plan, round, links)
-
   all = blocks.split(plan, links)
   has_ground = paths.reached(plan, links, ground)
   gates = find_gates(plan, links, all)
@@ -207,7 +204,6 @@ pub fn Wiring.feeds(self, plan: Plan, usable: [Step]) -> Feeds {
     maze: Maze { entries: [battery], heads, tails, exits: [ground] },
   }
 
-  prove @are_sorted_into(feeds, plan, taken, is_live)
   prove every path: List<Step> {
     if is_feed(plan, @round, path)
         and paths.is_path(path, usable, battery)
@@ -221,6 +217,7 @@ pub fn Wiring.feeds(self, plan: Plan, usable: [Step]) -> Feeds {
   feeds
 }
 
+// Whether the path is a feed. If it has to go on to ground, this looks for a way that does.
 pub fn Wiring.counts(self, plan: Plan, path: [Step]) -> Bool {
   proved require @is_of(plan)
   claim if result { is_feed(plan, @round, path) }

@@ -73,7 +73,6 @@ pub fn Maze.within(self, plan: Plan, parts: [PartId]) -> Maze {
     if is_exit.get(step.to) == true { local.exits.has(step.to) }
   }
 
-  prove is_part_of(local, self, is_inside)
   prove every wire in parts {
     if @crosses(wire) { local.crosses(wire) }
   } by {

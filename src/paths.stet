@@ -163,7 +163,6 @@ pub fn between(
   nodes: List<Int> = starts.map(start => start)
   var is_reached = List.filled(plan.terminals.size, false)
   _ = links.mark_reached(edit is_reached, nodes, (_, _) => true)
-  prove every start in starts { is_complete(is_reached, steps, start) }
   prove every start in starts {
     every path: List<Step> {
       if is_path(path, steps, start) { is_reached.get(path.last()?.to else start) == true }
@@ -200,10 +199,7 @@ pub fn is_simple(path: [Step]) -> Bool {
   claim if result { never_returns(path) }
 
   var passed = Set<TerminalId>()
-  for count, step in path {
-    invariant every i in 0..count { passed.has(path[i].from) }
-    invariant never_returns(path[..count])
-
+  for step in path {
     _ = passed.add(step.from)
     if passed.has(step.to) { return false }
   }

@@ -75,10 +75,6 @@ pub fn Protection.of(plan: Plan, rounds: [Round]) -> Protection {
     reached.extend(parts)
     for count, rating in ratings {
       invariant every done in rounds[..at] { are_all_found(plan, done, ratings, unprotected) }
-      invariant every wire, fault in unprotected {
-        rounds.has(fault.round) and blames_fairly(plan, fault, wire)
-      }
-
       invariant are_all_found(plan, round, ratings[..count], unprotected)
 
       find_unprotected(plan, wiring, steps, rating, edit dead_ends, edit unprotected)
@@ -168,7 +164,6 @@ fn find_unprotected(
   ruled_out = already_ruled_out(plan, wiring, feeds, suspects, dead_ends)
   wires = suspects.keys().filter(wire => not ruled_out.has(wire))
   for count, wire in wires {
-    invariant every id, _ in old found { found.has(id) }
     invariant every done in wires[..count] { found.has(done) or not feeds.may_reach(done) }
 
     if expose(plan, wiring, unfused, feeds, wire, edit dead_ends) is some(fault) {

@@ -58,24 +58,12 @@ proof fn marks_are_ground_wiring(plan: Plan, round: Round, links: [Step], has_gr
   claim marks_ground(plan, round, has_ground)
 
   prove every terminal: TerminalId {
-    if has_ground.get(terminal) == true { is_grounded(plan, round, terminal) }
-  } by {
-    reached_is_grounded(plan, round, links, terminal)
-  }
-
-  prove every terminal: TerminalId {
     every route: List<Step> {
       if joins(plan, round, route, ground, terminal) { has_ground.get(terminal) == true }
     }
   } by {
-    prove paths.is_path(route, links, ground)
     paths.stays_marked(has_ground, links, ground, route, route.size)
   }
-}
-
-proof fn reached_is_grounded(plan: Plan, round: Round, links: [Step], terminal: TerminalId) {
-  require are_links(plan, round, links), paths.leads_to(links, ground, terminal)
-  claim is_grounded(plan, round, terminal)
 }
 
 // A path stays live for as long as it crosses no load.
@@ -101,8 +89,6 @@ proof fn way_leads_on(wiring: Wiring, plan: Plan, way: [Step], path: [Step], at:
   if i > at { way_leads_on(wiring, plan, way, path, at, i - 1) }
   prove every later in at..way.size { is_link_step(plan, way[later]) }
   prove joins(plan, wiring.round, way[i + 1..], way[i].to, ground)
-  prove every later in way[i + 1..] { later.to != way[i].from }
-  prove heads_for_ground(plan, wiring.round, way[i])
 }
 
 proof fn step_is_kept(
@@ -122,7 +108,6 @@ proof fn step_is_kept(
   if has_no_load(plan, path[..at]) {
     stays_live(plan, usable, is_live, path, 0, at)
   } else if wiring.has_ground.get(path[at].from) == true {
-    prove is_returning(plan, wiring.round, path, at) and can_finish(plan, wiring.round, path, at)
     prove every way: List<Step> {
       if finishes(plan, wiring.round, way, path, at) { wiring.leads_on(plan, path[at]) }
     } by {
@@ -161,7 +146,7 @@ spec fn Wiring.are_sorted_into(
 }
 
 // After a detour, a feed would be live to its end.
-proof fn takes_no_detour(
+proof fn detour_stays_live(
   wiring: Wiring,
   plan: Plan,
   usable: [Step],
@@ -173,17 +158,6 @@ proof fn takes_no_detour(
   require is_feed(plan, wiring.round, path), paths.is_path(path, usable, battery)
   require wiring.is_detour(plan, is_live, path[at])
   claim is_live.get(path[path.size - 1].from) == true
-
-  prove path[..at + 1][at] == path[at]
-  prove is_returning(plan, wiring.round, path, at + 1)
-    and can_finish(plan, wiring.round, path, at + 1)
-  prove every way: List<Step> {
-    if finishes(plan, wiring.round, way, path, at + 1) {
-      every i in at + 1..path.size { paths.is_conductor(plan, path[i]) }
-    }
-  } by {
-    prove every i in at + 1..path.size { way[at + 1..][i - at - 1] == path[i] }
-  }
 
   stays_live(plan, usable, is_live, path, at + 1, path.size - 1)
 }
@@ -205,23 +179,19 @@ proof fn feed_is_covered(
   at = path.size - 1
   if is_live.get(path[at].from) != true and wiring.has_ground.get(path[at].from) == true {
     step_is_kept(wiring, plan, usable, is_live, path, at)
-    prove every i in 0..at {
-      if wiring.is_detour(plan, is_live, path[i]) { false }
-    } by {
-      takes_no_detour(wiring, plan, usable, is_live, path, i)
+    prove every i in 0..at { not wiring.is_detour(plan, is_live, path[i]) } by {
+      if wiring.is_detour(plan, is_live, path[i]) {
+        detour_stays_live(wiring, plan, usable, is_live, path, i)
+      }
     }
 
     prove every i in 0..=at { feeds.maze.heads.has(path[i]) }
-    prove can_finish(plan, wiring.round, path, at)
     prove every way: List<Step> {
       if finishes(plan, wiring.round, way, path, at) { feeds.maze.crosses(path[at].part) }
     } by {
       prove every i in at..way.size { feeds.maze.tails.has(way[i]) } by {
         way_leads_on(wiring, plan, way, path, at, i)
       }
-
-      prove every i in 0..=at { way[i] == path[i] }
-      maze.shows_crossing(feeds.maze, way, at)
     }
   }
 }
@@ -262,13 +232,9 @@ proof fn gates_are_passed(
     gates_are_passed(gates, conductors, route, start, from + 1)
     step = route[from]
     if gate_of(gates, step.from) is some(gate) and step.to != gate {
-      prove passes_gate(gates, route, from + 1)
-
       // If the route comes back to this step's start, it passes the gate after that.
       prove every back in from + 1..route.size {
         if route[back].to == step.from { passes_gate(gates, route, from) }
-      } by {
-        prove passes_gate(gates, route, back + 1)
       }
     }
   }

@@ -83,14 +83,6 @@ proof fn stretch_is_way(
   } else if last + 1 < way.size and is_marked(is_inside, way[last + 1]) {
     stretch_is_way(local, whole, is_inside, way, at, first, last + 1)
   } else {
-    prove local.entries.has(way[first].from)
-    prove local.exits.has(way[last].to)
     prove local.is_way(way[first..last + 1], at - first)
-    shows_crossing(local, way[first..last + 1], at - first)
   }
-}
-
-pub proof fn shows_crossing(maze: Maze, way: [Step], at: Int) {
-  require maze.is_way(way, at), way.size <= 1 << 48
-  claim maze.crosses(way[at].part)
 }
