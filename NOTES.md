@@ -2,19 +2,15 @@
 
 ## Open questions about the spec
 
-- **Should `factory` also hide a wire's overload?** It doesn't here: only UNPROTECTED is left out. The
-  request for the mark says that a factory wire gets no fault of its own, but it speaks only of
-  missing fuses, and rule 5 says that you're told of every overloaded wire. A fan that you add can
-  overload the factory's wire, so that's still a fault, and fails the check. To hide it too, rule 5
-  would have to change.
+None.
 
 ## Rules that must always hold
 
 1. Every fault comes with switch positions and a path from the battery that reproduce it. The path
    is unbroken with the switches and relays as printed, and its `Switches:` given to `--only` shows
    the fault again.
-2. A wire is only called protected if every tested path from the battery to it, in every round of
-   every try, crosses a fuse that's rated no higher than the wire.
+2. A wire is never called protected if a path that counts, in any round of any try, reaches it
+   without crossing a fuse that's rated no higher than the wire. README.md says which paths count.
 3. A combination that wasn't tested is never called sound.
 4. Every position of each switch, every pair of those and every named combination is tested.
 5. If any round of a try has a short, I'm told. If the try settles, I'm told of every wire that it
@@ -24,9 +20,11 @@
    passes.
 8. Marking a wire never changes what's reported about a wire that I haven't marked.
 9. The summary counts every fault that's left out.
-10. A plan with no marks gets the same report as it did before there were marks.
+10. The rules for marks change nothing in the report on a plan that has none.
 11. A lamp that should be on, and gets half of the voltage or less in a try that settles, fails the
     check.
+12. A wire is only called UNPROTECTED, or counted as left out, by a path that counts, short or no
+    short. The one exception is a wire in a large tangle of ground loops with fuses in it.
 
 ## Other rules
 
@@ -61,7 +59,9 @@
   apart from the faults, with no path, and still fails the check.
 - A path goes on through a load. So a lamp's ground wire needs a small enough fuse ahead of the lamp,
   and a warning lamp that bridges a fuse leaves the wires behind it unprotected.
-- A path ends at ground, and once it's in wiring that's joined to ground it only goes toward ground.
+- An unprotected wire is shown with the shortest path to it if that one counts, and otherwise with
+  another that does. Where a tangle can't be settled, it's shown with the shortest, in the same words.
+- The search of a tangle is limited by its steps and not by time, so every run gives the same answer.
 - A wire that no tested path reaches is listed as not tested, and isn't counted as protected.
 - Unreached wires, `operate` lines that no tested combination meets, and terminals with only one
   part on them are listed, but don't change the exit code. `--only` leaves those lists out.

@@ -63,6 +63,19 @@ A motor, an accessory or a coil works at exactly half, as twin fans in series do
 Loads are fixed resistances, and wires have none. So the check knows nothing of a motor's starting
 current, voltage drop, diodes or the dynamo.
 
+## Which paths count for a fuse
+
+A wire is protected if every path that reaches it from the battery crosses a fuse that's rated no
+higher. A path goes on through loads, and ends at ground. *Ground wiring* is whatever wires, fuses
+and closed contacts join to ground without passing through `battery`. Once a path has passed a load
+and come to ground wiring, its further steps count only if it can go on to ground with no more
+loads, and without returning to a terminal that it has passed. That's so with or without a short.
+
+There's one limit. **In a large tangle of ground loops with fuses in it, a properly fused wire may
+still be called UNPROTECTED**, or counted as left out, if the tangle can't be settled quickly. In
+trials, square meshes of 25 terminals always were, and some of 36 weren't. The limit never makes a
+wire count as protected.
+
 ## Factory wires
 
 The factory left many wires without a small enough fuse. If you won't be changing one, end its line
@@ -149,20 +162,16 @@ the program works out. **That those figures are right, and cover every wire, isn
   be on. The fault may be printed with another try's switches and path.
 - **Dim lamps.** Once a try has settled, each lamp that's meant to be on and gets half of the voltage
   or less is listed as not working.
-- **Fuses.** A wire only counts as protected if some tested path reaches it, and every such path
-  crosses a fuse that's rated no higher. If one doesn't, the wire has a fault, or is counted as left
-  out if it's marked `factory`. This covers every round, and paths through loads too. A path ends at
-  ground. Once it has passed a load and come to wiring that's joined to ground, it only counts while
-  it heads for ground and crosses no more loads.
+- **Fuses.** If a [path that counts](#which-paths-count-for-a-fuse) reaches a wire without a small
+  enough fuse, in any round, the wire isn't called protected. It has a fault, or is counted as left
+  out if it's marked `factory`. Nor is a wire called protected if no tested path reaches it.
 - **Factory wires.** A marked wire that's found unprotected is counted once as left out, and has no
   UNPROTECTED fault. No other wire is left out, and no mark hides a short or an overload. That a mark
   changes nothing else in the report is only tested.
 - **Faults.** Each fault's last switch positions are among those tested. The exit code is never 0 if
   the report has a fault or a load that doesn't work.
 
-It isn't proved that a sound plan passes. In one known case there's a fault too many: **next to a
-short, a properly fused wire can be called UNPROTECTED**, or counted as left out. So mend shorts
-first. REVIEWS.md has an example.
+It isn't proved that a sound plan passes.
 
 These are checked on every run, and a failed check would stop the program with no report:
 - Each reported fault's path starts at the battery, is unbroken with the switches and relays as
@@ -172,19 +181,21 @@ These are checked on every run, and a failed check would stop the program with n
   is partly taken on trust.
 - Where a path is dropped for turning away from ground, there's really no way on to ground. The
   proof about fuses relies on this.
+- A wire is only called UNPROTECTED, or counted as left out, by a path that counts, unless the search
+  for one gave up.
 
 These are only tested:
+- Which characters a plan may have.
 - The report as it's printed, and that a fault's `Switches:` given to `--only` shows it again, with
   the same relays on.
 - The voltages and currents behind anything that isn't a fault.
 - That current flows in each load on the path of an overload, a wrongly powered load or a chattering
   relay, and that a wrongly powered load always has a reported path that's feeding it.
 - Finding the other loads that don't work, and the `operate` lines that aren't met.
-- That no wire is called unprotected by a path that doesn't count. The random cars are only checked
-  for this if they have no short, and no fuse in their ground wiring.
+- That the search for a path that counts only gives up in a large tangle with fuses in it.
 
 The tests compare random cars, and their printed reports, with a separate, slow model. The cars have
-various voltages, loads, contacts, relays, `operate` lines and `factory` marks.
+various voltages, loads, contacts, relays, ground loops, shorts, `operate` lines and `factory` marks.
 
 A plan of 60 switches and 780 wires, which is 7,201 combinations, takes about five seconds. One of 60
 switches that each work a fan through a relay takes about three.

@@ -1,5 +1,8 @@
 # Reviews
 
+Bugs 1 to 3 below have since been fixed, and so have the charging voltage and the headlamps in series.
+An overloaded factory wire stays a fault.
+
 ## 2027-01-09, at c165b84
 
 I found two bugs, both small. I saw no panic, and no fault that was missed in a try that's run.
