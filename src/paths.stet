@@ -157,12 +157,11 @@ pub fn between(
     }
   }
 
-  edges: List<(Int, Int)> = steps.map(step => (step.from, step.to))
-  links =
-    graph.Graph.from_edges(plan.terminals.size, edges) else panic("steps join the plan's terminals")
+  links = network(plan, steps)
   nodes: List<Int> = starts.map(start => start)
+  if not links.graph.has_all(nodes) { panic("a search starts at the plan's terminals") }
   var is_reached = List.filled(plan.terminals.size, false)
-  _ = links.mark_reached(edit is_reached, nodes, (_, _) => true)
+  _ = links.graph.mark_reached(edit is_reached, nodes, (_, _) => true)
   prove every start in starts {
     every path: List<Step> {
       if is_path(path, steps, start) { is_reached.get(path.last()?.to else start) == true }
@@ -172,8 +171,7 @@ pub fn between(
   }
 
   goal = try goals.first_where(each => is_reached[each])
-
-  path = network(plan, steps).shortest_paths(nodes, List.filled(steps.size, u32(1))).path(goal)
+  path = links.shortest_paths(nodes, List.filled(steps.size, u32(1))).path(goal)
     else panic("the goal was reached")
   path.edges.map(edge => steps[edge])
 }
