@@ -1,30 +1,24 @@
 # Notes
 
-## Open questions about the spec
-
-None.
-
 ## Rules that must always hold
 
 1. Every fault comes with switch positions and a path from the battery that reproduce it. The path
    is unbroken with the switches and relays as printed, and its `Switches:` given to `--only` shows
    the fault again.
-2. A wire is never called protected if a path that counts, in any round of any try, reaches it
-   without crossing a fuse that's rated no higher than the wire. README.md says which paths count.
-3. A combination that wasn't tested is never called sound.
-4. Every position of each switch, every pair of those and every named combination is tested.
-5. If any round of a try has a short, I'm told. If the try settles, I'm told of every wire that it
-   then overloads and every accessory that it powers by mistake.
-6. A line of my plan that can't be understood stops the check, and is never skipped.
-7. A relay moves only as its coil's voltage says, and a plan with a try that doesn't settle never
+2. A wire is judged by the paths that count, in every round of every try, short or no short.
+   README.md says which those are. If one reaches the wire without crossing a fuse that's rated no
+   higher, the wire is never called protected. Only then is it called UNPROTECTED or counted as left
+   out, unless it's in a large tangle of ground loops with fuses in it.
+3. Every position of each switch, every pair of those and every named combination is tested, and a
+   combination that wasn't tested is never called sound.
+4. If any round of a try has a short, I'm told. If the try settles, I'm told of every wire that it
+   then overloads, every accessory that it powers by mistake, and every lamp that should be on and
+   gets half of the voltage or less. Each of these fails the check.
+5. A line of my plan that can't be understood stops the check, and is never skipped.
+6. A relay moves only as its coil's voltage says, and a plan with a try that doesn't settle never
    passes.
-8. Marking a wire never changes what's reported about a wire that I haven't marked.
-9. The summary counts every fault that's left out.
-10. The rules for marks change nothing in the report on a plan that has none.
-11. A lamp that should be on, and gets half of the voltage or less in a try that settles, fails the
-    check.
-12. A wire is only called UNPROTECTED, or counted as left out, by a path that counts, short or no
-    short. The one exception is a wire in a large tangle of ground loops with fuses in it.
+7. Marking a wire never changes what's reported about a wire that I haven't marked, and the summary
+   counts every fault that a mark leaves out.
 
 ## Other rules
 
@@ -35,9 +29,6 @@ None.
   settles. A `then` that begins a step is a combination's name.
 - The earlier steps of `--only` just set the relays, and don't count toward a wire's protection. So
   `--only 'a then b'` can count a wire as protected that `--only a` reports.
-- A factory wire that no small enough fuse protects gets no UNPROTECTED fault. It's counted once in
-  "Faults left out", doesn't change the exit code, and isn't counted as protected.
-- A short is no wire's own fault, so it's reported even if its path has only factory wires.
 - A relay can't be set in `combination` or `--only`, even to `off`. Its name has to be allowed for
   both a new load and a new switch.
 - A fault or a load that doesn't work lists the relays that are on in its round, if any are.
@@ -54,15 +45,10 @@ None.
 - Fuses are taken to hold, so one that's overloaded doesn't hide what's behind it.
 - A wire or a fuse may carry exactly its rating. Currents are rounded up to a hundredth of an amp.
 - Each part of a loop is judged as if it carried all that goes through the loop.
-- A load is on from a tenth of the battery's voltage. A lamp that should be on works if it gets more
-  than half, and a motor, an accessory or a coil if it gets at least half. One that doesn't is listed
-  apart from the faults, with no path, and still fails the check.
-- A path goes on through a load. So a lamp's ground wire needs a small enough fuse ahead of the lamp,
-  and a warning lamp that bridges a fuse leaves the wires behind it unprotected.
+- A load that doesn't work is listed apart from the faults, with no path.
 - An unprotected wire is shown with the shortest path to it if that one counts, and otherwise with
   another that does. Where a tangle can't be settled, it's shown with the shortest, in the same words.
 - The search of a tangle is limited by its steps and not by time, so every run gives the same answer.
-- A wire that no tested path reaches is listed as not tested, and isn't counted as protected.
 - Unreached wires, `operate` lines that no tested combination meets, and terminals with only one
   part on them are listed, but don't change the exit code. `--only` leaves those lists out.
 - `--only` can be given just once.

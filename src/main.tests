@@ -699,7 +699,7 @@ test "the earlier steps of --only add nothing to what's left out" with scenarios
   })
 }
 
-// Rule 5 in NOTES.md: the owner is told of every wire that's overloaded.
+// The owner is told of every wire that's overloaded, marked or not.
 test "a factory wire that an added fan overloads still has that fault" with scenarios {
   with_tool(() => {
     write_file("car", factory_lights + "motor fan 10A tails ground\noperate fan when lights=side")
