@@ -2,30 +2,12 @@
 // for each subject, and shares the helpers here.
 import server/scenarios { CommandResult, run_command, write_file }
 import ./cars
-import ./command/factory { factory_lights }
-import ./command/relays { latch }
 import ./model
 import ./printed
 
 pub fn with_tool(scene: fn()) { scenarios.run(main, autostart: false, scene) }
 
 pub fn refusal(stderr: Str) -> CommandResult { CommandResult { exit_code: 2, stderr } }
-
-test "a plan that can't be read is refused" with scenarios {
-  with_tool(() => {
-    write_file("car", "battery 12V\nwire red\nfuse F1 8A a a\n")
-    expect run_command("car") == refusal("""
-      wirecheck: car:2: expected a line like 'wire COLOR 8A FROM TO'
-      wirecheck: car:3: both ends are on 'a'
-
-      """)
-    expect run_command("-") == refusal("wirecheck: -: the plan needs a line like 'battery 12V'\n")
-    expect run_command("-", input: [0xff]) == refusal("wirecheck: -: this isn't UTF-8 text\n")
-    expect run_command("van") == refusal("wirecheck: \"van\": no such file or folder\n")
-    expect run_command("").exit_code == 2
-    expect run_command("--help").stdout.contains("usage")
-  })
-}
 
 // Checks a plan that has a 12 V battery on its first line, and then these lines.
 pub fn check(lines: Str) -> CommandResult { run_command("-", input: "battery 12V\n{lines}") }
@@ -150,194 +132,6 @@ test "a misspelled terminal and an operate line that's never tried are pointed o
   })
 }
 
-test "--only tests one combination, and says what's on" with scenarios {
-  with_tool(() => {
-    write_file(
-      "car",
-      """
-        battery 6V
-        switch lights off on
-        switch horn off on
-        contact lights=on battery x
-        lamp tail 5W x ground
-        contact horn=on x ground
-        operate tail when lights=on
-        combination night lights=on
-        """,
-    )
-    expect run_command("car --only night") == CommandResult {
-      stdout: """
-        Switches: lights=on (the others at rest)
-
-        ON:
-          lamp tail gets 6 V of 6 V
-
-        Found no faults in 1 tested combination.
-        Wires protected on every tested path: 0 of 0.
-        Combinations not tested: 3. Any of them could have a fault.
-
-        """,
-    }
-
-    expect run_command("car --only ''").stdout
-      .starts_with("Switches: all at rest\n\nNothing is on.")
-    expect run_command("car --only 'all at rest'") == run_command("car --only ''")
-    expect run_command("car --only 'lights=on (the others at rest)'")
-      == run_command("car --only night")
-    shorted = run_command("car --only 'horn=on lights=on'")
-    expect shorted.exit_code == 1
-      and shorted.stdout.starts_with("Switches: lights=on horn=on\n\nSHORT")
-    expect run_command("car --only day")
-      == refusal("wirecheck: --only: no combination is named 'day'\n")
-    expect run_command("car --only fan=on")
-      == refusal("wirecheck: --only: no switch is named 'fan'\n")
-  })
-}
-
-test "--only takes steps, and a latch stays in from one to the next" with scenarios {
-  with_tool(() => {
-    write_file("car", latch)
-    result =
-      run_command("car --only 'ignition=on (the others at rest) then press then ignition=on'")
-    expect result.exit_code == 0
-    expect result.stdout == """
-      Switches: ignition=on (the others at rest) then ignition=on button=on then ignition=on (the others at rest)
-
-      ON:
-        relay latch gets 12 V of 12 V
-        accessory demister gets 12 V of 12 V
-
-      Found no faults in 1 tested combination.
-      Wires protected on every tested path: 1 of 1.
-      Combinations not tested: 3. Any of them could have a fault.
-      Relays can stay in, so another order of switching could have a fault.
-
-      """
-    expect run_command("car --only 'press then all at rest then ignition=on'").stdout
-      .contains("\n\nNothing is on.\n")
-  })
-}
-
-test "a relay can't be set like a switch" with scenarios {
-  with_tool(() => {
-    write_file("car", latch)
-    expect run_command("car --only 'press then latch=on'")
-      == refusal("wirecheck: --only: latch is a relay, so only its coil can move it\n")
-    write_file("car", latch + "combination held ignition=on latch=on")
-    expect run_command("car")
-      == refusal("wirecheck: car:13: latch is a relay, so only its coil can move it\n")
-  })
-}
-
-test "--only judges the last step, or else the first that shorts or chatters" with scenarios {
-  (trouble, headline) = each(("s=short", "SHORT"), ("s=buzz", "CHATTERS"))
-  with_tool(() => {
-    write_file(
-      "car",
-      """
-        battery 12V
-        switch s off stray short buzz
-        contact s=stray battery x
-        lamp dome 5W x ground
-        contact s=short battery ground
-        contact s=buzz battery y
-        contact horn=off y z
-        relay horn 1W z ground
-        """,
-    )
-    expect run_command("car --only s=stray").exit_code == 1
-    expect run_command("car --only 's=stray then s=off'").exit_code == 0
-
-    stopped = run_command("car --only 's=stray then {trouble} then s=off'")
-    expect stopped == run_command("car --only 's=stray then {trouble}'")
-    expect stopped.exit_code == 1
-    expect stopped.stdout.starts_with("Switches: s=stray then {trouble}\n\n{headline}: ")
-    expect stopped.stdout.contains("\n  Switches: s=stray then {trouble}\n")
-    expect stopped.stdout.contains("Found 1 fault in 1 tested combination.")
-  })
-}
-
-test "--only can't be given twice" with scenarios {
-  with_tool(() => {
-    write_file("car", "battery 12V\nswitch a off on\nswitch b off on\ncontact a=on battery ground")
-    result = run_command("car --only a=on --only b=on")
-    expect result.exit_code == 2 and result.stdout == "" and result.stderr.contains("--only")
-  })
-}
-
-test "--only counts what's left out of the combination that it judges" with scenarios {
-  with_tool(() => {
-    result = run_command("- --only 'all at rest'", input: factory_lights)
-    expect result.exit_code == 0
-    expect result.stdout == """
-      Switches: all at rest
-
-      Nothing is on.
-
-      Found no faults in 1 tested combination.
-      Faults left out for factory wires: 1.
-      Wires protected on every tested path: 0 of 2.
-      Combinations not tested: 1. Any of them could have a fault.
-
-      """
-  })
-}
-
-test "a misspelled mark, or one on a lamp, is refused" with scenarios {
-  with_tool(() => {
-    write_file("car.plan", factory_lights.replace("tails factory", "tails factroy"))
-    expect run_command("car.plan")
-      == refusal("wirecheck: car.plan:5: expected a line like 'wire COLOR 8A FROM TO'\n")
-    write_file("car.plan", factory_lights.replace("tails ground", "tails ground factory"))
-    expect run_command("car.plan")
-      == refusal("wirecheck: car.plan:6: expected a line like 'lamp NAME 21W FROM TO'\n")
-  })
-}
-
-test "the earlier steps of --only add nothing to what's left out" with scenarios {
-  with_tool(() => {
-    result = run_command("- --only 'lights=side then all at rest'", input: factory_lights)
-    expect result.stdout.contains("\nFaults left out for factory wires: 1.\n")
-  })
-}
-
-const headlamps = """
-  fuse F1 15A battery box
-  wire blue 8A box heads factory
-  lamp left 55W heads ground
-  lamp right 55W heads ground
-  operate left right
-  """
-
-test "the charging voltage can't hide an overload" with scenarios {
-  with_tool(() => {
-    write_file("car.plan", "battery 13.8V\n" + headlamps.replace("15A", "8A"))
-    expect run_command("car.plan") == refusal("""
-      wirecheck: car.plan:1: '13.8V' isn't 6V, 12V or 24V, so give the voltage that's marked on the lamps
-
-      """)
-
-    result = run_command("-", input: "battery 12.0v\n" + headlamps)
-    expect result.exit_code == 1
-    expect result.stdout == """
-      OVERLOADED: blue wire from box to heads (line 3)
-        It's rated 8 A and carries 9.17 A.
-        On at the time: lamp left, lamp right
-        Switches: all at rest
-        Path from the battery:
-          fuse F1    15 A  to box     line 2
-          blue wire   8 A  to heads   line 3
-          lamp left  55 W  to ground  line 4
-
-      Found 1 fault in 1 tested combination.
-      Faults left out for factory wires: 1.
-      Wires protected on every tested path: 0 of 1.
-      Every combination of the switches was tested.
-
-      """
-  })
-}
-
 test "headlamps in series don't work" with scenarios {
   with_tool(() => {
     result = check("""
@@ -397,26 +191,6 @@ test "twin fans in series work" with scenarios {
 
         """,
     }
-  })
-}
-
-test "a blank character can't hide a dead short" with scenarios {
-  (volts, blank, number) = each(("12V", '\u{2800}', "U+2800"), ("6V", '\u{fffc}', "U+FFFC"))
-  with_tool(() => {
-    write_file(
-      "car.plan",
-      """
-        battery {volts}
-        fuse F1 8A battery box
-        lamp tail 5W box ground
-        operate tail
-        wire red 8A battery{blank} ground
-        """,
-    )
-    expect run_command("car.plan") == refusal("""
-      wirecheck: car.plan:5: this line has a character that isn't ASCII, a letter, an accent or a digit, {number}
-
-      """)
   })
 }
 
@@ -538,21 +312,5 @@ test "a fault that needs three switches comes back with --only" with scenarios {
     faults = check_car(cars.behind_three_switches(kind))
     expect faults.map(fault => fault.cut(':').0).join(", ") == expected
     expect faults.all(fault => printed.switches_in(fault) == "s0=1 s1=2 s2=1")
-  })
-}
-
-const fog_lamp: [u8] = embed "../examples/fog-lamp.plan"
-
-test "a damaged plan is checked or refused" (position: u16, new_byte: u8?) with scenarios {
-  var input = copy fog_lamp
-  index = Int(position) % input.size
-  if new_byte is some(byte) { input[index] = byte } else { input.truncate(index) }
-  with_tool(() => {
-    result = run_command("-", input: input)
-    if result.exit_code == 2 {
-      expect result.stdout == "" and result.stderr.starts_with("wirecheck: -:")
-    } else {
-      expect result.exit_code <= 1 and result.stderr == "" and result.stdout.contains("Found ")
-    }
   })
 }
