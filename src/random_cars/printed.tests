@@ -1,11 +1,11 @@
 // Reads a random car's report back as its owner would, so that the model can judge what's printed.
 // The names, ratings and terminals are checked against the car on the way.
 import ./cars { Car, switch_count, terminal_names }
-import ./faults { Fault, Overload, Problem }
+import ../faults { Fault, Overload, Problem }
 import ./model
-import ./paths { Step }
-import ./plan { Combination, Duty, Hundredths, Move, PartId, Round }
-import ./survey { Failure, Survey }
+import ../paths { Step }
+import ../plan { Combination, Duty, Hundredths, Move, PartId, Round }
+import ../survey { Failure, Survey }
 
 // Blank lines separate the sections.
 pub fn sections_of(report: Str) -> List<Text> {

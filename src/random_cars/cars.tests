@@ -37,6 +37,8 @@ pub fn Piece.is_load(self) -> Bool { @kind is :lamp | :motor | :accessory | :rel
 
 pub fn Car.has_relay(self) -> Bool { @pieces.any(piece => piece.kind == :relay) }
 
+pub fn ten_seeds(seed: u64) -> List<u64> { List.filled_by(10, offset => seed *% 10 +% u64(offset)) }
+
 // It has 12 V, loads in amps, contacts of one position, and one simple order for each lamp.
 pub fn plain_car(seed: u64) -> Car {
   var rng = random.new(seed), pieces = List<Piece>(), orders = List<Order>()

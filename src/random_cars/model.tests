@@ -3,12 +3,12 @@
 // checker.
 import ./cars
 import ./cars { Car, Order, Piece, Setting, bridged_car, plain_car, relay_car, switch_count }
-import ./cars { varied_car }
-import ./helpers { survey_of }
-import ./parse
-import ./paths { Step }
-import ./plan { Combination, Round }
-import ./survey { Survey }
+import ./cars { ten_seeds, varied_car }
+import ../helpers { survey_of }
+import ../parse
+import ../paths { Step }
+import ../plan { Combination, Round }
+import ../survey { Survey }
 
 // Most `positions` here have one for each switch, and then one for each piece, as Setting says.
 type Hop { piece: Int, to: Int }
@@ -431,8 +431,6 @@ fn compare(car: Car) {
     == Set.of(tested_positions(car))
   expect_same_findings(car, survey)
 }
-
-pub fn ten_seeds(seed: u64) -> List<u64> { List.filled_by(10, offset => seed *% 10 +% u64(offset)) }
 
 test "plain cars agree with the model" (seed: u64) {
   for each in ten_seeds(seed) { compare(plain_car(each)) }
