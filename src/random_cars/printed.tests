@@ -2,6 +2,7 @@
 // The names, ratings and terminals are checked against the car on the way.
 import ./cars { Car, switch_count, terminal_names }
 import ../faults { Fault, Overload, Problem }
+import ./comparison
 import ./model
 import ../paths { Step }
 import ../plan { Combination, Duty, Hundredths, Move, PartId, Round }
@@ -19,7 +20,7 @@ pub fn switches_in(section: Str) -> Text { between(section + "\n", "Switches: ",
 pub fn expect_true_report(car: Car, report: Str) {
   sections = sections_of(report)
   survey = read_survey(car, sections)
-  model.expect_same_findings(car, survey, volts_rounding: 0.05)
+  comparison.expect_same_findings(car, survey, volts_rounding: 0.05)
 
   summary = sections[sections.size - 1]
   tested = model.tested_positions(car).size
