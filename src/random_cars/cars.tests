@@ -4,6 +4,11 @@ import random
 pub const terminal_names: List<Text> = ["battery", "ground", "a", "b", "c", "d", "e"]
 pub const switch_count = 3
 
+// A terminal is a position in `terminal_names`.
+pub const terminal_count = terminal_names.size
+pub const battery = 0
+pub const ground = 1
+
 pub type Kind = wire | fuse | contact | lamp | motor | accessory | relay
 
 // The switch is in one of these positions. If piece N is a relay, it's switch `switch_count + N`,
@@ -44,10 +49,11 @@ pub fn plain_car(seed: u64) -> Car {
   var rng = random.new(seed), pieces = List<Piece>(), orders = List<Order>()
   kinds: List<Kind> = [:wire, :wire, :fuse, :contact, :contact, :lamp, :lamp]
   for id in 0..4 + rng.below(9) {
-    from = if id < 2 { id } else { rng.below(7) }  // Both posts have to be connected.
+    // Both posts have to be connected.
+    from = [battery, ground].get(id) else rng.below(terminal_count)
     piece = Piece {
       kind: kinds[rng.below(kinds.size)],
-      ends: [from, (from + 1 + rng.below(6)) % 7],
+      ends: [from, (from + 1 + rng.below(terminal_count - 1)) % terminal_count],
       amount: [1.0, 3.0, 8.0, 20.0][rng.below(4)],
       setting: Setting { switch: rng.below(switch_count), positions: [rng.below(3)] },
       length: 1.0 + 20.0 * rng.float(),
@@ -114,12 +120,15 @@ pub fn relay_car(seed: u64) -> Car {
       random_setting(edit rng, position_counts, rng.below(switch_count))
     }
 
-    var ends: List<Int> = [0, 2, 3, 4, 5]
+    var ends: List<Int> = [battery, 2, 3, 4, 5]
     rng.shuffle(edit ends)
     amount = [0.25, 0.25, 1.0, 2.25, 7.5][rng.below(5)]
     var piece = Piece { kind, ends: [ends[0], ends[1]], amount, setting, length: 1.0 }
-    if id == 0 { piece.ends = [0, 2] }  // Both posts have to be connected.
-    if id == relays[0] or rng.below(12) < if piece.is_load() { 8 } else { 1 } { piece.ends[1] = 1 }
+    if id == 0 { piece.ends = [battery, 2] }  // Both posts have to be connected.
+    if id == relays[0] or rng.below(12) < if piece.is_load() { 8 } else { 1 } {
+      piece.ends[1] = ground
+    }
+
     if piece.is_load() and rng.below(3) > 0 {
       orders.push(Order { loads: [id], settings: [setting] })
     }
@@ -131,8 +140,9 @@ pub fn relay_car(seed: u64) -> Car {
   // more of the car once that's back at rest.
   if rng.below(2) == 0 {
     latch = switch_count + pieces.size
-    pieces.push(Piece { ..pieces[relays[0]], ends: [6, 1] })
-    for (switch, position, from, to) in [(0, 1, 0, 6), (latch, 1, 0, 6), (0, 0, 6, 3)] {
+    pieces.push(Piece { ..pieces[relays[0]], ends: [6, ground] })
+    contacts = [(0, 1, battery, 6), (latch, 1, battery, 6), (0, 0, 6, 3)]
+    for (switch, position, from, to) in contacts {
       setting = Setting { switch, positions: [position] }
       pieces.push(Piece { kind: :contact, ends: [from, to], amount: 1.0, setting, length: 1.0 })
     }
@@ -146,7 +156,7 @@ pub fn looped_car(seed: u64) -> Car {
   var rng = random.new(seed), pieces = List<Piece>()
   kinds: List<Kind> = [:wire, :wire, :wire, :wire, :fuse, :fuse, :fuse, :contact, :lamp]
   for id in 0..7 + rng.below(6) {
-    var ends: List<Int> = [1, 2, 3, 4, 5, 6]
+    var ends: List<Int> = [ground, 2, 3, 4, 5, 6]
     rng.shuffle(edit ends)
     var piece = Piece {
       kind: kinds[rng.below(kinds.size)],
@@ -157,9 +167,9 @@ pub fn looped_car(seed: u64) -> Car {
     }
 
     // Both posts have to be connected.
-    if id == 0 { piece = Piece { ..piece, kind: :lamp, ends: [0, 2] } }
-    if id == 1 { piece.ends = [1, 2 + rng.below(5)] }
-    if id == 2 and rng.below(2) == 0 { piece.ends = [0, 2 + rng.below(5)] }
+    if id == 0 { piece = Piece { ..piece, kind: :lamp, ends: [battery, 2] } }
+    if id == 1 { piece.ends = [ground, 2 + rng.below(5)] }
+    if id == 2 and rng.below(2) == 0 { piece.ends = [battery, 2 + rng.below(5)] }
     pieces.push(piece)
   }
 
@@ -179,15 +189,15 @@ pub fn bridged_car(seed: u64) -> Car {
   amounts = List.filled_by(4, _ => F64(1 + rng.below(21)))
   (upper, lower, across, scale) = (amounts[0], amounts[1], amounts[2], amounts[3])
   setting = Setting { switch: 0, positions: [1] }
-  first = Piece { kind: :lamp, ends: [0, 2], amount: upper, setting, length: 1.0 }
+  first = Piece { kind: :lamp, ends: [battery, 2], amount: upper, setting, length: 1.0 }
   var pieces: List<Piece> = [
     first,
-    Piece { ..first, ends: [2, 1], amount: lower },
-    Piece { ..first, ends: [0, 3], kind: :wire },
+    Piece { ..first, ends: [2, ground], amount: lower },
+    Piece { ..first, ends: [battery, 3], kind: :wire },
     Piece { ..first, ends: [3, 4], kind: :wire },
     Piece { ..first, ends: [4, 5], amount: scale * upper },
     Piece { ..first, ends: [5, 6], amount: scale * lower },
-    Piece { ..first, ends: [6, 1], kind: :wire },
+    Piece { ..first, ends: [6, ground], kind: :wire },
     Piece { ..first, ends: [2, 5], amount: across },
   ]
   rng.shuffle(edit pieces)
@@ -197,8 +207,19 @@ pub fn bridged_car(seed: u64) -> Car {
 // Two loads that should always be on. The first is of 21 W.
 pub fn in_series(first: Kind, second: Kind, second_watts: F64) -> Car {
   setting = Setting { switch: 0, positions: [1] }
-  upper = Piece { kind: first, ends: [0, 2], amount: 21.0, is_in_watts: true, setting, length: 1.0 }
-  pieces: List<Piece> = [upper, Piece { ..upper, kind: second, ends: [2, 1], amount: second_watts }]
+  upper = Piece {
+    kind: first,
+    ends: [battery, 2],
+    amount: 21.0,
+    is_in_watts: true,
+    setting,
+    length: 1.0,
+  }
+
+  pieces: List<Piece> = [
+    upper,
+    Piece { ..upper, kind: second, ends: [2, ground], amount: second_watts },
+  ]
   orders: List<Order> = [Order { loads: [0, 1], settings: [] }]
   Car { volts: 12.0, position_counts: [2, 2, 2], pieces, orders, named: [] }
 }
@@ -206,13 +227,13 @@ pub fn in_series(first: Kind, second: Kind, second_watts: F64) -> Car {
 // A thin wire and then one more piece, which only the named combination connects to the battery.
 pub fn behind_three_switches(kind: Kind) -> Car {
   setting = Setting { switch: 0, positions: [1] }
-  first = Piece { kind: :contact, ends: [0, 2], amount: 1.0, setting, length: 1.0 }
+  first = Piece { kind: :contact, ends: [battery, 2], amount: 1.0, setting, length: 1.0 }
   pieces: List<Piece> = [
     first,
     Piece { ..first, ends: [2, 3], setting: Setting { switch: 1, positions: [2] } },
     Piece { ..first, ends: [3, 4], setting: Setting { switch: 2, positions: [1] } },
     Piece { ..first, kind: :wire, ends: [4, 5] },
-    Piece { ..first, kind, ends: [5, 1], amount: 3.0 },
+    Piece { ..first, kind, ends: [5, ground], amount: 3.0 },
   ]
   Car { volts: 12.0, position_counts: [3, 3, 3], pieces, orders: [], named: [[1, 2, 1]] }
 }

@@ -2,7 +2,7 @@
 import ../paths { Step }
 import ../plan { Combination, Round }
 import ../survey { Survey }
-import ./cars { Car, switch_count }
+import ./cars { Car, battery, switch_count }
 import ./model
 import ./model { Outcome, Run }
 
@@ -37,7 +37,7 @@ fn run_with(car: Car, runs: [Run], round: Round) -> Run {
 
 // Expects that whatever the model finds in a round that shorts or settles is in the survey.
 fn expect_nothing_missed(car: Car, positions: [Int], survey: Survey) {
-  if model.is_grounded(car, positions, 0) {
+  if model.has_short(car, positions) {
     expect survey.faults.any(fault => {
       fault.problem is :short
         and fault.path.all(step => model.is_closed(car.pieces[step.part], positions))
@@ -78,14 +78,15 @@ fn expect_nothing_invented(car: Car, runs: [Run], survey: Survey, volts_rounding
     positions = positions_in(car, fault.round)
     tried = run_with(car, runs, fault.round)
     pieces = pieces_on(fault.path)
-    expect model.all_paths(car, positions, 0).any(path => path.map(hop => hop.piece) == pieces)
+    expect model.all_paths(car, positions, battery)
+      .any(path => path.map(hop => hop.piece) == pieces)
     if fault.problem is :overload(_) | :stray_power(_, _) {
       expect tried.outcome == :settles and positions == tried.end()
       expect model.carries_current(car, positions, pieces)
     }
 
     match fault.problem {
-      :short => expect model.is_grounded(car, positions, 0)
+      :short => expect model.has_short(car, positions)
       :chatter(coil) => {
         expect tried.keeps_moving(coil) and tried.cycle.has(positions)
         expect runs.all(each => each.steps.size >= tried.steps.size or not each.keeps_moving(coil))

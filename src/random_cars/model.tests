@@ -1,6 +1,6 @@
 // A slow model of the checker, for small cars. It lists every path, and solves the whole circuit
 // with a small resistance in each wire. It shares no code with the checker.
-import ./cars { Car, Order, Piece, Setting, switch_count }
+import ./cars { Car, Order, Piece, Setting, battery, ground, switch_count, terminal_count }
 
 // Most `positions` here have one for each switch, and then one for each piece, as Setting says.
 pub data Hop { piece: Int, to: Int }
@@ -49,7 +49,7 @@ pub fn all_paths(car: Car, positions: [Int], start: Int) -> List<List<Hop>> {
     next += 1
     at = path.last()?.to else start
     for id, piece in car.pieces {
-      if at == 1 or not piece.ends.has(at) or not is_closed(piece, positions) { continue }
+      if at == ground or not piece.ends.has(at) or not is_closed(piece, positions) { continue }
       to = piece.ends.sum() - at
       if to != start and not path.any(hop => hop.to == to) {
         found.push(path + [Hop { piece: id, to }])
@@ -62,33 +62,39 @@ pub fn all_paths(car: Car, positions: [Int], start: Int) -> List<List<Hop>> {
 
 fn has_load(car: Car, path: [Hop]) -> Bool { path.any(hop => car.pieces[hop.piece].is_load()) }
 
-pub fn is_grounded(car: Car, positions: [Int], terminal: Int) -> Bool {
+// Wires, fuses and closed contacts join the terminal to ground, even if by way of the battery.
+fn is_joined_to_ground(car: Car, positions: [Int], terminal: Int) -> Bool {
   all_paths(car, positions, terminal).any(path => {
-    (path.last()?.to else terminal) == 1 and not has_load(car, path)
+    (path.last()?.to else terminal) == ground and not has_load(car, path)
   })
+}
+
+pub fn has_short(car: Car, positions: [Int]) -> Bool {
+  is_joined_to_ground(car, positions, battery)
 }
 
 // Wires, fuses and closed contacts join the terminal to ground, and not by way of the battery.
 fn is_ground_wiring(car: Car, positions: [Int], terminal: Int) -> Bool {
-  terminal != 0 and all_paths(car, positions, terminal).any(path => {
-    (path.last()?.to else terminal) == 1
+  terminal != battery and all_paths(car, positions, terminal).any(path => {
+    (path.last()?.to else terminal) == ground
       and not has_load(car, path)
-      and path.all(hop => hop.to != 0)
+      and path.all(hop => hop.to != battery)
   })
 }
 
 // The pieces of each path that counts for the fuses. Once a path has passed a load and come to
 // ground wiring, it only counts further as the start of one that gets to ground with no more loads.
 pub fn counting_paths(car: Car, positions: [Int]) -> Set<List<Int>> {
-  grounded = List.filled_by(7, terminal => is_ground_wiring(car, positions, terminal))
+  in_ground_wiring =
+    List.filled_by(terminal_count, terminal => is_ground_wiring(car, positions, terminal))
   var found = Set<List<Int>>()
-  for path in all_paths(car, positions, 0) {
+  for path in all_paths(car, positions, battery) {
     arrival = List
       .filled_by(path.size, at => at)
-      .first_where(at => grounded[path[at].to] and has_load(car, path[..at + 1]))
+      .first_where(at => in_ground_wiring[path[at].to] and has_load(car, path[..at + 1]))
     if arrival is some(at)
         and at < path.size - 1
-        and (path[path.size - 1].to != 1 or has_load(car, path[at + 1..])) {
+        and (path[path.size - 1].to != ground or has_load(car, path[at + 1..])) {
       continue
     }
 
@@ -104,10 +110,14 @@ fn conductance(car: Car, piece: Piece) -> F64 {
 
 // Each terminal's share of the voltage, by Kirchhoff's laws and Gaussian elimination.
 fn shares_of(car: Car, positions: [Int]) -> List<F64> {
-  paths = all_paths(car, positions, 0)
-  var rows = List.filled(7, List.filled(8, 0.0))
-  for terminal in 0..7 {
-    if terminal < 2 or not paths.any(path => path.any(hop => hop.to == terminal)) {
+  paths = all_paths(car, positions, battery)
+
+  // Each row is an equation. It has a column for each terminal, and then its right-hand side.
+  right_side = terminal_count
+  var rows = List.filled(terminal_count, List.filled(right_side + 1, 0.0))
+  for terminal in 0..terminal_count {
+    is_post = terminal == battery or terminal == ground
+    if is_post or not paths.any(path => path.any(hop => hop.to == terminal)) {
       rows[terminal][terminal] = 1.0
       continue
     }
@@ -119,18 +129,18 @@ fn shares_of(car: Car, positions: [Int]) -> List<F64> {
     }
   }
 
-  rows[0][7] = 1.0
-  for pivot in 0..7 {
-    for row in pivot + 1..7 {
+  rows[battery][right_side] = 1.0
+  for pivot in 0..terminal_count {
+    for row in pivot + 1..terminal_count {
       factor = rows[row][pivot] / rows[pivot][pivot]
-      for column in 0..8 { rows[row][column] -= factor * rows[pivot][column] }
+      for column in 0..=right_side { rows[row][column] -= factor * rows[pivot][column] }
     }
   }
 
-  var shares = List.filled(7, 0.0)
-  for row in reverse 0..7 {
-    var rest = rows[row][7]
-    for column in row + 1..7 { rest -= rows[row][column] * shares[column] }
+  var shares = List.filled(terminal_count, 0.0)
+  for row in reverse 0..terminal_count {
+    var rest = rows[row][right_side]
+    for column in row + 1..terminal_count { rest -= rows[row][column] * shares[column] }
     shares[row] = rest / rows[row][row]
   }
 
@@ -148,7 +158,7 @@ pub fn solve(car: Car, positions: [Int]) -> List<F64> {
 
 // The lowest of the terminals that are joined to this one with no load between.
 fn net_of(car: Car, positions: [Int], terminal: Int) -> Int {
-  if is_grounded(car, positions, terminal) { return 1 }
+  if is_joined_to_ground(car, positions, terminal) { return ground }
   joined = all_paths(car, positions, terminal).filter(path => not has_load(car, path))
   joined.map(path => path.last()?.to else terminal).min() else panic("the empty path is there")
 }
@@ -156,7 +166,7 @@ fn net_of(car: Car, positions: [Int], terminal: Int) -> Int {
 // This takes the wires out of the car, since what they lose would look like a small current in a
 // load that has none, or keep a relay that gets just half from pulling in.
 fn lossless_shares(car: Car, positions: [Int]) -> List<F64> {
-  nets = List.filled_by(7, terminal => net_of(car, positions, terminal))
+  nets = List.filled_by(terminal_count, terminal => net_of(car, positions, terminal))
   loads = car.pieces
     .filter(piece => piece.is_load())
     .map(piece => Piece { ..piece, ends: [nets[piece.ends[0]], nets[piece.ends[1]]] })
@@ -175,7 +185,7 @@ pub fn is_working(car: Car, positions: [Int], load: Int) -> Bool {
 // The path is closed, and the voltage falls across each of its loads.
 pub fn carries_current(car: Car, positions: [Int], path: [Int]) -> Bool {
   shares = lossless_shares(car, positions)
-  var from = 0
+  var from = battery
   for id in path {
     piece = car.pieces[id]
     to = piece.ends.sum() - from
@@ -221,7 +231,7 @@ fn run(car: Car, steps: [List<Int>], relays: [Int]) -> Run {
   var rounds = List<List<Int>>(), now = steps[steps.size - 1] + relays
   while not rounds.has(now) {
     rounds.push(copy now)
-    if is_grounded(car, now, 0) { return Run { steps, rounds, cycle: [], outcome: :shorts } }
+    if has_short(car, now) { return Run { steps, rounds, cycle: [], outcome: :shorts } }
     now = next_round(car, now)
   }
 

@@ -1,6 +1,6 @@
 // Reads a random car's report back as its owner would, so that the model can judge what's printed.
 // The names, ratings and terminals are checked against the car on the way.
-import ./cars { Car, switch_count, terminal_names }
+import ./cars { Car, battery, ground, switch_count, terminal_names }
 import ../faults { Fault, Overload, Problem }
 import ./comparison
 import ./model
@@ -106,13 +106,13 @@ fn read_fault(car: Car, section: Str) -> Fault {
   }
 
   if problem is :short | :unprotected(_) { expect section.contains(about_fuses(car, path)) }
-  if problem is not :unprotected(_) { expect path.last()?.to == 1 }
+  if problem is not :unprotected(_) { expect path.last()?.to == ground }
   Fault { problem, round: read_round(section), path }
 }
 
 // Follows the rows from the battery. Each has to start where the one before it ended.
 fn read_path(car: Car, rows: Str) -> List<Step> {
-  var path = List<Step>(), at = 0
+  var path = List<Step>(), at = battery
   for row in rows.lines() {
     id = whole(row.cut_text(" line ").1 else "") - 1
     piece = car.pieces[id]
