@@ -68,6 +68,36 @@ test "nothing is said for a combination that wasn't tested" with scenarios {
   })
 }
 
+test "a circuit that needs three switches is listed as not tested, and passes" with scenarios {
+  with_tool(() => {
+    result = check("""
+      switch ignition off on
+      switch cooling off on
+      switch thermostat cold hot
+      fuse F1 25A battery box
+      contact ignition=on box key
+      contact cooling=on key dash
+      contact thermostat=hot dash stat
+      wire green 2A stat fan+
+      motor fan 20A fan+ ground
+      operate fan when ignition=on cooling=on thermostat=hot
+      """)
+    expect result.exit_code == 0
+    expect result.stdout == """
+      NOT TESTED: no tested path from the battery reaches these wires
+        green wire from stat to fan+ (line 9)
+
+      NOT TESTED: no tested combination meets these operate lines, so name one that does
+        when ignition=on cooling=on thermostat=hot (line 11)
+
+      Found no faults in 7 tested combinations.
+      Wires protected on every tested path: 0 of 1.
+      Combinations not tested: 1. Any of them could have a fault.
+
+      """
+  })
+}
+
 test "an overload says what's on, and a back path names the loads on it" with scenarios {
   with_tool(() => {
     result = check("""
@@ -89,6 +119,49 @@ test "an overload says what's on, and a back path names the loads on it" with sc
       POWERED BY MISTAKE: lamp dome from y to ground (line 4)
         It gets 9 V of 12 V, by a back path through motor fan.
       """)
+  })
+}
+
+test "an overloaded fuse may blow, and a wire in a loop could carry it all" with scenarios {
+  with_tool(() => {
+    result = check("""
+      switch cooling off on
+      fuse F1 8A battery box
+      wire green 17.5A box dash
+      wire yellow 8A box clip
+      wire blue 17.5A clip dash
+      contact cooling=on dash fan+
+      motor fan 120W fan+ ground
+      operate fan when cooling=on
+      """)
+    expect result.exit_code == 1
+    expect result.stdout == """
+      OVERLOADED: fuse F1 from battery to box (line 3)
+        It's rated 8 A and carries 10 A, so it may blow.
+        On at the time: motor fan
+        Switches: cooling=on
+        Path from the battery:
+          fuse F1                8 A  to box     line 3
+          green wire          17.5 A  to dash    line 4
+          contact cooling=on          to fan+    line 7
+          motor fan            120 W  to ground  line 8
+
+      OVERLOADED: yellow wire from box to clip (line 5)
+        It's rated 8 A and is in a loop where it could carry up to 10 A.
+        On at the time: motor fan
+        Switches: cooling=on
+        Path from the battery:
+          fuse F1                8 A  to box     line 3
+          yellow wire            8 A  to clip    line 5
+          blue wire           17.5 A  to dash    line 6
+          contact cooling=on          to fan+    line 7
+          motor fan            120 W  to ground  line 8
+
+      Found 2 faults in 2 tested combinations.
+      Wires protected on every tested path: 3 of 3.
+      Every combination of the switches was tested.
+
+      """
   })
 }
 
@@ -245,5 +318,63 @@ test "a spare ground wire doesn't fail a sound plan" with scenarios {
 
         """,
     }
+  })
+}
+
+test "a wire in a ground loop is shown by a path that can go on to ground" with scenarios {
+  with_tool(() => {
+    result = check("""
+      fuse F1 15A battery box
+      lamp tail 5W box holder
+      wire black 17.5A holder stud
+      wire strap 17.5A stud ground
+      wire brown 17.5A holder clip
+      wire blue 17.5A clip bracket
+      wire green 8A bracket stud
+      operate tail
+      """)
+    expect result.exit_code == 1
+    expect result.stdout == """
+      UNPROTECTED: green wire from bracket to stud (line 8)
+        It's rated 8 A. The smallest fuse on this path is F1, 15 A.
+        Switches: all at rest
+        Path from the battery:
+          fuse F1       15 A  to box      line 2
+          lamp tail      5 W  to holder   line 3
+          brown wire  17.5 A  to clip     line 6
+          blue wire   17.5 A  to bracket  line 7
+          green wire     8 A  to stud     line 8
+
+      Found 1 fault in 1 tested combination.
+      Wires protected on every tested path: 4 of 5.
+      Every combination of the switches was tested.
+
+      """
+  })
+}
+
+// The remark becomes four more positions of the switch, and the two fuses count as one.
+test "a plan from Windows passes with a remark that has no #, and two fuses side by side"
+    with scenarios {
+  lines = """
+    Battery 6V
+    switch Horn off on // by the wheel
+    fuse F1 8A battery box
+    fuse F2 8A BATTERY Box
+    contact horn=ON box push
+    wire purple 8A push horn+  # behind two fuses
+    accessory horn 4A horn+ Ground
+    operate HORN when horn=on
+
+    """
+  with_tool(() => {
+    result = run_command("-", input: "\u{feff}" + lines.replace("\n", "\r\n"))
+    expect result.exit_code == 0
+    expect result.stdout == """
+      Found no faults in 6 tested combinations.
+      Wires protected on every tested path: 1 of 1.
+      Every combination of the switches was tested.
+
+      """
   })
 }

@@ -174,3 +174,24 @@ test "a short through nothing but factory wires is still a fault" with scenarios
       """
   })
 }
+
+test "a mark hides a missing fuse on a feed that's added to its wire" with scenarios {
+  with_tool(() => {
+    result = check("""
+      fuse F1 8A battery box
+      wire purple 8A box clock+ factory
+      accessory clock 1W clock+ ground
+      operate clock
+      fuse F2 35A battery spare
+      wire brown 35A spare box
+      """)
+    expect result.exit_code == 0
+    expect result.stdout == """
+      Found no faults in 1 tested combination.
+      Faults left out for factory wires: 1.
+      Wires protected on every tested path: 1 of 2.
+      Every combination of the switches was tested.
+
+      """
+  })
+}

@@ -124,3 +124,41 @@ test "the earlier steps of --only add nothing to what's left out" with scenarios
     expect result.stdout.contains("\nFaults left out for factory wires: 1.\n")
   })
 }
+
+test "--only stops at a short, and counts the factory wire on its path" with scenarios {
+  with_tool(() => {
+    write_file(
+      "car.plan",
+      """
+        battery 12V
+        switch lights off side
+        switch horn off on
+        wire brown 35A battery A1 factory
+        contact lights=side A1 tails
+        lamp tail 5W tails ground
+        contact horn=on A1 ground
+        operate tail when lights=side
+        combination parked lights=side
+        """,
+    )
+    result = run_command("car.plan --only 'parked then horn=on then parked'")
+    expect result.exit_code == 1
+    expect result.stdout == """
+      Switches: lights=side (the others at rest) then horn=on (the others at rest)
+
+      SHORT: battery to ground, with no load between
+        There's no fuse on this path.
+        Switches: lights=side (the others at rest) then horn=on (the others at rest)
+        Path from the battery:
+          brown wire       35 A  to A1      line 4
+          contact horn=on        to ground  line 7
+
+      Found 1 fault in 1 tested combination.
+      Faults left out for factory wires: 1.
+      A short keeps the loads and currents from being checked in 1 of them.
+      Wires protected on every tested path: 0 of 1.
+      Combinations not tested: 3. Any of them could have a fault.
+
+      """
+  })
+}

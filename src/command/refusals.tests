@@ -31,6 +31,23 @@ test "a relay can't be set like a switch" with scenarios {
   })
 }
 
+test "--only refuses a name that no combination has" with scenarios {
+  with_tool(() => {
+    write_file(
+      "car.plan",
+      """
+        battery 12V
+        switch lights off side
+        contact lights=side battery tails
+        lamp tail 5W tails ground
+        combination parked lights=side
+        """,
+    )
+    expect run_command("car.plan --only night")
+      == refusal("wirecheck: --only: no combination is named 'night'\n")
+  })
+}
+
 test "--only can't be given twice" with scenarios {
   with_tool(() => {
     write_file("car", "battery 12V\nswitch a off on\nswitch b off on\ncontact a=on battery ground")

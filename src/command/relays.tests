@@ -262,3 +262,39 @@ test "a latch that's wanted passes" with scenarios {
     expect unwanted.stdout.contains("Switches: ignition=on button=on then ignition=on (the others")
   })
 }
+
+test "a latch that never lets go is only found by a line that names the ignition" with scenarios {
+  with_tool(() => {
+    result = check("""
+      switch ignition off on
+      switch button off on
+      fuse F1 8A battery box
+      contact ignition=on box key
+      contact button=on key coil
+      contact latch=on box coil
+      relay latch 0.15A coil ground
+      wire white 8A coil window
+      accessory demister 5A window ground
+      operate latch when latch=on
+      operate demister when ignition=on latch=on
+      """)
+    expect result.exit_code == 1
+    expect result.stdout == """
+      POWERED BY MISTAKE: accessory demister from window to ground (line 10)
+        It gets 12 V of 12 V.
+        Switches: ignition=on button=on then button=on (the others at rest)
+        Relays on: latch
+        Path from the battery:
+          fuse F1             8 A  to box     line 4
+          contact latch=on         to coil    line 7
+          white wire          8 A  to window  line 9
+          accessory demister  5 A  to ground  line 10
+
+      Found 1 fault in 4 tested combinations.
+      Wires protected on every tested path: 1 of 1.
+      Every combination of the switches was tested.
+      Relays can stay in, so another order of switching could have a fault.
+
+      """
+  })
+}
