@@ -18,7 +18,7 @@ type Forest {
 
 // Each block comes after the one that it hangs from.
 pub fn split(plan: Plan, closed: [Step]) -> List<Block> {
-  conductors = closed.filter(step => not plan.parts[step.part].is_load())
+  conductors = paths.conductors(plan, closed)
   forest = Forest.of(plan, conductors)
 
   // Any other part closes a loop with the branches between its two ends. Loops that share a part

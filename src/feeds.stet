@@ -97,7 +97,7 @@ pub fn Wiring.of(plan: Plan, round: Round) -> Wiring {
 
 // The step could be part of the ground wiring.
 fn is_link(plan: Plan, step: Step) -> Bool {
-  not plan.parts[step.part].is_load() and step.from != battery and step.to != battery
+  not step.crosses_load(plan) and step.from != battery and step.to != battery
 }
 
 // The step is in the ground wiring, and doesn't lead into a dead end.
@@ -112,7 +112,7 @@ fn Wiring.is_toward_ground(self, plan: Plan, step: Step) -> Bool {
 fn find_live(plan: Plan, usable: [Step]) -> List<Bool> {
   claim marks_live(plan, usable, result)
 
-  direct = usable.filter(step => step.from != ground and not plan.parts[step.part].is_load())
+  direct = usable.filter(step => step.from != ground and not step.crosses_load(plan))
   paths.reached(plan, direct, battery)
 }
 
@@ -194,7 +194,7 @@ pub fn Wiring.feeds(self, plan: Plan, usable: [Step]) -> Feeds {
   // A path that comes to shorted ground wiring by a load can do no more than one that comes
   // directly.
   heads = taken.filter(step => {
-    not (plan.parts[step.part].is_load() and is_live[step.to] and @has_ground[step.to])
+    not (step.crosses_load(plan) and is_live[step.to] and @has_ground[step.to])
   })
 
   sure = taken.filter(step => is_live[step.from] or not @has_ground[step.from])
@@ -226,7 +226,7 @@ pub fn Wiring.counts(self, plan: Plan, path: [Step]) -> Bool {
     return false
   }
 
-  load_at = path.find_where(step => plan.parts[step.part].is_load()) else return true
+  load_at = path.find_where(step => step.crosses_load(plan)) else return true
   past_load = path[load_at + 1..].find_where(step => @has_ground[step.from]) else return true
   arrival = load_at + 1 + past_load
 
@@ -236,7 +236,7 @@ pub fn Wiring.counts(self, plan: Plan, path: [Step]) -> Bool {
   is_finished = paths.is_continuous(plan, @round, way)
     and way[way.size - 1].to == ground
     and paths.is_simple(way)
-    and way[arrival..].all(step => not plan.parts[step.part].is_load())
+    and way[arrival..].all(step => not step.crosses_load(plan))
   prove every at in 0..path.size {
     if is_returning(plan, @round, path, at) { arrival <= at }
   }

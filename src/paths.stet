@@ -12,6 +12,8 @@ pub fn both_ways(plan: Plan, part: PartId) -> [Step; 2] {
   [Step { part, from, to }, Step { part, from: to, to: from }]
 }
 
+pub fn Step.crosses_load(self, plan: Plan) -> Bool { plan.parts[@part].is_load() }
+
 // The step crosses one of the plan's parts from end to end, and that part conducts.
 pub spec fn is_closed_step(plan: Plan, round: Round, step: Step) -> Bool {
   plan.parts.get(step.part) is some(part)
@@ -43,6 +45,11 @@ pub fn closed_steps(plan: Plan, round: Round) -> List<Step> {
   }
 
   steps
+}
+
+// Those of the steps that cross a wire, a fuse or a contact.
+pub fn conductors(plan: Plan, steps: [Step]) -> List<Step> {
+  steps.filter(step => not step.crosses_load(plan))
 }
 
 // Its edges are numbered as the steps are.

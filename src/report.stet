@@ -131,7 +131,7 @@ fn share_of_battery(plan: Plan, volts: F64) -> Text {
 
 // Names the other loads on a load's path, if there are any.
 fn back_path(plan: Plan, load: PartId, path: [Step]) -> Text {
-  others = path.filter(step => step.part != load and plan.parts[step.part].is_load())
+  others = path.filter(step => step.part != load and step.crosses_load(plan))
   if others.is_empty() { return "" }
   ", by a back path through {others.map(step => label(plan, plan.parts[step.part])).join(" and ")}"
 }

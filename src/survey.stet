@@ -517,7 +517,7 @@ fn Findings.find_strays(
 fn trace_short(plan: Plan, round: Round) -> Fault {
   claim result.problem is :short and result.round == round and is_short(plan, round, result.path)
 
-  conductors = paths.closed_steps(plan, round).filter(step => not plan.parts[step.part].is_load())
+  conductors = paths.conductors(plan, paths.closed_steps(plan, round))
   unfused = conductors.filter(step => plan.parts[step.part].kind is not :fuse(_, _))
   path = paths.shortest(plan, unfused, battery, ground)
     else paths.shortest(plan, conductors, battery, ground)

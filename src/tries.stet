@@ -108,7 +108,7 @@ fn is_shorted(plan: Plan, round: Round, closed: [Step]) -> Bool {
 
   claim result == has_short(plan, round)
 
-  conductors = closed.filter(step => not plan.parts[step.part].is_load())
+  conductors = paths.conductors(plan, closed)
   is_live = paths.reached(plan, conductors, battery)
   prove every path: List<Step> {
     if is_short(plan, round, path) {

@@ -14,7 +14,7 @@ type Links = Map<Size, F64>
 pub fn Voltages.of(plan: Plan, closed: [Step]) -> Voltages {
   var joined = graph.UnionFind.new()
   for step in closed {
-    if not plan.parts[step.part].is_load() { _ = joined.union(step.from, step.to) }
+    if not step.crosses_load(plan) { _ = joined.union(step.from, step.to) }
   }
 
   nets = joined.labels(plan.terminals.size)
