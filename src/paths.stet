@@ -68,11 +68,20 @@ pub fn reached(plan: Plan, steps: [Step], start: TerminalId) -> List<Bool> {
   edges: List<(Int, Int)> = steps.map(step => (step.from, step.to))
   links =
     graph.Graph.from_edges(plan.terminals.size, edges) else panic("steps join the plan's terminals")
-  if links.node_count <= start { panic("a search starts at one of the plan's terminals") }
-  var is_reached = List.filled(plan.terminals.size, false)
-  _order = links.mark_reached(edit is_reached, [start], (_, _) => true)
+  (is_reached, _order) = search(links, [start])
   proof order_is_reached(_order, steps, start)
   is_reached
+}
+
+// Says for each terminal whether the links lead to it from a start, and lists those that they do
+// in the order that they were found.
+fn search(links: graph.Graph, starts: [Int]) -> (List<Bool>, List<u32>) {
+  claim links.has_all(starts) and result.0.size == links.node_count
+
+  if not links.has_all(starts) { panic("a search starts at the plan's terminals") }
+  var is_reached = List.filled(links.node_count, false)
+  order = links.mark_reached(edit is_reached, starts, (_, _) => true)
+  (is_reached, order)
 }
 
 // The start is marked, and no step leads from a marked terminal to one that isn't.
@@ -166,9 +175,7 @@ pub fn between(
 
   links = network(plan, steps)
   nodes: List<Int> = starts.map(start => start)
-  if not links.graph.has_all(nodes) { panic("a search starts at the plan's terminals") }
-  var is_reached = List.filled(plan.terminals.size, false)
-  _ = links.graph.mark_reached(edit is_reached, nodes, (_, _) => true)
+  (is_reached, _) = search(links.graph, nodes)
   prove every start in starts {
     every path: List<Step> {
       if is_path(path, steps, start) { is_reached.get(path.last()?.to else start) == true }
