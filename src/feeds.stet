@@ -188,7 +188,7 @@ pub fn Wiring.feeds(self, plan: Plan, usable: [Step]) -> Feeds {
   prove every path: List<Step> {
     if paths.is_path(path, steps, battery) { paths.is_path(path, taken, battery) }
   } by {
-    paths.stays_marked(is_reached, steps, battery, path, path.size)
+    paths.stays_reached(is_reached, steps, battery, path, path.size)
   }
 
   // A path that comes to shorted ground wiring by a load can do no more than one that comes

@@ -92,7 +92,7 @@ fn mark_doors(
 ) -> List<Bool> {
   claim every terminal in listed { result.get(terminal) == true }
   claim every step in steps {
-    is_marked(is_inside, step) or result.get(end_of(step)) == true
+    crosses_inside(is_inside, step) or result.get(end_of(step)) == true
   }
 
   var is_door = List.filled(plan.terminals.size, false)

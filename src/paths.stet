@@ -84,10 +84,10 @@ fn search(links: graph.Graph, starts: [Int]) -> (List<Bool>, List<u32>) {
   (is_reached, order)
 }
 
-// The start is marked, and no step leads from a marked terminal to one that isn't.
-pub spec fn is_complete(is_marked: [Bool], steps: [Step], start: TerminalId) -> Bool {
-  is_marked.get(start) == true and every step in steps {
-    if is_marked.get(step.from) == true { is_marked.get(step.to) == true }
+// The start is reached, and no step leads from a terminal that's reached to one that isn't.
+pub spec fn is_complete(is_reached: [Bool], steps: [Step], start: TerminalId) -> Bool {
+  is_reached.get(start) == true and every step in steps {
+    if is_reached.get(step.from) == true { is_reached.get(step.to) == true }
   }
 }
 
@@ -114,22 +114,22 @@ pub spec fn leads_to(steps: [Step], start: TerminalId, end: Int) -> Bool {
 // A graph has no more terminals than this. The limit leaves a proof room to add a step to a path.
 const longest = 1 << 32
 
-// A complete marking has both ends of each of a path's first `count` steps.
-pub proof fn stays_marked(
-  is_marked: [Bool],
+// A complete search reaches both ends of each of a path's first `count` steps.
+pub proof fn stays_reached(
+  is_reached: [Bool],
   steps: [Step],
   start: TerminalId,
   path: [Step],
   count: Int,
 ) {
-  require is_complete(is_marked, steps, start), 0 <= count <= path.size
+  require is_complete(is_reached, steps, start), 0 <= count <= path.size
   claim if is_path(path, steps, start) {
     every i in 0..count {
-      is_marked.get(path[i].from) == true and is_marked.get(path[i].to) == true
+      is_reached.get(path[i].from) == true and is_reached.get(path[i].to) == true
     }
   }
 
-  if count > 0 { stays_marked(is_marked, steps, start, path, count - 1) }
+  if count > 0 { stays_reached(is_reached, steps, start, path, count - 1) }
 }
 
 // The step is the last of some path from the battery.
@@ -181,7 +181,7 @@ pub fn between(
       if is_path(path, steps, start) { is_reached.get(path.last()?.to else start) == true }
     }
   } by {
-    stays_marked(is_reached, steps, start, path, path.size)
+    stays_reached(is_reached, steps, start, path, path.size)
   }
 
   goal = try goals.first_where(each => is_reached[each])

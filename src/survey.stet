@@ -75,7 +75,7 @@ spec fn is_overloaded(plan: Plan, part: PartId, current: Current) -> Bool {
     and current.amps > rating
 }
 
-spec fn is_marked(plan: Plan, part: PartId) -> Bool {
+spec fn has_factory_mark(plan: Plan, part: PartId) -> Bool {
   plan.parts.get(part)?.kind is some(:wire(_, _, is_factory)) and is_factory
 }
 
@@ -180,7 +180,7 @@ pub fn Survey.of(plan: Plan, tries: [Try]) -> Survey {
     every wire: PartId {
       if is_exposed_in(plan, round, wire) {
         not result.protected_wires.has(wire)
-          and if is_marked(plan, wire) {
+          and if has_factory_mark(plan, wire) {
             result.left_out_wires.has(wire)
           } else {
             tell_of_unprotected(result.faults, wire)
@@ -192,16 +192,17 @@ pub fn Survey.of(plan: Plan, tries: [Try]) -> Survey {
   // Each fault that the check of the fuses finds is kept as it is, or else counted as left out.
   claim if Protection.of(plan, rounds_of(tries)) returns found {
     (every wire: PartId {
-      result.left_out_wires.has(wire) == (found.unprotected.has(wire) and is_marked(plan, wire))
+      result.left_out_wires.has(wire)
+        == (found.unprotected.has(wire) and has_factory_mark(plan, wire))
     })
       and every wire, fault in found.unprotected {
-        is_marked(plan, wire) or any kept in result.faults { identical(kept, fault) }
+        has_factory_mark(plan, wire) or any kept in result.faults { identical(kept, fault) }
       }
   }
 
   claim every wire in result.left_out_wires { not result.protected_wires.has(wire) }
   claim every fault in result.faults {
-    if fault.problem is :unprotected(wire) { not is_marked(plan, wire) }
+    if fault.problem is :unprotected(wire) { not has_factory_mark(plan, wire) }
   }
 
   // The harm: nobody is sent to change a fuse by a path that no current could take.
@@ -392,7 +393,7 @@ fn Findings.find_chatter(edit self, plan: Plan, cycle: [Round]) {
   for at, round in cycle {
     invariant every done in 0..at {
       every coil: PartId {
-        if pulls_in(cycle, done, coil) { @chatters.has(coil) }
+        if turns_on_after(cycle, done, coil) { @chatters.has(coil) }
       }
     }
 
@@ -402,7 +403,7 @@ fn Findings.find_chatter(edit self, plan: Plan, cycle: [Round]) {
   prove every coil: PartId {
     if moves_in(cycle, coil) { @chatters.has(coil) }
   } by {
-    is_pulled_in(cycle, coil)
+    turns_on_somewhere(cycle, coil)
   }
 }
 

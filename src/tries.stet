@@ -23,7 +23,7 @@ pub fn Try.last(self) -> read Round { @rounds[@rounds.size - 1] }
 
 // The round has no short, and a relay is on after it just if its coil gets half of the voltage, or
 // it was on and gets a tenth. A billionth is allowed for rounding.
-pub spec fn leads_to(plan: Plan, round: Round, next: Round) -> Bool {
+pub spec fn is_followed_by(plan: Plan, round: Round, next: Round) -> Bool {
   not has_short(plan, round) and are_moved(plan, round, next.relays_on)
 }
 
@@ -42,12 +42,12 @@ spec fn are_moved(plan: Plan, round: Round, relays_on: [PartId]) -> Bool {
 pub spec fn Try.is_lawful(self, plan: Plan) -> Bool {
   opaque
   (every round in @rounds { round.combination == @last().combination })
-    and (every at in 1..@rounds.size { leads_to(plan, @rounds[at - 1], @rounds[at]) })
+    and (every at in 1..@rounds.size { is_followed_by(plan, @rounds[at - 1], @rounds[at]) })
     and match @ending {
-      :settled => leads_to(plan, @last(), @last())
+      :settled => is_followed_by(plan, @last(), @last())
       :short => has_short(plan, @last())
       :chatter(from) => from < @rounds.size
-        and leads_to(plan, @last(), @rounds[from])
+        and is_followed_by(plan, @last(), @rounds[from])
         and any coil in plan.relays.values() {
           @rounds[from].relays_on.has(coil) != @last().relays_on.has(coil)
         }
@@ -72,7 +72,7 @@ pub fn Try.of(plan: Plan, first: Round) -> Try {
   loop {
     invariant rounds.size > 0 and rounds[0] == first
     invariant every each in rounds { each.combination == first.combination }
-    invariant every at in 1..rounds.size { leads_to(plan, rounds[at - 1], rounds[at]) }
+    invariant every at in 1..rounds.size { is_followed_by(plan, rounds[at - 1], rounds[at]) }
     invariant every relays_on, at in seen { at < rounds.size and rounds[at].relays_on == relays_on }
 
     round = rounds[rounds.size - 1]
@@ -115,7 +115,7 @@ fn is_shorted(plan: Plan, round: Round, closed: [Step]) -> Bool {
       paths.is_path(path, conductors, battery) and is_live.get(ground) == true
     }
   } by {
-    paths.stays_marked(is_live, conductors, battery, path, path.size)
+    paths.stays_reached(is_live, conductors, battery, path, path.size)
   }
 
   is_live[ground]

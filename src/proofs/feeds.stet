@@ -51,8 +51,8 @@ spec fn Wiring.leads_on(self, plan: Plan, step: Step) -> Bool {
 
 proof fn marks_are_ground_wiring(plan: Plan, round: Round, links: [Step], has_ground: [Bool]) {
   require are_links(plan, round, links), paths.is_complete(has_ground, links, ground)
-  require every terminal, is_marked in has_ground {
-    if is_marked { paths.leads_to(links, ground, terminal) }
+  require every terminal, is_reached in has_ground {
+    if is_reached { paths.leads_to(links, ground, terminal) }
   }
 
   claim marks_ground(plan, round, has_ground)
@@ -62,7 +62,7 @@ proof fn marks_are_ground_wiring(plan: Plan, round: Round, links: [Step], has_gr
       if joins(plan, round, route, ground, terminal) { has_ground.get(terminal) == true }
     }
   } by {
-    paths.stays_marked(has_ground, links, ground, route, route.size)
+    paths.stays_reached(has_ground, links, ground, route, route.size)
   }
 }
 

@@ -23,27 +23,29 @@ spec fn Maze.are_ways_in(self, branches: Deque<Branch>, wire: PartId) -> Bool {
   }
 }
 
-spec fn is_marked(is_inside: [Bool], step: Step) -> Bool { is_inside.get(step.part) == true }
+spec fn crosses_inside(is_inside: [Bool], step: Step) -> Bool { is_inside.get(step.part) == true }
 
 // `local` has the steps that are inside, and an entry or an exit wherever a way could come or go.
 spec fn is_part_of(local: Maze, whole: Maze, is_inside: [Bool]) -> Bool {
   (every step in whole.heads {
-    if is_marked(is_inside, step) {
+    if crosses_inside(is_inside, step) {
       local.heads.has(step)
         and (if whole.entries.has(step.from) { local.entries.has(step.from) })
         and every before in whole.heads {
-          if not is_marked(is_inside, before) and before.to == step.from {
+          if not crosses_inside(is_inside, before) and before.to == step.from {
             local.entries.has(step.from)
           }
         }
     }
   })
     and every step in whole.tails {
-      if is_marked(is_inside, step) {
+      if crosses_inside(is_inside, step) {
         local.tails.has(step)
           and (if whole.exits.has(step.to) { local.exits.has(step.to) })
           and every next in whole.tails {
-            if not is_marked(is_inside, next) and next.from == step.to { local.exits.has(step.to) }
+            if not crosses_inside(is_inside, next) and next.from == step.to {
+              local.exits.has(step.to)
+            }
           }
       }
     }
@@ -74,13 +76,13 @@ proof fn stretch_is_way(
 ) {
   require is_part_of(local, whole, is_inside), whole.is_way(way, at)
   require 0 <= first <= at <= last < way.size <= 1 << 48
-  require every i in first..=last { is_marked(is_inside, way[i]) }
+  require every i in first..=last { crosses_inside(is_inside, way[i]) }
   claim local.crosses(way[at].part)
   decreases way.size - last + first
 
-  if first > 0 and is_marked(is_inside, way[first - 1]) {
+  if first > 0 and crosses_inside(is_inside, way[first - 1]) {
     stretch_is_way(local, whole, is_inside, way, at, first - 1, last)
-  } else if last + 1 < way.size and is_marked(is_inside, way[last + 1]) {
+  } else if last + 1 < way.size and crosses_inside(is_inside, way[last + 1]) {
     stretch_is_way(local, whole, is_inside, way, at, first, last + 1)
   } else {
     prove local.is_way(way[first..last + 1], at - first)

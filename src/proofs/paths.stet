@@ -1,4 +1,4 @@
-// Why there's a path to each terminal that a search marks.
+// Why there's a path to each terminal that a search reaches.
 part of paths
 
 // Each terminal is the start, or is one step on from an earlier one.

@@ -81,20 +81,20 @@ spec fn Findings.have_chatter_of(self, attempt: Try) -> Bool {
 }
 
 // The relay is off in this round of the cycle, and on in the one after it.
-spec fn pulls_in(cycle: [Round], at: Int, coil: PartId) -> Bool {
+spec fn turns_on_after(cycle: [Round], at: Int, coil: PartId) -> Bool {
   0 <= at < cycle.size
     and not cycle[at].relays_on.has(coil)
     and cycle[if at + 1 < cycle.size { at + 1 } else { 0 }].relays_on.has(coil)
 }
 
-proof fn is_pulled_in(cycle: [Round], coil: PartId) {
+proof fn turns_on_somewhere(cycle: [Round], coil: PartId) {
   require moves_in(cycle, coil)
-  claim any at in 0..cycle.size { pulls_in(cycle, at, coil) }
+  claim any at in 0..cycle.size { turns_on_after(cycle, at, coil) }
 
-  // If it were never pulled in, it would stay off to the end, and then from the start.
-  if not any at in 0..cycle.size { pulls_in(cycle, at, coil) } {
+  // If it never turned on, it would stay off to the end, and then from the start.
+  if not any at in 0..cycle.size { turns_on_after(cycle, at, coil) } {
     stays_off(cycle, coil, cycle.size - 1)
-    prove not pulls_in(cycle, cycle.size - 1, coil)
+    prove not turns_on_after(cycle, cycle.size - 1, coil)
     prove every at in 0..cycle.size { not cycle[at].relays_on.has(coil) } by {
       stays_off(cycle, coil, at)
     }
@@ -102,7 +102,7 @@ proof fn is_pulled_in(cycle: [Round], coil: PartId) {
 }
 
 proof fn stays_off(cycle: [Round], coil: PartId, end: Int) {
-  require 0 <= end < cycle.size, every at in 0..cycle.size { not pulls_in(cycle, at, coil) }
+  require 0 <= end < cycle.size, every at in 0..cycle.size { not turns_on_after(cycle, at, coil) }
   claim every at in 0..=end {
     if not cycle[at].relays_on.has(coil) { not cycle[end].relays_on.has(coil) }
   }
