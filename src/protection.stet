@@ -1,11 +1,12 @@
 // Decides which wires are protected by a fuse.
 import ./blocks { Block }
+import ./counting { counts }
 import ./faults { Fault }
-import ./feeds { Feeds, Wiring, is_feed }
 import ./maze { DeadEnds, Maze, Outcome }
 import ./paths
 import ./paths { Step }
 import ./plan { PartId, Plan, Rating, Round, battery, ground }
+import ./wiring { Reach, Wiring }
 
 // Each wire is in one of these.
 pub data Protection {
@@ -18,10 +19,10 @@ spec fn is_fuse_within(plan: Plan, step: Step, limit: Rating) -> Bool {
   plan.parts.get(step.part)?.kind is some(:fuse(_, rating)) and rating <= limit
 }
 
-// The path is a feed that ends with the wire, and has no fuse that's rated as low as the wire.
+// The path counts, ends with the wire, and has no fuse that's rated as low as the wire.
 pub spec fn exposes(plan: Plan, round: Round, path: [Step], wire: PartId) -> Bool {
   plan.parts.get(wire)?.kind is some(:wire(_, wire_rating, _))
-    and is_feed(plan, round, path)
+    and counts(plan, round, path)
     and path.last()?.part == wire
     and every step in path { not is_fuse_within(plan, step, wire_rating) }
 }
@@ -30,11 +31,11 @@ pub spec fn is_exposed_in(plan: Plan, round: Round, wire: PartId) -> Bool {
   any path: List<Step> { exposes(plan, round, path, wire) }
 }
 
-// The fault is the wire's, and its path is a feed unless the search gave up.
+// The fault is the wire's, and its path counts unless the search gave up.
 pub spec fn blames_fairly(plan: Plan, fault: Fault, wire: PartId) -> Bool {
   fault.problem is :unprotected(id)
     and id == wire
-    and (fault.is_doubtful or is_feed(plan, fault.round, fault.path))
+    and (fault.is_doubtful or counts(plan, fault.round, fault.path))
 }
 
 // Some closed path from the battery ends with the part, and doesn't go by way of ground.
@@ -107,7 +108,7 @@ spec fn are_all_found(
   }
 }
 
-// Adds the wires of one rating that a feed can reach without crossing a small enough fuse.
+// Adds the wires of one rating that a path that counts can reach with no small enough fuse.
 fn find_unprotected(
   plan: Plan,
   wiring: Wiring,
@@ -118,7 +119,7 @@ fn find_unprotected(
 ) {
   proved require wiring.is_of(plan),
     every path: List<Step> {
-      if is_feed(plan, wiring.round, path) { paths.is_path(path, steps, battery) }
+      if counts(plan, wiring.round, path) { paths.is_path(path, steps, battery) }
     }
 
   claim every id, _ in old found { found.has(id) }
@@ -154,19 +155,19 @@ fn find_unprotected(
 
   if suspects.is_empty() { return }
 
-  feeds = wiring.feeds(plan, unfused)
+  reach = wiring.reach(plan, unfused)
   prove every id, part in plan.parts {
     if part.wire_rating() == rating and is_exposed_in(plan, wiring.round, id) {
-      feeds.may_reach(id)
+      reach.may_reach(id)
     }
   }
 
-  ruled_out = already_ruled_out(plan, wiring, feeds, suspects, dead_ends)
+  ruled_out = already_ruled_out(plan, wiring, reach, suspects, dead_ends)
   wires = suspects.keys().filter(wire => not ruled_out.has(wire))
   for count, wire in wires {
-    invariant every done in wires[..count] { found.has(done) or not feeds.may_reach(done) }
+    invariant every done in wires[..count] { found.has(done) or not reach.may_reach(done) }
 
-    if expose(plan, wiring, unfused, feeds, wire, edit dead_ends) is some(fault) {
+    if expose(plan, wiring, unfused, reach, wire, edit dead_ends) is some(fault) {
       found[wire] = fault
     }
   }
@@ -176,34 +177,34 @@ fn find_unprotected(
 fn already_ruled_out(
   plan: Plan,
   wiring: Wiring,
-  feeds: Feeds,
+  reach: Reach,
   suspects: Set<PartId>,
   dead_ends: DeadEnds,
 ) -> Set<PartId> {
-  claim every part in result { not feeds.may_reach(part) }
+  claim every part in result { not reach.may_reach(part) }
 
   var parts = Set<PartId>()
   for block in wiring.blocks {
     if not block.parts.any(part => suspects.has(part)) { continue }
     parts.extend(
-      dead_ends.among(plan, feeds.maze, block.parts).filter(part => not feeds.sure.has(part))
+      dead_ends.among(plan, reach.maze, block.parts).filter(part => not reach.sure.has(part))
     )
   }
 
   parts
 }
 
-// Returns none if no feed gets to the wire by `unfused` steps.
+// Returns none if no path that counts gets to the wire by `unfused` steps.
 fn expose(
   plan: Plan,
   wiring: Wiring,
   unfused: [Step],
-  feeds: Feeds,
+  reach: Reach,
   wire: PartId,
   edit dead_ends: DeadEnds,
 ) -> Fault? {
   proved require wiring.is_of(plan)
-  claim if result is none { not feeds.may_reach(wire) }
+  claim if result is none { not reach.may_reach(wire) }
   claim if result is some(fault) {
     fault.round == wiring.round and blames_fairly(plan, fault, wire)
   }
@@ -214,19 +215,19 @@ fn expose(
     path: path_to(plan, unfused, wire),
   }
 
-  if wiring.counts(plan, nearest.path) { return nearest }
+  if wiring.confirms(plan, nearest.path) { return nearest }
 
-  path = if feeds.sure.has(wire) {
-    path_to(plan, feeds.maze.heads, wire)
+  path = if reach.sure.has(wire) {
+    path_to(plan, reach.maze.heads, wire)
   } else {
-    match search_ground_wiring(plan, wiring, feeds.maze, wire, edit dead_ends) {
+    match search_ground_wiring(plan, wiring, reach.maze, wire, edit dead_ends) {
       :found(head) => head
       :no_way => return none
       :gave_up => return Fault { ..nearest, is_doubtful: true }
     }
   }
 
-  if not wiring.counts(plan, path) { panic("a wire is blamed by a path that doesn't count") }
+  if not wiring.confirms(plan, path) { panic("a wire is blamed by a path that doesn't count") }
   Fault { ..nearest, path }
 }
 
@@ -255,7 +256,7 @@ fn search_ground_wiring(
   inside = Set.of(block.parts)
   outside = maze.heads.filter(step => not inside.has(step.part))
   if paths.shortest(plan, outside, battery, head[0].from) is some(start)
-      and wiring.counts(plan, start + head) {
+      and wiring.confirms(plan, start + head) {
     return :found(start + head)
   }
 

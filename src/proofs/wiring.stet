@@ -1,5 +1,5 @@
-// Why no feed takes a step that's left out, and each is the head of a way through the maze.
-part of feeds
+// Why no path that counts takes a step that's left out, or gets to a part that its Reach lacks.
+part of wiring
 
 spec fn is_link_step(plan: Plan, step: Step) -> Bool {
   paths.is_conductor(plan, step) and step.from != battery and step.to != battery
@@ -13,7 +13,7 @@ spec fn are_links(plan: Plan, round: Round, steps: [Step]) -> Bool {
 
 spec fn marks_ground(plan: Plan, round: Round, has_ground: [Bool]) -> Bool {
   (every terminal: TerminalId {
-    (has_ground.get(terminal) == true) == is_grounded(plan, round, terminal)
+    (has_ground.get(terminal) == true) == is_ground_wiring(plan, round, terminal)
   })
     and every step: Step {
       if paths.is_closed_step(plan, round, step)
@@ -100,7 +100,7 @@ proof fn step_is_kept(
   at: Int,
 ) {
   require wiring.is_of(plan), marks_live(plan, usable, is_live), 0 <= at < path.size
-  require is_feed(plan, wiring.round, path), paths.is_path(path, usable, battery)
+  require counts(plan, wiring.round, path), paths.is_path(path, usable, battery)
   claim is_live.get(path[at].from) == true
     or wiring.has_ground.get(path[at].from) != true
     or (is_returning(plan, wiring.round, path, at) and wiring.leads_on(plan, path[at]))
@@ -125,27 +125,27 @@ spec fn Wiring.is_detour(self, plan: Plan, is_live: [Bool], step: Step) -> Bool 
 
 spec fn Wiring.are_sorted_into(
   self,
-  feeds: Feeds,
+  reach: Reach,
   plan: Plan,
   taken: [Step],
   is_live: [Bool],
 ) -> Bool {
-  feeds.maze.entries.has(battery)
-    and feeds.maze.exits.has(ground)
+  reach.maze.entries.has(battery)
+    and reach.maze.exits.has(ground)
     and (every step in taken {
-      @is_detour(plan, is_live, step) or feeds.maze.heads.has(step)
+      @is_detour(plan, is_live, step) or reach.maze.heads.has(step)
     })
     and (every step in taken {
       if is_live.get(step.from) == true or @has_ground.get(step.from) != true {
-        feeds.sure.has(step.part)
+        reach.sure.has(step.part)
       }
     })
     and every step in @closed {
-      if @leads_on(plan, step) { feeds.maze.tails.has(step) }
+      if @leads_on(plan, step) { reach.maze.tails.has(step) }
     }
 }
 
-// After a detour, a feed would be live to its end.
+// After a detour, a path that counts would be live to its end.
 proof fn detour_stays_live(
   wiring: Wiring,
   plan: Plan,
@@ -155,16 +155,16 @@ proof fn detour_stays_live(
   at: Int,
 ) {
   require wiring.is_of(plan), marks_live(plan, usable, is_live), 0 <= at < path.size - 1
-  require is_feed(plan, wiring.round, path), paths.is_path(path, usable, battery)
+  require counts(plan, wiring.round, path), paths.is_path(path, usable, battery)
   require wiring.is_detour(plan, is_live, path[at])
   claim is_live.get(path[path.size - 1].from) == true
 
   stays_live(plan, usable, is_live, path, at + 1, path.size - 1)
 }
 
-proof fn feed_is_covered(
+proof fn path_is_covered(
   wiring: Wiring,
-  feeds: Feeds,
+  reach: Reach,
   plan: Plan,
   usable: [Step],
   taken: [Step],
@@ -172,9 +172,9 @@ proof fn feed_is_covered(
   path: [Step],
 ) {
   require wiring.is_of(plan), marks_live(plan, usable, is_live), path.size > 0
-  require wiring.are_sorted_into(feeds, plan, taken, is_live), is_feed(plan, wiring.round, path)
+  require wiring.are_sorted_into(reach, plan, taken, is_live), counts(plan, wiring.round, path)
   require paths.is_path(path, usable, battery), paths.is_path(path, taken, battery)
-  claim feeds.may_reach(path[path.size - 1].part)
+  claim reach.may_reach(path[path.size - 1].part)
 
   at = path.size - 1
   if is_live.get(path[at].from) != true and wiring.has_ground.get(path[at].from) == true {
@@ -185,11 +185,11 @@ proof fn feed_is_covered(
       }
     }
 
-    prove every i in 0..=at { feeds.maze.heads.has(path[i]) }
+    prove every i in 0..=at { reach.maze.heads.has(path[i]) }
     prove every way: List<Step> {
-      if finishes(plan, wiring.round, way, path, at) { feeds.maze.crosses(path[at].part) }
+      if finishes(plan, wiring.round, way, path, at) { reach.maze.crosses(path[at].part) }
     } by {
-      prove every i in at..way.size { feeds.maze.tails.has(way[i]) } by {
+      prove every i in at..way.size { reach.maze.tails.has(way[i]) } by {
         way_leads_on(wiring, plan, way, path, at, i)
       }
     }

@@ -1,72 +1,14 @@
-// Decides which paths from the battery the fuse rule has to cover.
-part proofs/feeds
+// Finds one round's ground wiring, and from that, where the paths that count for a fuse can go.
+part proofs/wiring
 
 import ./blocks
 import ./blocks { Block }
+import ./counting { counts, finishes, has_no_load, is_ground_wiring, is_live_path, is_returning }
+import ./counting { joins }
 import ./maze { Maze }
 import ./paths
 import ./paths { Step }
 import ./plan { PartId, Plan, Round, TerminalId, battery, ground }
-
-// A closed path from the battery that a current could take if a wire chafed or a load failed. It
-// ends if it gets to ground. Once it has passed a load and come to ground wiring, it has to be able
-// to go on to ground. Otherwise it could turn back up another lamp's ground wire, where there's no
-// voltage to drive it.
-pub spec fn is_feed(plan: Plan, round: Round, path: [Step]) -> Bool {
-  paths.is_closed_path(plan, round, path) and every at in 0..path.size {
-    path[at].from != ground
-      and if is_returning(plan, round, path, at) { can_finish(plan, round, path, at) }
-  }
-}
-
-// The step at `at` is taken from ground wiring, after a load.
-spec fn is_returning(plan: Plan, round: Round, path: [Step], at: Int) -> Bool {
-  0 <= at < path.size
-    and not has_no_load(plan, path[..at])
-    and is_grounded(plan, round, path[at].from)
-}
-
-spec fn can_finish(plan: Plan, round: Round, path: [Step], at: Int) -> Bool {
-  any way: List<Step> { finishes(plan, round, way, path, at) }
-}
-
-// The way starts as the path does, and gets to ground with no load from the step at `at` on, and
-// without returning to a terminal.
-spec fn finishes(plan: Plan, round: Round, way: [Step], path: [Step], at: Int) -> Bool {
-  0 <= at < path.size <= way.size
-    and way[..path.size] == path
-    and paths.is_closed_path(plan, round, way)
-    and way.last()?.to == ground
-    and has_no_load(plan, way[at..])
-    and paths.never_returns(way)
-}
-
-// The terminal is in the ground wiring.
-spec fn is_grounded(plan: Plan, round: Round, terminal: TerminalId) -> Bool {
-  any route: List<Step> { joins(plan, round, route, ground, terminal) }
-}
-
-// The route runs from one terminal to the other by wires, fuses and closed contacts, and stays
-// off the battery.
-spec fn joins(plan: Plan, round: Round, route: [Step], start: TerminalId, end: TerminalId) -> Bool {
-  has_no_load(plan, route) and (route.last()?.to else start) == end and every i in 0..route.size {
-    paths.is_closed_step(plan, round, route[i])
-      and route[i].from != battery
-      and route[i].to != battery
-      and route[i].from == if i == 0 { start } else { route[i - 1].to }
-  }
-}
-
-spec fn has_no_load(plan: Plan, path: [Step]) -> Bool {
-  every step in path { paths.is_conductor(plan, step) }
-}
-
-// A closed path from the battery that has no load on it, and doesn't go on from ground.
-spec fn is_direct_feed(plan: Plan, round: Round, path: [Step]) -> Bool {
-  paths.is_closed_path(plan, round, path) and every step in path {
-    step.from != ground and plan.parts.get(step.part)?.kind is not some(:load(_))
-  }
-}
 
 // One round's closed steps, and the shape of its ground wiring.
 pub type Wiring {
@@ -121,7 +63,7 @@ fn Wiring.onward(self, plan: Plan, usable: [Step], is_live: [Bool]) -> List<Step
   proved require @is_of(plan), marks_live(plan, usable, is_live)
   claim every step in result { usable.has(step) and step.from != ground }
   claim every path: List<Step> {
-    if is_feed(plan, @round, path) and paths.is_path(path, usable, battery) {
+    if counts(plan, @round, path) and paths.is_path(path, usable, battery) {
       paths.is_path(path, result, battery)
     }
   }
@@ -132,7 +74,7 @@ fn Wiring.onward(self, plan: Plan, usable: [Step], is_live: [Bool]) -> List<Step
   })
 
   prove every path: List<Step> {
-    if is_feed(plan, @round, path) and paths.is_path(path, usable, battery) {
+    if counts(plan, @round, path) and paths.is_path(path, usable, battery) {
       every at in 0..path.size { kept.has(path[at]) }
     }
   } by {
@@ -144,7 +86,7 @@ fn Wiring.onward(self, plan: Plan, usable: [Step], is_live: [Bool]) -> List<Step
   kept
 }
 
-// The steps that feeds take. A path that's made of them may still not be a feed.
+// The steps that the paths that count take. A path that's made of them may still not count.
 pub fn Wiring.live_steps(self, plan: Plan) -> List<Step> {
   proved require @is_of(plan)
   claim every step in result {
@@ -152,29 +94,29 @@ pub fn Wiring.live_steps(self, plan: Plan) -> List<Step> {
   }
 
   claim every path: List<Step> {
-    if is_feed(plan, @round, path) { paths.is_path(path, result, battery) }
+    if counts(plan, @round, path) { paths.is_path(path, result, battery) }
   }
 
   // The harm: a wire that would be a dead short if it chafed is never left out.
   claim every path: List<Step> {
-    if is_direct_feed(plan, @round, path) {
-      is_feed(plan, @round, path) and paths.is_path(path, result, battery)
+    if is_live_path(plan, @round, path) {
+      counts(plan, @round, path) and paths.is_path(path, result, battery)
     }
   }
 
   @onward(plan, @closed, find_live(plan, @closed))
 }
 
-// Where the feeds can go that take only some of a round's steps. One that gets to a `sure` part
-// needn't go on to ground.
-pub data Feeds { sure: Set<PartId>, maze: Maze }
+// Where the paths that count can go, if they take only some of a round's steps. One that gets to a
+// `sure` part needn't go on to ground. One that gets to any other part starts a way through `maze`.
+pub data Reach { sure: Set<PartId>, maze: Maze }
 
-pub spec fn Feeds.may_reach(self, part: PartId) -> Bool { @sure.has(part) or @maze.crosses(part) }
+pub spec fn Reach.may_reach(self, part: PartId) -> Bool { @sure.has(part) or @maze.crosses(part) }
 
-pub fn Wiring.feeds(self, plan: Plan, usable: [Step]) -> Feeds {
+pub fn Wiring.reach(self, plan: Plan, usable: [Step]) -> Reach {
   proved require @is_of(plan)
   claim every path: List<Step> {
-    if is_feed(plan, @round, path)
+    if counts(plan, @round, path)
         and paths.is_path(path, usable, battery)
         and path.last() is some(last) {
       result.may_reach(last.part)
@@ -199,28 +141,29 @@ pub fn Wiring.feeds(self, plan: Plan, usable: [Step]) -> Feeds {
 
   sure = taken.filter(step => is_live[step.from] or not @has_ground[step.from])
   tails = @closed.filter(step => @is_toward_ground(plan, step))
-  feeds = Feeds {
+  reach = Reach {
     sure: Set.of(sure.map(step => step.part)),
     maze: Maze { entries: [battery], heads, tails, exits: [ground] },
   }
 
   prove every path: List<Step> {
-    if is_feed(plan, @round, path)
+    if counts(plan, @round, path)
         and paths.is_path(path, usable, battery)
         and path.last() is some(last) {
-      feeds.may_reach(last.part)
+      reach.may_reach(last.part)
     }
   } by {
-    feed_is_covered(self, feeds, plan, usable, taken, is_live, path)
+    path_is_covered(self, reach, plan, usable, taken, is_live, path)
   }
 
-  feeds
+  reach
 }
 
-// Whether the path is a feed. If it has to go on to ground, this looks for a way that does.
-pub fn Wiring.counts(self, plan: Plan, path: [Step]) -> Bool {
+// Returns true only if the path counts. If it has to go on to ground, this looks for a way that
+// does.
+pub fn Wiring.confirms(self, plan: Plan, path: [Step]) -> Bool {
   proved require @is_of(plan)
-  claim if result { is_feed(plan, @round, path) }
+  claim if result { counts(plan, @round, path) }
 
   if not paths.is_continuous(plan, @round, path) or path.any(step => step.from == ground) {
     return false
