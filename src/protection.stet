@@ -70,7 +70,7 @@ pub fn Protection.of(plan: Plan, rounds: [Round]) -> Protection {
     }
 
     wiring = Wiring.of(plan, round)
-    steps = wiring.live_steps(plan)
+    steps = wiring.countable_steps(plan)
     parts = reached_parts(plan, steps)
     prove every part in parts { is_reached_in(plan, round, part) }
     reached.extend(parts)

@@ -29,7 +29,7 @@ pub fn Wiring.of(plan: Plan, round: Round) -> Wiring {
   gates = find_gates(plan, links, all)
   proof marks_are_ground_wiring(plan, round, links, has_ground)
   prove every step: Step {
-    if heads_for_ground(plan, round, step) { gate_of(gates, step.to) != step.from }
+    if has_route_to_ground(plan, round, step) { gate_of(gates, step.to) != step.from }
   } by {
     is_not_from_gate(plan, round, links, gates, step)
   }
@@ -42,15 +42,16 @@ fn is_link(plan: Plan, step: Step) -> Bool {
   not step.crosses_load(plan) and step.from != battery and step.to != battery
 }
 
-// The step is in the ground wiring, and doesn't lead into a dead end.
-fn Wiring.is_toward_ground(self, plan: Plan, step: Step) -> Bool {
-  claim result == @leads_on(plan, step)
+// A quick test that every step in the ground wiring passes if it has a route on to ground. It only
+// rules out a step through a gate into the dead end behind it.
+fn Wiring.may_lead_to_ground(self, plan: Plan, step: Step) -> Bool {
+  claim result == @avoids_dead_end(plan, step)
 
   @has_ground[step.from] and is_link(plan, step) and @gates[step.to] != step.from
 }
 
-// Says for each terminal whether these steps lead to it from the battery with no load between. A
-// short makes that so of some ground wiring.
+// Says for each terminal whether it's live: these steps lead to it from the battery with no load
+// between. A short makes some ground wiring live.
 fn find_live(plan: Plan, usable: [Step]) -> List<Bool> {
   claim marks_live(plan, usable, result)
 
@@ -70,7 +71,7 @@ fn Wiring.onward(self, plan: Plan, usable: [Step], is_live: [Bool]) -> List<Step
 
   kept = usable.filter(step => {
     step.from != ground
-      and (is_live[step.from] or not @has_ground[step.from] or @is_toward_ground(plan, step))
+      and (is_live[step.from] or not @has_ground[step.from] or @may_lead_to_ground(plan, step))
   })
 
   prove every path: List<Step> {
@@ -87,7 +88,7 @@ fn Wiring.onward(self, plan: Plan, usable: [Step], is_live: [Bool]) -> List<Step
 }
 
 // The steps that the paths that count take. A path that's made of them may still not count.
-pub fn Wiring.live_steps(self, plan: Plan) -> List<Step> {
+pub fn Wiring.countable_steps(self, plan: Plan) -> List<Step> {
   proved require @is_of(plan)
   claim every step in result {
     paths.is_closed_step(plan, @round, step) and step.from != ground
@@ -140,7 +141,7 @@ pub fn Wiring.reach(self, plan: Plan, usable: [Step]) -> Reach {
   })
 
   sure = taken.filter(step => is_live[step.from] or not @has_ground[step.from])
-  tails = @closed.filter(step => @is_toward_ground(plan, step))
+  tails = @closed.filter(step => @may_lead_to_ground(plan, step))
   reach = Reach {
     sure: Set.of(sure.map(step => step.part)),
     maze: Maze { entries: [battery], heads, tails, exits: [ground] },
@@ -174,7 +175,7 @@ pub fn Wiring.confirms(self, plan: Plan, path: [Step]) -> Bool {
   arrival = load_at + 1 + past_load
 
   passed = Set.of(path.map(step => step.from))
-  onward = @closed.filter(step => @is_toward_ground(plan, step) and not passed.has(step.to))
+  onward = @closed.filter(step => @may_lead_to_ground(plan, step) and not passed.has(step.to))
   way = path + (paths.shortest(plan, onward, path[path.size - 1].to, ground) else return false)
   is_finished = paths.is_continuous(plan, @round, way)
     and way[way.size - 1].to == ground

@@ -39,11 +39,12 @@ pub spec fn Wiring.is_of(self, plan: Plan) -> Bool {
   })
     and marks_ground(plan, @round, @has_ground)
     and every step: Step {
-      if heads_for_ground(plan, @round, step) { gate_of(@gates, step.to) != step.from }
+      if has_route_to_ground(plan, @round, step) { gate_of(@gates, step.to) != step.from }
     }
 }
 
-spec fn Wiring.leads_on(self, plan: Plan, step: Step) -> Bool {
+// The step is in the ground wiring, and doesn't go from a gate to a terminal behind it.
+spec fn Wiring.avoids_dead_end(self, plan: Plan, step: Step) -> Bool {
   @has_ground.get(step.from) == true
     and is_link_step(plan, step)
     and gate_of(@gates, step.to) != step.from
@@ -77,16 +78,23 @@ proof fn stays_live(plan: Plan, usable: [Step], is_live: [Bool], path: [Step], f
   if from < to { stays_live(plan, usable, is_live, path, from, to - 1) }
 }
 
-// From where it comes to the ground wiring, each step of a way leads on to ground.
-proof fn way_leads_on(wiring: Wiring, plan: Plan, way: [Step], path: [Step], at: Int, i: Int) {
+// From where it comes to the ground wiring, no step of a way to ground enters a dead end.
+proof fn way_avoids_dead_ends(
+  wiring: Wiring,
+  plan: Plan,
+  way: [Step],
+  path: [Step],
+  at: Int,
+  i: Int,
+) {
   require wiring.is_of(plan), is_returning(plan, wiring.round, path, at)
   require finishes(plan, wiring.round, way, path, at), at <= i < way.size <= 1 << 48
-  claim wiring.leads_on(plan, way[i])
+  claim wiring.avoids_dead_end(plan, way[i])
   decreases i
 
   prove at > 0 and way[at] == path[at]
 
-  if i > at { way_leads_on(wiring, plan, way, path, at, i - 1) }
+  if i > at { way_avoids_dead_ends(wiring, plan, way, path, at, i - 1) }
   prove every later in at..way.size { is_link_step(plan, way[later]) }
   prove joins(plan, wiring.round, way[i + 1..], way[i].to, ground)
 }
@@ -103,15 +111,15 @@ proof fn step_is_kept(
   require counts(plan, wiring.round, path), paths.is_path(path, usable, battery)
   claim is_live.get(path[at].from) == true
     or wiring.has_ground.get(path[at].from) != true
-    or (is_returning(plan, wiring.round, path, at) and wiring.leads_on(plan, path[at]))
+    or (is_returning(plan, wiring.round, path, at) and wiring.avoids_dead_end(plan, path[at]))
 
   if has_no_load(plan, path[..at]) {
     stays_live(plan, usable, is_live, path, 0, at)
   } else if wiring.has_ground.get(path[at].from) == true {
     prove every way: List<Step> {
-      if finishes(plan, wiring.round, way, path, at) { wiring.leads_on(plan, path[at]) }
+      if finishes(plan, wiring.round, way, path, at) { wiring.avoids_dead_end(plan, path[at]) }
     } by {
-      way_leads_on(wiring, plan, way, path, at, at)
+      way_avoids_dead_ends(wiring, plan, way, path, at, at)
     }
   }
 }
@@ -141,7 +149,7 @@ spec fn Wiring.are_sorted_into(
       }
     })
     and every step in @closed {
-      if @leads_on(plan, step) { reach.maze.tails.has(step) }
+      if @avoids_dead_end(plan, step) { reach.maze.tails.has(step) }
     }
 }
 
@@ -190,7 +198,7 @@ proof fn path_is_covered(
       if finishes(plan, wiring.round, way, path, at) { reach.maze.crosses(path[at].part) }
     } by {
       prove every i in at..way.size { reach.maze.tails.has(way[i]) } by {
-        way_leads_on(wiring, plan, way, path, at, i)
+        way_avoids_dead_ends(wiring, plan, way, path, at, i)
       }
     }
   }
@@ -241,7 +249,7 @@ proof fn gates_are_passed(
 }
 
 // The step isn't a load, and from there a current can get to ground without coming back.
-spec fn heads_for_ground(plan: Plan, round: Round, step: Step) -> Bool {
+spec fn has_route_to_ground(plan: Plan, round: Round, step: Step) -> Bool {
   paths.is_conductor(plan, step) and any route: List<Step> {
     joins(plan, round, route, step.to, ground) and every later in route { later.to != step.from }
   }
@@ -255,7 +263,7 @@ proof fn is_not_from_gate(
   step: Step,
 ) {
   require are_links(plan, round, conductors), are_sealed(gates, conductors)
-  require heads_for_ground(plan, round, step)
+  require has_route_to_ground(plan, round, step)
   claim gate_of(gates, step.to) != step.from
 
   prove every route: List<Step> {
