@@ -10,7 +10,8 @@ pub type Problem =
   | chatter(coil: PartId)  // A relay keeps moving, and the fault's round is one that pulls it in.
   | overload(Overload)
   | stray_power(load: PartId, volts: F64)  // A load is on that no `operate` line asks for.
-  | unprotected(wire: PartId)
+  // If it's doubtful, the wire is in a tangle of ground loops, and the fault's path may not count.
+  | unprotected(wire: PartId, is_doubtful: Bool)
 
 // A wire or a fuse with too much current. In a loop, `amps` is an upper limit.
 pub data Overload {
@@ -26,13 +27,7 @@ pub fn Overload.is_in_loop(self) -> Bool { @block.size > 1 }
 const tolerance = 1e-5
 
 // The path starts at the battery.
-pub data Fault {
-  problem: Problem,
-  round: Round,
-  path: List<Step>,
-  // The wire is in a tangle of ground loops, and its path may not count.
-  is_doubtful: Bool = false,
-}
+pub data Fault { problem: Problem, round: Round, path: List<Step> }
 
 // The path joins the battery to ground, with no load between.
 pub spec fn is_short(plan: Plan, round: Round, path: [Step]) -> Bool {
@@ -63,7 +58,7 @@ pub fn Fault.is_reproducible(self, plan: Plan) -> Bool {
       and @crosses(load)
       and not plan.intended_loads(@round).has(load)
       and is_lit(plan, @round, load, volts)
-    :unprotected(wire) => last.part == wire
+    :unprotected(wire, _) => last.part == wire
       and plan.parts[wire].wire_rating() is some(rating)
       and not @path.any(step => plan.parts[step.part].protects(rating))
   }

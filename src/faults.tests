@@ -69,10 +69,12 @@ test "a wrongly powered load's volts are what a meter shows, and enough to light
   expect not is_lit(plan, round_of(plan, ""), 1, 1.0)
 }
 
+fn unprotected(wire: PartId) -> Problem { :unprotected(wire, is_doubtful: false) }
+
 test "an unprotected wire's path ends with it, and has no fuse that's small enough" {
-  expect accepts(:unprotected(2), "horn=on", [brown, contact, black])
-  expect not accepts(:unprotected(0), "horn=on", [brown, contact, black])
-  expect not accepts(:unprotected(2), "horn=on", [Step { ..brown, part: 4 }, contact, black])
+  expect accepts(unprotected(2), "horn=on", [brown, contact, black])
+  expect not accepts(unprotected(0), "horn=on", [brown, contact, black])
+  expect not accepts(unprotected(2), "horn=on", [Step { ..brown, part: 4 }, contact, black])
 }
 
 test "chatter has a path through the coil to ground, in a round that pulls it in" {

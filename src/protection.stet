@@ -33,9 +33,9 @@ pub spec fn is_exposed_in(plan: Plan, round: Round, wire: PartId) -> Bool {
 
 // The fault is the wire's, and its path counts unless the search gave up.
 pub spec fn blames_fairly(plan: Plan, fault: Fault, wire: PartId) -> Bool {
-  fault.problem is :unprotected(id)
+  fault.problem is :unprotected(id, is_doubtful)
     and id == wire
-    and (fault.is_doubtful or counts(plan, fault.round, fault.path))
+    and (is_doubtful or counts(plan, fault.round, fault.path))
 }
 
 // Some closed path from the battery ends with the part, and doesn't go by way of ground.
@@ -210,7 +210,7 @@ fn expose(
   }
 
   nearest = Fault {
-    problem: :unprotected(wire),
+    problem: :unprotected(wire, is_doubtful: false),
     round: wiring.round,
     path: path_to(plan, unfused, wire),
   }
@@ -223,7 +223,7 @@ fn expose(
     match search_ground_wiring(plan, wiring, reach.maze, wire, edit dead_ends) {
       :found(head) => head
       :no_way => return none
-      :gave_up => return Fault { ..nearest, is_doubtful: true }
+      :gave_up => return Fault { ..nearest, problem: :unprotected(wire, is_doubtful: true) }
     }
   }
 

@@ -97,7 +97,7 @@ test "a large tangle with no fuse in it is settled" {
 
   protection =
     Protection.of(plan_of(lines.join("\n")), [Round { combination: Combination { moves: [] } }])
-  expect protection.unprotected.all((_, fault) => not fault.is_doubtful)
+  expect protection.unprotected.all((_, fault) => fault.problem is :unprotected(_, false))
 }
 
 // The way to the green wire and the way on from its fuse would have to cross.

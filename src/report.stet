@@ -94,7 +94,7 @@ fn describe_fault(plan: Plan, fault: Fault) -> Text {
       "POWERED BY MISTAKE: {locate(plan, load)}",
       "It gets {share_of_battery(plan, volts)}{back_path(plan, load, fault.path)}.",
     )
-    :unprotected(wire) => (
+    :unprotected(wire, _) => (
       "UNPROTECTED: {locate(plan, wire)}",
       "It's rated {rating_of(plan.parts[wire])}. {best_fuse(plan, fault.path)}",
     )

@@ -80,7 +80,7 @@ spec fn has_factory_mark(plan: Plan, part: PartId) -> Bool {
 }
 
 spec fn tell_of_unprotected(faults: [Fault], wire: PartId) -> Bool {
-  any fault in faults { fault.problem is :unprotected(id) and id == wire }
+  any fault in faults { fault.problem is :unprotected(id, _) and id == wire }
 }
 
 spec fn tell_of_chatter(faults: [Fault], coil: PartId) -> Bool {
@@ -202,12 +202,12 @@ pub fn Survey.of(plan: Plan, tries: [Try]) -> Survey {
 
   claim every wire in result.left_out_wires { not result.protected_wires.has(wire) }
   claim every fault in result.faults {
-    if fault.problem is :unprotected(wire) { not has_factory_mark(plan, wire) }
+    if fault.problem is :unprotected(wire, _) { not has_factory_mark(plan, wire) }
   }
 
   // The harm: nobody is sent to change a fuse by a path that no current could take.
   claim every fault in result.faults {
-    if fault.problem is :unprotected(wire) { blames_fairly(plan, fault, wire) }
+    if fault.problem is :unprotected(wire, _) { blames_fairly(plan, fault, wire) }
   }
 
   // A wire isn't called protected just because no path gets to it.
@@ -319,7 +319,7 @@ fn meets(attempt: Try, duty: Duty) -> Bool {
 
 fn Findings.faults(self) -> List<Fault> {
   claim every fault in result { @tested.has(fault.round.combination) }
-  claim every fault in result { fault.problem is not :unprotected(_) }
+  claim every fault in result { fault.problem is not :unprotected(_, _) }
   claim every path, _ in @shorts {
     any fault in result { fault.problem is :short and fault.path == path }
   }

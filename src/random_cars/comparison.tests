@@ -103,13 +103,13 @@ fn expect_nothing_invented(car: Car, runs: [Run], survey: Survey, volts_rounding
         expect not model.should_be_on(car, load, positions)
         expect share > 0.1 - margin and (share - volts / car.volts).abs() < share_margin
       }
-      :unprotected(wire) => {
+      :unprotected(wire, is_doubtful) => {
         expect pieces.last() == wire and pieces.all(id => {
           car.pieces[id].kind != :fuse or car.pieces[id].amount > car.pieces[wire].amount
         })
 
         expect model.counting_paths(car, positions).has(pieces)
-        expect not fault.is_doubtful
+        expect not is_doubtful
       }
     }
   }
@@ -140,7 +140,7 @@ fn expect_same_protection(car: Car, runs: [Run], survey: Survey) {
 
   for id, piece in car.pieces {
     if piece.kind != :wire { continue }
-    has_fault = survey.faults.any(fault => fault.problem is :unprotected(wire) and wire == id)
+    has_fault = survey.faults.any(fault => fault.problem is :unprotected(wire, _) and wire == id)
     is_left_out = survey.left_out_wires.any(wire => wire == id)
     expect if piece.is_factory { not has_fault } else { not is_left_out }
     is_reported = has_fault or is_left_out

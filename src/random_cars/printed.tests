@@ -48,7 +48,7 @@ fn read_survey(car: Car, sections: [Text]) -> Survey {
   protected_wires = List.filled_by(car.pieces.size, id => PartId(id)).filter(id => {
     car.pieces[id].kind == :wire
       and not unreached_wires.has(id)
-      and not faults.any(fault => fault.problem is :unprotected(wire) and wire == id)
+      and not faults.any(fault => fault.problem is :unprotected(wire, _) and wire == id)
   })
 
   summary = sections[sections.size - 1]
@@ -101,12 +101,12 @@ fn read_fault(car: Car, section: Str) -> Fault {
       :overload(Overload { part, amps, block, loads_on: [] })
     }
     "POWERED BY MISTAKE" => :stray_power(located(car, section), read_volts(car, section))
-    "UNPROTECTED" => :unprotected(located(car, section))
+    "UNPROTECTED" => :unprotected(located(car, section), is_doubtful: false)
     else => panic("an unknown fault: {section}")
   }
 
-  if problem is :short | :unprotected(_) { expect section.contains(about_fuses(car, path)) }
-  if problem is not :unprotected(_) { expect path.last()?.to == ground }
+  if problem is :short | :unprotected(_, _) { expect section.contains(about_fuses(car, path)) }
+  if problem is not :unprotected(_, _) { expect path.last()?.to == ground }
   Fault { problem, round: read_round(section), path }
 }
 

@@ -45,7 +45,7 @@ test "some cars with relays show each kind of problem only after a second step" 
           :chatter(_) => "chatter"
           :overload(_) => "overload"
           :stray_power(_, _) => "stray"
-          :unprotected(_) => "unprotected"
+          :unprotected(_, _) => "unprotected"
         }
       })
 
