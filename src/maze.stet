@@ -199,29 +199,3 @@ fn Branch.split(self, terminal: TerminalId) -> [Branch; 2] {
     Branch { ..self, not_in_tail: @not_in_tail + [terminal] },
   ]
 }
-
-// The wires that each maze is known to have no way across. A loop of ground wiring is the same in
-// most rounds, and would otherwise be searched in every one.
-pub type DeadEnds { wires: Map<Maze, Set<PartId>> = Map() }
-  claim every maze, wires in @wires {
-    every wire in wires { not maze.crosses(wire) }
-  }
-
-pub fn DeadEnds.new() -> DeadEnds { DeadEnds {} }
-
-// As `maze.search`, and remembers it if there's no way.
-pub fn DeadEnds.search(edit self, plan: Plan, maze: Maze, wire: PartId) -> Outcome {
-  claim if result is :no_way { not maze.crosses(wire) }
-
-  outcome = maze.search(plan, wire)
-  if outcome is :no_way { _ = @wires.get_or_insert(maze, Set()).add(wire) }
-  outcome
-}
-
-// Those of a block's parts that a search of that block has already ruled out.
-pub fn DeadEnds.among(self, plan: Plan, maze: Maze, parts: [PartId]) -> List<PartId> {
-  claim every wire in result { not maze.crosses(wire) }
-
-  known = @wires.get(maze.within(plan, parts)) else return []
-  parts.filter(part => known.has(part))
-}

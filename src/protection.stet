@@ -1,8 +1,18 @@
-// Decides which wires are protected by a fuse.
-import ./blocks { Block }
+// Decides which wires are protected by a fuse. counting.stet defines the paths that count.
+//
+// For each round and each wire rating, it takes out the steps across a small enough fuse. Then the
+// first of these that applies decides a wire:
+// 1. The remaining steps don't reach it, so this round doesn't expose it.
+// 2. The shortest path to it counts, so it's unprotected.
+// 3. A path that needn't go on to ground gets to it, so it's unprotected.
+// 4. It's in the ground wiring, so ground_loops.stet searches for a path that can go on to ground.
+//    If that search gives up, the wire is called unprotected, to be safe.
+//
+// Skipping the wires that the memo has ruled out only saves time.
 import ./counting { counts }
 import ./faults { Fault }
-import ./maze { DeadEnds, Maze, Outcome }
+import ./ground_loops
+import ./ground_loops { Memo }
 import ./paths
 import ./paths { Step }
 import ./plan { PartId, Plan, Rating, Round, battery, ground }
@@ -63,7 +73,7 @@ pub fn Protection.of(plan: Plan, rounds: [Round]) -> Protection {
   }
 
   ratings = Set.of(plan.parts.filter_map(part => part.wire_rating())).keys()
-  var reached = Set<PartId>(), unprotected = Map<PartId, Fault>(), dead_ends = DeadEnds()
+  var reached = Set<PartId>(), unprotected = Map<PartId, Fault>(), memo = Memo()
   for at, round in rounds {
     invariant every part in reached {
       any done in rounds { is_reached_in(plan, done, part) }
@@ -78,7 +88,7 @@ pub fn Protection.of(plan: Plan, rounds: [Round]) -> Protection {
       invariant every done in rounds[..at] { are_all_found(plan, done, ratings, unprotected) }
       invariant are_all_found(plan, round, ratings[..count], unprotected)
 
-      find_unprotected(plan, wiring, steps, rating, edit dead_ends, edit unprotected)
+      find_unprotected(plan, wiring, steps, rating, edit memo, edit unprotected)
     }
   }
 
@@ -114,7 +124,7 @@ fn find_unprotected(
   wiring: Wiring,
   steps: [Step],
   rating: Rating,
-  edit dead_ends: DeadEnds,
+  edit memo: Memo,
   edit found: Map<PartId, Fault>,
 ) {
   proved require wiring.is_of(plan),
@@ -162,46 +172,25 @@ fn find_unprotected(
     }
   }
 
-  ruled_out = already_ruled_out(plan, wiring, reach, suspects, dead_ends)
+  ruled_out = memo.ruled_out(plan, wiring, reach, suspects)
   wires = suspects.keys().filter(wire => not ruled_out.has(wire))
   for count, wire in wires {
     invariant every done in wires[..count] { found.has(done) or not reach.may_reach(done) }
 
-    if expose(plan, wiring, unfused, reach, wire, edit dead_ends) is some(fault) {
+    if find_fault(plan, wiring, unfused, reach, wire, edit memo) is some(fault) {
       found[wire] = fault
     }
   }
 }
 
-// The parts that an earlier search has settled, in the blocks that have a suspect.
-fn already_ruled_out(
-  plan: Plan,
-  wiring: Wiring,
-  reach: Reach,
-  suspects: Set<PartId>,
-  dead_ends: DeadEnds,
-) -> Set<PartId> {
-  claim every part in result { not reach.may_reach(part) }
-
-  var parts = Set<PartId>()
-  for block in wiring.blocks {
-    if not block.parts.any(part => suspects.has(part)) { continue }
-    parts.extend(
-      dead_ends.among(plan, reach.maze, block.parts).filter(part => not reach.sure.has(part))
-    )
-  }
-
-  parts
-}
-
-// Returns none if no path that counts gets to the wire by `unfused` steps.
-fn expose(
+// Judges a wire that the `unfused` steps reach. Returns none if no path of them that counts does.
+fn find_fault(
   plan: Plan,
   wiring: Wiring,
   unfused: [Step],
   reach: Reach,
   wire: PartId,
-  edit dead_ends: DeadEnds,
+  edit memo: Memo,
 ) -> Fault? {
   proved require wiring.is_of(plan)
   claim if result is none { not reach.may_reach(wire) }
@@ -220,7 +209,7 @@ fn expose(
   path = if reach.sure.has(wire) {
     path_to(plan, reach.maze.heads, wire)
   } else {
-    match search_ground_wiring(plan, wiring, reach.maze, wire, edit dead_ends) {
+    match ground_loops.search(plan, wiring, reach.maze, wire, edit memo) {
       :found(head) => head
       :no_way => return none
       :gave_up => return Fault { ..nearest, problem: :unprotected(wire, is_doubtful: true) }
@@ -229,47 +218,6 @@ fn expose(
 
   if not wiring.confirms(plan, path) { panic("a wire is blamed by a path that doesn't count") }
   Fault { ..nearest, path }
-}
-
-// The wire's own block decides, unless a short lets a path block its own way to ground before it
-// gets to a load.
-fn search_ground_wiring(
-  plan: Plan,
-  wiring: Wiring,
-  maze: Maze,
-  wire: PartId,
-  edit dead_ends: DeadEnds,
-) -> Outcome {
-  proved require wiring.is_of(plan)
-  claim if result is :no_way { not maze.crosses(wire) }
-
-  block = wiring.blocks.first_where(each => each.parts.has(wire))
-    else panic("all ground wiring is in a block")
-  local = maze.within(plan, block.parts)
-  outcome: Outcome = if easy_head(plan, block, local, wire) is some(head) {
-    :found(head)
-  } else {
-    dead_ends.search(plan, local, wire)
-  }
-
-  :found(head) = outcome else return outcome
-  inside = Set.of(block.parts)
-  outside = maze.heads.filter(step => not inside.has(step.part))
-  if paths.shortest(plan, outside, battery, head[0].from) is some(start)
-      and wiring.confirms(plan, start + head) {
-    return :found(start + head)
-  }
-
-  maze.search(plan, wire)
-}
-
-// Any block has a way from an entry across the wire to its top. So one that has no small enough
-// fuse in it needs no search, however large it is.
-fn easy_head(plan: Plan, block: Block, local: Maze, wire: PartId) -> List<Step>? {
-  entry = try local.entries.first_where(each => each != block.top)
-  way = block.path_across(plan, wire, entry, block.top)
-  at = way.find_where(step => step.part == wire) else panic("the way crosses the wire")
-  if Set.of(local.heads).has_all(Set.of(way[..at + 1])) { way[..at + 1] } else { none }
 }
 
 spec fn covers_paths(parts: [PartId], steps: [Step]) -> Bool {
