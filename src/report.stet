@@ -1,11 +1,13 @@
 // Puts a survey into words.
 import unicode
+import ./circuit { Circuit, Powered }
 import ./combinations
 import ./faults { Fault, Overload }
+import ./paths
 import ./paths { Step }
 import ./plan { Combination, Condition, Duty, Hundredths, Part, PartId, Plan, Round }
 import ./plan { all_at_rest, next_step, others_at_rest }
-import ./survey { Failure, Survey, loads_on }
+import ./survey { Failure, Survey }
 import ./tries { Try }
 
 pub fn full(plan: Plan, survey: Survey) -> Text {
@@ -46,6 +48,12 @@ pub fn single(plan: Plan, attempt: Try, survey: Survey) -> Text {
   sections.append(problems(plan, survey))
   sections.push(summary(plan, survey))
   sections.join("\n")
+}
+
+// Returns none if the try doesn't settle.
+fn loads_on(plan: Plan, attempt: Try) -> List<Powered>? {
+  if attempt.ending is not :settled { return none }
+  Circuit.of(plan, paths.closed_steps(plan, attempt.last())).loads_on()
 }
 
 fn problems(plan: Plan, survey: Survey) -> List<Text> {

@@ -231,14 +231,7 @@ pub fn Survey.of(plan: Plan, tries: [Try]) -> Survey {
   }
 
   protection = Protection.of(plan, rounds_of(tries))
-
-  // The mark only excuses a missing fuse. An overload may come from the owner's own work, and they
-  // have to be told of every one.
-  left_out_wires =
-    Set.of(protection.unprotected.keys().filter(wire => plan.parts[wire].is_factory_wire()))
-  var unprotected = copy protection.unprotected
-  unprotected.retain((wire, _) => not left_out_wires.has(wire))
-
+  (unprotected, left_out_wires) = leave_out_factory_wires(plan, protection.unprotected)
   faults = findings.faults() + by_line(unprotected)
   prove findings.are_among(faults)
   prove every attempt in tries { tell_of_short(faults, plan, attempt.last()) }
@@ -283,6 +276,19 @@ pub fn Survey.of(plan: Plan, tries: [Try]) -> Survey {
     protected_wires: protection.protected,
     unreached_wires: protection.unreached,
   }
+}
+
+// Returns the faults that are kept, and the wires whose faults aren't. The mark only excuses a
+// missing fuse. An overload may come from the owner's own work, and they have to be told of every
+// one.
+fn leave_out_factory_wires(
+  plan: Plan,
+  unprotected: Map<PartId, Fault>,
+) -> (Map<PartId, Fault>, Set<PartId>) {
+  left_out = Set.of(unprotected.keys().filter(wire => plan.parts[wire].is_factory_wire()))
+  var kept = copy unprotected
+  kept.retain((wire, _) => not left_out.has(wire))
+  (kept, left_out)
 }
 
 fn rounds_of(tries: [Try]) -> List<Round> {
@@ -352,12 +358,6 @@ fn by_line<T: Copy>(found: Map<PartId, T>) -> List<T> {
 }
 
 pub fn Survey.has_problems(self) -> Bool { not @faults.is_empty() or not @failures.is_empty() }
-
-// Returns none if the try doesn't settle.
-pub fn loads_on(plan: Plan, attempt: Try) -> List<Powered>? {
-  if attempt.ending is not :settled { return none }
-  Circuit.of(plan, paths.closed_steps(plan, attempt.last())).loads_on()
-}
 
 fn Findings.test(edit self, plan: Plan, attempt: Try) {
   proved require attempt.is_lawful(plan), attempt.last().combination.is_in_order()
