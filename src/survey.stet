@@ -7,8 +7,11 @@ import ./faults { Fault, Overload, Problem, has_short, is_short }
 import ./paths
 import ./paths { Step }
 import ./plan { Combination, Duty, Hundredths, Load, PartId, Plan, Round, battery, ground }
-import ./protection { Protection, blames_fairly, is_exposed_in, is_reached_in }
-import ./tries { Try, moves_in }
+import ./promises
+import ./promises { is_dim_lamp, is_overloaded, is_stray, tell_all, tell_of_chatter }
+import ./promises { tell_of_dim_lamps, tell_of_overload, tell_of_short, tell_of_stray }
+import ./protection { Protection }
+import ./tries { Try, moves_in, rounds_of }
 
 // A load that should be on, and isn't. It's not a Fault, since there may be no path to show.
 pub data Failure { load: PartId, round: Round, volts: F64 }
@@ -56,69 +59,6 @@ type Findings {
 
   claim every load, failure in @failures { failure.load == load }
 
-// The load gets a tenth of the battery's voltage or more, and no `operate` line asks for it.
-spec fn is_stray(plan: Plan, round: Round, load: Powered) -> Bool {
-  load.share >= 0.1 and not plan.intends(load.step.part, round)
-}
-
-// The part is a lamp that should be on, and it gets half of the battery's voltage or less.
-spec fn is_dim_lamp(plan: Plan, round: Round, circuit: Circuit, part: PartId) -> Bool {
-  plan.parts.get(part)?.kind is some(:load(Load { kind: :lamp, .. }))
-    and plan.intends(part, round)
-    and every load in circuit.powered {
-      if load.step.part == part { load.share <= 0.5 }
-    }
-}
-
-spec fn is_overloaded(plan: Plan, part: PartId, current: Current) -> Bool {
-  plan.parts.get(part)?.kind is some(:wire(_, rating, _) | :fuse(_, rating))
-    and current.amps > rating
-}
-
-spec fn has_factory_mark(plan: Plan, part: PartId) -> Bool {
-  plan.parts.get(part)?.kind is some(:wire(_, _, is_factory)) and is_factory
-}
-
-spec fn tell_of_unprotected(faults: [Fault], wire: PartId) -> Bool {
-  any fault in faults { fault.problem is :unprotected(id, _) and id == wire }
-}
-
-spec fn tell_of_chatter(faults: [Fault], coil: PartId) -> Bool {
-  any fault in faults { fault.problem is :chatter(id) and id == coil }
-}
-
-spec fn tell_of_stray(faults: [Fault], load: PartId) -> Bool {
-  any fault in faults { fault.problem is :stray_power(id, _) and id == load }
-}
-
-spec fn tell_of_overload(faults: [Fault], part: PartId, amps: Hundredths) -> Bool {
-  any fault in faults {
-    fault.problem is :overload(found) and found.part == part and found.amps >= amps
-  }
-}
-
-// There's a fault for each load that's on by mistake, and for each overload at no fewer amps.
-spec fn tell_all(faults: [Fault], plan: Plan, round: Round, flow: Flow) -> Bool {
-  (every load in flow.circuit.powered {
-    if is_stray(plan, round, load) { tell_of_stray(faults, load.step.part) }
-  })
-    and every current in flow.currents {
-      every part in current.block.parts {
-        if is_overloaded(plan, part, current) { tell_of_overload(faults, part, current.amps) }
-      }
-    }
-}
-
-spec fn tell_of_dim_lamps(failures: [Failure], plan: Plan, round: Round) -> Bool {
-  if Flow.of(plan, paths.closed_steps(plan, round)) returns flow {
-    every lamp: PartId {
-      if is_dim_lamp(plan, round, flow.circuit, lamp) {
-        any failure in failures { failure.load == lamp }
-      }
-    }
-  }
-}
-
 pub fn Survey.of(plan: Plan, tries: [Try]) -> Survey {
   proved require every attempt in tries {
     attempt.is_lawful(plan) and attempt.last().combination.is_possible(plan.switches)
@@ -132,88 +72,17 @@ pub fn Survey.of(plan: Plan, tries: [Try]) -> Survey {
     result.tested.has(fault.round.combination) and fault.is_reproducible(plan)
   }
 
-  // No short is missed, though one fault may stand for all the rounds that close its path.
-  claim every round in rounds_of(tries) {
-    if has_short(plan, round) {
-      any fault in result.faults {
-        fault.problem is :short and is_short(plan, round, fault.path)
-      }
-    }
-  }
-
-  // Nor is a relay that keeps moving.
-  claim every attempt in tries {
-    every coil: PartId {
-      if attempt.keeps_moving(coil) { tell_of_chatter(result.faults, coil) }
-    }
-  }
-
-  // The harm: relays that don't settle never leave a plan without a fault.
-  claim every attempt in tries {
-    if attempt.ending is not :settled { result.faults.size > 0 }
-  }
-
-  // No overload or back path is missed, going by the voltages and currents that are worked out.
-  claim every attempt in tries {
-    if attempt.ending is :settled
-        and Flow.of(plan, paths.closed_steps(plan, attempt.last())) returns flow {
-      tell_all(result.faults, plan, attempt.last(), flow)
-    }
-  }
-
-  // Nor is a lamp that's too dim.
-  claim every attempt in tries {
-    if attempt.ending is :settled { tell_of_dim_lamps(result.failures, plan, attempt.last()) }
-  }
-
-  claim result.shorted_count == result.tested.keys().count(each => {
-    tries.any(attempt => attempt.last().combination == each and attempt.ending is :short)
-  })
-
-  claim result.chatter_count == result.tested.keys().count(each => {
-    tries.any(attempt => attempt.last().combination == each and attempt.ending is :chatter(_))
-  })
-
-  // The harm: a wire that can be fed with no small enough fuse is never passed over. It has a
-  // fault, unless it's the factory's, and then it's counted as left out.
-  claim every round in rounds_of(tries) {
-    every wire: PartId {
-      if is_exposed_in(plan, round, wire) {
-        not result.protected_wires.has(wire)
-          and if has_factory_mark(plan, wire) {
-            result.left_out_wires.has(wire)
-          } else {
-            tell_of_unprotected(result.faults, wire)
-          }
-      }
-    }
-  }
-
-  // Each fault that the check of the fuses finds is kept as it is, or else counted as left out.
-  claim if Protection.of(plan, rounds_of(tries)) returns found {
-    (every wire: PartId {
-      result.left_out_wires.has(wire)
-        == (found.unprotected.has(wire) and has_factory_mark(plan, wire))
-    })
-      and every wire, fault in found.unprotected {
-        has_factory_mark(plan, wire) or any kept in result.faults { identical(kept, fault) }
-      }
-  }
-
-  claim every wire in result.left_out_wires { not result.protected_wires.has(wire) }
-  claim every fault in result.faults {
-    if fault.problem is :unprotected(wire, _) { not has_factory_mark(plan, wire) }
-  }
-
-  // The harm: nobody is sent to change a fuse by a path that no current could take.
-  claim every fault in result.faults {
-    if fault.problem is :unprotected(wire, _) { blames_fairly(plan, fault, wire) }
-  }
-
-  // A wire isn't called protected just because no path gets to it.
-  claim every wire in result.protected_wires {
-    any round in rounds_of(tries) { is_reached_in(plan, round, wire) }
-  }
+  claim promises.tell_every_short(result.faults, plan, tries)
+  claim promises.tell_every_chatter(result.faults, tries)
+  claim promises.tell_if_unsettled(result.faults, tries)
+  claim promises.tell_every_overload_and_stray(result.faults, plan, tries)
+  claim promises.tell_every_dim_lamp(result.failures, plan, tries)
+  claim promises.counts_unsettled(result, tries)
+  claim promises.tells_every_exposed_wire(result, plan, tries)
+  claim promises.leaves_out_just_factory_wires(result, plan, tries)
+  claim promises.only_counts_what_is_left_out(result, plan)
+  claim promises.blames_no_wire_unfairly(result, plan)
+  claim promises.protects_only_reached_wires(result, plan, tries)
 
   var findings = Findings {}
   for count, attempt in tries {
@@ -289,14 +158,6 @@ fn leave_out_factory_wires(
   var kept = copy unprotected
   kept.retain((wire, _) => not left_out.has(wire))
   (kept, left_out)
-}
-
-fn rounds_of(tries: [Try]) -> List<Round> {
-  claim every round: Round {
-    result.has(round) == any attempt in tries { attempt.rounds.has(round) }
-  }
-
-  tries.flat_map(attempt => attempt.rounds)
 }
 
 // How many of the combinations have such a try that ends in them.

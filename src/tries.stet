@@ -121,6 +121,14 @@ fn is_shorted(plan: Plan, round: Round, closed: [Step]) -> Bool {
   is_live[ground]
 }
 
+pub fn rounds_of(tries: [Try]) -> List<Round> {
+  claim every round: Round {
+    result.has(round) == any attempt in tries { attempt.rounds.has(round) }
+  }
+
+  tries.flat_map(attempt => attempt.rounds)
+}
+
 spec fn Try.is_cold(self) -> Bool {
   @rounds[0].earlier.is_empty() and @rounds[0].relays_on.is_empty()
 }

@@ -110,14 +110,6 @@ proof fn stays_off(cycle: [Round], coil: PartId, end: Int) {
   if end > 0 { stays_off(cycle, coil, end - 1) }
 }
 
-spec fn tell_of_short(faults: [Fault], plan: Plan, round: Round) -> Bool {
-  if has_short(plan, round) {
-    any fault in faults {
-      fault.problem is :short and is_short(plan, round, fault.path)
-    }
-  }
-}
-
 // Only a try's last round can have a short.
 proof fn shorts_are_told(faults: [Fault], plan: Plan, attempt: Try) {
   require attempt.is_lawful(plan), tell_of_short(faults, plan, attempt.last())
