@@ -3,10 +3,11 @@
 import ./circuit { Circuit, Powered }
 import ./currents { Current, Flow }
 import ./faults { Fault, has_short, is_short }
+import ./findings { Failure }
 import ./paths
 import ./plan { Hundredths, Load, PartId, Plan, Round }
 import ./protection { Protection, blames_fairly, is_exposed_in, is_reached_in }
-import ./survey { Failure, Survey }
+import ./survey { Survey }
 import ./tries { Try, rounds_of }
 
 // No short is missed, though one fault may stand for all the rounds that close its path.

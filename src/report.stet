@@ -3,11 +3,12 @@ import unicode
 import ./circuit { Circuit, Powered }
 import ./combinations
 import ./faults { Fault, Overload }
+import ./findings { Failure }
 import ./paths
 import ./paths { Step }
 import ./plan { Combination, Condition, Duty, Hundredths, Part, PartId, Plan, Round }
 import ./plan { all_at_rest, next_step, others_at_rest }
-import ./survey { Failure, Survey }
+import ./survey { Survey }
 import ./tries { Try }
 
 pub fn full(plan: Plan, survey: Survey) -> Text {

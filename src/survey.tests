@@ -1,3 +1,4 @@
+import ./faults { Problem }
 import ./helpers { outline, plan_of, survey_of }
 import ./parse
 

@@ -2,11 +2,12 @@
 // The names, ratings and terminals are checked against the car on the way.
 import ./cars { Car, battery, ground, switch_count, terminal_names }
 import ../faults { Fault, Overload, Problem }
+import ../findings { Failure }
 import ./comparison
 import ./model
 import ../paths { Step }
 import ../plan { Combination, Duty, Hundredths, Move, PartId, Round }
-import ../survey { Failure, Survey }
+import ../survey { Survey }
 
 // Blank lines separate the sections.
 pub fn sections_of(report: Str) -> List<Text> {

@@ -1,5 +1,5 @@
-// What the findings hold partway through a survey.
-part of survey
+// What the findings hold partway through a survey, and why that keeps its promises.
+part of findings
 
 spec fn Findings.have_overload(self, part: PartId, amps: Hundredths) -> Bool {
   @overloads.get(part)?.problem is some(:overload(found)) and found.amps >= amps
@@ -58,16 +58,21 @@ proof fn all_is_told(findings: Findings, faults: [Fault], plan: Plan, round: Rou
 }
 
 proof fn dim_lamps_are_told(findings: Findings, failures: [Failure], plan: Plan, round: Round) {
-  require findings.have_all_of(plan, round)
-  require every lamp, _ in findings.failures {
-    any failure in failures { failure.load == lamp }
-  }
-
+  require findings.have_all_of(plan, round), findings.failures_are_among(failures)
   claim tell_of_dim_lamps(failures, plan, round)
 }
 
-spec fn Findings.are_among(self, faults: [Fault]) -> Bool {
-  (every coil, _ in @chatters { tell_of_chatter(faults, coil) })
+pub spec fn Findings.failures_are_among(self, failures: [Failure]) -> Bool {
+  every load, _ in @failures {
+    any failure in failures { failure.load == load }
+  }
+}
+
+pub spec fn Findings.are_among(self, faults: [Fault]) -> Bool {
+  (every path, _ in @shorts {
+    any fault in faults { fault.problem is :short and fault.path == path }
+  })
+    and (every coil, _ in @chatters { tell_of_chatter(faults, coil) })
     and (every load, _ in @strays { tell_of_stray(faults, load) })
     and every part, fault in @overloads {
       if fault.problem is :overload(found) { tell_of_overload(faults, part, found.amps) }
@@ -124,4 +129,56 @@ proof fn unsettled_is_told(faults: [Fault], plan: Plan, attempt: Try) {
   }
 
   claim attempt.ending is :settled or faults.size > 0
+}
+
+// They have all that these tries show.
+pub spec fn Findings.cover(self, plan: Plan, tries: [Try]) -> Bool {
+  every attempt in tries {
+    @have_short_of(plan, attempt.last())
+      and @have_chatter_of(attempt)
+      and if attempt.ending is :settled { @have_all_of(plan, attempt.last()) }
+  }
+}
+
+// Any lists that have all of the findings keep the promises to miss nothing.
+pub proof fn Findings.are_told(
+  self,
+  faults: [Fault],
+  failures: [Failure],
+  plan: Plan,
+  tries: [Try],
+) {
+  require every attempt in tries { attempt.is_lawful(plan) }
+  require @cover(plan, tries), @are_among(faults), @failures_are_among(failures)
+  claim promises.tell_every_short(faults, plan, tries)
+  claim promises.tell_every_chatter(faults, tries)
+  claim promises.tell_if_unsettled(faults, tries)
+  claim promises.tell_every_overload_and_stray(faults, plan, tries)
+  claim promises.tell_every_dim_lamp(failures, plan, tries)
+
+  prove every attempt in tries { tell_of_short(faults, plan, attempt.last()) }
+  prove every attempt in tries {
+    every round in attempt.rounds { tell_of_short(faults, plan, round) }
+  } by {
+    shorts_are_told(faults, plan, attempt)
+  }
+
+  prove every attempt in tries { attempt.ending is :settled or faults.size > 0 } by {
+    unsettled_is_told(faults, plan, attempt)
+  }
+
+  prove every attempt in tries {
+    if attempt.ending is :settled
+        and Flow.of(plan, paths.closed_steps(plan, attempt.last())) returns flow {
+      tell_all(faults, plan, attempt.last(), flow)
+    }
+  } by {
+    all_is_told(self, faults, plan, attempt.last())
+  }
+
+  prove every attempt in tries {
+    if attempt.ending is :settled { tell_of_dim_lamps(failures, plan, attempt.last()) }
+  } by {
+    dim_lamps_are_told(self, failures, plan, attempt.last())
+  }
 }
