@@ -1,5 +1,6 @@
 // Reads a plan's text. README.md describes the format.
 import unicode
+import ./characters
 import ./plan { Condition, Draw, Hundredths, Load, LoadKind, Part, PartId, PartKind, Plan, Rating }
 import ./plan { Combination, Duty, Move, NamedCombination, all_at_rest, others_at_rest, rest }
 import ./plan { Control, Switch, SwitchId, TerminalId, Volts, battery, ground, next_step }
@@ -114,8 +115,7 @@ fn read_statements(text: Str) -> List<Statement> {
     }
 
     line = index + 1
-    if content.trim().char_list().first_where(c => is_line_break(c)) is some(c) {
-      message = line_has("a line break other than LF or CR LF", c)
+    if characters.bad_line_break(content) is some(message) {
       mistakes.push(Mistake { line, message })
       continue
     }
@@ -123,7 +123,7 @@ fn read_statements(text: Str) -> List<Statement> {
     (code, comment) = content.cut('#')
     words: List<Text> = code.words().map(word => copy word)
     first = words.first() else continue
-    if bad_character(code) is some(message) {
+    if characters.bad_character(code) is some(message) {
       mistakes.push(Mistake { line, message })
     } else if comment is not none and code.trim_end() == code {
       message = "a name can't have # in it, and a comment needs a space before it"
@@ -138,44 +138,6 @@ fn read_statements(text: Str) -> List<Statement> {
 
   if not mistakes.is_empty() { fail InvalidPlan { mistakes } }
   statements
-}
-
-// Says why a line's text, without its comment, can't have one of its characters.
-fn bad_character(code: Str) -> Text? {
-  for word in code.words() {
-    for c in word.chars {
-      if c.is_unsafe_to_print() { return line_has("a control character", c) }
-      if is_ascii(c) { continue }
-      if is_invisible(c) {
-        return line_has("an invisible character", c) + ", so type it again"
-      }
-
-      if unicode.category(c).label[0] is not 'L' | 'M' | 'N' {
-        return line_has("a character that isn't ASCII, a letter, an accent or a digit", c)
-      }
-    }
-  }
-
-  none
-}
-
-fn line_has(what: Str, c: Char) -> Text {
-  number = if is_ascii(c) { "" } else { ", U+{Int(c).hex(4).upper_ascii()}" }
-  "this line has {what}{number}"
-}
-
-fn is_ascii(c: Char) -> Bool { Int(c) <= 0x7f }
-
-// An editor may start a new line at any of these. What follows would then look like a line of the
-// plan, but be read as part of a comment, or as more positions of a switch.
-fn is_line_break(c: Char) -> Bool {
-  c is '\r' | '\u{b}' | '\u{c}' | '\u{85}' | '\u{2028}' | '\u{2029}'
-}
-
-// Text that's pasted from a web page often has these. They don't end a word, so they'd make a name
-// that looks like another, or like nothing at all. Unicode counts a few as letters or accents.
-fn is_invisible(c: Char) -> Bool {
-  (c.is_space() and not is_ascii(c)) or unicode.is_default_ignorable(c)
 }
 
 fn Reader.add(edit self, statement: Statement) {
