@@ -1,3 +1,4 @@
+import ./only
 import ./parse
 
 fn plan_with(lines: Str) -> Plan {
@@ -47,7 +48,7 @@ test "neighbors differ in one switch, are tested, and come simplest first" {
     ("b=2 c=1", "020 001 011 121"),
     ("all", "120 101 021"),
   )
-  found = neighbors(plan, to_test(plan), parse.read_choice(plan, first))
+  found = neighbors(plan, to_test(plan), only.read_choice(plan, first))
   expect digits_of(plan, found).join(" ") == expected
 }
 

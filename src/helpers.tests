@@ -1,5 +1,6 @@
 // Shared by the tests of several modules.
 import ./combinations
+import ./only
 import ./parse
 import ./paths { Step }
 import ./plan { Plan, Round }
@@ -9,7 +10,7 @@ import ./tries
 pub fn plan_of(lines: Str) -> Plan { parse.read_plan("battery 12V\n{lines}") }
 
 pub fn round_of(plan: Plan, positions: Str) -> Round {
-  Round { combination: parse.read_choice(plan, positions) }
+  Round { combination: only.read_choice(plan, positions) }
 }
 
 pub fn survey_of(plan: Plan) -> Survey {

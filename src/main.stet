@@ -3,6 +3,7 @@ import cli
 import io
 import system
 import ./combinations
+import ./only
 import ./parse
 import ./report
 import ./survey { Survey }
@@ -42,11 +43,11 @@ fn main() -> u8 {
   }
 
   if options.only is some(choice) {
-    steps = parse.read_steps(plan, choice) catch e {
+    sequence = only.read_sequence(plan, choice) catch e {
       return complain(exit_bad_input, "--only: {e.message}")
     }
 
-    attempt = tries.follow(plan, steps)
+    attempt = tries.follow(plan, sequence)
     survey = Survey.of(plan, [attempt])
     return finish(survey, report.single(plan, attempt, survey))
   }

@@ -2,8 +2,8 @@
 import unicode
 import ./characters
 import ./plan { Condition, Draw, Hundredths, Load, LoadKind, Part, PartId, PartKind, Plan, Rating }
-import ./plan { Combination, Duty, Move, NamedCombination, all_at_rest, others_at_rest, rest }
-import ./plan { Control, Switch, SwitchId, TerminalId, Volts, battery, ground, next_step }
+import ./plan { Combination, Duty, Move, NamedCombination, rest }
+import ./plan { Control, Switch, SwitchId, TerminalId, Volts, battery, ground }
 
 // `line` is none for something that's missing from the whole plan.
 pub data Mistake { line: Int?, message: Text }
@@ -245,47 +245,8 @@ fn Reader.missing_piece(self) -> Text? {
   none
 }
 
-// Reads combinations that are joined by `then`. One that begins a step is a combination's name.
-pub fn read_steps(plan: Plan, text: Str) -> List<Combination> {
-  claim if succeeds { result.size > 0 }
-  claim if succeeds and plan.has_possible_names() {
-    every step in result { step.is_possible(plan.switches) }
-  }
-
-  var steps = List<Combination>(), words = List<Text>()
-  for word in text.words() {
-    if is_same_name(word, next_step) and not words.is_empty() {
-      steps.push(read_choice(plan, words.join(" ")))
-      words.clear()
-    } else {
-      words.push(word)
-    }
-  }
-
-  if words.is_empty() and not steps.is_empty() {
-    fail BadLine { message: "expected a combination after '{next_step}'" }
-  }
-
-  steps + [read_choice(plan, words.join(" "))]
-}
-
-// Reads a combination's name, or its positions as a fault gives them.
-pub fn read_choice(plan: Plan, text: Str) -> Combination {
-  claim if succeeds and plan.has_possible_names() { result.is_possible(plan.switches) }
-
-  if text.trim() == all_at_rest { return Combination { moves: [] } }
-  words: List<Text> = text.trim().trim_suffix(others_at_rest).words().map(word => copy word)
-  if words[..] is [name] and not name.has('=') {
-    named = plan.named.first_where(each => is_same_name(each.name, name))
-      else fail BadLine { message: "no combination is named '{name}'" }
-    return named.combination
-  }
-
-  read_combination(plan, words)
-}
-
 // Reads words of the form SWITCH=POSITION. The switches that they leave out are at rest.
-fn read_combination(plan: Plan, words: [Text]) -> Combination {
+pub fn read_combination(plan: Plan, words: [Text]) -> Combination {
   claim if succeeds { result.is_possible(plan.switches) }
 
   var moves = List<Move>()
@@ -360,7 +321,7 @@ fn find_switch(plan: Plan, name: Str) -> SwitchId? {
   plan.switches.find_where(switch => is_same_name(switch.name, name))
 }
 
-fn is_same_name(a: Str, b: Str) -> Bool { unicode.name_key(a) == unicode.name_key(b) }
+pub fn is_same_name(a: Str, b: Str) -> Bool { unicode.name_key(a) == unicode.name_key(b) }
 
 fn check_switch_name(plan: Plan, name: Str) {
   check_name(name)

@@ -232,21 +232,3 @@ test "a plan needs a battery with both posts connected" {
   expect mistakes_in("battery 12V\nlamp x 5W plus ground")
     == ["0: nothing is connected to the terminal 'battery'"]
 }
-
-// The position of the lights in each step, or else what's wrong.
-fn steps_in(text: Str) -> Text {
-  plan = read_plan(start + "combination then lights=head")
-  steps = read_steps(plan, text) catch e { return e.message }
-  steps.map(step => "{step.position_of(0)}").join(" ")
-}
-
-test steps_in {
-  ""                                => "0"
-  "lights=side THEN all at rest"    => "1 0"
-  "lights=side (the others at rest) then lights=side" => "1 1"
-  "then"                            => "2"
-  "then then lights=side then then" => "2 1 2"
-  "lights=side then"                => "expected a combination after 'then'"
-  "then lights=side"                => "expected SWITCH=POSITION, but found 'then'"
-  "lights=side then day"            => "no combination is named 'day'"
-}

@@ -40,14 +40,15 @@ pub data Move { switch: SwitchId, position: PositionId }
 // combinations are equal when their positions are.
 pub data Combination { moves: List<Move> }
 
-// The report's words for switches that aren't moved, and between steps. `--only` reads them back.
+// The report's words for switches that aren't moved, and between the combinations of a sequence.
+// `--only` reads them back.
 pub const all_at_rest = "all at rest"
 pub const others_at_rest = "(the others at rest)"
-pub const next_step = "then"
+pub const then_word = "then"
 
 // One round of a try. Its switches and relays decide which contacts are closed.
 pub data Round {
-  earlier: List<Combination> = [],  // The steps from cold that came before the try.
+  earlier: List<Combination> = [],  // Those that were set before the try, starting from cold.
   combination: Combination,
   relays_on: List<PartId> = [],  // Their coils, in the plan's order.
 }

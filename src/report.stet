@@ -7,7 +7,7 @@ import ./findings { Failure }
 import ./paths
 import ./paths { Step }
 import ./plan { Combination, Condition, Duty, Hundredths, Part, PartId, Plan, Round }
-import ./plan { all_at_rest, next_step, others_at_rest }
+import ./plan { all_at_rest, then_word, others_at_rest }
 import ./survey { Survey }
 import ./tries { Try }
 
@@ -38,7 +38,7 @@ pub fn full(plan: Plan, survey: Survey) -> Text {
 pub fn single(plan: Plan, attempt: Try, survey: Survey) -> Text {
   proved require plan.allows(survey.tested)
 
-  var sections: List<Text> = ["Switches: {steps_to(plan, attempt.last())}\n"]
+  var sections: List<Text> = ["Switches: {sequence_to(plan, attempt.last())}\n"]
   if loads_on(plan, attempt) is some(loads) {
     if loads.is_empty() { sections.push("Nothing is on.\n") }
     add_listing(edit sections, "ON:", loads.map(load => {
@@ -79,7 +79,7 @@ fn describe_failure(plan: Plan, failure: Failure) -> Text {
 }
 
 fn describe_round(plan: Plan, round: Round) -> List<Text> {
-  var lines: List<Text> = ["Switches: {steps_to(plan, round)}"]
+  var lines: List<Text> = ["Switches: {sequence_to(plan, round)}"]
   if not round.relays_on.is_empty() {
     lines.push("Relays on: {round.relays_on.map(coil => plan.name_of(:relay(coil))).join(", ")}")
   }
@@ -194,8 +194,8 @@ fn condition_text(plan: Plan, condition: Condition) -> Text {
   "{plan.name_of(condition.control)}={names.join(",")}"
 }
 
-fn steps_to(plan: Plan, round: Round) -> Text {
-  (round.earlier + [round.combination]).map(step => positions(plan, step)).join(" {next_step} ")
+fn sequence_to(plan: Plan, round: Round) -> Text {
+  (round.earlier + [round.combination]).map(each => positions(plan, each)).join(" {then_word} ")
 }
 
 fn positions(plan: Plan, combination: Combination) -> Text {

@@ -264,7 +264,7 @@ test "a short or an unprotected wire that lasts one round after a switch moves i
   expect found(changeover + "wire thin 1A y z", _ => true) == ["s=right: main s thin"]
   survey = survey_of(plan_of(changeover + "fuse F 1A y ground"))
   expect survey.shorted_count == 1 and survey.tested.size == 3 and survey.faults.size == 1
-  expect survey.faults[0].round.earlier.map(step => step.position_of(0)) == [1]
+  expect survey.faults[0].round.earlier.map(each => each.position_of(0)) == [1]
 }
 
 test "a combination that didn't settle from cold isn't followed by another" {

@@ -229,18 +229,19 @@ type Setting = (Combination, List<PartId>)
 
 fn setting_of(round: Round) -> Setting { (round.combination, round.relays_on) }
 
-// Takes the steps from cold, and returns the try of the last, or of the first that doesn't settle.
-pub fn follow(plan: Plan, steps: [Combination]) -> Try {
-  proved require steps.size > 0
-  claim result.is_lawful(plan) and steps.has(result.last().combination)
+// Sets each combination in turn, from cold. Returns the try of the last, or of the first that
+// doesn't settle.
+pub fn follow(plan: Plan, sequence: [Combination]) -> Try {
+  proved require sequence.size > 0
+  claim result.is_lawful(plan) and sequence.has(result.last().combination)
 
   var at = 0, relays_on = List<PartId>()
-  while at < steps.size - 1 {
-    passed = Try.of(plan, Round { combination: steps[at], relays_on: copy relays_on })
+  while at < sequence.size - 1 {
+    passed = Try.of(plan, Round { combination: sequence[at], relays_on: copy relays_on })
     if passed.ending is not :settled { break }
     relays_on = passed.last().relays_on
     at += 1
   }
 
-  Try.of(plan, Round { earlier: steps[..at], combination: steps[at], relays_on })
+  Try.of(plan, Round { earlier: sequence[..at], combination: sequence[at], relays_on })
 }

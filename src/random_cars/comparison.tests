@@ -27,10 +27,10 @@ fn positions_in(car: Car, round: Round) -> List<Int> {
 
 fn pieces_on(path: [Step]) -> List<Int> { path.map(step => Int(step.part)) }
 
-// Expects that the model has a try with the round's steps, and that the round is in it.
+// Expects that the model has a try with the round's sequence, and that the round is in it.
 fn run_with(car: Car, runs: [Run], round: Round) -> Run {
-  steps = (round.earlier + [round.combination]).map(step => positions_of(step))
-  found = runs.first_where(each => each.steps == steps) else panic("{steps} isn't tried")
+  sequence = (round.earlier + [round.combination]).map(each => positions_of(each))
+  found = runs.first_where(each => each.sequence == sequence) else panic("{sequence} isn't tried")
   expect found.rounds.has(positions_in(car, round)) and round.relays_on.is_sorted()
   found
 }
@@ -89,7 +89,9 @@ fn expect_nothing_invented(car: Car, runs: [Run], survey: Survey, volts_rounding
       :short => expect model.has_short(car, positions)
       :chatter(coil) => {
         expect tried.keeps_moving(coil) and tried.cycle.has(positions)
-        expect runs.all(each => each.steps.size >= tried.steps.size or not each.keeps_moving(coil))
+        expect runs.all(
+          each => each.sequence.size >= tried.sequence.size or not each.keeps_moving(coil)
+        )
         expect pieces.has(coil) and model.carries_current(car, positions, pieces)
         expect positions[switch_count + coil]
           < model.next_round(car, positions)[switch_count + coil]
@@ -151,7 +153,7 @@ fn expect_same_protection(car: Car, runs: [Run], survey: Survey) {
 }
 
 fn count_ending(runs: [Run], outcome: Outcome) -> Int {
-  distinct(runs.filter(each => each.outcome == outcome), each => each.steps.last_items(1)).size
+  distinct(runs.filter(each => each.outcome == outcome), each => each.sequence.last_items(1)).size
 }
 
 // `volts_rounding` is for a survey that's been read back from a report.

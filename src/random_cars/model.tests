@@ -199,9 +199,9 @@ pub fn carries_current(car: Car, positions: [Int], path: [Int]) -> Bool {
 
 pub type Outcome = settles | shorts | chatters
 
-// A try. `steps` has only the switches' positions, and `cycle` the rounds that repeat.
+// A try. `sequence` has only the switches' positions, and `cycle` the rounds that repeat.
 pub data Run {
-  steps: List<List<Int>>,
+  sequence: List<List<Int>>,
   rounds: List<List<Int>>,
   cycle: List<List<Int>>,
   outcome: Outcome,
@@ -227,16 +227,16 @@ pub fn next_round(car: Car, positions: [Int]) -> List<Int> {
   next
 }
 
-fn run(car: Car, steps: [List<Int>], relays: [Int]) -> Run {
-  var rounds = List<List<Int>>(), now = steps[steps.size - 1] + relays
+fn run(car: Car, sequence: [List<Int>], relays: [Int]) -> Run {
+  var rounds = List<List<Int>>(), now = sequence[sequence.size - 1] + relays
   while not rounds.has(now) {
     rounds.push(copy now)
-    if has_short(car, now) { return Run { steps, rounds, cycle: [], outcome: :shorts } }
+    if has_short(car, now) { return Run { sequence, rounds, cycle: [], outcome: :shorts } }
     now = next_round(car, now)
   }
 
   cycle = copy rounds[(rounds.find(now) else panic("it came back"))..]
-  Run { steps, rounds, outcome: if cycle.size == 1 { :settles } else { :chatters }, cycle }
+  Run { sequence, rounds, outcome: if cycle.size == 1 { :settles } else { :chatters }, cycle }
 }
 
 // Every try, even those that are sure to repeat another, so long as there's a relay to stay in.

@@ -137,7 +137,7 @@ fn about_fuses(car: Car, path: [Step]) -> Text {
 }
 
 fn read_round(text: Str) -> Round {
-  var earlier = switches_in(text).split_text(" then ").map(step => read_switches(step))
+  var earlier = switches_in(text).split_text(" then ").map(each => read_switches(each))
   combination = earlier.pop() else panic("no switches in {text}")
   if not text.contains("Relays on: ") { return Round { earlier, combination } }
   names = between(text, "Relays on: ", "\n")
