@@ -154,28 +154,16 @@ fn Reader.add(edit self, statement: Statement) {
     (:wire, [color, amps, from, to, mark]) if is_same_name(mark, "factory") => {
       @add_part(:wire(color, read_amps(amps), is_factory: true), from, to, line)
     }
-    (:fuse, [name, amps, from, to]) => {
-      if not @fuses.add(unicode.name_key(name)) { fail repeated("a fuse", name) }
-      @add_part(:fuse(name, read_amps(amps)), from, to, line)
-    }
+    (:fuse, [name, amps, from, to]) => @add_fuse(name, amps, from, to, line)
     (:contact, [condition, from, to]) => {
       @add_part(:contact(read_condition(@plan, condition)), from, to, line)
     }
     (:lamp | :motor | :accessory | :relay, [name, draw, from, to]) => {
       kind = LoadKind.from_name(statement.keyword.name) else panic("these keywords name loads")
-      if kind is :relay { check_switch_name(@plan, name) }
-      if is_same_name(name, "when") { fail BadLine { message: "a load can't be named 'when'" } }
-      if @loads.has(unicode.name_key(name)) { fail repeated("a load", name) }
-      @loads[unicode.name_key(name)] = @plan.parts.size
-      @add_part(:load(Load { kind, name, draw: read_draw(draw) }), from, to, line)
+      @add_load(kind, name, draw, from, to, line)
     }
     (:operate, [_, ..]) => @add_duty(statement.words, line)
-    (:combination, [name, _, ..]) => {
-      if not @combinations.add(unicode.name_key(name)) { fail repeated("a combination", name) }
-      check_name(name)
-      combination = read_combination(@plan, statement.words[1..])
-      @plan.named.push(NamedCombination { name, combination })
-    }
+    (:combination, [name, _, ..]) => @add_combination(name, statement.words[1..])
     else => fail wrong_form(statement.keyword)
   }
 }
@@ -197,6 +185,19 @@ fn Reader.add_switch(edit self, name: Str, positions: [Text]) {
   }
 
   @plan.switches.push(Switch { name, positions })
+}
+
+fn Reader.add_fuse(edit self, name: Str, amps: Str, from: Str, to: Str, line: Int) {
+  if not @fuses.add(unicode.name_key(name)) { fail repeated("a fuse", name) }
+  @add_part(:fuse(name, read_amps(amps)), from, to, line)
+}
+
+fn Reader.add_load(edit self, kind: LoadKind, name: Str, draw: Str, from: Str, to: Str, line: Int) {
+  if kind is :relay { check_switch_name(@plan, name) }
+  if is_same_name(name, "when") { fail BadLine { message: "a load can't be named 'when'" } }
+  if @loads.has(unicode.name_key(name)) { fail repeated("a load", name) }
+  @loads[unicode.name_key(name)] = @plan.parts.size
+  @add_part(:load(Load { kind, name, draw: read_draw(draw) }), from, to, line)
 }
 
 fn Reader.add_part(edit self, take kind: PartKind, from_name: Str, to_name: Str, line: Int) {
@@ -224,6 +225,13 @@ fn Reader.add_duty(edit self, words: [Text], line: Int) {
   }
 
   @plan.duties.push(Duty { loads, conditions, line })
+}
+
+fn Reader.add_combination(edit self, name: Str, words: [Text]) {
+  if not @combinations.add(unicode.name_key(name)) { fail repeated("a combination", name) }
+  check_name(name)
+  combination = read_combination(@plan, words)
+  @plan.named.push(NamedCombination { name, combination })
 }
 
 // Terminals aren't declared, so a new name makes a new one.
