@@ -131,7 +131,7 @@ pub spec fn is_overloaded(plan: Plan, part: PartId, current: Current) -> Bool {
     and current.amps > rating
 }
 
-spec fn has_factory_mark(plan: Plan, part: PartId) -> Bool {
+pub spec fn has_factory_mark(plan: Plan, part: PartId) -> Bool {
   plan.parts.get(part)?.kind is some(:wire(_, _, is_factory)) and is_factory
 }
 

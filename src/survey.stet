@@ -46,7 +46,7 @@ pub fn Survey.of(plan: Plan, tries: [Try]) -> Survey {
   findings = Findings.of(plan, tries)
   protection = Protection.of(plan, rounds_of(tries))
   (unprotected, left_out_wires) = leave_out_factory_wires(plan, protection.unprotected)
-  faults = findings.faults() + by_line(unprotected)
+  faults = findings.faults() + unprotected
   failures = findings.failures_by_line()
   proof findings.are_told(faults, failures, plan, tries)
 
@@ -67,17 +67,29 @@ pub fn Survey.of(plan: Plan, tries: [Try]) -> Survey {
   }
 }
 
-// Returns the faults that are kept, and the wires whose faults aren't. The mark only excuses a
-// missing fuse. An overload may come from the owner's own work, and they have to be told of every
-// one.
+// Returns the faults that are kept, in the plan's order, and the wires whose faults are left out.
+// The mark only excuses a missing fuse. An overload may come from the owner's own work, and they
+// have to be told of every one.
 fn leave_out_factory_wires(
   plan: Plan,
   unprotected: Map<PartId, Fault>,
-) -> (Map<PartId, Fault>, Set<PartId>) {
+) -> (List<Fault>, Set<PartId>) {
+  claim every wire: PartId {
+    result.1.has(wire) == (unprotected.has(wire) and promises.has_factory_mark(plan, wire))
+  }
+
+  claim every wire, fault in unprotected {
+    result.1.has(wire) or any kept in result.0 { identical(kept, fault) }
+  }
+
+  claim every kept in result.0 {
+    any wire, fault in unprotected { identical(kept, fault) and not result.1.has(wire) }
+  }
+
   left_out = Set.of(unprotected.keys().filter(wire => plan.parts[wire].is_factory_wire()))
   var kept = copy unprotected
   kept.retain((wire, _) => not left_out.has(wire))
-  (kept, left_out)
+  (by_line(kept), left_out)
 }
 
 // How many of the combinations have such a try that ends in them.
