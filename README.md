@@ -1,19 +1,53 @@
 # Old Car Wiring Check
 
-`wirecheck` tries a classic car's wiring plan with every switch at rest, each switch moved alone,
-each pair, and any combinations that you name. It reports shorts, overloaded wires and fuses,
-accessories that are powered by mistake, relays that chatter, and wires that no fuse protects. Each
-fault comes with the switch positions and the path that reproduce it.
+`wirecheck` finds mistakes in a classic car's wiring before you fit it. You list the wires, fuses,
+switches and lamps in a text file, called a plan, and it tries the switches for you.
+
+This plan, examples/cooling-fan.plan, adds a fan. Its green wire is too thin for its fuse:
+
+    battery 12V
+    switch fan off on
+
+    fuse     F1      15A  battery  box
+    contact  fan=on       box      dash
+    wire     green    8A  dash     fan+
+    motor    fan     60W  fan+     ground
+
+    operate fan when fan=on
+
+From this folder, build the program once, and then check the plan:
 
     stet build -o tmp/wirecheck
-    tmp/wirecheck examples/two-fuse-saloon.plan
-    tmp/wirecheck examples/two-fuse-saloon.plan --only 'ignition=on brake=on'
-    tmp/wirecheck examples/fog-lamp.plan --only foggy-night
+    tmp/wirecheck examples/cooling-fan.plan
 
-`--only` tests one combination, and also says what's on in it. It takes a name, or whatever follows
-`Switches:` in a report. The exit code is 0 if nothing was found in the tested combinations, 1 if
-there's a fault or a load that doesn't work, 2 if the plan or the command can't be read, and 3 if
-the report couldn't be written. One of the saloon's faults is:
+The whole report is:
+
+    UNPROTECTED: green wire from dash to fan+ (line 6)
+      It's rated 8 A. The smallest fuse on this path is F1, 15 A.
+      Switches: fan=on
+      Path from the battery:
+        fuse F1         15 A  to box   line 4
+        contact fan=on        to dash  line 5
+        green wire       8 A  to fan+  line 6
+
+    Found 1 fault in 2 tested combinations.
+    Wires protected on every tested path: 0 of 1.
+    Every combination of the switches was tested.
+
+If the green wire chafed, it could burn before the fuse blew. Change `15A` to `8A`, and the plan
+passes.
+
+## Checking a plan
+
+The check tries every switch at rest, each switch moved alone, each pair, and any combinations that
+you name. The ignition counts as one switch of a pair, so **name the combinations that you drive
+with**, such as ignition, headlamps, wipers and fan. The report ends with how many combinations
+weren't tested. Read the [limits](#limits) before you rely on a pass.
+
+It reports shorts, overloaded wires and fuses, accessories that are powered by mistake, relays that
+chatter, and wires that no fuse protects. Each fault comes with the switch positions and the path
+that reproduce it. For example, examples/two-fuse-saloon.plan is a whole car, and one of its faults
+is:
 
     POWERED BY MISTAKE: lamp left-stop from stops to left-holder (line 39)
       It gets 1.9 V of 12 V, by a back path through lamp left-tail and lamp right-stop.
@@ -26,8 +60,15 @@ the report couldn't be written. One of the saloon's faults is:
         lamp left-stop            21 W  to stops        line 39
         lamp right-stop           21 W  to ground       line 40
 
-The report ends with how many combinations weren't tested. The ignition counts as one switch of a
-pair, so **name the combinations that you drive with**, such as ignition, headlamps, wipers and fan.
+To test just one combination, and also see what's on in it, use `--only`. It takes a combination's
+name, or whatever follows `Switches:` in a report:
+
+    tmp/wirecheck examples/two-fuse-saloon.plan --only 'ignition=on brake=on'
+    tmp/wirecheck examples/fog-lamp.plan --only foggy-night
+
+The exit code is 0 if nothing was found in the tested combinations, 1 if there's a fault or a load
+that doesn't work, 2 if the plan or the command can't be read, and 3 if the report couldn't be
+written.
 
 ## Writing a plan
 

@@ -378,3 +378,21 @@ test "a plan from Windows passes with a remark that has no #, and two fuses side
       """
   })
 }
+
+const readme: [u8] = embed "../README.md"
+const cooling_fan: [u8] = embed "../examples/cooling-fan.plan"
+
+// The text is one whole indented block of README.md.
+fn is_shown(text: Str) -> Bool {
+  block = text.lines().map(line => if line.is_empty() { "" } else { "    {line}" }).join("\n")
+  readme.utf8_lossy().cut_text(":\n\n{block}\n\n").1 is some(rest) and not rest.starts_with(" ")
+}
+
+test "the first plan in README.md runs as it's shown" with scenarios {
+  lines = cooling_fan.utf8_lossy()
+  with_tool(() => {
+    result = run_command("-", input: lines)
+    expect result.exit_code == 1 and is_shown(lines) and is_shown(result.stdout)
+    expect run_command("-", input: lines.replace("15A", "8A")).exit_code == 0
+  })
+}
