@@ -42,7 +42,6 @@
   second feed that's only ever live alongside a reported one shows when that one is mended.
 - A try gives at most one short, which is one with no fuse if there is one. Mending it may uncover
   another.
-- Fuses are taken to hold, so one that's overloaded doesn't hide what's behind it.
 - A wire or a fuse may carry exactly its rating. Currents are rounded up to a hundredth of an amp.
 - Each part of a loop is judged as if it carried all that goes through the loop.
 - A load that doesn't work is listed apart from the faults, with no path.
@@ -52,8 +51,6 @@
 - Unreached wires, `operate` lines that no tested combination meets, and terminals with only one
   part on them are listed, but don't change the exit code. `--only` leaves those lists out.
 - `--only` can be given just once.
-- Ratings and loads are from 0.01 to 10,000, with at most two decimals. The arithmetic needs some
-  range, and no car is outside this one.
 - A plan is refused if nothing is connected to `battery` or to `ground`, or a part has both ends on
   one terminal.
 - Lines end with LF or CR LF. Any other line break in the middle of a line is refused, even in a

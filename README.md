@@ -79,8 +79,7 @@ two *terminals*, which you name as you like. Two are built in: `battery` is the 
 
 Outside a comment, the only characters allowed beyond ASCII are letters, accents and digits, of any
 script (Unicode's categories L, M and N). Any other is refused with its line and its U+ number, since
-a pasted blank could make two names that look the same. **Letters of different scripts can still
-look alike**: `battery` with a Cyrillic `а` is another terminal, so read the report's LOOSE ENDS.
+a pasted blank could make two names that look the same.
 
 | Line | Meaning |
 |-|-|
@@ -101,9 +100,6 @@ taken to be at the plan's voltage, so a higher one would hide an overload.
 A lamp that should be on has to get more than half of the voltage, so two alike in series don't work.
 A motor, an accessory or a coil works at exactly half, as twin fans in series do.
 
-Loads are fixed resistances, and wires have none. So the check knows nothing of a motor's starting
-current, voltage drop, diodes or the dynamo.
-
 ## Which paths count for a fuse
 
 A wire is protected if every path that reaches it from the battery crosses a fuse that's rated no
@@ -112,10 +108,8 @@ and closed contacts join to ground without passing through `battery`. Once a pat
 and come to ground wiring, its further steps count only if it can go on to ground with no more
 loads, and without returning to a terminal that it has passed. That's so with or without a short.
 
-There's one limit. **In a large tangle of ground loops with fuses in it, a properly fused wire may
-still be called UNPROTECTED**, or counted as left out, if the tangle can't be settled quickly. In
-trials, square meshes of 25 terminals always were, and some of 36 weren't. The limit never makes a
-wire count as protected.
+So a lamp's ground wire needs a small enough fuse ahead of the lamp, and a warning lamp that bridges
+a fuse leaves the wires behind it unprotected.
 
 ## Factory wires
 
@@ -158,7 +152,8 @@ This is examples/fan-relay.plan, in which a thermostat works a fan through a rel
 
 The coil is a load like any other, so it needs an `operate` line. The relay is also `off` or `on`,
 and `contact` lines and `when` conditions name it like a switch. A latch that you want is written
-`when latch=on`. Only its coil moves a relay, so it adds no combinations.
+`when ignition=on latch=on`, so that it's reported if it stays in with the key off. Only its coil
+moves a relay, so it adds no combinations.
 
 A *try* sets the switches and goes in rounds, after each of which all relays move together. One
 that's off pulls in at half of the battery's voltage, and one that's on drops out below a tenth.
@@ -174,9 +169,40 @@ and the fan is reported with:
     Switches: ignition=on thermostat=hot then ignition=on (the others at rest)
     Relays on: fan-relay
 
-Longer orders of switching aren't tried, and the report ends with a warning of that. To try one, give
-`--only` any number of combinations or names, joined by `then`. It starts from cold and judges only
-the last, or else the first that shorts or chatters.
+To try a longer order of switching, give `--only` any number of combinations or names, joined by
+`then`. It starts from cold and judges only the last, or else the first that shorts or chatters.
+
+## Limits
+
+A plan can pass and still have a fault, in these ways:
+
+- **A circuit that needs three switches isn't tried unless you name it** on a `combination` line. The
+  report counts the untested combinations, but the check can still exit with 0.
+- **Orders of switching with more than two steps aren't tried** unless you give them to `--only`. If
+  the plan has a relay, the report ends with a warning of that.
+- **With only `when latch=on`, a latch that never lets go passes.** Write
+  `when ignition=on latch=on` instead.
+- **Two fuses side by side count as one,** though together they pass more. An 8 A wire behind two
+  8 A fuses in parallel is called protected.
+- **A factory mark also hides a missing fuse on a feed that you add to that wire.** The only sign is
+  in the summary's counts.
+- **A remark without `#` on a `switch` line becomes more positions.** So
+  `switch fan off on // under the dash` has six.
+- **Letters of different scripts can look alike.** `battery` with a Cyrillic `а` is another terminal,
+  so read the report's LOOSE ENDS.
+- **Loads are fixed resistances, and wires have none.** So the check knows nothing of a motor's
+  starting current, voltage drop, diodes or the dynamo.
+
+It has these other limits:
+
+- **In a large tangle of ground loops with fuses in it, a properly fused wire may be called
+  UNPROTECTED,** or counted as left out, if the tangle can't be settled quickly. In trials, square
+  meshes of 25 terminals always were, and some of 36 weren't. This never makes a wire count as
+  protected.
+- **Fuses are taken to hold,** so one that's overloaded doesn't hide what's behind it.
+- **Ratings and loads are from 0.01 to 10,000,** with at most two decimals.
+- **A very large plan takes a few seconds.** That's so of one with 60 switches and 780 wires, which
+  is 7,201 combinations, and of one with 60 switches that each work a fan through a relay.
 
 ## What's proved, and what isn't
 
@@ -237,6 +263,3 @@ These are only tested:
 
 The tests compare random cars, and their printed reports, with a separate, slow model. The cars have
 various voltages, loads, contacts, relays, ground loops, shorts, `operate` lines and `factory` marks.
-
-A plan of 60 switches and 780 wires, which is 7,201 combinations, takes about five seconds. One of 60
-switches that each work a fan through a relay takes about three.
