@@ -209,14 +209,13 @@ It has these other limits:
 Something that's *proved* has been checked by computer for every possible plan. Something that's only
 *tested* has been tried on many plans, and could still be wrong on yours.
 
-In the switch positions that the check tries, it's proved that a short never goes unreported, and
-that no wire is called protected if a path that counts reaches it without a small enough fuse. Where
-there's no short and the relays come to rest, it's also proved that no overload or wrongly powered
-load is missed, provided that the program has its volts and amps right. Those figures aren't proved,
-and it's only tested that your plan is read correctly and the report is printed correctly. Nothing
-is known about positions that weren't tried, or about whether the plan matches your car.
-
-The rest of this section gives the details.
+For each try of the switches that the check makes, it's proved that you're told if there's a short,
+and that no wire is called protected if a path that counts reaches it without a small enough fuse.
+If there's no short and the relays come to rest, it's also proved that no overload or wrongly powered
+load is missed, provided that the program has the volts and amps right for every wire and load.
+Those figures aren't proved, and it's only tested that your plan is read correctly and the report is
+printed correctly. Nothing is known about positions or orders of switching that weren't tried, or
+about whether the plan matches your car. The rest of this section gives the details.
 
 These are proved of every run that gets as far as a report. They go by the voltages and currents that
 the program works out. **That those figures are right, and cover every wire, isn't proved.**

@@ -1,8 +1,9 @@
 // Reads the value of `--only`: the combinations to set, one after another.
 import ./parse { BadLine, is_same_name, read_combination }
-import ./plan { Combination, Plan, all_at_rest, then_word, others_at_rest }
+import ./plan { Combination, Plan, all_at_rest, others_at_rest, then_word }
 
-// Reads combinations that are joined by `then`. A `then` where one should begin is its name.
+// Reads combinations that are joined by `then`. A `then` that comes where a combination should
+// begin is a combination's name.
 pub fn read_sequence(plan: Plan, text: Str) -> List<Combination> {
   claim if succeeds { result.size > 0 }
   claim if succeeds and plan.has_possible_names() {
